@@ -1,0 +1,52 @@
+const heading = "asset,type,in_service,retired,records_from\n"
+
+fn problem(assets: Str, requests: Str = "asset,date\n") -> Text {
+  var register = read_assets(assets) catch e { return "{e}" }
+  add_requests(edit register, requests) catch e { return "{e}" }
+  "no problem"
+}
+
+test "a spreadsheet's export is read, and an asset's units are put in order" {
+  var register = read_assets(
+    "\u{feff}Type, Asset ,In Service,Notes\r\npump,P1,2024-05-01,\"new, quiet\"\r\n"
+      + "Pump, p1 , 2015-01-01 ,\r\n,,,\r\n"
+  )
+  add_requests(edit register, "Date,Asset,Fixed\n2020-02-29,P1,\n2021-01-01,p1,2021-01-09\n")
+  expect register.keys() == ["p1"]
+  asset = register.values()[0]
+  expect asset.units.map(unit => "{unit.name} {unit.in_service}")
+    == ["p1 2015-01-01", "P1 2024-05-01"]
+  expect asset.requests.map(request => "{request.line} {request.reported} {request.fixed}")
+    == ["2 2020-02-29 2020-02-29", "3 2021-01-01 2021-01-09"]
+}
+
+test "assets that contradict each other are refused" {
+  expect problem(heading + "B1,boiler,2020-01-01,2019-12-31,\n")
+    == "line 2: B1 is retired before it's in service"
+  expect problem(heading + "B1,boiler,2020-01-01,,\nB1,boiler,2020-01-01,,\n")
+    == "line 3: B1 is already in service on 2020-01-01, by line 2"
+  expect problem(heading + "B1,boiler,2020-01-01,,\nB1,boiler,2010-01-01,2020-01-02,\n")
+    == "line 2: B1 is already in service on 2020-01-01, by line 3"
+  expect problem(heading + "B1,boiler,2020-01-01,,\nB1,boiler,2010-01-01,2020-01-01,\n")
+    == "no problem"
+  expect problem(heading + "B1,boiler,2010-01-01,,2015-01-01\nB1,boiler,2020-01-01,,2016-01-01\n")
+    == "line 3: another row starts the records of B1 on 2015-01-01"
+}
+
+test "a missing column, a blank name or a bad date is refused" {
+  expect problem("asset,in_service\n") == "line 1: there's no column named type"
+  expect problem("") == "line 1: there's no column named asset"
+  expect problem(heading + " ,boiler,2020-01-01,,\n")
+    == "line 2: the asset and its type can't be blank"
+  expect problem(heading + "B1,,2020-01-01,,\n") == "line 2: the asset and its type can't be blank"
+  expect problem(heading + "B1,boiler,2021-02-29,,\n")
+    == "in_service: must be a date, such as 2026-01-02, on line 2"
+}
+
+test "a request has to name a known asset, and be fixed after it's reported" {
+  assets = heading + "B1,boiler,2020-01-01,,\n"
+  expect problem(assets, "asset,date\nB1,2021-01-01\nB2,2021-01-01\n")
+    == "line 3: \"B2\" isn't in the assets file"
+  expect problem(assets, "asset,date,fixed\nB1,2021-01-02,2021-01-01\n")
+    == "line 2: it's fixed before it's reported"
+}
