@@ -1,0 +1,90 @@
+import ./records
+
+fn date(text: Str) -> Date { Date.parse(text) else panic("the test's date is valid") }
+
+fn fleet_of(assets: Str, requests: Str, records_from: Date? = none) -> Fleet {
+  var register = records.read_assets("asset,type,in_service,retired,records_from\n{assets}")
+  records.add_requests(edit register, "asset,date\n{requests}")
+  build(register, Scope { as_of: date("2026-01-31"), records_from, merge_days: 3 })
+}
+
+test "a replacement ends the outage, and starts a new history at age zero" {
+  fleet = fleet_of(
+    "P1,pump,2026-01-01,,\nP1,Pump,2026-01-11,,\n",
+    "P1,2026-01-01\nP1,2026-01-11\nP1,2026-01-12\nP1,2026-01-14\n",
+  )
+  expect fleet.groups.size == 1
+  expect fleet.groups[0].histories() == [
+    History { start: 0, end: 11, failures: [0, 10] },
+    History { start: 0, end: 21, failures: [1] },
+  ]
+  expect fleet.groups[0].members.map(member => member.is_in_service) == [false, true]
+}
+
+test "the later of the two starts of the records applies" {
+  assets = "P1,pump,2026-01-01,,2026-01-21\nP2,pump,2026-01-01,,2026-01-06\n"
+  fleet = fleet_of(assets, "", records_from: date("2026-01-11"))
+  expect fleet.groups[0].histories().map(history => history.start) == [20, 10]
+}
+
+test "each request that's left out has its reason" {
+  fleet = fleet_of(
+    "P1,pump,2026-01-01,2026-01-20,2026-01-05\n",
+    "P1,2026-02-01\nP1,2026-01-04\nP1,2026-01-21\nP1,2026-01-20\nP1,2026-01-05\n",
+  )
+  expect fleet.left_out.map(request => "{request.line} {request.exclusion}")
+    == ["2 after_report", "3 before_records", "4 not_in_service"]
+  expect fleet.used_requests == 2 and fleet.idle_assets == ["P1"]
+}
+
+test "a replacement that's still to come changes nothing" {
+  fleet = fleet_of("P1,pump,2026-01-01,,\nP1,pump,2026-02-01,,\n", "")
+  expect fleet.groups[0].histories() == [History { start: 0, end: 31, failures: [] }]
+  expect fleet.groups[0].members[0].is_in_service and fleet.idle_assets.is_empty()
+}
+
+type Day = Int where 1 <= it <= 35
+type Lifetime = Int where 0 <= it <= 8
+
+// Day 31 is the report's date.
+fn day_text(day: Int) -> Text {
+  "{date("2025-12-31").plus_days(day) else panic("it's in 2026")}"
+}
+
+test "each request goes to the oldest unit in service that day, or is left out" (
+  plans: List<(Day, Lifetime?)>,
+  reported: List<Day>,
+  records_from: Day,
+) {
+  var starts = plans.sorted_by(plan => plan.0)
+  starts.dedup_by(plan => plan.0)
+  if starts.is_empty() { return }
+
+  var assets = "", lives = List<(Int, Int)>()
+  for at, (began, lifetime) in starts {
+    replaced: Int = starts.get(at + 1)?.0 else 99
+    ended = min(replaced, began + (lifetime else 99))
+    retired = if lifetime is none { "" } else { day_text(ended) }
+    assets.add("P1,pump,{day_text(began)},{retired},{day_text(records_from)}\n")
+    if max(began, records_from) <= min(ended, 31) { lives.push((began, ended)) }
+  }
+
+  var ages = List.filled(lives.size, List<history.Age>()), left_out = 0
+  for day in reported.sorted() {
+    if lives.find_where(life => life.0 <= day <= life.1) is some(at) and records_from <= day <= 31 {
+      ages[at].push_unique(day - lives[at].0)
+    } else {
+      left_out += 1
+    }
+  }
+
+  var register = records.read_assets("asset,type,in_service,retired,records_from\n{assets}")
+  requests = reported.map(day => "P1,{day_text(day)}\n").join("")
+  records.add_requests(edit register, "asset,date\n{requests}")
+  fleet = build(register, Scope { as_of: date("2026-01-31"), records_from: none, merge_days: 0 })
+  histories = fleet.groups.flat_map(group => group.histories())
+  expect histories.map(history => history.failures) == ages
+  expect histories.map(history => Int(history.days()))
+    == lives.map(life => min(life.1, 31) - max(life.0, records_from) + 1)
+  expect fleet.left_out.size == left_out and fleet.used_requests == reported.size - left_out
+}

@@ -1,0 +1,48 @@
+// Turns calendar days into ages, so that units of any vintage can be compared.
+import time { DayNumber }
+import ./outages { Complaint }
+
+// Days since a unit's service date, which is age 0. The limit is the span of the calendar.
+pub type Age = Int where 0 <= it <= 3_652_425
+
+// What's known about one unit: it was on record at the ages `start..end`, and failed at these.
+pub data History { start: Age, end: Age, failures: List<Age> }
+  where start < end, every age in failures { start <= age < end }
+
+pub fn History.days(self) -> Age { @end - @start }
+
+// One unit's time on record, which is from `first` through `last`.
+pub data Service {
+  began: DayNumber,
+  first: DayNumber,
+  last: DayNumber,
+  takes_over: Bool,  // The unit that it replaced was still in service on the day that it began.
+} where began <= first <= last
+
+// A request on the day of a replacement is taken to be about the old unit.
+pub fn Service.owns(self, day: DayNumber) -> Bool {
+  @first <= day <= @last and not (@takes_over and day == @began)
+}
+
+// Picks this unit's complaints out of all those about its asset, and merges them into failures.
+pub fn Service.history(self, complaints: [Complaint], merge_days: Size) -> History {
+  // Every day on record is in the history, however long ago the last repair was.
+  claim result.start == @first - @began and result.end == @last - @began + 1
+
+  // Each failure was reported at that age, counting from this unit's own service date.
+  claim every age in result.failures {
+    complaints.any(complaint => complaint.reported == @began + age)
+  }
+
+  // A replacement isn't blamed for the breakdown that led to it.
+  claim if @takes_over {
+    every age in result.failures { age > 0 }
+  }
+
+  own = complaints.filter(complaint => @owns(complaint.reported))
+  History {
+    start: @first - @began,
+    end: @last - @began + 1,
+    failures: outages.failure_days(own, merge_days).map(day => day - @began),
+  }
+}
