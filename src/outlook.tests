@@ -1,0 +1,52 @@
+import time { Date }
+import ./fleet { Member }
+import ./history { Age }
+
+const usual = Standard { min_failures: 5, confidence: 95 }
+
+// A pump that has been on record from new.
+fn pump(name: Str, failures: List<Age>, end: Age, is_in_service: Bool = true) -> Member {
+  in_service = Date { year: 2000, month: 1, day: 1 }
+  Member {
+    unit: Unit { line: 2, name, kind: "pump", in_service, retired: none },
+    history: History { start: 0, end, failures },
+    is_in_service,
+  }
+}
+
+fn pumps(members: List<Member>) -> TypeOutlook { of_type(Group { kind: "pump", members }, usual) }
+
+test "a new unit gets the type's rate at its own age, which a replaced unit helps to fit" {
+  ages: List<Age> = [1500, 2400, 2900, 3300, 3600]
+  outlook = pumps([pump("old", ages, 3650, is_in_service: false), pump("new", [], 730)])
+  [new] = outlook.assets else panic("only the new unit is in service")
+  expect new.unit.name == "new" and new.finding is none
+
+  // These come from a grid search of the likelihood.
+  expect (outlook.shape else 0.0).is_near(3.1253, 0.0001)
+  expect new.forecast.visits.is_near(0.08286, 0.0001)
+}
+
+test "an asset with enough failures gets its own rate, whatever its neighbors do" {
+  worn = pump("worn", [700, 800, 900, 950, 990], 1000)
+  alone = pumps([worn]).assets[0]
+  expect alone.is_deteriorating()
+  expect pumps([worn, pump("other", [1, 10, 20], 9000)]).assets[0] == alone
+}
+
+test "a type with too few failures has a steady rate" {
+  outlook = pumps([pump("a", [700, 710, 720, 729], 730), pump("b", [], 2190)])
+  expect outlook.shape is none
+  expect outlook.assets.all(asset => asset.forecast.visits.is_near(0.5, 1e-12))
+}
+
+test "the ranking goes by expected visits, and leaves out a busier asset that's steady" {
+  outlook = pumps([
+    pump("worn", [2700, 3000, 3300, 3400, 3500], 3650),
+    pump("busy", List.filled_by(100, at => 18 + at * 36), 3650),
+    pump("few", [3600, 3610, 3620, 3630], 3650),
+    pump("worse", [2000, 2500, 2700, 3000, 3200, 3300, 3400, 3500, 3600], 3650),
+    pump("better", [10, 50, 100, 200, 400], 3650),
+  ])
+  expect ranking(outlook.assets).map(asset => asset.unit.name) == ["worse", "worn"]
+}
