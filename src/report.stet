@@ -1,0 +1,176 @@
+// Writes the report, with what a manager has to act on first.
+import ./fleet { Exclusion, Fleet, Scope }
+import ./outlook { AssetOutlook, TypeOutlook }
+import ./power_law { Forecast }
+import ./trend { Standard, Verdict }
+import ./wording { Column }
+
+table verdict_text(verdict: Verdict) -> Str {
+  :deteriorating => "deteriorating"
+  :no_trend      => "no trend"
+  :improving     => "improving"
+}
+
+// The padding keeps the digits in line with those of a marked number.
+fn visits_text(forecast: Forecast) -> Text {
+  "{forecast.visits.to_fixed(1)}{if forecast.is_restrained { "*" } else { " " }}"
+}
+
+fn summary(fleet: Fleet, types: [TypeOutlook], assets: [AssetOutlook], scope: Scope) -> Text {
+  deteriorating = assets.count(asset => asset.is_deteriorating())
+  failures = types.sum(each_type => each_type.failures()).with_noun("failure", "failures")
+  requests = fleet.used_requests.with_noun("request", "requests")
+  """
+    Repair trends as of {scope.as_of}
+
+    In service:  {assets.size.with_noun("asset", "assets")}, {deteriorating} deteriorating
+    On record:   {failures}, from {requests}
+    Next year:   {outlook.expected_visits(assets).to_fixed(1)} repair visits expected
+
+    """
+}
+
+fn ranking_section(assets: [AssetOutlook], standard: Standard) -> Text {
+  heading = "Deteriorating assets\n"
+  ranked = outlook.ranking(assets)
+  if ranked.is_empty() { return heading + "None.\n" }
+
+  columns: List<Column> = [
+    :right("Rank"),
+    :left("Asset"),
+    :left("Type"),
+    :right("Last year"),
+    :right("Next year "),
+    :right("p-value"),
+  ]
+  var rows = List<List<Text>>()
+  for at, asset in ranked {
+    finding = asset.finding else panic("only tested assets are ranked")
+    recent = asset.history.failures.count(age => age >= asset.history.end - power_law.year_days)
+    rows.push([
+      "{at + 1}",
+      asset.unit.name,
+      asset.unit.kind,
+      "{recent}",
+      visits_text(asset.forecast),
+      wording.p_value(finding.p_value),
+    ])
+  }
+
+  // Half of the two-sided test's false alarms are on the deteriorating side.
+  tested = assets.count(asset => asset.finding is not none)
+  by_luck = (F64(tested) * F64(100 - standard.confidence) / 200.0).to_fixed(2)
+  heading
+    + wording.table_text(columns, rows)
+    + "Of the {tested} tested, bad luck alone would put about {by_luck} on this list.\n"
+}
+
+fn asset_row(asset: AssetOutlook) -> List<Text> {
+  history = asset.history
+  quiet_since: Int = history.failures.last().map(age => age + 1) else history.start
+  [
+    asset.unit.name,
+    asset.unit.kind,
+    wording.years(history.end),
+    "{history.failures.size}",
+    "{history.end - quiet_since}",
+    asset.finding.map(finding => "{verdict_text(finding.verdict)}") else "-",
+    asset.finding.map(finding => wording.p_value(finding.p_value)) else "-",
+    asset.finding.map(finding => wording.shape(finding.shape)) else "-",
+    visits_text(asset.forecast),
+    if asset.finding is none { "type" } else { "own" },
+  ]
+}
+
+fn assets_section(assets: [AssetOutlook]) -> Text {
+  columns: List<Column> = [
+    :left("Asset"),
+    :left("Type"),
+    :right("Age"),
+    :right("Failures"),
+    :right("Quiet days"),
+    :left("Verdict"),
+    :right("p-value"),
+    :right("Shape"),
+    :right("Next year "),
+    :left("Rate"),
+  ]
+  "All assets in service\n" + wording.table_text(columns, assets.map(asset_row))
+}
+
+fn types_section(types: [TypeOutlook]) -> Text {
+  columns: List<Column> = [
+    :left("Type"),
+    :right("In service"),
+    :right("Years on record"),
+    :right("Failures"),
+    :right("Shape"),
+    :right("Next year"),
+  ]
+  rows: List<List<Text>> = types.map(each_type => [
+    each_type.kind,
+    "{each_type.assets.size}",
+    wording.years(each_type.histories.sum(history => history.days())),
+    "{each_type.failures()}",
+    each_type.shape.map(wording.shape) else "-",
+    outlook.expected_visits(each_type.assets).to_fixed(1),
+  ])
+  "Equipment types\n" + wording.table_text(columns, rows)
+}
+
+fn notes_section(
+  fleet: Fleet,
+  types: [TypeOutlook],
+  assets: [AssetOutlook],
+  standard: Standard,
+) -> Text {
+  var notes: List<Text> = [
+    "Ages are in years. A shape above 1 is a failure rate that rises with age.",
+  ]
+  if assets.any(asset => asset.finding is none) {
+    fewest = standard.min_failures
+    notes.push("An asset with fewer than {fewest} failures gets its type's rate and no verdict.")
+  }
+
+  if assets.any(asset => asset.forecast.is_restrained) {
+    notes.push(
+      "A * marks a fit that's too steep to follow for a year, so its projection is held back."
+    )
+  }
+
+  thin = types.filter(each_type => each_type.shape is none).map(each_type => each_type.kind)
+  if not thin.is_empty() {
+    notes.push(
+      "Types with too few failures to fit get a rough, steady rate: {wording.some_of(thin)}."
+    )
+  }
+
+  if not fleet.idle_assets.is_empty() {
+    notes.push("Not in service and on record on this date: {wording.some_of(fleet.idle_assets)}.")
+  }
+
+  for exclusion in Exclusion.all {
+    lines = fleet.left_out
+      .filter(request => request.exclusion == exclusion)
+      .map(request => "{request.line}")
+    if lines.is_empty() { continue }
+    count = lines.size.with_noun("request", "requests")
+    place = if lines.size == 1 { "line" } else { "lines" }
+    notes.push("Left out {count} {exclusion.reason}: {place} {wording.some_of(lines)}.")
+  }
+
+  "Notes\n" + notes.map(note => "- {note}\n").join("")
+}
+
+pub fn write(fleet: Fleet, scope: Scope, standard: Standard) -> Text {
+  types = fleet.groups.map(group => outlook.of_type(group, standard))
+  assets = types.flat_map(each_type => each_type.assets)
+  var sections: List<Text> = [
+    summary(fleet, types, assets, scope),
+    ranking_section(assets, standard),
+  ]
+  if not assets.is_empty() { sections.push(assets_section(assets)) }
+  if not types.is_empty() { sections.push(types_section(types)) }
+  sections.push(notes_section(fleet, types, assets, standard))
+  sections.join("\n")
+}
