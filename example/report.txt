@@ -26,6 +26,41 @@ boiler             3             30.7        27   2.40        5.8
 elevator           2             15.6        27   0.93        5.4
 pump               2             12.4         9   0.32        0.5
 
+Average cumulative repairs: boiler
+By age  Units  Failures  Average total
+   1.0      4         0           0.00
+   2.0      4         1           0.25  #
+   3.0      4         2           0.83  ####
+   4.0      3         1           1.17  #####
+   5.0      3         3           2.17  ########
+   6.0      3         2           2.83  ###########
+   7.0      3         4           4.17  ################
+   8.0      3         3           5.17  ###################
+   9.0      3         7           7.50  ############################
+  10.0      2         3          10.00  #####################################
+  10.2      1         1          11.00  ########################################
+
+Average cumulative repairs: elevator
+By age  Units  Failures  Average total
+   1.0      2         5           2.50  ########
+   2.0      2         2           3.50  ###########
+   3.0      2         0           3.50  ###########
+   4.0      2         3           5.00  ###############
+   5.0      2         5           7.50  #######################
+   6.0      2         1           8.00  ########################
+   7.0      2         5          10.50  ################################
+   7.8      2         6          13.50  ########################################
+
+Average cumulative repairs: pump
+By age  Units  Failures  Average total
+   1.0      2         5           2.50  #######################
+   2.0      2         2           3.50  ################################
+   3.0      2         0           3.50  ################################
+   4.0      2         1           4.00  ####################################
+   5.0      2         0           4.00  ####################################
+   6.0      2         1           4.50  ########################################
+   6.7      1         0           4.50  ########################################
+
 Notes
 - Ages are in years. A shape above 1 is a failure rate that rises with age.
 - An asset with fewer than 5 failures gets its type's rate and no verdict.

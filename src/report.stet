@@ -1,5 +1,6 @@
 // Writes the report, with what a manager has to act on first.
 import ./fleet { Exclusion, Fleet, Scope }
+import ./mean_curve
 import ./outlook { AssetOutlook, TypeOutlook }
 import ./power_law { Forecast }
 import ./trend { Standard, Verdict }
@@ -18,7 +19,7 @@ fn visits_text(forecast: Forecast) -> Text {
 
 fn summary(fleet: Fleet, types: [TypeOutlook], assets: [AssetOutlook], scope: Scope) -> Text {
   deteriorating = assets.count(asset => asset.is_deteriorating())
-  failures = types.sum(each_type => each_type.failures()).with_noun("failure", "failures")
+  failures = types.sum(equipment => equipment.failures()).with_noun("failure", "failures")
   requests = fleet.used_requests.with_noun("request", "requests")
   """
     Repair trends as of {scope.as_of}
@@ -107,15 +108,54 @@ fn types_section(types: [TypeOutlook]) -> Text {
     :right("Shape"),
     :right("Next year"),
   ]
-  rows: List<List<Text>> = types.map(each_type => [
-    each_type.kind,
-    "{each_type.assets.size}",
-    wording.years(each_type.histories.sum(history => history.days())),
-    "{each_type.failures()}",
-    each_type.shape.map(wording.shape) else "-",
-    outlook.expected_visits(each_type.assets).to_fixed(1),
+  rows: List<List<Text>> = types.map(equipment => [
+    equipment.kind,
+    "{equipment.assets.size}",
+    wording.years(equipment.histories.sum(history => history.days())),
+    "{equipment.failures()}",
+    equipment.shape.map(wording.shape) else "-",
+    outlook.expected_visits(equipment.assets).to_fixed(1),
   ])
   "Equipment types\n" + wording.table_text(columns, rows)
+}
+
+// The length of the bar at the top of a curve.
+const bar_width = 40.0
+
+fn curve_section(equipment: TypeOutlook) -> Text {
+  points = mean_curve.points(equipment.histories)
+  top = points.last()?.total else panic("a type has a unit on record")
+  columns: List<Column> = [
+    :right("By age"),
+    :right("Units"),
+    :right("Failures"),
+    :right("Average total"),
+  ]
+  var rows = List<List<Text>>()
+  for point in points {
+    var row: List<Text> = [
+      wording.years(point.end),
+      "{point.units}",
+      "{point.failures}",
+      point.total.to_fixed(2),
+    ]
+    if point.total > 0.0 {
+      width = (bar_width * (point.total / top)).ceil().to_int() else panic("the curve is finite")
+      row.push("#".repeat(width))
+    }
+
+    rows.push(row)
+  }
+
+  var text = "Average cumulative repairs: {wording.safe(equipment.kind)}\n"
+  text.add(wording.table_text(columns, rows))
+  gaps = mean_curve.gaps(equipment.histories)
+    .map(gap => "{wording.years(gap.start)} to {wording.years(gap.end)}")
+  if not gaps.is_empty() {
+    text.add("The total leaves out ages with no unit on record: {wording.some_of(gaps)}.\n")
+  }
+
+  text
 }
 
 fn notes_section(
@@ -138,7 +178,7 @@ fn notes_section(
     )
   }
 
-  thin = types.filter(each_type => each_type.shape is none).map(each_type => each_type.kind)
+  thin = types.filter(equipment => equipment.shape is none).map(equipment => equipment.kind)
   if not thin.is_empty() {
     notes.push(
       "Types with too few failures to fit get a rough, steady rate: {wording.some_of(thin)}."
@@ -164,13 +204,14 @@ fn notes_section(
 
 pub fn write(fleet: Fleet, scope: Scope, standard: Standard) -> Text {
   types = fleet.groups.map(group => outlook.of_type(group, standard))
-  assets = types.flat_map(each_type => each_type.assets)
+  assets = types.flat_map(equipment => equipment.assets)
   var sections: List<Text> = [
     summary(fleet, types, assets, scope),
     ranking_section(assets, standard),
   ]
   if not assets.is_empty() { sections.push(assets_section(assets)) }
   if not types.is_empty() { sections.push(types_section(types)) }
+  sections.append(types.map(curve_section))
   sections.push(notes_section(fleet, types, assets, standard))
   sections.join("\n")
 }
