@@ -7,6 +7,7 @@ import io
 import system
 import time { Date }
 import zone
+import ./cautions
 import ./fleet { Scope }
 import ./records
 import ./report
@@ -62,7 +63,7 @@ fn run(options: Options) {
 
   scope = Scope { as_of, records_from: options.records_from, merge_days: options.merge_days }
   standard = Standard { min_failures: options.min_failures, confidence: options.confidence }
-  text = report.write(fleet.build(register, scope), scope, standard)
+  text = report.write(fleet.build(register, scope), cautions.find(register, scope), scope, standard)
   io.with_stdout(add => add(text)) catch e {
     fail Failure { exit_code: 3, message: "the report is incomplete: {e}" }
   }

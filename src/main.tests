@@ -4,6 +4,7 @@ import server/scenarios { CommandResult, run_command, start_command }
 const example_assets: [u8] = embed "../example/assets.csv"
 const example_requests: [u8] = embed "../example/requests.csv"
 const example_report: [u8] = embed "../example/report.txt"
+const example_command = "a.csv r.csv --records-from 2015-01-01 --as-of 2026-12-31"
 
 const one_pump = "asset,type,in_service\nP1,pump,2024-01-01\n"
 const late_requests = """
@@ -33,14 +34,13 @@ fn refusal(exit_code: u8, message: Str) -> CommandResult {
 
 test "the example's report" with scenarios {
   with_files(example_assets, example_requests, () => {
-    expect run_command("a.csv r.csv --as-of 2026-12-31")
-      == CommandResult { stdout: example_report.utf8_lossy() }
+    expect run_command(example_command) == CommandResult { stdout: example_report.utf8_lossy() }
   })
 }
 
 test "the order of the rows doesn't matter" with scenarios {
   with_files(upside_down(example_assets), upside_down(example_requests), () => {
-    expect run_command("a.csv r.csv --as-of 2026-12-31").stdout == example_report.utf8_lossy()
+    expect run_command(example_command).stdout == example_report.utf8_lossy()
   })
 }
 
@@ -89,6 +89,12 @@ test "a curve says which ages it has no records of" with scenarios {
     text = squeezed_report("--as-of 2026-12-31 --records-from 2026-01-01")
     expect text.contains("\n3.0 1 5 5.00 {"#".repeat(40)}\n")
     expect text.contains("\nThe total leaves out ages with no unit on record: 0.0 to 2.0.\n")
+  })
+}
+
+test "a doubt about the log comes before the ranking" with scenarios {
+  with_files(one_pump, late_requests, () => {
+    expect squeezed_report().contains("visits expected\n\nCheck first\n- The 2.4 years before ")
   })
 }
 

@@ -17,6 +17,10 @@ fn visits_text(forecast: Forecast) -> Text {
   "{forecast.visits.to_fixed(1)}{if forecast.is_restrained { "*" } else { " " }}"
 }
 
+fn bullets(heading: Str, items: [Text]) -> Text {
+  "{heading}\n" + items.map(item => "- {item}\n").join("")
+}
+
 fn summary(fleet: Fleet, types: [TypeOutlook], assets: [AssetOutlook], scope: Scope) -> Text {
   deteriorating = assets.count(asset => asset.is_deteriorating())
   failures = types.sum(equipment => equipment.failures()).with_noun("failure", "failures")
@@ -190,25 +194,22 @@ fn notes_section(
   }
 
   for exclusion in Exclusion.all {
-    lines = fleet.left_out
-      .filter(request => request.exclusion == exclusion)
-      .map(request => "{request.line}")
+    lines =
+      fleet.left_out.filter(request => request.exclusion == exclusion).map(request => request.line)
     if lines.is_empty() { continue }
     count = lines.size.with_noun("request", "requests")
-    place = if lines.size == 1 { "line" } else { "lines" }
-    notes.push("Left out {count} {exclusion.reason}: {place} {wording.some_of(lines)}.")
+    notes.push("Left out {count} {exclusion.reason}: {wording.lines(lines)}.")
   }
 
-  "Notes\n" + notes.map(note => "- {note}\n").join("")
+  bullets("Notes", notes)
 }
 
-pub fn write(fleet: Fleet, scope: Scope, standard: Standard) -> Text {
+pub fn write(fleet: Fleet, cautions: [Text], scope: Scope, standard: Standard) -> Text {
   types = fleet.groups.map(group => outlook.of_type(group, standard))
   assets = types.flat_map(equipment => equipment.assets)
-  var sections: List<Text> = [
-    summary(fleet, types, assets, scope),
-    ranking_section(assets, standard),
-  ]
+  var sections: List<Text> = [summary(fleet, types, assets, scope)]
+  if not cautions.is_empty() { sections.push(bullets("Check first", cautions)) }
+  sections.push(ranking_section(assets, standard))
   if not assets.is_empty() { sections.push(assets_section(assets)) }
   if not types.is_empty() { sections.push(types_section(types)) }
   sections.append(types.map(curve_section))

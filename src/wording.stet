@@ -32,6 +32,10 @@ pub fn some_of(items: [Text]) -> Text {
   }
 }
 
+pub fn lines(numbers: [Int]) -> Text {
+  "{if numbers.size == 1 { "line" } else { "lines" }} {some_of(numbers.map(number => "{number}"))}"
+}
+
 // A column's title, and the side that its cells line up on.
 pub type Column = left(Text) | right(Text)
 

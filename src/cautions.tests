@@ -1,0 +1,33 @@
+fn cautions_for(asset: Str, requests: Str, records_from: Date? = none) -> List<Text> {
+  var register = records.read_assets("asset,type,in_service,records_from\n{asset}")
+  records.add_requests(edit register, "asset,date,fixed\n{requests}")
+  find(register, Scope {
+    as_of: Date { year: 2026, month: 12, day: 31 },
+    records_from,
+    merge_days: 3,
+  })
+}
+
+test "a log that starts late is questioned, unless its start is given" {
+  request = "B1,2026-01-01,"
+  expect cautions_for("B1,boiler,2006-01-01,", request) == [
+    "The 20.0 years before the first request, on 2026-01-01, count as quiet time. "
+      + "If the log doesn't cover them, give --records-from.",
+  ]
+  expect cautions_for("B1,boiler,2025-01-01,", request) == []
+  expect cautions_for("B1,boiler,2006-01-01,2006-01-01", request) == []
+  expect cautions_for("B1,boiler,2006-01-01,", request, Date.of(2006, 1, 1)) == []
+}
+
+test "a log that ends early is questioned" {
+  expect cautions_for("B1,boiler,2024-01-01,", "B1,2024-12-31,") == [
+    "The 2.0 years since the last request, on 2024-12-31, count as quiet time. "
+      + "If the log doesn't cover them, give --as-of.",
+  ]
+  expect cautions_for("B1,boiler,2024-01-01,", "") == []
+}
+
+test "a fix far in the future is questioned" {
+  expect cautions_for("B1,boiler,2026-01-01,", "B1,2026-01-01,2026-04-01\nB1,2026-06-01,9999-12-31")
+    == ["Requests during a fix of over 90 days count as one failure: line 3."]
+}
