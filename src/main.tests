@@ -131,3 +131,29 @@ test "a reader that goes away ends the tool with 141" with scenarios {
     expect process.wait_for_exit(1m) == 141
   })
 }
+
+test "the longest life that a calendar allows, with a failure every day at its end" with scenarios {
+  last = Date { year: 9999, month: 12, day: 31 }
+  days = Date { year: 9997, month: 1, day: 1 }.through(last)
+  requests = "asset,date\n" + days.map(day => "P1,{day}\n").join("")
+  with_files("asset,type,in_service\nP1,pump,0000-01-01\n", requests, () => {
+    text = squeezed_report("--as-of {last} --merge-days 0 --confidence 99")
+    expect text.contains("\nP1 pump 9999.8 1095 0 deteriorating <0.001 >100 ")
+  })
+}
+
+test "a changed byte gives a refusal or a report with real numbers" (
+  is_in_assets: Bool,
+  position: u16,
+  new_byte: u8,
+) with scenarios {
+  var assets = copy example_assets, requests = copy example_requests
+  edit file = if is_in_assets { assets } else { requests }
+  at = Int(position) % file.size
+  file[at] = new_byte
+  with_files(assets, requests, () => {
+    outcome = run_command(example_command)
+    expect outcome.exit_code <= 2 and outcome.stdout.is_empty() == (outcome.exit_code != 0)
+    expect not outcome.stdout.words().any(word => word.to_inf_or_nan() is not none)
+  })
+}
