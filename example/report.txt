@@ -2,29 +2,29 @@ Repair trends as of 2026-12-31
 
 In service:  7 assets, 2 deteriorating
 On record:   63 failures, from 95 requests
-Next year:   11.6 repair visits expected
+Next year:   10.5 repair visits expected
 
 Deteriorating assets
 Rank  Asset      Type      Last year  Next year   p-value
-   1  Boiler A   boiler            3        4.5    <0.001
-   2  West lift  elevator          2        4.4     0.011
+   1  Boiler A   boiler            3        4.0    <0.001
+   2  West lift  elevator          2        4.0     0.011
 Of the 5 tested, bad luck alone would put about 0.13 on this list.
 
 All assets in service
 Asset         Type       Age  Failures  Quiet days  Verdict        p-value  Shape  Next year   Rate
-Boiler A      boiler    10.2        11          42  deteriorating   <0.001   3.69        4.5   own
-Boiler B      boiler     9.3         6         753  no trend         0.844   1.31        0.9   own
+Boiler A      boiler    10.2        11          42  deteriorating   <0.001   3.35        4.0   own
+Boiler B      boiler     9.3         6         753  no trend         0.844   1.09        0.7   own
 Boiler C      boiler     2.2         1          16  -                    -      -        0.4   type
-East lift     elevator   7.8        14           6  no trend         0.628   0.59        1.0   own
-West lift     elevator   7.8        13         153  deteriorating    0.011   2.42        4.4   own
-Booster pump  pump       5.6         6        1450  improving       <0.001   0.25        0.3   own
+East lift     elevator   7.8        14           6  no trend         0.628   0.55        1.0   own
+West lift     elevator   7.8        13         153  deteriorating    0.011   2.24        4.0   own
+Booster pump  pump       5.6         6        1450  improving       <0.001   0.21        0.2   own
 Sump pump     pump       6.7         3         618  -                    -      -        0.2   type
 
 Equipment types
 Type      In service  Years on record  Failures  Shape  Next year
-boiler             3             30.7        27   2.40        5.8
-elevator           2             15.6        27   0.93        5.4
-pump               2             12.4         9   0.32        0.5
+boiler             3             30.7        27   2.31        5.2
+elevator           2             15.6        27   0.89        5.0
+pump               2             12.4         9   0.29        0.4
 
 Average cumulative repairs: boiler
 By age  Units  Failures  Average total

@@ -52,7 +52,7 @@ fn upside_down(file: [u8]) -> Text {
 
 test "each option changes the verdict as it should" with scenarios {
   with_files(one_pump, late_requests, () => {
-    expect squeezed_report().contains("\nP1 pump 3.0 5 30 deteriorating 0.002 9.28 8.3* own\n")
+    expect squeezed_report().contains("\nP1 pump 3.0 5 30 deteriorating 0.002 7.43 8.3* own\n")
     expect squeezed_report("--as-of 2028-12-31").contains("\nP1 pump 5.0 5 761 no trend ")
     for (options, row) in [
       ("--records-from 2026-05-01", "5 30 no trend"),

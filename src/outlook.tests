@@ -22,9 +22,9 @@ test "a new unit gets the type's rate at its own age, which a replaced unit help
   [new] = outlook.assets else panic("only the new unit is in service")
   expect new.unit.name == "new" and new.finding is none
 
-  // These come from a grid search of the likelihood.
-  expect (outlook.shape else 0.0).is_near(3.1253, 0.0001)
-  expect new.forecast.visits.is_near(0.08286, 0.0001)
+  // These come from a grid search of the likelihood, with the shape then scaled by 4/5.
+  expect (outlook.shape else 0.0).is_near(2.5002, 0.0001)
+  expect new.forecast.visits.is_near(0.15424, 0.0001)
 }
 
 test "an asset with enough failures gets its own rate, whatever its neighbors do" {

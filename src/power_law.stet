@@ -34,24 +34,23 @@ fn growth(histories: [History], oldest: F64, f: fn(F64) -> F64) -> F64 {
 }
 
 // The maximum-likelihood shape is the one that expects the mean log age that the failures have.
-// The expected mean rises with the shape, so bisection finds it.
-fn likeliest_shape(histories: [History]) -> F64 {
+// The expected mean rises with the shape, so bisection finds it. With n failures, that shape is too
+// large by n / (n - 1) on average, so this returns it with Crow's correction.
+fn fitted_shape(histories: [History]) -> F64 {
   oldest = oldest_age(histories)
   ages = histories.flat_map(history => history.failures)
+  bias = F64(ages.size) / F64(ages.size - 1)
 
   // Placing a failure at noon gives one on the service date a finite logarithm.
   observed = math.sum_of(ages, age => ((F64(age) + 0.5) / oldest).ln()) / F64(ages.size)
-  if expected_log_age(histories, oldest, min_shape) >= observed { return min_shape }
-  if expected_log_age(histories, oldest, max_shape) <= observed { return max_shape }
+  if expected_log_age(histories, oldest, min_shape * bias) >= observed { return min_shape }
+  if expected_log_age(histories, oldest, max_shape * bias) <= observed { return max_shape }
 
   var low = min_shape, high = max_shape
   while high - low > 1e-9 {
     middle = (low + high) / 2.0
-    if expected_log_age(histories, oldest, middle) < observed {
-      low = middle
-    } else {
-      high = middle
-    }
+    is_too_small = expected_log_age(histories, oldest, middle * bias) < observed
+    if is_too_small { low = middle } else { high = middle }
   }
 
   (low + high) / 2.0
@@ -80,9 +79,9 @@ fn with_shape(histories: [History], shape: F64) -> PowerLaw {
 
 // Fits one curve to all of these histories.
 pub fn fit(histories: [History]) -> PowerLaw {
-  require histories.any(history => not history.failures.is_empty())
+  require histories.sum(history => history.failures.size) >= 2
 
-  with_shape(histories, likeliest_shape(histories))
+  with_shape(histories, fitted_shape(histories))
 }
 
 // The average rate over all the time on record, for when there's too little to fit a shape to.

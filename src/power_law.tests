@@ -6,7 +6,7 @@ fn own_forecast(history: History) -> Forecast { fit([history]).forecast(history.
 
 test "a unit on record from new has the textbook's closed form" {
   history = record([900, 1900, 2500, 3000, 3300, 3500], 0, 3650)
-  shape = 6.0 / math.sum_of(history.failures, age => (3650.0 / (F64(age) + 0.5)).ln())
+  shape = 5.0 / math.sum_of(history.failures, age => (3650.0 / (F64(age) + 0.5)).ln())
   expect fit([history]).shape.is_near(shape, 1e-8)
   expect own_forecast(history).visits.is_near(6.0 * (F64(1.1).pow(shape) - 1.0), 1e-8)
   expect not own_forecast(history).is_restrained
@@ -43,7 +43,7 @@ test "a known curve is recovered from units whose records start and end at diffe
 }
 
 test "a late burst is projected with a rate that only doubles" {
-  burst = record([3600, 3610, 3620, 3630, 3640], 0, 3650)
+  burst = record([3620, 3625, 3630, 3635, 3640], 0, 3650)
   expect fit([burst]).shape == max_shape
   expect own_forecast(burst).is_restrained
   expect own_forecast(burst).visits.is_near(5.0 * (2.0 * 1.1 - 1.0), 1e-9)
@@ -57,16 +57,16 @@ test "a falling rate among old units isn't followed back to a new one" {
 
 type Days = Int where 0 <= it <= 1_200_000
 
-// A history with at least one failure, at any ages that a calendar allows.
-fn any_record(start: Days, first: Days, others: [Days], quiet: Days) -> History {
-  offsets = (copy others + [first]).sorted()
+// A history with at least two failures, at any ages that a calendar allows.
+fn any_record(start: Days, first: (Days, Days), others: [Days], quiet: Days) -> History {
+  offsets = (copy others + [first.0, first.1]).sorted()
   last = offsets[offsets.size - 1]
   record(offsets.map(offset => start + offset), start, start + last + 1 + quiet)
 }
 
 test "more quiet time never raises a unit's own forecast" (
   start: Days,
-  first: Days,
+  first: (Days, Days),
   others: List<Days>,
   quiet: Days,
   more_quiet: Days,
@@ -78,11 +78,12 @@ test "more quiet time never raises a unit's own forecast" (
 }
 
 test "a shared curve gives each of its units a real number" (
-  first: (Days, Days),
+  failed_from: Days,
+  failures: (Days, Days),
   others: List<(Days, Days)>,
 ) {
   var histories = others.map(((start, days)) => record([], start, start + days + 1))
-  histories.push(any_record(first.0, first.1, [], 0))
+  histories.push(any_record(failed_from, failures, [], 0))
   law = fit(histories)
   for history in histories {
     expect 0.0 <= law.forecast(history.end).visits < F64.infinity()
