@@ -34,6 +34,10 @@ pub fn Service.history(self, complaints: [Complaint], merge_days: Size) -> Histo
     complaints.any(complaint => complaint.reported == @began + age)
   }
 
+  // The failures are all the outages among this unit's complaints, and no other unit's.
+  claim result.failures.map(age => @began + age)
+    == outages.failure_days(complaints.filter(complaint => @owns(complaint.reported)), merge_days)
+
   // A replacement isn't blamed for the breakdown that led to it.
   claim if @takes_over {
     every age in result.failures { age > 0 }
