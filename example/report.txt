@@ -27,39 +27,39 @@ elevator           2             15.6        27   0.89        5.0
 pump               2             12.4         9   0.29        0.4
 
 Average cumulative repairs: boiler
-By age  Units  Failures  Average total
-   1.0      4         0           0.00
-   2.0      4         1           0.25  #
-   3.0      4         2           0.83  ####
-   4.0      3         1           1.17  #####
-   5.0      3         3           2.17  ########
-   6.0      3         2           2.83  ###########
-   7.0      3         4           4.17  ################
-   8.0      3         3           5.17  ###################
-   9.0      3         7           7.50  ############################
-  10.0      2         3          10.00  #####################################
-  10.2      1         1          11.00  ########################################
+At age  Units  Failures  Average total
+     0      4         0           0.00
+     1      4         1           0.25  #
+     2      4         2           0.83  ####
+     3      3         1           1.17  #####
+     4      3         3           2.17  ########
+     5      3         2           2.83  ###########
+     6      3         4           4.17  ################
+     7      3         3           5.17  ###################
+     8      3         7           7.50  ############################
+     9      2         3          10.00  #####################################
+    10      1         1          11.00  ########################################
 
 Average cumulative repairs: elevator
-By age  Units  Failures  Average total
-   1.0      2         5           2.50  ########
-   2.0      2         2           3.50  ###########
-   3.0      2         0           3.50  ###########
-   4.0      2         3           5.00  ###############
-   5.0      2         5           7.50  #######################
-   6.0      2         1           8.00  ########################
-   7.0      2         5          10.50  ################################
-   7.8      2         6          13.50  ########################################
+At age  Units  Failures  Average total
+     0      2         5           2.50  ########
+     1      2         2           3.50  ###########
+     2      2         0           3.50  ###########
+     3      2         3           5.00  ###############
+     4      2         5           7.50  #######################
+     5      2         1           8.00  ########################
+     6      2         5          10.50  ################################
+     7      2         6          13.50  ########################################
 
 Average cumulative repairs: pump
-By age  Units  Failures  Average total
-   1.0      2         5           2.50  #######################
-   2.0      2         2           3.50  ################################
-   3.0      2         0           3.50  ################################
-   4.0      2         1           4.00  ####################################
-   5.0      2         0           4.00  ####################################
-   6.0      2         1           4.50  ########################################
-   6.7      1         0           4.50  ########################################
+At age  Units  Failures  Average total
+     0      2         5           2.50  #######################
+     1      2         2           3.50  ################################
+     2      2         0           3.50  ################################
+     3      2         1           4.00  ####################################
+     4      2         0           4.00  ####################################
+     5      2         1           4.50  ########################################
+     6      1         0           4.50  ########################################
 
 Notes
 - Ages are in years. A shape above 1 is a failure rate that rises with age.

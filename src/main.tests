@@ -87,7 +87,7 @@ test "the notes say what was left out" with scenarios {
 test "a curve says which ages it has no records of" with scenarios {
   with_files(one_pump, late_requests, () => {
     text = squeezed_report("--as-of 2026-12-31 --records-from 2026-01-01")
-    expect text.contains("\n3.0 1 5 5.00 {"#".repeat(40)}\n")
+    expect text.contains("\n2 1 5 5.00 {"#".repeat(40)}\n")
     expect text.contains("\nThe total leaves out ages with no unit on record: 0.0 to 2.0.\n")
   })
 }

@@ -3,12 +3,12 @@
 // reached.
 import ./history { Age, History }
 
-// One year of age. The last one stops at the oldest age on record.
+// One year of age.
 pub data Point {
-  end: Int,
+  year: Int,      // The age in whole years.
   units: Int,     // How many were on record for some of the year.
   failures: Int,  // How many there were in the year.
-  total: F64,     // The average unit's failures up to `end`.
+  total: F64,     // The average unit's failures by the end of the year.
 }
 
 // The ages `start..end`, at which no unit was on record.
@@ -38,12 +38,12 @@ pub fn points(histories: [History]) -> List<Point> {
   var curve = List<Point>(), total = 0.0, year = 0
   while birthday(year) < oldest {
     start = birthday(year)
-    end = min(birthday(year + 1), oldest)
+    end = birthday(year + 1)
     in_year = ages[ages.partition_point(age => age < start)..ages.partition_point(age => age < end)]
     for age in in_year { total += 1.0 / F64(coverage.units(age, age + 1)) }
     units = coverage.units(start, end)
     if units > 0 {
-      curve.push(Point { end, units, failures: in_year.size, total })
+      curve.push(Point { year, units, failures: in_year.size, total })
     }
 
     year += 1

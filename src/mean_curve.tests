@@ -3,16 +3,16 @@ fn record(failures: List<Age>, start: Age, end: Age) -> History { History { star
 test "a failure is shared among just the units on record at its age" {
   histories = [record([100, 400, 800], 0, 1000), record([100], 0, 400), record([], 700, 900)]
   expect points(histories) == [
-    Point { end: 365, units: 2, failures: 2, total: 1.0 },
-    Point { end: 730, units: 3, failures: 1, total: 2.0 },
-    Point { end: 1000, units: 2, failures: 1, total: 2.5 },
+    Point { year: 0, units: 2, failures: 2, total: 1.0 },
+    Point { year: 1, units: 3, failures: 1, total: 2.0 },
+    Point { year: 2, units: 2, failures: 1, total: 2.5 },
   ]
   expect gaps(histories) == []
 }
 
 test "ages with no unit on record are gaps, and not years without failures" {
   histories = [record([7400], 7305, 7500), record([], 50, 100)]
-  expect points(histories).map(point => point.end) == [365, 7500]
+  expect points(histories).map(point => point.year) == [0, 20]
   expect gaps(histories) == [Gap { start: 0, end: 50 }, Gap { start: 100, end: 7305 }]
 }
 
@@ -29,17 +29,16 @@ test "matches a count made day by day" (units: List<(Fifths, Fifths, List<Fifths
   found_gaps = gaps(histories)
   oldest: Int = histories.map(history => history.end).max() else 0
 
-  var total = 0.0
+  var total = 0.0, totals = Map<Int, F64>()
   for age in 0..oldest {
     on_record = histories.count(history => history.start <= age < history.end)
     failures = histories.sum(history => history.failures.count(failure => failure == age))
     if failures > 0 { total += F64(failures) / F64(on_record) }
     expect found_gaps.any(gap => gap.start <= age < gap.end) == (on_record == 0)
-    if curve.first_where(point => point.end == age + 1) is some(point) {
-      expect point.total.is_near(total, 1e-9)
-    }
+    if on_record > 0 { totals[(4 * age + 3) / 1461] = total }
   }
 
-  expect (curve.last()?.end else 0) == oldest
+  expect curve.map(point => point.year) == totals.keys()
+  expect curve.all(point => point.total.is_near(totals[point.year], 1e-9))
   expect curve.sum(point => point.failures) == histories.sum(history => history.failures.size)
 }

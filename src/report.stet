@@ -130,7 +130,7 @@ fn curve_section(equipment: TypeOutlook) -> Text {
   points = mean_curve.points(equipment.histories)
   top = points.last()?.total else panic("a type has a unit on record")
   columns: List<Column> = [
-    :right("By age"),
+    :right("At age"),
     :right("Units"),
     :right("Failures"),
     :right("Average total"),
@@ -138,7 +138,7 @@ fn curve_section(equipment: TypeOutlook) -> Text {
   var rows = List<List<Text>>()
   for point in points {
     var row: List<Text> = [
-      wording.years(point.end),
+      "{point.year}",
       "{point.units}",
       "{point.failures}",
       point.total.to_fixed(2),

@@ -4,7 +4,7 @@ import unicode
 import ./power_law
 
 // Ages are shown in average years, so that leap days don't shift an old unit's birthdays.
-pub const average_year_days = 365.25
+const average_year_days = 365.25
 
 pub fn years(days: Int) -> Text { (F64(days) / average_year_days).to_fixed(1) }
 

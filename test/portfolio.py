@@ -118,5 +118,5 @@ for kind, _, _, _, shape, visits in table(report, "Equipment types"):
     assert abs(float(shape) / TYPES[kind][0] - 1) < 0.05
     assert abs(float(visits) / expected_visits[kind] - 1) < 0.03
     curve = table(report, f"Average cumulative repairs: {kind}")
-    ten_years = next(row for row in curve if row[0] == "10.0")
+    ten_years = next(row for row in curve if row[0] == "9")
     assert abs(float(ten_years[3]) / TYPES[kind][1] - 1) < 0.05
