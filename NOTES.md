@@ -8,14 +8,31 @@
 - **How few is "too few failures"?** Fewer than 5 (`--min-failures`) since the asset's latest service date.
 - **Is a visit a failure?** One failure is counted as one visit. Call-backs during an outage aren't projected.
 - **What ranks the deteriorating assets?** Expected visits next year, most first.
-- **How far should a steep fit be trusted?** Five failures in the last two months of ten years fit a power law that expects hundreds of thousands of visits. The report shows the fitted shape, but projects with a gentler one, and marks the number.
+- **How far should a steep fit be trusted?** Five failures in the last two months of ten years fit a power law that expects hundreds of thousands of visits. The report shows the fitted shape, but projects with one at which the rate at most doubles in the year after the oldest age on record, and marks the number with a *.
 
 ## Rules that must always hold
 
 1. Several requests about one outage count as one failure, and separate outages are never counted as one.
 2. A replacement starts at age zero, and is never blamed for the old unit's failures.
-3. Quiet time since the last repair always counts as evidence. More of it never makes an asset look worse.
+3. Quiet time since the last repair always counts as evidence. More of it never gets an asset called deteriorating, or raises a forecast from its own rate.
 4. An asset with too few failures gets its type's rate and no trend verdict.
 5. The ranking has every deteriorating asset and no other, and bad luck seldom puts an asset there.
 6. No request vanishes. Each one is counted, or the report says why it was left out.
 7. A type's average at any age is taken over just the units that were on record at that age.
+
+## Other rules
+
+- Names and types match whatever their case or the spaces around them. Headings do too, and may have a space for an underscore.
+- A request for an asset that isn't listed is refused, since it may be a typo. So are two units of one asset that overlap, and a fix or a retirement that comes before its start.
+- A request after the report's date, before the records start or while no unit was in service is left out, and the notes give its line. It doesn't prolong an outage.
+- If both the column and the option say when the records start, the later date applies. The column applies to all of an asset's rows.
+- A replacement ends any outage, and may be of another type. Its day is on record for both units.
+- Days during an outage count as time on record, and quiet days count from the first day of the last outage.
+- A forecast supposes that the unit stays in service all year. Retirements and replacements after the report's date are ignored.
+- An asset with enough failures is projected from its own fit, whatever its verdict. The verdict and the fit weigh failures differently, so one very early failure can give a deteriorating asset a shape below 1.
+- A type with fewer failures than `--min-failures` has no shape, and its rate is its failures over its time on record, which may be zero.
+- Shapes are sought from 0.1 to 100, and one beyond that is shown as <0.1 or >100.
+- A falling rate isn't followed to ages below the youngest failure. A younger unit gets the rate from that age, marked with a *.
+- A tie in the ranking goes to the smaller p-value, and then by type and name.
+- A curve has a row for each year of age with a unit on record, and names the ages that it has to leave out.
+- "Check first" questions more than a year without any request at the end of the log, the same at its start if no start was given, and a fix that took over 90 days. It changes no number.
