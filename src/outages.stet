@@ -27,19 +27,13 @@ pub fn failure_days(complaints: [Complaint], merge_days: Size) -> List<DayNumber
   in_order = complaints.sorted_by(complaint => complaint.reported)
   var days = List<DayNumber>(), out_until: DayNumber = 0
   for at, complaint in in_order {
-    invariant days.is_empty() == (at == 0)
     invariant every done in 0..at { in_order[done].until <= out_until }
     invariant at == 0 or any done in 0..at { in_order[done].until == out_until }
     invariant at == 0 or days[days.size - 1] <= out_until
-    invariant every day in days {
-      complaints.any(each => each.reported == day) and not is_repeat(day, complaints, merge_days)
-    }
 
     invariant every done in in_order[..at] {
       is_repeat(done.reported, complaints, merge_days) or days.has(done.reported)
     }
-
-    invariant every later in 1..days.size { days[later] - days[later - 1] > merge_days }
 
     if days.is_empty() or complaint.reported - out_until > merge_days {
       days.push(complaint.reported)

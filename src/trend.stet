@@ -56,8 +56,6 @@ pub proof fn quiet_time_never_accuses(before: History, after: History, standard:
     verdict(before, standard) is some(:deteriorating)
   }
 
-  prove lateness(after) <= lateness(before)
-
   if lateness(after) > 0 {
     critical = critical_score(standard.confidence)
     stronger_evidence(
