@@ -65,7 +65,7 @@ pub fn of_type(group: Group, standard: Standard) -> TypeOutlook {
 
 // The deteriorating assets, with the most expected visits first, and then the strongest evidence.
 pub fn ranking(assets: [AssetOutlook]) -> List<AssetOutlook> {
-  claim is_permutation(result, assets.filter(asset => asset.is_deteriorating()))
+  claim is_permutation(result, assets.filter(asset => asset.finding?.verdict == :deteriorating))
 
   // Nobody is told to replace an asset for which there was too little evidence.
   claim every asset in result { asset.finding is not none }
