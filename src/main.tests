@@ -157,3 +157,202 @@ test "a changed byte gives a refusal or a report with real numbers" (
     expect not outcome.stdout.words().any(word => word.to_inf_or_nan() is not none)
   })
 }
+
+// Checks the whole report at the end of 2026. Each item of `requests` is a name and then its dates.
+fn expect_report(units: Str, requests: [Str], records_from: Str, expected: Str) {
+  var log = "asset,date\n"
+  for item in requests {
+    words = item.words().list()
+    for date in words[1..] { log.add("{words[0]},{date}\n") }
+  }
+
+  with_files("asset,type,in_service\n{units}\n", log, () => {
+    expect run_command("a.csv r.csv --as-of 2026-12-31 --records-from {records_from}")
+      == CommandResult { stdout: expected }
+  })
+}
+
+test "a teething fault doesn't hide that a deteriorating asset fails often now" with scenarios {
+  units = "B1,boiler,2016-01-01"
+  requests = [
+    "B1 2016-01-01 2026-01-01 2026-03-01 2026-05-01 2026-07-01 2026-09-01 2026-11-01 2026-12-01",
+  ]
+  expected = """
+    Repair trends as of 2026-12-31
+
+    In service:  1 asset, 1 deteriorating
+    On record:   8 failures, from 8 requests
+    Next year:   3.5 repair visits expected
+
+    Deteriorating assets
+    Rank  Asset  Type    Last year  Next year   p-value
+       1  B1     boiler          7        3.5     0.001
+    Of the 1 tested, bad luck alone would put about 0.03 on this list.
+
+    All assets in service
+    Asset  Type     Age  Failures  Quiet days  Verdict        p-value  Shape  Next year   Rate
+    B1     boiler  11.0         8          30  deteriorating    0.001   0.75        3.5   own
+
+    Equipment types
+    Type    In service  Years on record  Failures  Shape  Next year
+    boiler           1             11.0         8   0.75        3.5
+
+    Average cumulative repairs: boiler
+    At age  Units  Failures  Average total
+         0      1         1           1.00  #####
+         1      1         0           1.00  #####
+         2      1         0           1.00  #####
+         3      1         0           1.00  #####
+         4      1         0           1.00  #####
+         5      1         0           1.00  #####
+         6      1         0           1.00  #####
+         7      1         0           1.00  #####
+         8      1         0           1.00  #####
+         9      1         0           1.00  #####
+        10      1         7           8.00  ########################################
+        11      1         0           8.00  ########################################
+
+    Notes
+    - Ages are in years. A shape above 1 is a failure rate that rises with age.
+
+    """
+  expect_report(units, requests, records_from: "2016-01-01", expected: expected)
+}
+
+test "the ranking and the totals use a recent average that's above the fit" with scenarios {
+  units = "B1,boiler,2016-01-01\nB2,boiler,2016-01-01"
+  requests = [
+    "B1 2016-01-01 2026-01-01 2026-03-01 2026-05-01 2026-07-01 2026-09-01 2026-11-01 2026-12-01",
+    "B2 2020-06-01 2022-09-01 2024-02-01 2025-03-01 2025-12-01 2026-08-01",
+  ]
+  expected = """
+    Repair trends as of 2026-12-31
+
+    In service:  2 assets, 2 deteriorating
+    On record:   14 failures, from 14 requests
+    Next year:   5.0 repair visits expected
+
+    Deteriorating assets
+    Rank  Asset  Type    Last year  Next year   p-value
+       1  B1     boiler          7        3.5     0.001
+       2  B2     boiler          1        1.5     0.042
+    Of the 2 tested, bad luck alone would put about 0.05 on this list.
+
+    All assets in service
+    Asset  Type     Age  Failures  Quiet days  Verdict        p-value  Shape  Next year   Rate
+    B1     boiler  11.0         8          30  deteriorating    0.001   0.75        3.5   own
+    B2     boiler  11.0         6         152  deteriorating    0.042   2.44        1.5   own
+
+    Equipment types
+    Type    In service  Years on record  Failures  Shape  Next year
+    boiler           2             22.0        14   1.14        5.0
+
+    Average cumulative repairs: boiler
+    At age  Units  Failures  Average total
+         0      2         1           0.50  ###
+         1      2         0           0.50  ###
+         2      2         0           0.50  ###
+         3      2         0           0.50  ###
+         4      2         1           1.00  ######
+         5      2         0           1.00  ######
+         6      2         1           1.50  #########
+         7      2         0           1.50  #########
+         8      2         1           2.00  ############
+         9      2         2           3.00  ##################
+        10      2         8           7.00  ########################################
+        11      2         0           7.00  ########################################
+
+    Notes
+    - Ages are in years. A shape above 1 is a failure rate that rises with age.
+
+    """
+  expect_report(units, requests, records_from: "2016-01-01", expected: expected)
+}
+
+test "the recent average covers 730 days, counting the report's date" with scenarios {
+  units = "B1,boiler,2016-01-01\nB2,boiler,2016-01-01"
+  requests = [
+    "B1 2016-01-01 2024-06-01 2024-12-31 2025-06-01 2025-11-01 2026-03-01 2026-07-01 2026-11-01",
+    "B2 2016-01-01 2024-06-01 2025-01-01 2025-06-01 2025-11-01 2026-03-01 2026-07-01 2026-11-01",
+  ]
+  expected = """
+    Repair trends as of 2026-12-31
+
+    In service:  2 assets, 2 deteriorating
+    On record:   16 failures, from 16 requests
+    Next year:   5.5 repair visits expected
+
+    Deteriorating assets
+    Rank  Asset  Type    Last year  Next year   p-value
+       1  B2     boiler          3        3.0     0.007
+       2  B1     boiler          3        2.5     0.007
+    Of the 2 tested, bad luck alone would put about 0.05 on this list.
+
+    All assets in service
+    Asset  Type     Age  Failures  Quiet days  Verdict        p-value  Shape  Next year   Rate
+    B1     boiler  11.0         8          60  deteriorating    0.007   0.71        2.5   own
+    B2     boiler  11.0         8          60  deteriorating    0.007   0.71        3.0   own
+
+    Equipment types
+    Type    In service  Years on record  Failures  Shape  Next year
+    boiler           2             22.0        16   0.76        5.5
+
+    Average cumulative repairs: boiler
+    At age  Units  Failures  Average total
+         0      2         2           1.00  #####
+         1      2         0           1.00  #####
+         2      2         0           1.00  #####
+         3      2         0           1.00  #####
+         4      2         0           1.00  #####
+         5      2         0           1.00  #####
+         6      2         0           1.00  #####
+         7      2         0           1.00  #####
+         8      2         2           2.00  ##########
+         9      2         6           5.00  #########################
+        10      2         6           8.00  ########################################
+        11      2         0           8.00  ########################################
+
+    Notes
+    - Ages are in years. A shape above 1 is a failure rate that rises with age.
+
+    """
+  expect_report(units, requests, records_from: "2016-01-01", expected: expected)
+}
+
+test "a held-back fit that's shown has a *" with scenarios {
+  units = "P1,pump,2024-01-01"
+  requests = ["P1 2026-06-01 2026-08-01 2026-10-01 2026-11-01 2026-12-01"]
+  expected = """
+    Repair trends as of 2026-12-31
+
+    In service:  1 asset, 1 deteriorating
+    On record:   5 failures, from 5 requests
+    Next year:   8.3 repair visits expected
+
+    Deteriorating assets
+    Rank  Asset  Type  Last year  Next year   p-value
+       1  P1     pump          5        8.3*    0.002
+    Of the 1 tested, bad luck alone would put about 0.03 on this list.
+
+    All assets in service
+    Asset  Type  Age  Failures  Quiet days  Verdict        p-value  Shape  Next year   Rate
+    P1     pump  3.0         5          30  deteriorating    0.002   7.43        8.3*  own
+
+    Equipment types
+    Type  In service  Years on record  Failures  Shape  Next year
+    pump           1              3.0         5   7.43        8.3
+
+    Average cumulative repairs: pump
+    At age  Units  Failures  Average total
+         0      1         0           0.00
+         1      1         0           0.00
+         2      1         5           5.00  ########################################
+         3      1         0           5.00  ########################################
+
+    Notes
+    - Ages are in years. A shape above 1 is a failure rate that rises with age.
+    - A * marks a fit that's too steep to follow for a year, so its projection is held back.
+
+    """
+  expect_report(units, requests, records_from: "2024-01-01", expected: expected)
+}

@@ -50,3 +50,10 @@ test "the ranking goes by expected visits, and leaves out a busier asset that's 
   ])
   expect ranking(outlook.assets).map(asset => asset.unit.name) == ["worse", "worn"]
 }
+
+test "an improving asset whose fit rises is projected at its average" {
+  // One bad spell, just before the middle of ten years, and then nothing.
+  asset = pumps([pump("mended", List.filled_by(50, at => 1350 + at * 5), 3650)]).assets[0]
+  expect asset.finding is some(finding) and finding.verdict == :improving and finding.shape > 1.0
+  expect asset.forecast == Forecast { visits: 5.0, is_restrained: false }
+}
