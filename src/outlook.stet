@@ -9,7 +9,27 @@ import ./trend { Standard, Verdict }
 // What an asset's own failures show, if it has enough of them.
 pub data Finding { verdict: Verdict, p_value: F64, shape: F64 }
 
-pub data AssetOutlook { unit: Unit, history: History, finding: Finding?, forecast: Forecast }
+pub type AssetOutlook {
+  pub readonly unit: Unit,
+  pub readonly history: History,
+  pub readonly finding: Finding?,
+  pub readonly forecast: Forecast,
+}
+  claim if @finding is some(finding) { agrees_with(finding.verdict, @history, @forecast.visits) }
+
+// Whether next year's visits tell the same story as the verdict.
+spec fn agrees_with(verdict: Verdict, history: History, visits: F64) -> Bool {
+  days = history.end - history.start
+  average = per_year(history.failures.size, days)
+  recent = per_year(history.failures.count(age => history.end - age <= 730), min(days, 730))
+  match verdict {
+    :deteriorating => visits >= average and visits >= recent
+    :no_trend => true
+    :improving => visits <= average
+  }
+}
+
+spec fn per_year(failures: Int, days: Int) -> F64 { F64(failures * 365) / F64(days) }
 
 pub data TypeOutlook {
   kind: Text,
