@@ -11,6 +11,11 @@ pub data History { start: Age, end: Age, failures: List<Age> }
 
 pub fn History.days(self) -> Age { @end - @start }
 
+// The failures in this many days, up to and including the last one on record.
+pub fn History.failures_in_last(self, days: Age) -> Int {
+  @failures.count(age => age >= @end - days)
+}
+
 // One unit's time on record, which is from `first` through `last`.
 pub data Service {
   began: DayNumber,

@@ -1,10 +1,13 @@
 // Decides which rate each asset gets, and ranks the assets that are deteriorating.
 import math
 import ./fleet { Group }
-import ./history { History }
+import ./history { Age, History }
 import ./power_law { Forecast, PowerLaw }
 import ./records { Unit }
 import ./trend { Standard, Verdict }
+
+// The most days that an asset's recent average covers.
+const recent_days = 730
 
 // What an asset's own failures show, if it has enough of them.
 pub data Finding { verdict: Verdict, p_value: F64, shape: F64 }
@@ -48,6 +51,26 @@ pub fn expected_visits(assets: [AssetOutlook]) -> F64 {
   math.sum_of(assets, asset => asset.forecast.visits)
 }
 
+// The forecast that these failures in this many days would give, if they went on at that rate.
+fn at_rate(failures: Int, days: Age) -> Forecast {
+  Forecast { visits: F64(failures * power_law.year_days) / F64(days), is_restrained: false }
+}
+
+// The verdict and the fit weigh failures differently, so they can disagree. The fit is only
+// followed where it points the same way as the verdict.
+fn own_forecast(history: History, verdict: Verdict, fitted: Forecast) -> Forecast {
+  average = at_rate(history.failures.size, history.days())
+  match verdict {
+    :deteriorating => {
+      recent = at_rate(history.failures_in_last(recent_days), min(history.days(), recent_days))
+      least = if recent.visits > average.visits { recent } else { average }
+      if fitted.visits >= least.visits { fitted } else { least }
+    }
+    :no_trend => fitted
+    :improving => if fitted.visits <= average.visits { fitted } else { average }
+  }
+}
+
 fn of_asset(unit: Unit, history: History, type_rate: PowerLaw, standard: Standard) -> AssetOutlook {
   claim result.history == history
   claim if history.failures.size < standard.min_failures {
@@ -65,7 +88,8 @@ fn of_asset(unit: Unit, history: History, type_rate: PowerLaw, standard: Standar
 
   own_rate = power_law.fit([history])
   finding = Finding { verdict, p_value: trend.p_value(history), shape: own_rate.shape }
-  AssetOutlook { unit, history, finding, forecast: own_rate.forecast(history.end) }
+  forecast = own_forecast(history, verdict, own_rate.forecast(history.end))
+  AssetOutlook { unit, history, finding, forecast }
 }
 
 pub fn of_type(group: Group, standard: Standard) -> TypeOutlook {

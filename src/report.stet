@@ -51,7 +51,7 @@ fn ranking_section(assets: [AssetOutlook], standard: Standard) -> Text {
   var rows = List<List<Text>>()
   for at, asset in ranked {
     finding = asset.finding else panic("only tested assets are ranked")
-    recent = asset.history.failures.count(age => age >= asset.history.end - power_law.year_days)
+    recent = asset.history.failures_in_last(power_law.year_days)
     rows.push([
       "{at + 1}",
       asset.unit.name,

@@ -59,7 +59,14 @@ def textbook_row(request_ages, days):
     verdict = "deteriorating" if score > 1.96 else "improving" if score < -1.96 else "no trend"
     shape = (n - 1) / sum(math.log(days / t) for t in times)
     growth = 1 + YEAR / days
-    visits = n * (min(growth**shape, 2 * growth) - 1)
+    fitted = n * (min(growth**shape, 2 * growth) - 1)
+    average = n * YEAR / days
+    recent = sum(t > days - 2 * YEAR for t in times) * YEAR / min(days, 2 * YEAR)
+    visits = {
+        "deteriorating": max(fitted, average, recent),
+        "no trend": fitted,
+        "improving": min(fitted, average),
+    }[verdict]
     return n, verdict, math.erfc(abs(score) / math.sqrt(2)), shape, visits
 
 
