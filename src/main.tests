@@ -356,3 +356,125 @@ test "a held-back fit that's shown has a *" with scenarios {
     """
   expect_report(units, requests, records_from: "2024-01-01", expected: expected)
 }
+
+test "an old asset with no trend is projected at its average, with no *" with scenarios {
+  units = "B1,boiler,2006-01-01"
+  requests = ["B1 2024-05-10 2025-06-20 2025-12-05 2026-03-14 2026-08-02 2026-11-21"]
+  expected = """
+    Repair trends as of 2026-12-31
+
+    In service:  1 asset, 0 deteriorating
+    On record:   6 failures, from 6 requests
+    Next year:   2.0 repair visits expected
+
+    Deteriorating assets
+    None.
+
+    All assets in service
+    Asset  Type     Age  Failures  Quiet days  Verdict   p-value  Shape  Next year   Rate
+    B1     boiler  21.0         6          40  no trend    0.252  10.05        2.0   own
+
+    Equipment types
+    Type    In service  Years on record  Failures  Shape  Next year
+    boiler           1              3.0         6  10.05        2.0
+
+    Average cumulative repairs: boiler
+    At age  Units  Failures  Average total
+        18      1         1           1.00  #######
+        19      1         2           3.00  ####################
+        20      1         3           6.00  ########################################
+    The total leaves out ages with no unit on record: 0.0 to 18.0.
+
+    Notes
+    - Ages are in years. A shape above 1 is a failure rate that rises with age.
+    - An asset with no trend is projected at its own average rate.
+
+    """
+  expect_report(units, requests, records_from: "2024-01-01", expected: expected)
+}
+
+test "no trend, too few failures and improving each have their own rule" with scenarios {
+  units = "E1,elevator,2001-01-01\nE2,elevator,2001-01-01\nP1,pump,2025-01-01"
+  requests = [
+    "E1 2025-04-01 2026-01-10 2026-06-15 2026-09-20 2026-12-10",
+    "E2 2025-02-01 2025-08-01",
+    "P1 2025-01-10 2025-02-01 2025-03-01 2025-04-15 2025-08-01",
+  ]
+  expected = """
+    Repair trends as of 2026-12-31
+
+    In service:  3 assets, 0 deteriorating
+    On record:   12 failures, from 12 requests
+    Next year:   4.9 repair visits expected
+
+    Deteriorating assets
+    None.
+
+    All assets in service
+    Asset  Type       Age  Failures  Quiet days  Verdict    p-value  Shape  Next year   Rate
+    E1     elevator  26.0         5          21  no trend     0.282  18.27        2.5   own
+    E2     elevator  26.0         2         517  -                -      -        1.8   type
+    P1     pump       2.0         5         517  improving    0.003   0.30        0.7   own
+
+    Equipment types
+    Type      In service  Years on record  Failures  Shape  Next year
+    elevator           2              4.0         7   1.22        4.3
+    pump               1              2.0         5   0.30        0.7
+
+    Average cumulative repairs: elevator
+    At age  Units  Failures  Average total
+        24      2         3           1.50  ##################
+        25      2         4           3.50  ########################################
+    The total leaves out ages with no unit on record: 0.0 to 24.0.
+
+    Average cumulative repairs: pump
+    At age  Units  Failures  Average total
+         0      1         5           5.00  ########################################
+         1      1         0           5.00  ########################################
+
+    Notes
+    - Ages are in years. A shape above 1 is a failure rate that rises with age.
+    - An asset with fewer than 5 failures gets its type's rate and no verdict.
+    - An asset with no trend is projected at its own average rate.
+
+    """
+  expect_report(units, requests, records_from: "2025-01-01", expected: expected)
+}
+
+test "a replacement's average leaves out the old unit" with scenarios {
+  units = "P1,pump,2022-01-01\nP1,pump,2025-07-01"
+  requests = [
+    "P1 2023-02-01 2024-11-01 2025-03-01 2025-07-01 2025-12-01 2025-12-03 2026-03-15 2026-06-01 2026-09-10 2026-12-01",
+  ]
+  expected = """
+    Repair trends as of 2026-12-31
+
+    In service:  1 asset, 0 deteriorating
+    On record:   9 failures, from 10 requests
+    Next year:   3.3 repair visits expected
+
+    Deteriorating assets
+    None.
+
+    All assets in service
+    Asset  Type  Age  Failures  Quiet days  Verdict   p-value  Shape  Next year   Rate
+    P1     pump  1.5         5          30  no trend    0.353   1.42        3.3   own
+
+    Equipment types
+    Type  In service  Years on record  Failures  Shape  Next year
+    pump           1              5.0         9   1.20        3.3
+
+    Average cumulative repairs: pump
+    At age  Units  Failures  Average total
+         0      2         3           1.50  ##########
+         1      2         3           3.00  ####################
+         2      1         1           4.00  ###########################
+         3      1         2           6.00  ########################################
+
+    Notes
+    - Ages are in years. A shape above 1 is a failure rate that rises with age.
+    - An asset with no trend is projected at its own average rate.
+
+    """
+  expect_report(units, requests, records_from: "2022-01-01", expected: expected)
+}

@@ -1,3 +1,4 @@
+import random
 import time { Date }
 import ./fleet { Member }
 import ./history { Age }
@@ -56,4 +57,22 @@ test "an improving asset whose fit rises is projected at its average" {
   asset = pumps([pump("mended", List.filled_by(50, at => 1350 + at * 5), 3650)]).assets[0]
   expect asset.finding is some(finding) and finding.verdict == :improving and finding.shape > 1.0
   expect asset.forecast == Forecast { visits: 5.0, is_restrained: false }
+}
+
+test "steady assets of mixed ages in a three-year log add up to about the truth" {
+  var rng = random.new(1), members = List<Member>()
+  for _ in 0..2000 {
+    start = rng.below(22 * 365)
+    end = start + 3 * 365
+    var failures = List<Age>()
+    for age in start..end {
+      if rng.below(365) < 2 { failures.push(age) }
+    }
+
+    members.push(Member { ..pump("steady", [], end), history: History { start, end, failures } })
+  }
+
+  // Each fails twice a year. Giving the lucky ones their type's rate adds 13%, which is the chance
+  // of having exactly four failures. The few that bad luck gets called deteriorating add some more.
+  expect 1.10 < expected_visits(pumps(members).assets) / 4000.0 < 1.20
 }
