@@ -27,7 +27,7 @@ spec fn agrees_with(verdict: Verdict, history: History, visits: F64) -> Bool {
   recent = per_year(history.failures.count(age => history.end - age <= 730), min(days, 730))
   match verdict {
     :deteriorating => visits >= average and visits >= recent
-    :no_trend => true
+    :no_trend => visits == average
     :improving => visits <= average
   }
 }
