@@ -19,7 +19,7 @@
 5. The ranking has every deteriorating asset and no other, and bad luck seldom puts an asset there.
 6. No request vanishes. Each one is counted, or the report says why it was left out.
 7. A type's average at any age is taken over just the units that were on record at that age.
-8. A deteriorating asset is never projected below its average, nor an improving one above it.
+8. An asset with no trend is projected at its average, a deteriorating one never below that, and an improving one never above it.
 
 ## Other rules
 
@@ -30,7 +30,7 @@
 - A replacement ends any outage, and may be of another type. Its day is on record for both units.
 - Days during an outage count as time on record, and quiet days count from the first day of the last outage.
 - A forecast supposes that the unit stays in service all year. Retirements and replacements after the report's date are ignored.
-- A deteriorating asset is projected at the largest of its own fit, its average and its recent average, and an improving one at the smaller of its fit and its average. One with no trend is projected from its fit.
+- A deteriorating asset is projected at the largest of its own fit, its average and its recent average, and an improving one at the smaller of its fit and its average.
 - The verdict and the fit weigh failures differently, so one very early failure can give a deteriorating asset a shape below 1.
 - A type with fewer failures than `--min-failures` has no shape, and its rate is its failures over its time on record, which may be zero.
 - Shapes are sought from 0.1 to 100, and one beyond that is shown as <0.1 or >100.

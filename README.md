@@ -12,7 +12,7 @@ The report begins like this, and [example/report.txt](example/report.txt) has al
 
     In service:  7 assets, 2 deteriorating
     On record:   63 failures, from 95 requests
-    Next year:   10.5 repair visits expected
+    Next year:   11.3 repair visits expected
 
     Deteriorating assets
     Rank  Asset      Type      Last year  Next year   p-value

@@ -2,7 +2,7 @@ Repair trends as of 2026-12-31
 
 In service:  7 assets, 2 deteriorating
 On record:   63 failures, from 95 requests
-Next year:   10.5 repair visits expected
+Next year:   11.3 repair visits expected
 
 Deteriorating assets
 Rank  Asset      Type      Last year  Next year   p-value
@@ -13,17 +13,17 @@ Of the 5 tested, bad luck alone would put about 0.13 on this list.
 All assets in service
 Asset         Type       Age  Failures  Quiet days  Verdict        p-value  Shape  Next year   Rate
 Boiler A      boiler    10.2        11          42  deteriorating   <0.001   3.35        4.0   own
-Boiler B      boiler     9.3         6         753  no trend         0.844   1.09        0.7   own
+Boiler B      boiler     9.3         6         753  no trend         0.844   1.09        0.6   own
 Boiler C      boiler     2.2         1          16  -                    -      -        0.4   type
-East lift     elevator   7.8        14           6  no trend         0.628   0.55        1.0   own
+East lift     elevator   7.8        14           6  no trend         0.628   0.55        1.8   own
 West lift     elevator   7.8        13         153  deteriorating    0.011   2.24        4.0   own
 Booster pump  pump       5.6         6        1450  improving       <0.001   0.21        0.2   own
 Sump pump     pump       6.7         3         618  -                    -      -        0.2   type
 
 Equipment types
 Type      In service  Years on record  Failures  Shape  Next year
-boiler             3             30.7        27   2.31        5.2
-elevator           2             15.6        27   0.89        5.0
+boiler             3             30.7        27   2.31        5.1
+elevator           2             15.6        27   0.89        5.8
 pump               2             12.4         9   0.29        0.4
 
 Average cumulative repairs: boiler
@@ -64,3 +64,4 @@ At age  Units  Failures  Average total
 Notes
 - Ages are in years. A shape above 1 is a failure rate that rises with age.
 - An asset with fewer than 5 failures gets its type's rate and no verdict.
+- An asset with no trend is projected at its own average rate.

@@ -66,7 +66,7 @@ fn own_forecast(history: History, verdict: Verdict, fitted: Forecast) -> Forecas
       least = if recent.visits > average.visits { recent } else { average }
       if fitted.visits >= least.visits { fitted } else { least }
     }
-    :no_trend => fitted
+    :no_trend => average
     :improving => if fitted.visits <= average.visits { fitted } else { average }
   }
 }

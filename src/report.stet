@@ -176,6 +176,10 @@ fn notes_section(
     notes.push("An asset with fewer than {fewest} failures gets its type's rate and no verdict.")
   }
 
+  if assets.any(asset => asset.finding?.verdict == :no_trend) {
+    notes.push("An asset with no trend is projected at its own average rate.")
+  }
+
   if assets.any(asset => asset.forecast.is_restrained) {
     notes.push(
       "A * marks a fit that's too steep to follow for a year, so its projection is held back."

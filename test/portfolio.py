@@ -49,12 +49,15 @@ def draw_request_ages(rng, kind, days):
 
 
 def textbook_row(request_ages, days):
-    """The failures, verdict, p-value, shape and visits that the report should show."""
+    """The failures, verdict, p-value, shape and visits that the report should show.
+
+    The last item is how far the verdict moves the visits from those of the asset's own fit.
+    """
     asked = set(request_ages)
     times = [a + 0.5 for a in asked if asked.isdisjoint(range(a - MERGE_DAYS, a))]
     n = len(times)
     if n < 5:
-        return n, "-", None, None, None
+        return n, "-", None, None, None, 0
     score = (sum(times) / n - days / 2) / (days / math.sqrt(12 * n))
     verdict = "deteriorating" if score > 1.96 else "improving" if score < -1.96 else "no trend"
     shape = (n - 1) / sum(math.log(days / t) for t in times)
@@ -64,10 +67,10 @@ def textbook_row(request_ages, days):
     recent = sum(t > days - 2 * YEAR for t in times) * YEAR / min(days, 2 * YEAR)
     visits = {
         "deteriorating": max(fitted, average, recent),
-        "no trend": fitted,
+        "no trend": average,
         "improving": min(fitted, average),
     }[verdict]
-    return n, verdict, math.erfc(abs(score) / math.sqrt(2)), shape, visits
+    return n, verdict, math.erfc(abs(score) / math.sqrt(2)), shape, visits, visits - fitted
 
 
 def table(report, heading):
@@ -96,7 +99,7 @@ with open("assets.csv", "w") as assets, open("requests.csv", "w") as requests:
             assets.write(f"{name},{kind},{began}\n")
             requests.writelines(f"{name},{began + timedelta(age)}\n" for age in ages)
             expected_rows[name] = textbook_row(ages, days)
-            expected_visits[kind] += average_forecast(kind, days)
+            expected_visits[kind] += average_forecast(kind, days) + expected_rows[name][5]
 
 command = [os.environ["PROGRAM"], "assets.csv", "requests.csv", "--as-of", str(AS_OF)]
 report = subprocess.run(command, check=True, capture_output=True, text=True, timeout=60).stdout
