@@ -120,3 +120,48 @@ pub fn ranking(assets: [AssetOutlook]) -> List<AssetOutlook> {
       asset => (-asset.forecast.visits, asset.finding?.p_value else panic("it was tested"))
     )
 }
+
+// More quiet time never raises the forecast of an asset that has its own rate, even where it
+// changes the verdict. That it never raises the fit's own forecast is only tested.
+pub proof fn quiet_time_never_raises(
+  unit: Unit,
+  before: History,
+  after: History,
+  type_rates: (PowerLaw, PowerLaw),
+  standard: Standard,
+) {
+  require after.start == before.start, after.failures == before.failures, after.end >= before.end
+  require standard.min_failures <= before.failures.size
+  require before.failures.size <= before.days()  // A unit has at most one failure a day.
+  require power_law.fit([after]).forecast(after.end).visits
+    <= power_law.fit([before]).forecast(before.end).visits
+
+  claim of_asset(unit, after, type_rates.1, standard).forecast.visits
+    <= of_asset(unit, before, type_rates.0, standard).forecast.visits
+
+  trend.quiet_time_never_accuses(before, after, standard)
+  trend.quiet_time_keeps_improving(before, after, standard)
+  lower_rate(before.failures.size, before.days(), after.failures.size, after.days())
+  prove after.failures_in_last(recent_days) <= before.failures_in_last(recent_days)
+  lower_rate(
+    before.failures_in_last(recent_days),
+    min(before.days(), recent_days),
+    after.failures_in_last(recent_days),
+    min(after.days(), recent_days),
+  )
+}
+
+proof fn lower_rate(failures: Age, days: Age, fewer: Age, more_days: Age) {
+  require fewer <= failures, 0 < days <= more_days
+
+  claim at_rate(fewer, more_days).visits <= at_rate(failures, days).visits
+
+  prove at_rate(fewer, more_days).visits <= at_rate(failures, more_days).visits by {
+    cases fewer == failures
+  }
+
+  prove at_rate(failures, more_days).visits <= at_rate(failures, days).visits by {
+    cases days == more_days
+    cases failures == 0
+  }
+}

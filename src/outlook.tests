@@ -76,3 +76,40 @@ test "steady assets of mixed ages in a three-year log add up to about the truth"
   // of having exactly four failures. The few that bad luck gets called deteriorating add some more.
   expect 1.10 < expected_visits(pumps(members).assets) / 4000.0 < 1.20
 }
+
+fn outlook_of(history: History, standard: Standard) -> AssetOutlook {
+  of_asset(pump("pump", [], 1).unit, history, power_law.steady([history]), standard)
+}
+
+test "the forecast falls with each quiet day, through all three verdicts" {
+  failures: List<Age> = each([700, 800, 900, 950, 990], [0, 800, 850, 900, 930, 960, 980, 990])
+  start = each(0, 300, 7000)
+  var verdicts = List<Verdict?>(), yesterday = F64.infinity()
+  for days in 991..4000 {
+    history = History { start, end: start + days, failures: failures.map(day => start + day) }
+    asset = outlook_of(history, usual)
+    expect asset.forecast.visits <= yesterday
+    yesterday = asset.forecast.visits
+    verdicts.push(asset.finding?.verdict)
+  }
+
+  verdicts.dedup()
+  expect verdicts == [:deteriorating, :no_trend, :improving]
+}
+
+type Days = Int where 0 <= it <= 900_000
+
+test "more quiet time never raises the forecast of an asset that has its own rate" (
+  start: Days,
+  first: (Days, Days, Days),
+  others: List<Days>,
+  quiet: Days,
+  more_quiet: Days,
+  confidence: trend.Confidence,
+) {
+  failures: List<Age> = (others + [first.0, first.1, first.2]).sorted().map(day => start + day)
+  sooner = History { start, end: failures[failures.size - 1] + 1 + quiet, failures }
+  later = History { ..sooner, end: sooner.end + more_quiet }
+  standard = Standard { min_failures: 3, confidence }
+  expect outlook_of(later, standard).forecast.visits <= outlook_of(sooner, standard).forecast.visits
+}

@@ -91,3 +91,47 @@ proof fn early_sum(ages: [history.Age], limit: Int) {
 
   if ages.size > 0 { early_sum(ages[..ages.size - 1], limit) }
 }
+
+// A unit that's called improving stays so for as long as it's quiet.
+pub proof fn quiet_time_keeps_improving(before: History, after: History, standard: Standard) {
+  require after.start == before.start, after.failures == before.failures, after.end >= before.end
+
+  claim if verdict(before, standard) is some(:improving) {
+    verdict(after, standard) is some(:improving)
+  }
+
+  if verdict(before, standard) is some(:improving) {
+    count = before.failures.size
+    critical = critical_score(standard.confidence)
+    sum_at_least(before.failures, before.start)
+    prove -lateness(before) <= count * before.days()
+    prove -lateness(after) == -lateness(before) + count * (after.days() - before.days())
+    prove -lateness(after) * before.days() >= -lateness(before) * after.days()
+    larger_score(
+      -lateness(before),
+      -lateness(after),
+      before.days(),
+      after.days(),
+      critical * critical * count,
+    )
+  }
+}
+
+proof fn sum_at_least(ages: [history.Age], least: Int) {
+  require every age in ages { age >= least }
+
+  claim ages.sum() >= ages.size * least
+
+  if ages.size > 0 { sum_at_least(ages[..ages.size - 1], least) }
+}
+
+proof fn larger_score(early: Int, earlier: Int, days: Int, more_days: Int, scale: Int) {
+  require early > 0, days > 0, more_days > 0, earlier * days >= early * more_days
+  require 3_000_000 * early * early > scale * days * days
+
+  claim 3_000_000 * earlier * earlier > scale * more_days * more_days
+
+  prove (earlier * days) * (earlier * days) >= (early * more_days) * (early * more_days)
+  prove 3_000_000 * early * early * more_days * more_days
+    > scale * days * days * more_days * more_days
+}
