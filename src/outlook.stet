@@ -155,13 +155,4 @@ proof fn lower_rate(failures: Age, days: Age, fewer: Age, more_days: Age) {
   require fewer <= failures, 0 < days <= more_days
 
   claim at_rate(fewer, more_days).visits <= at_rate(failures, days).visits
-
-  prove at_rate(fewer, more_days).visits <= at_rate(failures, more_days).visits by {
-    cases fewer == failures
-  }
-
-  prove at_rate(failures, more_days).visits <= at_rate(failures, days).visits by {
-    cases days == more_days
-    cases failures == 0
-  }
 }

@@ -103,7 +103,6 @@ pub proof fn quiet_time_keeps_improving(before: History, after: History, standar
   if verdict(before, standard) is some(:improving) {
     count = before.failures.size
     critical = critical_score(standard.confidence)
-    sum_at_least(before.failures, before.start)
     prove -lateness(before) <= count * before.days()
     prove -lateness(after) == -lateness(before) + count * (after.days() - before.days())
     prove -lateness(after) * before.days() >= -lateness(before) * after.days()
@@ -115,14 +114,6 @@ pub proof fn quiet_time_keeps_improving(before: History, after: History, standar
       critical * critical * count,
     )
   }
-}
-
-proof fn sum_at_least(ages: [history.Age], least: Int) {
-  require every age in ages { age >= least }
-
-  claim ages.sum() >= ages.size * least
-
-  if ages.size > 0 { sum_at_least(ages[..ages.size - 1], least) }
 }
 
 proof fn larger_score(early: Int, earlier: Int, days: Int, more_days: Int, scale: Int) {
