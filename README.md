@@ -51,7 +51,22 @@ The exit code is 1 for a mistake in a file, 2 for a wrong option or an unreadabl
 - **Rate:** a power law (Crow-AMSAA), fitted by maximum likelihood with the shape scaled by (n − 1) / n to remove its bias. A shape above 1 is a rate that rises with age. A type's rate is fitted to all its units, including replaced ones, and read at the asset's age.
 - **Curve:** Nelson's mean cumulative function.
 
-A forecast from a handful of failures is rough. Totals run up to about 10% high where most assets have close to five failures, since the unlucky ones keep their own rate and the lucky ones get their type's.
+## How far off a total can be
+
+A forecast from a handful of failures is rough, and the errors don't cancel, since the unlucky assets keep their own rate and the lucky ones get their type's. **Totals run up to about 20% high where the assets of a type are alike, and 30% to over 50% high where some fail several times as often as others.** It's worst where the average asset has about three to five failures on record, and fades once nearly all have five or more. A total can also run about 10% low, where equipment that often fails is wearing out too slowly for the log to show a trend.
+
+Each cell below is the range of the total's error over made-up portfolios of 20,000 assets, of all ages up to 25 years, whose average asset fails from 0.25 to 6 times a year. Wearing equipment has a shape of 2. A wider gap between assets would give a larger error, and a small portfolio has its own luck on top. `slow/totals.py tmp/repair-trends` measures it again, in about a minute.
+
+| Equipment | 2-year log | 3-year log | 4-year log | 5-year log |
+|-|-|-|-|-|
+| Steady, all alike | +1% to +21% | +3% to +22% | +2% to +22% | +2% to +21% |
+| Steady, a fifth fail 3 times as often | 0% to +31% | +4% to +30% | +3% to +31% | +2% to +30% |
+| Steady, a fifth fail 5 times as often | +3% to +39% | +6% to +40% | +4% to +39% | +3% to +39% |
+| Steady, a fifth fail 10 times as often | +6% to +53% | +17% to +53% | +9% to +52% | +5% to +51% |
+| Wearing, all alike | -3% to +14% | -6% to +14% | -9% to +14% | -11% to +12% |
+| Wearing, a fifth fail 3 times as often | -1% to +22% | -4% to +22% | -8% to +23% | -9% to +20% |
+| Wearing, a fifth fail 5 times as often | +4% to +31% | -2% to +32% | -6% to +29% | -8% to +29% |
+| Wearing, a fifth fail 10 times as often | +14% to +45% | +4% to +44% | -1% to +43% | -4% to +41% |
 
 ## What's proved
 

@@ -1,0 +1,75 @@
+#!/usr/bin/env python3
+"""Measures how far next year's total is from the truth, for the table in README.md.
+
+Usage: slow/totals.py PROGRAM
+
+Each portfolio is made up, with one type of equipment of all ages up to 25 years. Each cell of the
+table is the range of the error over portfolios that fail at different rates.
+"""
+import os
+import random
+import re
+import subprocess
+import sys
+import tempfile
+from concurrent.futures import ProcessPoolExecutor
+from datetime import date, timedelta
+from itertools import product
+
+ASSETS = 20_000
+AS_OF = date(2026, 12, 31)
+YEAR = 365
+OLDEST = 25 * YEAR
+
+LOG_YEARS = [2, 3, 4, 5]
+RATES = [0.25, 0.5, 0.75, 1, 1.5, 2, 3, 4, 6]  # The average asset's failures a year.
+SHAPES = {"Steady": 1.0, "Wearing": 2.0}
+SPREADS = [1, 3, 5, 10]  # One asset in five fails this many times as often as the rest.
+
+
+def error(shape, spread, log_years, rate):
+    """The report's total over the true one, less 1."""
+    rng = random.Random(1)
+    assets, requests, truth = ["asset,type,in_service"], ["asset,date"], 0
+    for name in range(ASSETS):
+        days = rng.randint(1, OLDEST)
+        began = AS_OF - timedelta(days - 1)
+        assets.append(f"{name},boiler,{began}")
+
+        # This asset expects `lifetime * (age / OLDEST) ** shape` failures by each age.
+        lifetime = 25 * rate * (spread if name % 5 == 0 else 1) / (0.8 + 0.2 * spread)
+        start, end, year_later = (
+            lifetime * (age / OLDEST) ** shape
+            for age in (max(days - log_years * YEAR, 0), days, days + YEAR)
+        )
+        truth += year_later - end
+        expected = start + rng.expovariate(1)
+        while expected < end:
+            age = int(OLDEST * (expected / lifetime) ** (1 / shape))
+            requests.append(f"{name},{began + timedelta(age)}")
+            expected += rng.expovariate(1)
+
+    with tempfile.TemporaryDirectory() as folder:
+        for file, lines in ("assets.csv", assets), ("requests.csv", requests):
+            with open(os.path.join(folder, file), "w") as out:
+                out.write("\n".join(lines))
+        # Each request is a failure of its own, so merging would hide some of the error.
+        command = [os.path.abspath(sys.argv[1]), "assets.csv", "requests.csv", "--merge-days", "0"]
+        command += ["--as-of", str(AS_OF)]
+        command += ["--records-from", str(AS_OF - timedelta(log_years * YEAR - 1))]
+        report = subprocess.check_output(command, cwd=folder, text=True, timeout=60)
+    return float(re.search(r"Next year: +(\S+)", report)[1]) / truth - 1
+
+
+if __name__ == "__main__":
+    cases = list(product(SHAPES.values(), SPREADS, LOG_YEARS, RATES))
+    with ProcessPoolExecutor() as pool:
+        errors = dict(zip(cases, pool.map(error, *zip(*cases))))
+
+    print("| Equipment |", " | ".join(f"{years}-year log" for years in LOG_YEARS), "|")
+    print("|-" * (1 + len(LOG_YEARS)) + "|")
+    for (title, shape), spread in product(SHAPES.items(), SPREADS):
+        mix = "all alike" if spread == 1 else f"a fifth fail {spread} times as often"
+        cells = [[errors[shape, spread, years, rate] for rate in RATES] for years in LOG_YEARS]
+        ranges = [f"{min(cell):+.0%} to {max(cell):+.0%}" for cell in cells]
+        print(f"| {title}, {mix} |", " | ".join(ranges), "|")
