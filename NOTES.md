@@ -8,7 +8,8 @@
 - **How few is "too few failures"?** Fewer than 5 (`--min-failures`) since the asset's latest service date.
 - **Is a visit a failure?** One failure is counted as one visit. Call-backs during an outage aren't projected.
 - **What ranks the deteriorating assets?** Expected visits next year, most first.
-- **How far should a steep fit be trusted?** Five failures in the last two months of ten years fit a power law that expects hundreds of thousands of visits. The report shows the fitted shape, but projects with one at which the rate at most doubles in the year after the oldest age on record, and marks the number with a *.
+- **How far should a steep fit be trusted?** Five failures in the last two months of ten years fit a power law that expects hundreds of thousands of visits. The report shows the fitted shape, but projects with one at which the rate at most doubles in the year after the oldest age on record, and marks the number with a * if that projection is the one shown.
+- **Is time before an asset's first failure "quiet time"?** Only the time since its last repair is. An earlier start of the records can turn no trend into deteriorating, and so raise a forecast.
 
 ## Rules that must always hold
 
@@ -30,7 +31,7 @@
 - A replacement ends any outage, and may be of another type. Its day is on record for both units.
 - Days during an outage count as time on record, and quiet days count from the first day of the last outage.
 - A forecast supposes that the unit stays in service all year. Retirements and replacements after the report's date are ignored.
-- A deteriorating asset is projected at the largest of its own fit, its average and its recent average, and an improving one at the smaller of its fit and its average.
+- A total adds up its assets' forecasts before they're rounded, so it can differ from the sum of the numbers shown.
 - The verdict and the fit weigh failures differently, so one very early failure can give a deteriorating asset a shape below 1.
 - A type with fewer failures than `--min-failures` has no shape, and its rate is its failures over its time on record, which may be zero.
 - Shapes are sought from 0.1 to 100, and one beyond that is shown as <0.1 or >100.

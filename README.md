@@ -49,7 +49,17 @@ The exit code is 1 for a mistake in a file, 2 for a wrong option or an unreadabl
 
 - **Verdict:** the two-sided Laplace test, over the asset's whole time on record. At 95%, about one steady asset in forty is called deteriorating by bad luck.
 - **Rate:** a power law (Crow-AMSAA), fitted by maximum likelihood with the shape scaled by (n − 1) / n to remove its bias. A shape above 1 is a rate that rises with age. A type's rate is fitted to all its units, including replaced ones, and read at the asset's age.
+- **Next year:** by the table below. An asset's *average* is its failures times 365, over its days on record. Its *recent average* is the same over its last 730 days on record, counting the report's date, or over all of them if it has fewer. Both are of the unit now in service alone.
 - **Curve:** Nelson's mean cumulative function.
+
+| Verdict | Next year's visits |
+|-|-|
+| No trend | Its average |
+| Deteriorating | The largest of its own fit's forecast, its average and its recent average |
+| Improving | The smaller of its own fit's forecast and its average |
+| None, with too few failures | Its type's rate at its age |
+
+A fit that's too steep to follow for a year is held back. A number has a * only if it comes from such a fit.
 
 ## How far off a total can be
 
@@ -74,8 +84,10 @@ Each cell below is the range of the total's error over made-up portfolios of 20,
 - Given a unit's dates on record, its history covers all of them, and its ages count from its own service date. A unit that takes over from another has no failure on that day. Working out those dates from the files is only tested.
 - More quiet time never gets an asset called deteriorating, and nor is one that has been quiet for the later half of its record.
 - An asset gets no verdict exactly when it has too few failures, and its forecast is then the type's rate at its age. Fitting that rate is only tested.
+- An asset with no trend is projected at its average, a deteriorating one at no less than its average or its recent average, and an improving one at no more than its average. When the fit is used in their place is only tested.
+- More quiet time never raises the forecast of an asset that has its own rate, even where it changes the verdict, so long as it doesn't raise its fit's forecast. That it never raises the fit's is only tested.
 - The ranking has each deteriorating asset once, and no other. Its order is only tested.
 
 ## What's only tested
 
-Reading the files, accounting for every request, the test's formula and its rate of false alarms, the fits, the forecasts, the curves and the printed report. They're compared with plain models, and with a made-up portfolio of 30,000 assets and 600,000 requests whose true rates are known, which takes the program half a second. Arithmetic and indexes that aren't proved safe are checked at run time.
+Reading the files, accounting for every request, the test's formula and its rate of false alarms, the fits and their forecasts, the totals, the curves and the printed report. They're compared with plain models, and with a made-up portfolio of 30,000 assets and 600,000 requests whose true rates are known, which takes the program half a second. Arithmetic and indexes that aren't proved safe are checked at run time.
