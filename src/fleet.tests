@@ -43,6 +43,20 @@ test "a replacement that's still to come changes nothing" {
   expect fleet.groups[0].members[0].is_in_service and fleet.idle_assets.is_empty()
 }
 
+test "on the report's date, a replacement is in service and the unit that leaves isn't" {
+  retired = each("", "2026-01-31")
+  fleet = fleet_of("P1,pump,2026-01-01,{retired},\nP1,pump,2026-01-31,,\n", "P1,2026-01-31\n")
+  expect fleet.groups[0].members.map(member => member.is_in_service) == [false, true]
+  expect fleet.groups[0].histories()
+    == [History { start: 0, end: 31, failures: [30] }, History { start: 0, end: 1, failures: [] }]
+}
+
+test "an asset is idle from the day that it's retired" {
+  fleet = fleet_of("P1,pump,2026-01-01,2026-01-31,\nP2,pump,2026-01-01,2026-02-01,\n", "")
+  expect fleet.groups[0].members.map(member => member.is_in_service) == [false, true]
+  expect fleet.idle_assets == ["P1"]
+}
+
 type Day = Int where 1 <= it <= 35
 type Lifetime = Int where 0 <= it <= 8
 

@@ -67,6 +67,53 @@ test "each option changes the verdict as it should" with scenarios {
   })
 }
 
+test "the bad-luck count follows the confidence, and counts just the tested assets" with scenarios {
+  (confidence, by_luck) = each((90, "0.25"), (95, "0.13"), (99, "0.03"))
+  with_files(example_assets, example_requests, () => {
+    text = squeezed_report("--records-from 2015-01-01 --as-of 2026-12-31 --confidence {confidence}")
+    expect text.contains(
+      "\nOf the 5 tested, bad luck alone would put about {by_luck} on this list.\n"
+    )
+  })
+}
+
+test "a replacement of another type gets that type's rate, and leaves its past behind"
+    with scenarios {
+  assets = "asset,type,in_service\nA,boiler,2023-01-01\nA,heater,2025-01-01\nB,Heater,2025-01-01\n"
+  requests = "asset,date\nA,2023-06-01\nA,2024-06-01\nA,2025-01-01\nB,2025-06-01\nB,2026-06-01\n"
+  with_files(assets, requests, () => {
+    // The heaters have had two failures in four years, and the boiler had three in two.
+    text = squeezed_report()
+    expect text.contains("\nA heater 2.0 0 730 - - - 0.5 type\n")
+    expect text.contains("\nboiler 0 2.0 3 - 0.0\nheater 2 4.0 2 - 1.0\n")
+  })
+}
+
+test "a tie in the ranking goes to the smaller p-value, then by type and name" with scenarios {
+  // Each has seven failures in the last two years, and one on its first day. The one with the
+  // longest record has the strongest evidence.
+  var assets = "asset,type,in_service\n", requests = "asset,date\n"
+  for (name, kind, year) in [
+    ("C", "boiler", 2016),
+    ("A", "Pump", 2016),
+    ("b", "boiler", 2016),
+    ("D", "pump", 2010),
+  ] {
+    assets.add("{name},{kind},{year}-01-01\n")
+    requests.add("{name},{year}-01-01\n")
+    for month in 1..=7 { requests.add("{name},2026-0{month}-01\n") }
+  }
+
+  with_files(assets, requests, () => {
+    expect squeezed_report().lines().filter(line => line.contains(" 7 3.5 ")) == [
+      "1 D pump 7 3.5 <0.001",
+      "2 b boiler 7 3.5 0.002",
+      "3 C boiler 7 3.5 0.002",
+      "4 A Pump 7 3.5 0.002",
+    ]
+  })
+}
+
 test "without --as-of, the quiet time runs through today" with scenarios {
   with_files(one_pump, late_requests, () => {
     expect squeezed_report("").starts_with("Repair trends as of {time.date(Clock.now())}\n")

@@ -41,6 +41,16 @@ test "a type with too few failures has a steady rate" {
   expect outlook.assets.all(asset => asset.forecast.visits.is_near(0.5, 1e-12))
 }
 
+test "a type has a shape from the same number of failures as an asset has a verdict" {
+  standard = Standard { ..usual, min_failures: each(3, 5, 8) }
+  count = standard.min_failures - each(0, 1)
+  members = List.filled_by(count, at => pump("{at}", [300 + at], 365))
+  outlook = of_type(Group { kind: "pump", members }, standard)
+  is_steady = count < standard.min_failures
+  expect (outlook.shape is none) == is_steady
+  expect outlook.assets.all(asset => asset.forecast.visits.is_near(1.0, 1e-12) == is_steady)
+}
+
 test "the ranking goes by expected visits, and leaves out a busier asset that's steady" {
   outlook = pumps([
     pump("worn", [2700, 3000, 3300, 3400, 3500], 3650),
