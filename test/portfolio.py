@@ -9,6 +9,8 @@ import random
 import subprocess
 from datetime import date, timedelta
 
+from reading import check_near, table
+
 ASSETS_PER_TYPE = 10_000
 AS_OF = date(2026, 12, 31)
 YEAR = 365
@@ -71,19 +73,6 @@ def textbook_row(request_ages, days):
         "improving": min(fitted, average),
     }[verdict]
     return n, verdict, math.erfc(abs(score) / math.sqrt(2)), shape, visits, visits - fitted
-
-
-def table(report, heading):
-    """The cells of each row under this heading."""
-    section = next(s for s in report.split("\n\n") if s.startswith(heading))
-    rows = [[c.strip() for c in line.split("  ") if c] for line in section.splitlines()[2:]]
-    return [row for row in rows if len(row) > 1]
-
-
-def check_near(cell, expected, places):
-    shown = float(cell.strip("<*"))
-    is_near = abs(shown - expected) <= 0.5 * 10**-places + 1e-6
-    assert expected < shown if cell.startswith("<") else is_near, (cell, expected)
 
 
 rng = random.Random(1)

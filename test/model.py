@@ -1,0 +1,275 @@
+"""A plain model of the report, written from README.md and NOTES.md.
+
+`check` runs the built program on a portfolio, and compares each number with the model's. Days are
+Python's ordinals. Nothing here is meant to be fast, or to follow the program's own steps.
+"""
+import math
+import os
+import re
+import subprocess
+from collections import Counter, defaultdict
+from dataclasses import dataclass, field
+from datetime import date
+from itertools import accumulate
+
+from reading import check_near, table
+
+YEAR = 365
+CRITICAL = {90: 1.645, 95: 1.960, 99: 2.576}
+
+
+@dataclass
+class Options:
+    as_of: int
+    records_from: int = None
+    merge_days: int = 3
+    min_failures: int = 5
+    confidence: int = 95
+
+
+@dataclass
+class Asset:
+    name: str
+    units: list  # Each is (type, in_service, retired or None), oldest first.
+    requests: list  # Each is (date, fixed or None).
+    records_from: int = None
+
+
+@dataclass
+class Unit:
+    """It was on record at the ages from `start` up to `end`."""
+
+    name: str
+    kind: str
+    began: int
+    start: int
+    end: int
+    is_in_service: bool
+    requests: list = field(default_factory=list)
+    failures: list = None
+
+
+def units_of(asset, options, left_out):
+    """The asset's units that were ever on record. Counts the requests that none of them gets."""
+    records_from = max(asset.records_from or 0, options.records_from or 0)
+    next_dates = [began for _, began, _ in asset.units[1:]] + [math.inf]
+    units = []
+    for (kind, began, retired), replaced in zip(asset.units, next_dates):
+        leaves = retired or replaced
+        start, end = max(records_from - began, 0), min(leaves, options.as_of) - began + 1
+        if start < end:
+            units.append(Unit(asset.name, kind, began, start, end, leaves > options.as_of))
+
+    for day, fixed in asset.requests:
+        oldest = next((u for u in units if u.start <= day - u.began < u.end), None)
+        if oldest:
+            oldest.requests.append((day, fixed or day))
+        elif day > options.as_of:
+            left_out["after the report"] += 1
+        elif day < records_from:
+            left_out["before the records start"] += 1
+        else:
+            left_out["when the asset wasn't in service"] += 1
+
+    for unit in units:
+        repeats = set()
+        for day, fixed in unit.requests:
+            repeats.update(range(day + 1, fixed + options.merge_days + 1))
+        unit.failures = sorted(day - unit.began for day in {d for d, _ in unit.requests} - repeats)
+    return units
+
+
+def exposure(units, shape, oldest):
+    return sum((u.end / oldest) ** shape - (u.start / oldest) ** shape for u in units)
+
+
+def fitted_shape(units):
+    """Climbs the likelihood itself, where the program solves for the zero of its slope."""
+    oldest = max(u.end for u in units)
+    logs = [math.log((age + 0.5) / oldest) for u in units for age in u.failures]
+    n, total = len(logs), math.fsum(logs)
+
+    def likelihood(shape):
+        raw = shape * n / (n - 1)
+        return n * math.log(raw / exposure(units, raw, oldest)) + raw * total
+
+    low, high = 0.1, 100.0
+    while high - low > 1e-7:
+        middle = (low + high) / 2
+        is_rising = likelihood(middle * 1.0001) > likelihood(middle / 1.0001)
+        low, high = (middle, high) if is_rising else (low, middle)
+    return low if low == 0.1 else high
+
+
+def curve_of(units, shape):
+    """Returns a function from an age to next year's visits, and whether they get a *."""
+    oldest = max(u.end for u in units)
+    ages = [age for u in units for age in u.failures]
+    used = min(shape, 1 + math.log(2) / math.log(1 + YEAR / oldest))
+    scale = len(ages) / exposure(units, used, oldest)
+    youngest = min(ages) if shape < 1 else 0
+
+    def forecast(age):
+        at = max(age, youngest)
+        visits = scale * (((at + YEAR) / oldest) ** used - (at / oldest) ** used)
+        return visits, used < shape or at > age
+
+    return forecast
+
+
+def judge(unit, type_curve, options):
+    """Gives a unit in service its verdict, p-value, shape and forecast."""
+    n, days = len(unit.failures), unit.end - unit.start
+    if n < options.min_failures:
+        unit.verdict = "-"
+        unit.visits, unit.has_star = type_curve(unit.end)
+        return
+
+    mean = sum(age + 0.5 - unit.start for age in unit.failures) / n
+    score = (mean - days / 2) / (days / math.sqrt(12 * n))
+    unit.p_value = math.erfc(abs(score) / math.sqrt(2))
+    unit.shape = fitted_shape([unit])
+    fitted = curve_of([unit], unit.shape)(unit.end)
+    average = n * YEAR / days, False
+    recent = sum(unit.end - age <= 730 for age in unit.failures) * YEAR / min(days, 730), False
+    if score > CRITICAL[options.confidence]:
+        unit.verdict, forecast = "deteriorating", max(fitted, average, recent)
+    elif score < -CRITICAL[options.confidence]:
+        unit.verdict, forecast = "improving", min(fitted, average)
+    else:
+        unit.verdict, forecast = "no trend", average
+    unit.visits, unit.has_star = forecast
+
+
+def check_shape(cell, shape):
+    if shape in (0.1, 100):
+        assert cell == ("<0.1" if shape == 0.1 else ">100"), (cell, shape)
+    else:
+        check_near(cell, shape, 2)
+
+
+def check_visits(cell, unit):
+    check_near(cell, unit.visits, 1)
+    assert cell.endswith("*") == unit.has_star, (cell, unit)
+
+
+def check_assets(rows, in_service):
+    assert [row[:2] for row in rows] == [[u.name, u.kind] for u in in_service]
+    for row, unit in zip(rows, in_service):
+        age, failures, quiet, verdict, p_value, shape, visits, rate = row[2:]
+        check_near(age, unit.end / 365.25, 1)
+        assert (int(failures), verdict) == (len(unit.failures), unit.verdict), (row, unit)
+        assert int(quiet) == unit.end - 1 - max(unit.failures, default=unit.start - 1), (row, unit)
+        check_visits(visits, unit)
+        if verdict == "-":
+            assert (p_value, shape, rate) == ("-", "-", "type"), row
+        else:
+            assert rate == "own", row
+            check_near(p_value, unit.p_value, 3)
+            check_shape(shape, unit.shape)
+
+
+def check_ranking(report, in_service, options):
+    ranked = [u for u in in_service if u.verdict == "deteriorating"]
+    ranked.sort(key=lambda u: (-u.visits, u.p_value, u.kind, u.name))
+    rows = table(report, "Deteriorating assets")
+    assert [row[:3] for row in rows] == [[str(n), u.name, u.kind] for n, u in enumerate(ranked, 1)]
+    for (_, _, _, last_year, visits, p_value), unit in zip(rows, ranked):
+        assert int(last_year) == sum(unit.end - age <= YEAR for age in unit.failures)
+        check_visits(visits, unit)
+        check_near(p_value, unit.p_value, 3)
+    if ranked:
+        tested, by_luck = re.search(r"Of the (\d+) tested, .* about (\S+) on", report).groups()
+        assert int(tested) == sum(u.verdict != "-" for u in in_service)
+        check_near(by_luck, int(tested) * (1 - options.confidence / 100) / 2, 2)
+
+
+def check_curve(rows, units):
+    changes = [0] * (max(u.end for u in units) + 1)
+    for unit in units:
+        changes[unit.start] += 1
+        changes[unit.end] -= 1
+    failures = Counter(age for u in units for age in u.failures)
+    total, ages, totals = 0, defaultdict(list), {}
+    for age, on_record in enumerate(accumulate(changes)):
+        if on_record:
+            year = int((age + 0.75) / 365.25)
+            total += failures[age] / on_record
+            ages[year].append(age)
+            totals[year] = total
+
+    assert [int(row[0]) for row in rows] == list(ages)
+    for row, (year, days) in zip(rows, ages.items()):
+        assert int(row[1]) == sum(u.start <= days[-1] and days[0] < u.end for u in units), row
+        assert int(row[2]) == sum(failures[age] for age in days), row
+        check_near(row[3], totals[year], 2)
+
+
+def run(assets, options, rng):
+    """Writes the two files, with their rows in any order, and returns the program's report."""
+
+    def text(day):
+        return str(date.fromordinal(day)) if day else ""
+
+    def save(file, heading, rows):
+        rng.shuffle(rows)
+        with open(file, "w") as out:
+            out.write("\n".join([heading] + rows))
+
+    save("assets.csv", "asset,type,in_service,retired,records_from", [
+        f"{a.name},{kind},{text(began)},{text(retired)},{text(a.records_from)}"
+        for a in assets for kind, began, retired in a.units
+    ])
+    save("requests.csv", "asset,date,fixed", [
+        f"{a.name},{text(day)},{text(fixed)}" for a in assets for day, fixed in a.requests
+    ])
+    command = [os.environ["PROGRAM"], "assets.csv", "requests.csv", "--as-of", text(options.as_of)]
+    command += ["--records-from", text(options.records_from)] if options.records_from else []
+    command += ["--merge-days", str(options.merge_days), "--confidence", str(options.confidence)]
+    command += ["--min-failures", str(options.min_failures)]
+    return subprocess.run(command, check=True, capture_output=True, text=True, timeout=60).stdout
+
+
+def check(assets, options, rng):
+    """Returns the report and the model's units in service. Names have to be in lower case."""
+    report = run(assets, options, rng)
+    left_out, by_type = Counter(), defaultdict(list)
+    for asset in sorted(assets, key=lambda a: a.name):
+        for unit in units_of(asset, options, left_out):
+            by_type[unit.kind].append(unit)
+
+    in_service, all_failures, type_rows = [], 0, table(report, "Equipment types")
+    assert [row[0] for row in type_rows] == sorted(by_type)
+    for kind, count, years, failures, shape, visits in type_rows:
+        units = by_type[kind]
+        assert int(failures) == sum(len(u.failures) for u in units)
+        all_failures += int(failures)
+        if int(failures) < options.min_failures:
+            assert shape == "-"
+            type_shape = 1
+        else:
+            type_shape = fitted_shape(units)
+            check_shape(shape, type_shape)
+
+        type_curve = curve_of(units, type_shape)
+        working = [u for u in units if u.is_in_service]
+        for unit in working:
+            judge(unit, type_curve, options)
+        in_service += working
+        assert int(count) == len(working)
+        check_near(years, sum(u.end - u.start for u in units) / 365.25, 1)
+        check_near(visits, sum(u.visits for u in working), 1)
+        check_curve(table(report, f"Average cumulative repairs: {kind}"), units)
+
+    check_assets(table(report, "All assets in service"), in_service)
+    check_ranking(report, in_service, options)
+
+    plain = report.replace(",", "")
+    used = sum(len(a.requests) for a in assets) - sum(left_out.values())
+    deteriorating = sum(u.verdict == "deteriorating" for u in in_service)
+    assert re.search(rf"In service:  {len(in_service)} assets? {deteriorating} det", plain)
+    assert re.search(rf"On record:   {all_failures} failures? from {used} requests?\n", plain)
+    check_near(re.search(r"Next year: +(\S+)", report)[1], sum(u.visits for u in in_service), 1)
+    notes = re.findall(r"Left out (\d+) requests? dated (.*):", plain)
+    assert {reason: int(count) for count, reason in notes} == left_out
+    return report, in_service

@@ -1,0 +1,55 @@
+#!/usr/bin/env python3
+"""Compares the built program with the plain model, on many small portfolios and all its options.
+
+Dates come from a short list, so that replacements, retirements, requests, the start of the records
+and the report's date often fall on the same day, or a day apart.
+"""
+import random
+from collections import Counter
+from datetime import date
+
+import model
+from model import Asset, Options
+
+PORTFOLIOS = 600
+AS_OF = date(2026, 12, 31).toordinal()
+LANDMARKS = [AS_OF - ago + shift for ago in (7000, 2000, 730, 365, 0) for shift in (-1, 0, 1)]
+
+
+def draw_asset(rng, name):
+    starts = sorted(rng.sample(LANDMARKS, rng.choice([1, 1, 2, 3])))
+    units = []
+    for began, replaced in zip(starts, starts[1:] + [LANDMARKS[-1]]):
+        retired = rng.choice([day for day in LANDMARKS if began <= day <= replaced])
+        kind = rng.choice(["boiler", "pump", "pump"])
+        units.append((kind, began, retired if rng.random() < 0.3 else None))
+
+    # A low power crowds the requests toward the report's date, and a high one away from it.
+    span, power = AS_OF - rng.choice([starts[-1], starts[0] - 100]), rng.choice([0.2, 1, 4])
+    days = [AS_OF - int(span * (1 - rng.random() ** power)) for _ in range(rng.randrange(14))]
+    days += rng.choices(LANDMARKS, k=rng.randrange(5))
+    requests = [(day, rng.choice([None, None, day + rng.randrange(40)])) for day in days]
+    return Asset(name, units, requests, rng.choice(LANDMARKS) if rng.random() < 0.2 else None)
+
+
+verdicts = Counter()
+for seed in range(PORTFOLIOS):
+    rng = random.Random(seed)
+    options = Options(
+        as_of=AS_OF,
+        records_from=rng.choice(LANDMARKS[:-1]) if rng.random() < 0.5 else None,
+        merge_days=rng.choice([0, 1, 3, 30]),
+        min_failures=rng.choice([3, 5, 8]),
+        confidence=rng.choice([90, 95, 99]),
+    )
+    assets = [draw_asset(rng, name) for name in "abcdefgh"[: rng.randrange(1, 9)]]
+    try:
+        _, in_service = model.check(assets, options, rng)
+    except AssertionError:
+        print(f"Portfolio {seed} differs, with {options}")
+        raise
+    verdicts.update(unit.verdict for unit in in_service)
+
+# The comparison shows little unless each rule gets used.
+print(dict(verdicts))
+assert len(verdicts) == 4 and min(verdicts.values()) >= 30
