@@ -1,0 +1,74 @@
+#!/usr/bin/env python3
+"""Runs the built program on a large, made-up portfolio whose log is much younger than it is.
+
+Units are replaced before and during the log, some by another type and some after a gap. The report
+is compared with the plain model, and with the true failure rates.
+"""
+import random
+from datetime import date
+
+import model
+from model import YEAR, Asset, Options
+from reading import table
+
+ASSETS = 12_000
+AS_OF = date(2026, 12, 31).toordinal()
+LOG_START = AS_OF - 6 * YEAR
+
+# Each type's true shape, and the failures that it expects in its first ten years.
+TYPES = {"boiler": (2.5, 5), "elevator": (1.0, 15), "pump": (0.7, 10)}
+
+
+def true_failures(kind, age):
+    shape, in_ten_years = TYPES[kind]
+    return in_ten_years * (age / (10 * YEAR)) ** shape
+
+
+def draw_failures(rng, kind, start, end):
+    """Draws ages from the true curve."""
+    shape, in_ten_years = TYPES[kind]
+    expected = true_failures(kind, start) + rng.expovariate(1)
+    while expected < true_failures(kind, end):
+        yield int(10 * YEAR * (expected / in_ten_years) ** (1 / shape))
+        expected += rng.expovariate(1)
+
+
+def draw_asset(rng, name):
+    # Some buildings joined the log later still. A few of their earlier requests are in it.
+    records_from = LOG_START + rng.randrange(3 * YEAR) if rng.random() < 0.2 else None
+    asset = Asset(name, [], [], records_from)
+    began, kind = AS_OF - rng.randrange(30 * YEAR), rng.choice(list(TYPES))
+    while began <= AS_OF:
+        leaves = began + rng.randrange(4 * YEAR, 20 * YEAR)
+        gap = rng.randrange(1, YEAR) if rng.random() < 0.2 else 0
+        asset.units.append((kind, began, leaves if gap else None))
+        start, end = max(LOG_START - began, 0), max(min(leaves, AS_OF) - began + 1, 0)
+        for age in draw_failures(rng, kind, start, end):
+            asset.requests += [(began + age, None)] * rng.randint(1, 2)
+        began = leaves + gap
+        kind = rng.choice(list(TYPES)) if rng.random() < 0.3 else kind
+    return asset
+
+
+rng = random.Random(1)
+assets = [draw_asset(rng, f"asset-{number}") for number in range(ASSETS)]
+
+# Repeats come on the same day, so merging more would only hide real failures.
+report, in_service = model.check(assets, Options(AS_OF, LOG_START, merge_days=0), rng)
+
+for kind, _, _, _, shape, _ in table(report, "Equipment types"):
+    curve = table(report, f"Average cumulative repairs: {kind}")
+    ten_years = next(float(row[3]) for row in curve if row[0] == "9")
+    untested = [u for u in in_service if u.kind == kind and u.verdict == "-"]
+    visits = sum(u.visits for u in untested)
+    truth = sum(true_failures(kind, u.end + YEAR) - true_failures(kind, u.end) for u in untested)
+    print(f"{kind}: shape {shape}, {ten_years} in ten years, {visits:.0f} visits for {truth:.0f}")
+    assert abs(float(shape) / TYPES[kind][0] - 1) < 0.03
+    assert abs(ten_years / TYPES[kind][1] - 1) < 0.03
+    assert abs(visits / truth - 1) < 0.03
+
+# The elevators are steady, so the years before the log mustn't make them look worn. Only bad luck
+# ranks one, about one time in forty.
+verdicts = [u.verdict for u in in_service if u.kind == "elevator" and u.verdict != "-"]
+print(f"{verdicts.count('deteriorating')} of {len(verdicts)} tested elevators are ranked")
+assert 0.015 < verdicts.count("deteriorating") / len(verdicts) < 0.035
