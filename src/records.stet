@@ -5,11 +5,32 @@ import unicode
 
 // One piece of equipment. An asset has had several if it has been replaced.
 pub data Unit { line: Int, name: Text, kind: Text, in_service: Date, retired: Date? }
+  where (retired else in_service) >= in_service
 
 pub data Request { line: Int, reported: Date, fixed: Date } where reported <= fixed
 
-// The units are in order of service, and their times in service don't overlap.
-pub data Asset { units: List<Unit> = [], records_from: Date? = none, requests: List<Request> = [] }
+pub type Asset {
+  pub readonly units: List<Unit>,
+  pub readonly records_from: Date?,
+  pub readonly requests: List<Request> = [],
+}
+  claim @units.size > 0
+  claim in_succession(@units)
+
+// The units are in order of service, and two of them share at most the day of a replacement.
+pub spec fn in_succession(units: [Unit]) -> Bool {
+  every later in 0..units.size {
+    every earlier in 0..later { follows(units[earlier], units[later]) }
+  }
+}
+
+pub spec fn follows(earlier: Unit, later: Unit) -> Bool {
+  earlier.in_service < later.in_service
+    and if earlier.retired is some(retired) { retired <= later.in_service }
+}
+
+// An asset's rows, before they're put in order and checked against each other.
+type Listing { units: List<Unit> = [], records_from: Date? = none }
 
 // Assets by the `unicode.name_key` of their names.
 pub type Register = Map<Text, Asset>
@@ -47,7 +68,7 @@ fn each_row<T: csv.Csv + Owned, E>(text: Str, needed: [Str], handle: fn(Int, T) 
   }
 }
 
-fn Asset.add_unit(edit self, line: Int, row: AssetRow) {
+fn Listing.add_unit(edit self, line: Int, row: AssetRow) {
   name = unicode.trim(row.asset)
   kind = unicode.trim(row.kind)
   if name.is_empty() or kind.is_empty() {
@@ -79,17 +100,25 @@ fn check_succession(earlier: Unit, later: Unit) {
   }
 }
 
+fn Listing.into_asset(take self) -> Asset {
+  require @units.size > 0
+
+  claim if succeeds { is_permutation(result.units, old @units) }
+
+  Listing { units: rows, records_from } = take self
+  units = rows.sorted_by(unit => unit.in_service)
+  for at in 1..units.size { check_succession(units[at - 1], units[at]) }
+  Asset { units, records_from }
+}
+
 pub fn read_assets(text: Str) -> Register {
-  var register = Register()
+  var listings = Map<Text, Listing>()
   each_row(text, ["asset", "type", "in_service"], (line: Int, row: AssetRow) => {
-    register.get_or_insert(unicode.name_key(row.asset), Asset {}).add_unit(line, row)
+    listings.get_or_insert(unicode.name_key(row.asset), Listing {}).add_unit(line, row)
   })
 
-  for _, edit asset in register {
-    asset.units.sort_by(unit => unit.in_service)
-    for at in 1..asset.units.size { check_succession(asset.units[at - 1], asset.units[at]) }
-  }
-
+  var register = Register()
+  for key, listing in take listings { register[key] = listing.into_asset() }
   register
 }
 
