@@ -1,5 +1,5 @@
 // Gives each unit its history, and accounts for every request that's in none of them.
-import time { Date }
+import time { Date, DayNumber }
 import unicode
 import ./history { History, Service }
 import ./outages { Complaint }
@@ -29,23 +29,71 @@ pub data Fleet {
 
 pub fn Group.histories(self) -> List<History> { @members.map(member => member.history) }
 
+// Whether the requests about this asset cover this day.
+spec fn is_logged(asset: Asset, scope: Scope, day: Int) -> Bool {
+  day <= scope.as_of.day_number()
+    and (if scope.records_from is some(date) { day >= date.day_number() })
+    and (if asset.records_from is some(date) { day >= date.day_number() })
+}
+
+// Whether this unit has been retired or replaced by the end of this day.
+spec fn has_left(asset: Asset, at: Int, day: Int) -> Bool {
+  (asset.units.get(at)?.retired is some(date) and date.day_number() <= day)
+    or (asset.units.get(at + 1) is some(next) and next.in_service.day_number() <= day)
+}
+
+// A unit is on record on each logged day from its service date through the day that it leaves.
+spec fn is_on_record(asset: Asset, at: Int, scope: Scope, day: Int) -> Bool {
+  asset.units.get(at) is some(unit)
+    and unit.in_service.day_number() <= day
+    and not has_left(asset, at, day - 1)
+    and is_logged(asset, scope, day)
+}
+
+// A request belongs to the oldest unit that's on record on its day.
+spec fn belongs_to(asset: Asset, at: Int, scope: Scope, day: Int) -> Bool {
+  is_on_record(asset, at, scope, day)
+    and every earlier in 0..at { not is_on_record(asset, earlier, scope, day) }
+}
+
+// The first day that the requests about this asset cover.
+fn records_start(asset: Asset, scope: Scope) -> Date {
+  always = Date { year: 0, month: 1, day: 1 }
+  max(asset.records_from else always, scope.records_from else always)
+}
+
 // The day that a unit is retired or replaced, if that's known.
 fn leaves_service(units: [Unit], at: Size) -> Date? {
   units[at].retired else units.get(at + 1)?.in_service
 }
 
-// Returns none if the unit was never in service between these dates.
-fn service_of(units: [Unit], at: Size, records_from: Date, as_of: Date) -> Service? {
-  began = units[at].in_service
-  first = max(began, records_from)
-  last = min(leaves_service(units, at) else as_of, as_of)
+// Returns none if the unit was never on record.
+fn service_of(asset: Asset, at: Size, scope: Scope) -> Service? {
+  require at < asset.units.size
+
+  claim if result is some(service) { service.began == asset.units[at].in_service.day_number() }
+
+  // No day on record is missed, up to and including the report's date, and no other is added.
+  claim every day: Int {
+    is_on_record(asset, at, scope, day)
+      == (result is some(service) and service.first <= day <= service.last)
+  }
+
+  // So no request belongs to two units, and one that has a unit on record belongs to one.
+  claim every day: DayNumber {
+    belongs_to(asset, at, scope, day) == (result is some(service) and service.owns(day))
+  }
+
+  began = asset.units[at].in_service
+  first = max(began, records_start(asset, scope))
+  last = min(leaves_service(asset.units, at) else scope.as_of, scope.as_of)
   if first > last { return none }
 
   Service {
     began: began.day_number(),
     first: first.day_number(),
     last: last.day_number(),
-    takes_over: at > 0 and leaves_service(units, at - 1) == began,
+    takes_over: at > 0 and leaves_service(asset.units, at - 1) == began,
   }
 }
 
@@ -76,8 +124,6 @@ fn Fleet.account_for(
 
 // Returns the asset's units that were ever on record.
 fn Fleet.add_asset(edit self, asset: Asset, scope: Scope) -> List<Member> {
-  always = Date { year: 0, month: 1, day: 1 }
-  records_from = max(asset.records_from else always, scope.records_from else always)
   complaints = asset.requests.map(request => Complaint {
     reported: request.reported.day_number(),
     until: request.fixed.day_number(),
@@ -85,14 +131,14 @@ fn Fleet.add_asset(edit self, asset: Asset, scope: Scope) -> List<Member> {
 
   var services = List<Service>(), members = List<Member>()
   for at, unit in asset.units {
-    service = service_of(asset.units, at, records_from, scope.as_of) else continue
-    has_left = leaves_service(asset.units, at) is some(date) and date <= scope.as_of
+    service = service_of(asset, at, scope) else continue
+    is_gone = leaves_service(asset.units, at) is some(date) and date <= scope.as_of
     history = service.history(complaints, scope.merge_days)
-    members.push(Member { unit, history, is_in_service: not has_left })
+    members.push(Member { unit, history, is_in_service: not is_gone })
     services.push(service)
   }
 
-  @account_for(asset, services, records_from, scope.as_of)
+  @account_for(asset, services, records_start(asset, scope), scope.as_of)
   if not members.any(member => member.is_in_service) { @idle_assets.push(asset.units[0].name) }
   members
 }
