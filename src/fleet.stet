@@ -1,7 +1,7 @@
 // Gives each unit its history, and accounts for every request that's in none of them.
 import time { Date, DayNumber }
 import unicode
-import ./history { History, Service }
+import ./history { Age, History, Service }
 import ./outages { Complaint }
 import ./records { Asset, Register, Unit }
 
@@ -56,6 +56,29 @@ spec fn belongs_to(asset: Asset, at: Int, scope: Scope, day: Int) -> Bool {
     and every earlier in 0..at { not is_on_record(asset, earlier, scope, day) }
 }
 
+// Whether this unit has a request on this day that repeats none of its earlier ones.
+spec fn fails_on(asset: Asset, at: Int, scope: Scope, day: Int) -> Bool {
+  belongs_to(asset, at, scope, day)
+    and (any request in asset.requests { request.reported.day_number() == day })
+    and not any earlier in asset.requests {
+      belongs_to(asset, at, scope, earlier.reported.day_number())
+        and earlier.reported.day_number() < day <= earlier.fixed.day_number() + scope.merge_days
+    }
+}
+
+// Whether this member is all that the files say about this unit, by age from its own service date.
+spec fn describes(member: Member, asset: Asset, at: Int, scope: Scope) -> Bool {
+  began = member.unit.in_service.day_number()
+  History { start, end, failures } = member.history
+  asset.units.get(at) == member.unit
+    and member.is_in_service == not has_left(asset, at, scope.as_of.day_number())
+    and (every age: Int {
+      (start <= age < end) == is_on_record(asset, at, scope, began + age)
+    })
+    and (every age: Age { failures.has(age) == fails_on(asset, at, scope, began + age) })
+    and every next in 1..failures.size { failures[next - 1] < failures[next] }
+}
+
 // The first day that the requests about this asset cover.
 fn records_start(asset: Asset, scope: Scope) -> Date {
   always = Date { year: 0, month: 1, day: 1 }
@@ -97,6 +120,82 @@ fn service_of(asset: Asset, at: Size, scope: Scope) -> Service? {
   }
 }
 
+// Returns none if the unit was never on record.
+fn member_of(asset: Asset, at: Size, scope: Scope) -> Member? {
+  require at < asset.units.size
+
+  claim if result is some(member) {
+    describes(member, asset, at, scope)
+  } else {
+    every day: Int { not is_on_record(asset, at, scope, day) }
+  }
+
+  service = try service_of(asset, at, scope)
+  complaints = asset.requests.map(request => Complaint {
+    reported: request.reported.day_number(),
+    until: request.fixed.day_number(),
+  })
+
+  history = service.history(complaints, scope.merge_days)
+  prove every request in asset.requests {
+    day = request.reported.day_number()
+    if fails_on(asset, at, scope, day) {
+      service.owns(day) and not service.repeats(day, complaints, scope.merge_days)
+    }
+  }
+
+  prove every index, request in asset.requests {
+    day = request.reported.day_number()
+    complaints[index].reported == day
+      and if fails_on(asset, at, scope, day) { history.failures.has(day - service.began) }
+  }
+
+  is_gone = leaves_service(asset.units, at) is some(date) and date <= scope.as_of
+  Member { unit: asset.units[at], history, is_in_service: not is_gone }
+}
+
+// Returns the asset's units that were ever on record.
+fn members_of(asset: Asset, scope: Scope) -> List<Member> {
+  claim every member in result {
+    any at in 0..asset.units.size { describes(member, asset, at, scope) }
+  }
+
+  claim every at in 0..asset.units.size {
+    if any day: Int { is_on_record(asset, at, scope, day) } {
+      any member in result { describes(member, asset, at, scope) }
+    }
+  }
+
+  // No unit is there twice, and no asset is in service twice.
+  claim every later in 0..result.size {
+    every earlier in 0..later {
+      result[earlier].unit.in_service < result[later].unit.in_service
+        and not result[earlier].is_in_service
+    }
+  }
+
+  // The quiet time of a unit in service runs through the report's date.
+  claim every member in result {
+    if member.is_in_service {
+      member.unit.in_service.day_number() + member.history.end - 1 == scope.as_of.day_number()
+    }
+  }
+
+  var members = List<Member>()
+  for at in 0..asset.units.size {
+    invariant every member in members {
+      any done in 0..at {
+        member.unit == asset.units[done]
+          and member.is_in_service == not has_left(asset, done, scope.as_of.day_number())
+      }
+    }
+
+    if member_of(asset, at, scope) is some(member) { members.push(member) }
+  }
+
+  members
+}
+
 fn Fleet.account_for(
   edit self,
   asset: Asset,
@@ -124,20 +223,12 @@ fn Fleet.account_for(
 
 // Returns the asset's units that were ever on record.
 fn Fleet.add_asset(edit self, asset: Asset, scope: Scope) -> List<Member> {
-  complaints = asset.requests.map(request => Complaint {
-    reported: request.reported.day_number(),
-    until: request.fixed.day_number(),
-  })
-
-  var services = List<Service>(), members = List<Member>()
-  for at, unit in asset.units {
-    service = service_of(asset, at, scope) else continue
-    is_gone = leaves_service(asset.units, at) is some(date) and date <= scope.as_of
-    history = service.history(complaints, scope.merge_days)
-    members.push(Member { unit, history, is_in_service: not is_gone })
-    services.push(service)
+  var services = List<Service>()
+  for at in 0..asset.units.size {
+    if service_of(asset, at, scope) is some(service) { services.push(service) }
   }
 
+  members = members_of(asset, scope)
   @account_for(asset, services, records_start(asset, scope), scope.as_of)
   if not members.any(member => member.is_in_service) { @idle_assets.push(asset.units[0].name) }
   members

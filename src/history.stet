@@ -29,6 +29,13 @@ pub fn Service.owns(self, day: DayNumber) -> Bool {
   @first <= day <= @last and not (@takes_over and day == @began)
 }
 
+// Whether a request on this day repeats an earlier complaint about this unit.
+pub spec fn Service.repeats(self, day: Int, complaints: [Complaint], merge_days: Int) -> Bool {
+  any earlier in complaints {
+    @owns(earlier.reported) and earlier.reported < day <= earlier.until + merge_days
+  }
+}
+
 // Picks this unit's complaints out of all those about its asset, and merges them into failures.
 pub fn Service.history(self, complaints: [Complaint], merge_days: Size) -> History {
   // Every day on record is in the history, however long ago the last repair was.
@@ -42,6 +49,13 @@ pub fn Service.history(self, complaints: [Complaint], merge_days: Size) -> Histo
   // The failures are all the outages among this unit's complaints, and no other unit's.
   claim result.failures.map(age => @began + age)
     == outages.failure_days(complaints.filter(complaint => @owns(complaint.reported)), merge_days)
+
+  // No outage of this unit's is missed.
+  claim every complaint in complaints {
+    if @owns(complaint.reported) and not @repeats(complaint.reported, complaints, merge_days) {
+      result.failures.has(complaint.reported - @began)
+    }
+  }
 
   // A replacement isn't blamed for the breakdown that led to it.
   claim if @takes_over {
