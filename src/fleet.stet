@@ -3,7 +3,7 @@ import time { Date, DayNumber }
 import unicode
 import ./history { Age, History, Service }
 import ./outages { Complaint }
-import ./records { Asset, Register, Unit }
+import ./records { Asset, Register, Request, Unit }
 
 pub data Scope { as_of: Date, records_from: Date?, merge_days: Size }
 
@@ -21,10 +21,10 @@ pub table Exclusion | reason: Str {
 pub data LeftOut { line: Int, exclusion: Exclusion }
 
 pub data Fleet {
-  groups: List<Group> = [],  // in order of type
-  used_requests: Int = 0,
-  left_out: List<LeftOut> = [],  // in order of line
-  idle_assets: List<Text> = [],  // those with no unit in service and on record on the report's date
+  groups: List<Group>,  // in order of type
+  used_requests: Int,
+  left_out: List<LeftOut>,  // in order of line
+  idle_assets: List<Text>,  // those with no unit in service and on record on the report's date
 }
 
 pub fn Group.histories(self) -> List<History> { @members.map(member => member.history) }
@@ -77,6 +77,33 @@ spec fn describes(member: Member, asset: Asset, at: Int, scope: Scope) -> Bool {
     })
     and (every age: Age { failures.has(age) == fails_on(asset, at, scope, began + age) })
     and every next in 1..failures.size { failures[next - 1] < failures[next] }
+}
+
+spec fn is_counted(asset: Asset, scope: Scope, request: Request) -> Bool {
+  any at in 0..asset.units.size { belongs_to(asset, at, scope, request.reported.day_number()) }
+}
+
+spec fn counted(asset: Asset, scope: Scope) -> Int {
+  asset.requests.count(request => is_counted(asset, scope, request))
+}
+
+// Whether this entry gives the request's line, and a true reason for leaving it out.
+spec fn explains(entry: LeftOut, asset: Asset, scope: Scope, request: Request) -> Bool {
+  day = request.reported.day_number()
+  entry.line == request.line and match entry.exclusion {
+    :after_report => day > scope.as_of.day_number()
+    :before_records => day <= scope.as_of.day_number() and not is_logged(asset, scope, day)
+    :not_in_service => is_logged(asset, scope, day)
+      and every at in 0..asset.units.size { not is_on_record(asset, at, scope, day) }
+  }
+}
+
+// Whether each of the asset's requests is counted, or is in this list with its reason.
+spec fn accounts_for(left_out: [LeftOut], asset: Asset, scope: Scope) -> Bool {
+  every request in asset.requests {
+    is_counted(asset, scope, request)
+      or any entry in left_out { explains(entry, asset, scope, request) }
+  }
 }
 
 // The first day that the requests about this asset cover.
@@ -196,56 +223,71 @@ fn members_of(asset: Asset, scope: Scope) -> List<Member> {
   members
 }
 
-fn Fleet.account_for(
-  edit self,
-  asset: Asset,
-  services: [Service],
-  records_from: Date,
-  as_of: Date,
-) {
-  for request in asset.requests {
-    if services.any(service => service.owns(request.reported.day_number())) {
-      @used_requests += 1
-      continue
-    }
+// Returns none if the request belongs to one of the asset's units.
+fn exclusion_of(request: Request, asset: Asset, services: [Service?], scope: Scope) -> LeftOut? {
+  proved require services.size == asset.units.size
+  proved require every at, service in services { service == service_of(asset, at, scope) }
 
-    exclusion: Exclusion = if request.reported > as_of {
-      :after_report
-    } else if request.reported < records_from {
-      :before_records
-    } else {
-      :not_in_service
-    }
+  claim (result is none) == is_counted(asset, scope, request)
+  claim if result is some(entry) { explains(entry, asset, scope, request) }
 
-    @left_out.push(LeftOut { line: request.line, exclusion })
+  day = request.reported.day_number()
+  if services.any(each => each is some(service) and service.owns(day)) { return none }
+
+  exclusion: Exclusion = if request.reported > scope.as_of {
+    :after_report
+  } else if request.reported < records_start(asset, scope) {
+    :before_records
+  } else {
+    :not_in_service
   }
+
+  LeftOut { line: request.line, exclusion }
 }
 
-// Returns the asset's units that were ever on record.
-fn Fleet.add_asset(edit self, asset: Asset, scope: Scope) -> List<Member> {
-  var services = List<Service>()
-  for at in 0..asset.units.size {
-    if service_of(asset, at, scope) is some(service) { services.push(service) }
+fn left_out_of(asset: Asset, scope: Scope) -> List<LeftOut> {
+  claim accounts_for(result, asset, scope)
+  claim asset.requests.size - result.size == counted(asset, scope)
+
+  services = List.filled_by(asset.units.size, at => service_of(asset, at, scope))
+  var entries = List<LeftOut>()
+  for request in asset.requests {
+    if exclusion_of(request, asset, services, scope) is some(entry) { entries.push(entry) }
   }
 
-  members = members_of(asset, scope)
-  @account_for(asset, services, records_start(asset, scope), scope.as_of)
-  if not members.any(member => member.is_in_service) { @idle_assets.push(asset.units[0].name) }
-  members
+  entries
 }
 
 pub fn build(register: Register, scope: Scope) -> Fleet {
-  var fleet = Fleet {}, groups = Map<Text, Group>()
+  // No request vanishes, and none is both counted and left out.
+  claim every _, asset in register { accounts_for(result.left_out, asset, scope) }
+  claim result.used_requests == register.values().sum(asset => counted(asset, scope))
+  claim result.used_requests + result.left_out.size
+    == register.values().sum(asset => asset.requests.size)
+
+  var used_requests = 0, left_out = List<LeftOut>()
+  for _, asset in register {
+    entries = left_out_of(asset, scope)
+    used_requests += asset.requests.size - entries.size
+    left_out.append(entries)
+  }
 
   // Going by name keeps the report the same, whatever the order of the rows.
+  var groups = Map<Text, Group>(), idle_assets = List<Text>()
   for key in register.keys().sorted() {
-    for member in fleet.add_asset(register[key], scope) {
+    asset = register[key]
+    members = members_of(asset, scope)
+    if not members.any(member => member.is_in_service) { idle_assets.push(asset.units[0].name) }
+    for member in take members {
       kind = member.unit.kind
       groups.get_or_insert(unicode.name_key(kind), Group { kind, members: [] }).members.push(member)
     }
   }
 
-  fleet.groups = groups.values().sorted_by(group => unicode.name_key(group.kind))
-  fleet.left_out.sort_by(request => request.line)
-  fleet
+  Fleet {
+    groups: groups.values().sorted_by(group => unicode.name_key(group.kind)),
+    used_requests,
+    left_out: left_out.sorted_by(request => request.line),
+    idle_assets,
+  }
 }
