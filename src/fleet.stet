@@ -106,6 +106,39 @@ spec fn accounts_for(left_out: [LeftOut], asset: Asset, scope: Scope) -> Bool {
   }
 }
 
+spec fn was_on_record(asset: Asset, at: Int, scope: Scope) -> Bool {
+  any day: Int { is_on_record(asset, at, scope, day) }
+}
+
+// How many of the asset's units were ever on record.
+spec fn unit_count(asset: Asset, scope: Scope) -> Int {
+  range_list(0, asset.units.size).count(at => was_on_record(asset, at, scope))
+}
+
+// Whether this member is one of the asset's units.
+spec fn is_unit_of(member: Member, asset: Asset, scope: Scope) -> Bool {
+  any at in 0..asset.units.size { describes(member, asset, at, scope) }
+}
+
+// Whether each of the asset's units that was ever on record is among these members.
+spec fn has_units_of(members: [Member], asset: Asset, scope: Scope) -> Bool {
+  every at in 0..asset.units.size {
+    if was_on_record(asset, at, scope) {
+      any member in members { describes(member, asset, at, scope) }
+    }
+  }
+}
+
+pub spec fn is_same_type(kind: Str, other: Str) -> Bool {
+  unicode.name_key(kind) == unicode.name_key(other)
+}
+
+pub spec fn has_each_type_once(groups: [Group]) -> Bool {
+  every later in 0..groups.size {
+    every earlier in 0..later { not is_same_type(groups[earlier].kind, groups[later].kind) }
+  }
+}
+
 // The first day that the requests about this asset cover.
 fn records_start(asset: Asset, scope: Scope) -> Date {
   always = Date { year: 0, month: 1, day: 1 }
@@ -151,11 +184,8 @@ fn service_of(asset: Asset, at: Size, scope: Scope) -> Service? {
 fn member_of(asset: Asset, at: Size, scope: Scope) -> Member? {
   require at < asset.units.size
 
-  claim if result is some(member) {
-    describes(member, asset, at, scope)
-  } else {
-    every day: Int { not is_on_record(asset, at, scope, day) }
-  }
+  claim (result is not none) == was_on_record(asset, at, scope)
+  claim if result is some(member) { describes(member, asset, at, scope) }
 
   service = try service_of(asset, at, scope)
   complaints = asset.requests.map(request => Complaint {
@@ -183,15 +213,9 @@ fn member_of(asset: Asset, at: Size, scope: Scope) -> Member? {
 
 // Returns the asset's units that were ever on record.
 fn members_of(asset: Asset, scope: Scope) -> List<Member> {
-  claim every member in result {
-    any at in 0..asset.units.size { describes(member, asset, at, scope) }
-  }
-
-  claim every at in 0..asset.units.size {
-    if any day: Int { is_on_record(asset, at, scope, day) } {
-      any member in result { describes(member, asset, at, scope) }
-    }
-  }
+  claim every member in result { is_unit_of(member, asset, scope) }
+  claim has_units_of(result, asset, scope)
+  claim result.size == unit_count(asset, scope)
 
   // No unit is there twice, and no asset is in service twice.
   claim every later in 0..result.size {
@@ -258,7 +282,96 @@ fn left_out_of(asset: Asset, scope: Scope) -> List<LeftOut> {
   entries
 }
 
+// Returns every unit that was ever on record, and the names of the assets with none in service.
+fn all_members(register: Register, scope: Scope) -> (List<Member>, List<Text>) {
+  claim every member in result.0 {
+    any _, asset in register { is_unit_of(member, asset, scope) }
+  }
+
+  claim every _, asset in register { has_units_of(result.0, asset, scope) }
+  claim result.0.size == register.values().sum(asset => unit_count(asset, scope))
+
+  // Going by name keeps the report the same, whatever the order of the rows.
+  keys = register.keys().sorted()
+  var members = List<Member>(), idle_assets = List<Text>()
+  for at, key in keys {
+    invariant every member in members {
+      any _, asset in register { is_unit_of(member, asset, scope) }
+    }
+
+    invariant every done in keys[..at] { has_units_of(members, register[done], scope) }
+    invariant members.size == keys[..at].sum(done => unit_count(register[done], scope))
+
+    asset = register[key]
+    units = members_of(asset, scope)
+    if not units.any(member => member.is_in_service) { idle_assets.push(asset.units[0].name) }
+    members.append(units)
+  }
+
+  prove keys.sum(key => unit_count(register[key], scope))
+    == register.keys().sum(key => unit_count(register[key], scope))
+  (members, idle_assets)
+}
+
+// Gathers the members of each type, and puts the types in order.
+fn by_type(take members: List<Member>) -> List<Group> {
+  claim every group in result {
+    group.members.size > 0
+      and group.members
+        == (old members).filter(member => is_same_type(member.unit.kind, group.kind))
+  }
+
+  claim every member in old members {
+    any group in result {
+      any each in group.members { identical(each, member) }
+    }
+  }
+
+  claim has_each_type_once(result)
+  claim result.sum(group => group.members.size) == (old members).size
+
+  var groups = Map<Text, Group>()
+  for at, member in take members {
+    invariant every key, group in groups {
+      key == unicode.name_key(group.kind)
+        and group.members.size > 0
+        and group.members
+          == (old members)[..at].filter(each => is_same_type(each.unit.kind, group.kind))
+    }
+
+    invariant every done in (old members)[..at] { groups.has(unicode.name_key(done.unit.kind)) }
+    invariant groups.values().sum(group => group.members.size) == at
+
+    kind = member.unit.kind
+    groups.get_or_insert(unicode.name_key(kind), Group { kind, members: [] }).members.push(member)
+  }
+
+  groups.values().sorted_by(group => unicode.name_key(group.kind))
+}
+
 pub fn build(register: Register, scope: Scope) -> Fleet {
+  // Each unit that was ever on record is in the fleet once, in the one group for its own type.
+  claim has_each_type_once(result.groups)
+  claim every group in result.groups {
+    every member in group.members {
+      is_same_type(member.unit.kind, group.kind)
+        and any _, asset in register { is_unit_of(member, asset, scope) }
+    }
+  }
+
+  claim every _, asset in register {
+    every at in 0..asset.units.size {
+      if was_on_record(asset, at, scope) {
+        any group in result.groups {
+          any member in group.members { describes(member, asset, at, scope) }
+        }
+      }
+    }
+  }
+
+  claim result.groups.sum(group => group.members.size)
+    == register.values().sum(asset => unit_count(asset, scope))
+
   // No request vanishes, and none is both counted and left out.
   claim every _, asset in register { accounts_for(result.left_out, asset, scope) }
   claim result.used_requests == register.values().sum(asset => counted(asset, scope))
@@ -272,20 +385,9 @@ pub fn build(register: Register, scope: Scope) -> Fleet {
     left_out.append(entries)
   }
 
-  // Going by name keeps the report the same, whatever the order of the rows.
-  var groups = Map<Text, Group>(), idle_assets = List<Text>()
-  for key in register.keys().sorted() {
-    asset = register[key]
-    members = members_of(asset, scope)
-    if not members.any(member => member.is_in_service) { idle_assets.push(asset.units[0].name) }
-    for member in take members {
-      kind = member.unit.kind
-      groups.get_or_insert(unicode.name_key(kind), Group { kind, members: [] }).members.push(member)
-    }
-  }
-
+  (members, idle_assets) = all_members(register, scope)
   Fleet {
-    groups: groups.values().sorted_by(group => unicode.name_key(group.kind)),
+    groups: by_type(members),
     used_requests,
     left_out: left_out.sorted_by(request => request.line),
     idle_assets,
