@@ -22,14 +22,37 @@ pub type AssetOutlook {
 
 // Whether next year's visits tell the same story as the verdict.
 spec fn agrees_with(verdict: Verdict, history: History, visits: F64) -> Bool {
-  days = history.end - history.start
-  average = per_year(history.failures.size, days)
-  recent = per_year(history.failures.count(age => history.end - age <= 730), min(days, 730))
   match verdict {
-    :deteriorating => visits >= average and visits >= recent
-    :no_trend => visits == average
-    :improving => visits <= average
+    :deteriorating => visits >= average_of(history) and visits >= recent_average_of(history)
+    :no_trend => visits == average_of(history)
+    :improving => visits <= average_of(history)
   }
+}
+
+// Whether a forecast is the fit's wherever that agrees with the verdict, and is otherwise an
+// average, with no *. With `agrees_with`, that leaves only one forecast.
+spec fn is_chosen(
+  forecast: Forecast,
+  verdict: Verdict,
+  history: History,
+  fitted: Forecast,
+) -> Bool {
+  if verdict != :no_trend and agrees_with(verdict, history, fitted.visits) {
+    identical(forecast, fitted)
+  } else {
+    not forecast.is_restrained
+      and (forecast.visits == average_of(history)
+        or (verdict == :deteriorating and forecast.visits == recent_average_of(history)))
+  }
+}
+
+spec fn average_of(history: History) -> F64 {
+  per_year(history.failures.size, history.end - history.start)
+}
+
+spec fn recent_average_of(history: History) -> F64 {
+  days = min(history.end - history.start, 730)
+  per_year(history.failures.count(age => history.end - age <= 730), days)
 }
 
 spec fn per_year(failures: Int, days: Int) -> F64 { F64(failures * 365) / F64(days) }
@@ -59,6 +82,9 @@ fn at_rate(failures: Int, days: Age) -> Forecast {
 // The verdict and the fit weigh failures differently, so they can disagree. The fit is only
 // followed where it points the same way as the verdict.
 fn own_forecast(history: History, verdict: Verdict, fitted: Forecast) -> Forecast {
+  claim agrees_with(verdict, history, result.visits)
+  claim is_chosen(result, verdict, history, fitted)
+
   average = at_rate(history.failures.size, history.days())
   match verdict {
     :deteriorating => {
@@ -77,6 +103,11 @@ fn of_asset(unit: Unit, history: History, type_rate: PowerLaw, standard: Standar
     result.finding is none and identical(result.forecast, type_rate.forecast(history.end))
   } else {
     result.finding is some(finding) and finding.verdict == trend.verdict(history, standard)
+  }
+
+  claim if result.finding is some(finding) {
+    fitted = power_law.fit([history]).forecast(history.end)
+    is_chosen(result.forecast, finding.verdict, history, fitted)
   }
 
   verdict = trend.verdict(history, standard) else return AssetOutlook {
@@ -107,12 +138,29 @@ pub fn of_type(group: Group, standard: Standard) -> TypeOutlook {
   }
 }
 
+spec fn outranks(asset: AssetOutlook, other: AssetOutlook) -> Bool {
+  asset.forecast.visits > other.forecast.visits
+    or (asset.forecast.visits == other.forecast.visits
+      and (asset.finding?.p_value else 1.0) < (other.finding?.p_value else 1.0))
+}
+
 // The deteriorating assets, with the most expected visits first, and then the strongest evidence.
 pub fn ranking(assets: [AssetOutlook]) -> List<AssetOutlook> {
+  // A NaN would go last, whatever its visits. The prover can't see that `erfc` never gives one.
+  require every asset in assets { not (asset.finding?.p_value else 1.0).is_nan() }
+
   claim is_permutation(result, assets.filter(asset => asset.finding?.verdict == :deteriorating))
 
   // Nobody is told to replace an asset for which there was too little evidence.
   claim every asset in result { asset.finding is not none }
+
+  // Nobody is sent to a lesser problem first.
+  claim every later in 0..result.size {
+    every earlier in 0..later { not outranks(result[later], result[earlier]) }
+  }
+
+  // Assets that tie on both stay in the order that they came in.
+  claim keeps_ties(result, assets.filter(asset => asset.is_deteriorating()), outranks)
 
   assets
     .filter(asset => asset.is_deteriorating())
@@ -149,6 +197,9 @@ pub proof fn quiet_time_never_raises(
     after.failures_in_last(recent_days),
     min(after.days(), recent_days),
   )
+
+  prove average_of(after) <= average_of(before)
+  prove recent_average_of(after) <= recent_average_of(before)
 }
 
 proof fn lower_rate(failures: Age, days: Age, fewer: Age, more_days: Age) {
