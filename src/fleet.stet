@@ -133,9 +133,16 @@ pub spec fn is_same_type(kind: Str, other: Str) -> Bool {
   unicode.name_key(kind) == unicode.name_key(other)
 }
 
-pub spec fn has_each_type_once(groups: [Group]) -> Bool {
+spec fn has_each_type_once(groups: [Group]) -> Bool {
   every later in 0..groups.size {
     every earlier in 0..later { not is_same_type(groups[earlier].kind, groups[later].kind) }
+  }
+}
+
+// Whether each type has one group, and each member is in the group for its own type.
+pub spec fn is_by_type(groups: [Group]) -> Bool {
+  has_each_type_once(groups) and every group in groups {
+    every member in group.members { is_same_type(member.unit.kind, group.kind) }
   }
 }
 
@@ -351,11 +358,10 @@ fn by_type(take members: List<Member>) -> List<Group> {
 
 pub fn build(register: Register, scope: Scope) -> Fleet {
   // Each unit that was ever on record is in the fleet once, in the one group for its own type.
-  claim has_each_type_once(result.groups)
+  claim is_by_type(result.groups)
   claim every group in result.groups {
     every member in group.members {
-      is_same_type(member.unit.kind, group.kind)
-        and any _, asset in register { is_unit_of(member, asset, scope) }
+      any _, asset in register { is_unit_of(member, asset, scope) }
     }
   }
 

@@ -1,6 +1,6 @@
 // Decides which rate each asset gets, and ranks the assets that are deteriorating.
 import math
-import ./fleet { Group }
+import ./fleet { Fleet, Group, Member }
 import ./history { Age, History }
 import ./power_law { Forecast, PowerLaw }
 import ./records { Unit }
@@ -98,7 +98,7 @@ fn own_forecast(history: History, verdict: Verdict, fitted: Forecast) -> Forecas
 }
 
 fn of_asset(unit: Unit, history: History, type_rate: PowerLaw, standard: Standard) -> AssetOutlook {
-  claim result.history == history
+  claim result.unit == unit and result.history == history
   claim if history.failures.size < standard.min_failures {
     result.finding is none and identical(result.forecast, type_rate.forecast(history.end))
   } else {
@@ -123,19 +123,126 @@ fn of_asset(unit: Unit, history: History, type_rate: PowerLaw, standard: Standar
   AssetOutlook { unit, history, finding, forecast }
 }
 
-pub fn of_type(group: Group, standard: Standard) -> TypeOutlook {
+// A type has a shape of its own from as many failures as an asset needs for a verdict.
+fn has_enough(histories: [History], standard: Standard) -> Bool {
+  histories.sum(history => history.failures.size) >= standard.min_failures
+}
+
+fn rate_of(group: Group, standard: Standard) -> PowerLaw {
+  // The rate is from all of the type's units, including those that are no longer in service.
+  spec all_units = group.members.map(member => member.history)
+  claim if group.members.sum(member => member.history.failures.size) >= standard.min_failures {
+    identical(result, power_law.fit(all_units))
+  } else {
+    identical(result, power_law.steady(all_units))
+  }
+
   histories = group.histories()
-  has_enough = histories.sum(history => history.failures.size) >= standard.min_failures
-  rate = if has_enough { power_law.fit(histories) } else { power_law.steady(histories) }
+  if has_enough(histories, standard) {
+    power_law.fit(histories)
+  } else {
+    power_law.steady(histories)
+  }
+}
+
+// Whether this outlook is about this member, and is judged by its own failures if it has enough.
+spec fn is_outlook_of(asset: AssetOutlook, member: Member, standard: Standard) -> Bool {
+  asset.unit == member.unit
+    and asset.history == member.history
+    and (asset.finding is none) == (member.history.failures.size < standard.min_failures)
+}
+
+pub fn of_type(group: Group, standard: Standard) -> TypeOutlook {
+  spec working = group.members.filter(member => member.is_in_service)
+  claim result.assets.size == working.size
+  claim every at, asset in result.assets { is_outlook_of(asset, working[at], standard) }
+  claim every member in group.members {
+    if member.is_in_service {
+      any asset in result.assets { is_outlook_of(asset, member, standard) }
+    }
+  }
+
+  claim every asset in result.assets {
+    any member in group.members { asset.unit == member.unit }
+  }
+
+  claim every asset in result.assets {
+    asset.finding?.verdict == trend.verdict(asset.history, standard)
+  }
+
+  claim every asset in result.assets {
+    if asset.finding is none {
+      identical(asset.forecast, rate_of(group, standard).forecast(asset.history.end))
+    }
+  }
+
+  histories = group.histories()
+  rate = rate_of(group, standard)
   assets = group.members
     .filter(member => member.is_in_service)
     .map(member => of_asset(member.unit, member.history, rate, standard))
   TypeOutlook {
     kind: group.kind,
     histories,
-    shape: if has_enough { rate.shape } else { none },
+    shape: if has_enough(histories, standard) { rate.shape } else { none },
     assets,
   }
+}
+
+// Returns the outlook for each type, and for each asset in service, in order of type.
+pub fn of_fleet(all: Fleet, standard: Standard) -> (List<TypeOutlook>, List<AssetOutlook>) {
+  proved require fleet.is_by_type(all.groups)
+
+  // The assets are the units in service.
+  claim result.1.size == all.groups.sum(group => group.members.count(each => each.is_in_service))
+  claim every group in all.groups {
+    every member in group.members {
+      if member.is_in_service {
+        any asset in result.1 { is_outlook_of(asset, member, standard) }
+      }
+    }
+  }
+
+  claim every asset in result.1 {
+    asset.finding?.verdict == trend.verdict(asset.history, standard)
+  }
+
+  // One with too few failures gets the rate of its own type, at its own age.
+  claim every asset in result.1 {
+    if asset.history.failures.size < standard.min_failures {
+      any group in all.groups {
+        fleet.is_same_type(asset.unit.kind, group.kind)
+          and identical(asset.forecast, rate_of(group, standard).forecast(asset.history.end))
+      }
+    }
+  }
+
+  types = all.groups.map(group => of_type(group, standard))
+  assets = types.flat_map(equipment => equipment.assets)
+  prove every at, equipment in types {
+    every member in all.groups[at].members {
+      if member.is_in_service {
+        any asset in equipment.assets { is_outlook_of(asset, member, standard) }
+      }
+    }
+  }
+
+  prove every equipment in types {
+    every asset in equipment.assets {
+      any each in assets { identical(each, asset) }
+    }
+  }
+
+  prove every at, equipment in types {
+    every asset in equipment.assets {
+      fleet.is_same_type(asset.unit.kind, all.groups[at].kind)
+        and if asset.history.failures.size < standard.min_failures {
+          identical(asset.forecast, rate_of(all.groups[at], standard).forecast(asset.history.end))
+        }
+    }
+  }
+
+  (types, assets)
 }
 
 spec fn outranks(asset: AssetOutlook, other: AssetOutlook) -> Bool {

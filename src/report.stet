@@ -1,5 +1,5 @@
 // Writes the report, with what a manager has to act on first.
-import ./fleet { Exclusion, Fleet, Scope }
+import ./fleet { Exclusion, Fleet, Scope, is_by_type }
 import ./mean_curve
 import ./outlook { AssetOutlook, TypeOutlook }
 import ./power_law { Forecast }
@@ -209,8 +209,9 @@ fn notes_section(
 }
 
 pub fn write(fleet: Fleet, cautions: [Text], scope: Scope, standard: Standard) -> Text {
-  types = fleet.groups.map(group => outlook.of_type(group, standard))
-  assets = types.flat_map(equipment => equipment.assets)
+  proved require is_by_type(fleet.groups)
+
+  (types, assets) = outlook.of_fleet(fleet, standard)
   var sections: List<Text> = [summary(fleet, types, assets, scope)]
   if not cautions.is_empty() { sections.push(bullets("Check first", cautions)) }
   sections.push(ranking_section(assets, standard))
