@@ -399,3 +399,29 @@ pub fn build(register: Register, scope: Scope) -> Fleet {
     idle_assets,
   }
 }
+
+// Moving the report's date later, with no new request, only adds quiet time to a unit's history.
+// So the proofs about more quiet time apply to it.
+pub proof fn waiting_adds_quiet_time(asset: Asset, at: Size, scope: Scope, later: Date) {
+  require at < asset.units.size, scope.as_of <= later
+  require every request in asset.requests { not (scope.as_of < request.reported <= later) }
+
+  claim if member_of(asset, at, scope) returns some(before) {
+    if member_of(asset, at, Scope { ..scope, as_of: later }) returns after {
+      after is some(member)
+        and member.history.start == before.history.start
+        and member.history.end >= before.history.end
+        and member.history.failures == before.history.failures
+    }
+  }
+
+  if member_of(asset, at, scope) returns some(before) {
+    if member_of(asset, at, Scope { ..scope, as_of: later }) returns some(after) {
+      prove every age: Age {
+        after.history.failures.has(age) == before.history.failures.has(age)
+      }
+
+      same_members_sorted(after.history.failures, before.history.failures, (a, b) => a < b)
+    }
+  }
+}
