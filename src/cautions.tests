@@ -31,3 +31,23 @@ test "a fix far in the future is questioned" {
   expect cautions_for("B1,boiler,2026-01-01,", "B1,2026-01-01,2026-04-01\nB1,2026-06-01,9999-12-31")
     == ["Requests during a fix of over 90 days count as one failure: line 3."]
 }
+
+test "a year without requests passes at either end of the log, and a day more is questioned" {
+  expect cautions_for("B1,boiler,2024-12-31,", "B1,2025-12-31,") == []
+  [late] = cautions_for("B1,boiler,2024-12-30,", "B1,2025-12-31,") else panic("it starts late")
+  expect late.starts_with("The 1.0 years before the first request")
+  [stale] = cautions_for("B1,boiler,2024-12-31,", "B1,2025-12-30,") else panic("it ends early")
+  expect stale.starts_with("The 1.0 years since the last request")
+}
+
+test "a late log is measured from the oldest unit, even one that has been replaced" {
+  assets = "B1,boiler,2025-06-01,\nB2,boiler,2025-06-01,\nB2,boiler,2016-01-01,"
+  [late] = cautions_for(assets, "B1,2026-01-01,") else panic("it starts late")
+  expect late.starts_with("The 10.0 years before the first request")
+}
+
+test "fixes of 91 days are questioned, in order of line" {
+  assets = "B1,boiler,2026-01-01,\nB2,boiler,2026-01-01,"
+  expect cautions_for(assets, "B2,2026-01-01,2026-04-02\nB1,2026-01-01,2026-04-02")
+    == ["Requests during a fix of over 90 days count as one failure: lines 2, 3."]
+}

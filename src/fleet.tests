@@ -37,6 +37,16 @@ test "each request that's left out has its reason" {
   expect fleet.used_requests == 2 and fleet.idle_assets == ["P1"]
 }
 
+test "assets that were never on record are idle, and their requests are left out in order" {
+  fleet = fleet_of(
+    "P1,pump,2026-02-01,,\nP2,pump,2025-01-01,2025-06-01,2026-01-01\n",
+    "P2,2026-01-15\nP1,2026-01-15\nP2,2025-03-01\n",
+  )
+  expect fleet.groups.is_empty() and fleet.idle_assets == ["P1", "P2"]
+  expect fleet.left_out.map(request => "{request.line} {request.exclusion}")
+    == ["2 not_in_service", "3 not_in_service", "4 before_records"]
+}
+
 test "a replacement that's still to come changes nothing" {
   fleet = fleet_of("P1,pump,2026-01-01,,\nP1,pump,2026-02-01,,\n", "")
   expect fleet.groups[0].histories() == [History { start: 0, end: 31, failures: [] }]

@@ -131,6 +131,21 @@ test "the notes say what was left out" with scenarios {
   })
 }
 
+test "the note on too few failures follows --min-failures" with scenarios {
+  with_files(one_pump, late_requests, () => {
+    expect not squeezed_report().contains("fewer than")
+    expect squeezed_report("--as-of 2026-12-31 --min-failures 6")
+      .contains("- An asset with fewer than 6 failures gets its type's rate and no verdict.\n")
+  })
+}
+
+test "a * on a type's rate is explained too" with scenarios {
+  with_files(one_pump + "P1,pump,2026-12-15\n", late_requests, () => {
+    text = squeezed_report()
+    expect text.contains("* type\n") and text.contains("\n- A * marks a fit ")
+  })
+}
+
 test "a curve says which ages it has no records of" with scenarios {
   with_files(one_pump, late_requests, () => {
     text = squeezed_report("--as-of 2026-12-31 --records-from 2026-01-01")

@@ -20,6 +20,20 @@ test "a spreadsheet's export is read, and an asset's units are put in order" {
     == ["2 2020-02-29 2020-02-29", "3 2021-01-01 2021-01-09"]
 }
 
+test "names and types match whatever their case or the spaces around them, in any alphabet" {
+  var register = read_assets(heading + "\u{a0}Écluse 1,pump\u{a0},2020-01-01,,\n")
+  add_requests(edit register, "asset,date\nÉCLUSE 1\u{a0},2021-01-01\n")
+  [asset] = register.values() else panic("there's one asset")
+  expect asset.units.map(unit => "{unit.name}/{unit.kind}") == ["Écluse 1/pump"]
+  expect asset.requests.size == 1
+}
+
+test "a start of the records on any of an asset's rows applies to all of them" {
+  (first, second) = each(("2015-01-01", ""), ("", "2015-01-01"), ("2015-01-01", "2015-01-01"))
+  register = read_assets(heading + "B1,boiler,2010-01-01,,{first}\nB1,boiler,2020-01-01,,{second}")
+  expect register.values().map(asset => asset.records_from) == [Date.of(2015, 1, 1)]
+}
+
 test "assets that contradict each other are refused" {
   expect problem(heading + "B1,boiler,2020-01-01,2019-12-31,\n")
     == "line 2: B1 is retired before it's in service"

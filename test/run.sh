@@ -30,5 +30,21 @@ expect_text err 'no column named type'
 expect_exit 2 "$PROGRAM" assets.csv missing
 expect_text err 'no such file or folder'
 
+if [ -w /dev/full ]; then
+  expect_exit 3 sh -c '"$PROGRAM" assets.csv requests.csv --as-of 2026-12-31 > /dev/full'
+  expect_text err 'the report is incomplete'
+fi
+
+# Today is the local date. These two zones are a day apart, so UTC can't pass for both.
+for zone in EAST-12 WEST12; do
+  before=$(TZ=$zone date +%F)
+  expect_exit 0 env TZ=$zone "$PROGRAM" assets.csv requests.csv
+  # Midnight may have passed during the run.
+  grep -qF "as of $before" out || expect_text out "as of $(TZ=$zone date +%F)"
+done
+
+expect_exit 2 env TZ=nowhere "$PROGRAM" assets.csv requests.csv
+expect_text err "can't tell today's date"
+
 expect_exit 0 "$PROGRAM" --help
 expect_text out usage
