@@ -28,6 +28,11 @@ test "names and types match whatever their case or the spaces around them, in an
   expect asset.requests.size == 1
 }
 
+test "a no-break space beside a heading doesn't hide its column" {
+  register = read_assets("asset,type,in_service,Retired\u{a0}\nP1,pump,2020-01-01,2021-01-01\n")
+  expect register.values()[0].units[0].retired == Date.of(2021, 1, 1)
+}
+
 test "a start of the records on any of an asset's rows applies to all of them" {
   (first, second) = each(("2015-01-01", ""), ("", "2015-01-01"), ("2015-01-01", "2015-01-01"))
   register = read_assets(heading + "B1,boiler,2010-01-01,,{first}\nB1,boiler,2020-01-01,,{second}")
