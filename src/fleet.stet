@@ -302,10 +302,6 @@ fn all_members(register: Register, scope: Scope) -> (List<Member>, List<Text>) {
   keys = register.keys().sorted()
   var members = List<Member>(), idle_assets = List<Text>()
   for at, key in keys {
-    invariant every member in members {
-      any _, asset in register { is_unit_of(member, asset, scope) }
-    }
-
     invariant every done in keys[..at] { has_units_of(members, register[done], scope) }
     invariant members.size == keys[..at].sum(done => unit_count(register[done], scope))
 

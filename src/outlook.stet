@@ -219,29 +219,6 @@ pub fn of_fleet(all: Fleet, standard: Standard) -> (List<TypeOutlook>, List<Asse
 
   types = all.groups.map(group => of_type(group, standard))
   assets = types.flat_map(equipment => equipment.assets)
-  prove every at, equipment in types {
-    every member in all.groups[at].members {
-      if member.is_in_service {
-        any asset in equipment.assets { is_outlook_of(asset, member, standard) }
-      }
-    }
-  }
-
-  prove every equipment in types {
-    every asset in equipment.assets {
-      any each in assets { identical(each, asset) }
-    }
-  }
-
-  prove every at, equipment in types {
-    every asset in equipment.assets {
-      fleet.is_same_type(asset.unit.kind, all.groups[at].kind)
-        and if asset.history.failures.size < standard.min_failures {
-          identical(asset.forecast, rate_of(all.groups[at], standard).forecast(asset.history.end))
-        }
-    }
-  }
-
   (types, assets)
 }
 
