@@ -1,0 +1,120 @@
+// The terms that the claims in fleet.stet use. They go day by day from the files' own dates, and
+// call none of the code that they judge.
+part of fleet
+
+// Whether the requests about this asset cover this day.
+spec fn is_logged(asset: Asset, scope: Scope, day: Int) -> Bool {
+  day <= scope.as_of.day_number()
+    and (if scope.records_from is some(date) { day >= date.day_number() })
+    and (if asset.records_from is some(date) { day >= date.day_number() })
+}
+
+// Whether this unit has been retired or replaced by the end of this day.
+spec fn has_left(asset: Asset, at: Int, day: Int) -> Bool {
+  (asset.units.get(at)?.retired is some(date) and date.day_number() <= day)
+    or (asset.units.get(at + 1) is some(next) and next.in_service.day_number() <= day)
+}
+
+// A unit is on record on each logged day from its service date through the day that it leaves.
+spec fn is_on_record(asset: Asset, at: Int, scope: Scope, day: Int) -> Bool {
+  asset.units.get(at) is some(unit)
+    and unit.in_service.day_number() <= day
+    and not has_left(asset, at, day - 1)
+    and is_logged(asset, scope, day)
+}
+
+// A request belongs to the oldest unit that's on record on its day.
+spec fn belongs_to(asset: Asset, at: Int, scope: Scope, day: Int) -> Bool {
+  is_on_record(asset, at, scope, day)
+    and every earlier in 0..at { not is_on_record(asset, earlier, scope, day) }
+}
+
+// Whether this unit has a request on this day that repeats none of its earlier ones.
+spec fn fails_on(asset: Asset, at: Int, scope: Scope, day: Int) -> Bool {
+  belongs_to(asset, at, scope, day)
+    and (any request in asset.requests { request.reported.day_number() == day })
+    and not any earlier in asset.requests {
+      belongs_to(asset, at, scope, earlier.reported.day_number())
+        and earlier.reported.day_number() < day <= earlier.fixed.day_number() + scope.merge_days
+    }
+}
+
+// Whether this member is all that the files say about this unit, by age from its own service date.
+spec fn describes(member: Member, asset: Asset, at: Int, scope: Scope) -> Bool {
+  began = member.unit.in_service.day_number()
+  History { start, end, failures } = member.history
+  asset.units.get(at) == member.unit
+    and member.is_in_service == not has_left(asset, at, scope.as_of.day_number())
+    and (every age: Int {
+      (start <= age < end) == is_on_record(asset, at, scope, began + age)
+    })
+    and (every age: Age { failures.has(age) == fails_on(asset, at, scope, began + age) })
+    and every next in 1..failures.size { failures[next - 1] < failures[next] }
+}
+
+spec fn is_counted(asset: Asset, scope: Scope, request: Request) -> Bool {
+  any at in 0..asset.units.size { belongs_to(asset, at, scope, request.reported.day_number()) }
+}
+
+spec fn counted(asset: Asset, scope: Scope) -> Int {
+  asset.requests.count(request => is_counted(asset, scope, request))
+}
+
+// Whether this entry gives the request's line, and a true reason for leaving it out.
+spec fn explains(entry: LeftOut, asset: Asset, scope: Scope, request: Request) -> Bool {
+  day = request.reported.day_number()
+  entry.line == request.line and match entry.exclusion {
+    :after_report => day > scope.as_of.day_number()
+    :before_records => day <= scope.as_of.day_number() and not is_logged(asset, scope, day)
+    :not_in_service => is_logged(asset, scope, day)
+      and every at in 0..asset.units.size { not is_on_record(asset, at, scope, day) }
+  }
+}
+
+// Whether each of the asset's requests is counted, or is in this list with its reason.
+spec fn accounts_for(left_out: [LeftOut], asset: Asset, scope: Scope) -> Bool {
+  every request in asset.requests {
+    is_counted(asset, scope, request)
+      or any entry in left_out { explains(entry, asset, scope, request) }
+  }
+}
+
+spec fn was_on_record(asset: Asset, at: Int, scope: Scope) -> Bool {
+  any day: Int { is_on_record(asset, at, scope, day) }
+}
+
+// How many of the asset's units were ever on record.
+spec fn unit_count(asset: Asset, scope: Scope) -> Int {
+  range_list(0, asset.units.size).count(at => was_on_record(asset, at, scope))
+}
+
+// Whether this member is one of the asset's units.
+spec fn is_unit_of(member: Member, asset: Asset, scope: Scope) -> Bool {
+  any at in 0..asset.units.size { describes(member, asset, at, scope) }
+}
+
+// Whether each of the asset's units that was ever on record is among these members.
+spec fn has_units_of(members: [Member], asset: Asset, scope: Scope) -> Bool {
+  every at in 0..asset.units.size {
+    if was_on_record(asset, at, scope) {
+      any member in members { describes(member, asset, at, scope) }
+    }
+  }
+}
+
+pub spec fn is_same_type(kind: Str, other: Str) -> Bool {
+  unicode.name_key(kind) == unicode.name_key(other)
+}
+
+spec fn has_each_type_once(groups: [Group]) -> Bool {
+  every later in 0..groups.size {
+    every earlier in 0..later { not is_same_type(groups[earlier].kind, groups[later].kind) }
+  }
+}
+
+// Whether each type has one group, and each member is in the group for its own type.
+pub spec fn is_by_type(groups: [Group]) -> Bool {
+  has_each_type_once(groups) and every group in groups {
+    every member in group.members { is_same_type(member.unit.kind, group.kind) }
+  }
+}
