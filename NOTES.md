@@ -26,10 +26,11 @@
 
 - Names and types match whatever their case or the spaces around them. Headings do too, and may have a space for an underscore.
 - A request for an asset that isn't listed is refused, since it may be a typo. So are two units of one asset that overlap, and a fix or a retirement that comes before its start.
-- A request after the report's date, before the records start or while no unit was in service is left out, and the notes give its line. It doesn't prolong an outage.
+- A request after the report's date, before the records start or while no unit was in service is left out, and the notes give the count and the first five lines for each reason. It doesn't prolong an outage.
 - If both the column and the option say when the records start, the later date applies. The column applies to all of an asset's rows.
 - A replacement ends any outage, and may be of another type. Its day is on record for both units.
 - Days during an outage count as time on record, and quiet days count from the first day of the last outage.
+- A unit that's retired or replaced on the report's date is on record that day, but isn't in service and gets no forecast.
 - A forecast supposes that the unit stays in service all year. Retirements and replacements after the report's date are ignored.
 - A total adds up its assets' forecasts before they're rounded, so it can differ from the sum of the numbers shown.
 - The verdict and the fit weigh failures differently, so one very early failure can give a deteriorating asset a shape below 1.

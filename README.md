@@ -80,14 +80,41 @@ Each cell below is the range of the total's error over made-up portfolios of 20,
 
 ## What's proved
 
-- A unit's failures are exactly the days of its requests that repeat no earlier one, in whatever order they come.
-- Given a unit's dates on record, its history covers all of them, and its ages count from its own service date. A unit that takes over from another has no failure on that day. Working out those dates from the files is only tested.
+The proofs start from the rows as they've been read, and end at the numbers that are handed to the printed report. They cover the runs that don't stop at a run-time check.
+
+**From rows to histories**
+
+- An asset's units are in order of service, and two of them share at most the day of a replacement.
+- A unit is on record on exactly the days that the requests cover, from its own service date through the day that it leaves service or the report's date. Its ages count from that service date.
+- A request belongs to the oldest unit that's on record on its day, and to no other. So a replacement isn't blamed for the breakdown that led to it.
+- A unit's failures are exactly the days of its requests that repeat no earlier one of its own, in whatever order they come.
+- Every request is counted, or is listed as left out with its line and a true reason, and the two counts add up. Printing that list is only tested.
+- Each unit that was ever on record is there once, under its own type. It's in service unless it was retired or replaced by the report's date, so no asset is in service twice. Which names count as the same is only tested.
+
+**From histories to forecasts**
+
+- The report's assets are exactly the units in service.
+- An asset gets no verdict exactly when it has too few failures, and its forecast is then its own type's rate at its age. That rate comes from all of the type's units, and is steady exactly when together they have too few failures. The fit itself is only tested.
+- Any other asset's forecast is exactly as in the table above, and has a * only if it's a held-back fit's. What the fit forecasts is only tested.
+- The ranking has each deteriorating asset once, and no other, with the most visits first and then the smaller p-value. Assets that tie on both keep their order. That this is by type and name is only tested.
+- A curve's count of units, for any age or year, is of just those on record then. Adding up its average is only tested.
+
+**Quiet time**
+
+- A later report date, with no new request, leaves a unit's failures and the start of its record as they were, and never shortens its record.
 - More quiet time never gets an asset called deteriorating, and nor is one that has been quiet for the later half of its record.
-- An asset gets no verdict exactly when it has too few failures, and its forecast is then the type's rate at its age. Fitting that rate is only tested.
-- An asset with no trend is projected at its average, a deteriorating one at no less than its average or its recent average, and an improving one at no more than its average. When the fit is used in their place is only tested.
 - More quiet time never raises the forecast of an asset that has its own rate, even where it changes the verdict, so long as it doesn't raise its fit's forecast. That it never raises the fit's is only tested.
-- The ranking has each deteriorating asset once, and no other. Its order is only tested.
 
 ## What's only tested
 
-Reading the files, accounting for every request, the test's formula and its rate of false alarms, the fits and their forecasts, the totals, the curves and the printed report. They're compared with plain models, and with a made-up portfolio of 30,000 assets and 600,000 requests whose true rates are known, which takes the program half a second. Arithmetic and indexes that aren't proved safe are checked at run time.
+Reading the files and options, the test's formula and its rate of false alarms, the fits and their forecasts, the totals, the curves' averages, the bad-luck count, "Check first" and the printed report. Besides the tests in src/, three scripts run the built program:
+
+| Script | Its made-up input | Compared with |
+|-|-|-|
+| test/small_portfolios.py | 600 small portfolios whose dates often coincide, with every option | The plain model in test/model.py, for each number in the summary and the tables |
+| test/late_log.py | 12,000 assets from up to 30 years ago in a six-year log, with replacements, some by another type | That model, and the true rates |
+| test/portfolio.py | 30,000 assets on record from new and 600,000 requests, which takes the program half a second | The textbook's formulas, and the true rates |
+
+## What's checked at run time
+
+Arithmetic and indexes that aren't proved safe, and that each p-value is a number before the ranking is sorted.
