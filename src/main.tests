@@ -131,6 +131,26 @@ test "the notes say what was left out" with scenarios {
   })
 }
 
+test "complaints about an outage that began before the records aren't new failures" with scenarios {
+  requests = """
+    asset,date,fixed
+    P1,2024-12-28,2025-02-10
+    P1,2025-01-02,
+    P1,2025-01-09,
+    P1,2025-01-16,
+    P1,2025-01-23,
+    P1,2025-01-30,
+    P1,2026-12-01,
+    """
+  with_files(one_pump, requests, () => {
+    text = squeezed_report("--as-of 2026-12-31 --records-from 2025-01-01")
+    expect text.lines().first_where(line => line.starts_with("P1 "))
+      == "P1 pump 3.0 1 30 - - - 0.5 type"
+    expect text.contains("\nOn record: 1 failure, from 6 requests\n")
+    expect text.contains("\n- Left out 1 request dated before the records start: line 2.\n")
+  })
+}
+
 test "the note on too few failures follows --min-failures" with scenarios {
   with_files(one_pump, late_requests, () => {
     expect not squeezed_report().contains("fewer than")
