@@ -112,3 +112,26 @@ test "each request goes to the oldest unit in service that day, or is left out" 
     == lives.map(life => min(life.1, 31) - max(life.0, records_from) + 1)
   expect fleet.left_out.size == left_out and fleet.used_requests == reported.size - left_out
 }
+
+// The days in January on which the asset's units failed.
+fn failure_days(register: Register, records_from: Date?, merge_days: Size) -> List<Int> {
+  fleet = build(register, Scope { as_of: date("2026-01-31"), records_from, merge_days })
+  fleet.groups.flat_map(group => group.members).flat_map(member => {
+    member.history.failures.map(age => member.unit.in_service.day + age)
+  })
+}
+
+test "starting the records later only drops the failures before that, and never makes one" (
+  service_days: List<Day>,
+  requests: List<(Day, Lifetime)>,
+  records_from: Day,
+  merge_days: Lifetime,
+) {
+  var assets = "asset,type,in_service\n", log = "asset,date,fixed\n"
+  for day in Set.of(service_days + [2]) { assets.add("P1,pump,{day_text(day)}\n") }
+  for (day, length) in requests { log.add("P1,{day_text(day)},{day_text(day + length)}\n") }
+  var register = records.read_assets(assets)
+  records.add_requests(edit register, log)
+  expect failure_days(register, date(day_text(records_from)), merge_days)
+    == failure_days(register, none, merge_days).filter(day => day >= records_from)
+}

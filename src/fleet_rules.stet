@@ -15,12 +15,20 @@ spec fn has_left(asset: Asset, at: Int, day: Int) -> Bool {
     or (asset.units.get(at + 1) is some(next) and next.in_service.day_number() <= day)
 }
 
-// A unit is on record on each logged day from its service date through the day that it leaves.
-spec fn is_on_record(asset: Asset, at: Int, scope: Scope, day: Int) -> Bool {
+// A unit serves from its service date through the day that it leaves.
+spec fn serves_on(asset: Asset, at: Int, day: Int) -> Bool {
   asset.units.get(at) is some(unit)
     and unit.in_service.day_number() <= day
     and not has_left(asset, at, day - 1)
-    and is_logged(asset, scope, day)
+}
+
+spec fn is_on_record(asset: Asset, at: Int, scope: Scope, day: Int) -> Bool {
+  serves_on(asset, at, day) and is_logged(asset, scope, day)
+}
+
+// A request is about the oldest unit that serves on its day, whenever the records start.
+spec fn is_about(asset: Asset, at: Int, day: Int) -> Bool {
+  serves_on(asset, at, day) and every earlier in 0..at { not serves_on(asset, earlier, day) }
 }
 
 // A request belongs to the oldest unit that's on record on its day.
@@ -29,12 +37,12 @@ spec fn belongs_to(asset: Asset, at: Int, scope: Scope, day: Int) -> Bool {
     and every earlier in 0..at { not is_on_record(asset, earlier, scope, day) }
 }
 
-// Whether this unit has a request on this day that repeats none of its earlier ones.
+// Whether this unit has a request on this day that repeats no earlier one about it.
 spec fn fails_on(asset: Asset, at: Int, scope: Scope, day: Int) -> Bool {
   belongs_to(asset, at, scope, day)
     and (any request in asset.requests { request.reported.day_number() == day })
     and not any earlier in asset.requests {
-      belongs_to(asset, at, scope, earlier.reported.day_number())
+      is_about(asset, at, earlier.reported.day_number())
         and earlier.reported.day_number() < day <= earlier.fixed.day_number() + scope.merge_days
     }
 }

@@ -45,7 +45,7 @@ class Unit:
     start: int
     end: int
     is_in_service: bool
-    requests: list = field(default_factory=list)
+    request_days: set = field(default_factory=set)
     failures: list = None
 
 
@@ -53,17 +53,18 @@ def units_of(asset, options, left_out):
     """The asset's units that were ever on record. Counts the requests that none of them gets."""
     records_from = max(asset.records_from or 0, options.records_from or 0)
     next_dates = [began for _, began, _ in asset.units[1:]] + [math.inf]
-    units = []
+    units, lives = [], []
     for (kind, began, retired), replaced in zip(asset.units, next_dates):
         leaves = retired or replaced
+        lives.append((began, leaves))
         start, end = max(records_from - began, 0), min(leaves, options.as_of) - began + 1
         if start < end:
             units.append(Unit(asset.name, kind, began, start, end, leaves > options.as_of))
 
-    for day, fixed in asset.requests:
+    for day, _ in asset.requests:
         oldest = next((u for u in units if u.start <= day - u.began < u.end), None)
         if oldest:
-            oldest.requests.append((day, fixed or day))
+            oldest.request_days.add(day)
         elif day > options.as_of:
             left_out["after the report"] += 1
         elif day < records_from:
@@ -71,11 +72,14 @@ def units_of(asset, options, left_out):
         else:
             left_out["when the asset wasn't in service"] += 1
 
+    # A request from before the records start still shows which days were part of its outage.
+    repeats = defaultdict(set)
+    for day, fixed in asset.requests:
+        began = next((began for began, leaves in lives if began <= day <= leaves), None)
+        repeats[began].update(range(day + 1, (fixed or day) + options.merge_days + 1))
+
     for unit in units:
-        repeats = set()
-        for day, fixed in unit.requests:
-            repeats.update(range(day + 1, fixed + options.merge_days + 1))
-        unit.failures = sorted(day - unit.began for day in {d for d, _ in unit.requests} - repeats)
+        unit.failures = sorted(day - unit.began for day in unit.request_days - repeats[unit.began])
     return units
 
 
