@@ -26,7 +26,8 @@
 
 - Names and types match whatever their case or the spaces around them. Headings do too, and may have a space for an underscore.
 - A request for an asset that isn't listed is refused, since it may be a typo. So are two units of one asset that overlap, and a fix or a retirement that comes before its start.
-- A request after the report's date, before the records start or while no unit was in service is left out, and the notes give the count and the first five lines for each reason. It doesn't prolong an outage.
+- A request after the report's date, before the records start or while no unit was in service is left out, and the notes give the count and the first five lines for each reason.
+- An outage that began before the records start isn't a failure on record, and nor are the requests that repeat it. No other request that's left out prolongs an outage.
 - If both the column and the option say when the records start, the later date applies. The column applies to all of an asset's rows.
 - A replacement ends any outage, and may be of another type. Its day is on record for both units.
 - Days during an outage count as time on record, and quiet days count from the first day of the last outage.

@@ -59,6 +59,13 @@ fn service_of(asset: Asset, at: Size, scope: Scope) -> Service? {
     belongs_to(asset, at, scope, day) == (result is some(service) and service.owns(day))
   }
 
+  // The unit's requests from before the records start are known to be about it.
+  claim every day: DayNumber {
+    if result is some(service) {
+      service.is_about(day) == (is_about(asset, at, day) and day <= scope.as_of.day_number())
+    }
+  }
+
   began = asset.units[at].in_service
   first = max(began, records_start(asset, scope))
   last = min(leaves_service(asset.units, at) else scope.as_of, scope.as_of)

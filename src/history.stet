@@ -25,18 +25,22 @@ pub data Service {
 } where began <= first <= last
 
 // A request on the day of a replacement is taken to be about the old unit.
-pub fn Service.owns(self, day: DayNumber) -> Bool {
-  @first <= day <= @last and not (@takes_over and day == @began)
+pub fn Service.is_about(self, day: DayNumber) -> Bool {
+  @began <= day <= @last and not (@takes_over and day == @began)
 }
+
+// Whether a request on this day is about this unit, and is on record.
+pub fn Service.owns(self, day: DayNumber) -> Bool { @is_about(day) and @first <= day }
 
 // Whether a request on this day repeats an earlier complaint about this unit.
 pub spec fn Service.repeats(self, day: Int, complaints: [Complaint], merge_days: Int) -> Bool {
   any earlier in complaints {
-    @owns(earlier.reported) and earlier.reported < day <= earlier.until + merge_days
+    @is_about(earlier.reported) and earlier.reported < day <= earlier.until + merge_days
   }
 }
 
 // Picks this unit's complaints out of all those about its asset, and merges them into failures.
+// It merges before it cuts at `first`, so an outage that's under way then isn't taken for new ones.
 pub fn Service.history(self, complaints: [Complaint], merge_days: Size) -> History {
   // Every day on record is in the history, however long ago the last repair was.
   claim result.start == @first - @began and result.end == @last - @began + 1
@@ -46,9 +50,12 @@ pub fn Service.history(self, complaints: [Complaint], merge_days: Size) -> Histo
     complaints.any(complaint => complaint.reported == @began + age)
   }
 
-  // The failures are all the outages among this unit's complaints, and no other unit's.
+  // The failures are all of this unit's outages that began on record, and no other unit's.
   claim result.failures.map(age => @began + age)
-    == outages.failure_days(complaints.filter(complaint => @owns(complaint.reported)), merge_days)
+    == outages.failure_days(
+      complaints.filter(complaint => @is_about(complaint.reported)),
+      merge_days,
+    ).filter(day => day >= @first)
 
   // No outage of this unit's is missed.
   claim every complaint in complaints {
@@ -57,15 +64,18 @@ pub fn Service.history(self, complaints: [Complaint], merge_days: Size) -> Histo
     }
   }
 
+  claim every next in 1..result.failures.size { result.failures[next - 1] < result.failures[next] }
+
   // A replacement isn't blamed for the breakdown that led to it.
   claim if @takes_over {
     every age in result.failures { age > 0 }
   }
 
-  own = complaints.filter(complaint => @owns(complaint.reported))
+  own = complaints.filter(complaint => @is_about(complaint.reported))
+  on_record = outages.failure_days(own, merge_days).filter(day => day >= @first)
   History {
     start: @first - @began,
     end: @last - @began + 1,
-    failures: outages.failure_days(own, merge_days).map(day => day - @began),
+    failures: on_record.map(day => day - @began),
   }
 }

@@ -147,7 +147,7 @@ test "complaints about an outage that began before the records aren't new failur
     expect text.lines().first_where(line => line.starts_with("P1 "))
       == "P1 pump 3.0 1 30 - - - 0.5 type"
     expect text.contains("\nOn record: 1 failure, from 6 requests\n")
-    expect text.contains("\n- Left out 1 request dated before the records start: line 2.\n")
+    expect text.ends_with("\n- Left out 1 request dated before the records start: line 2.")
   })
 }
 

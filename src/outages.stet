@@ -23,6 +23,9 @@ pub fn failure_days(complaints: [Complaint], merge_days: Size) -> List<DayNumber
 
   // No outage is counted twice.
   claim every at in 1..result.size { result[at] - result[at - 1] > merge_days }
+  claim every later in 0..result.size {
+    every earlier in 0..later { result[earlier] < result[later] }
+  }
 
   in_order = complaints.sorted_by(complaint => complaint.reported)
   var days = List<DayNumber>(), out_until: DayNumber = 0
