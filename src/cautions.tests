@@ -24,7 +24,6 @@ test "a log that ends early is questioned" {
     "The 2.0 years since the last request, on 2024-12-31, count as quiet time. "
       + "If the log doesn't cover them, give --as-of.",
   ]
-  expect cautions_for("B1,boiler,2024-01-01,", "") == []
 }
 
 test "a fix far in the future is questioned" {
@@ -50,4 +49,21 @@ test "fixes of 91 days are questioned, in order of line" {
   assets = "B1,boiler,2026-01-01,\nB2,boiler,2026-01-01,"
   expect cautions_for(assets, "B2,2026-01-01,2026-04-02\nB1,2026-01-01,2026-04-02")
     == ["Requests during a fix of over 90 days count as one failure: lines 2, 3."]
+}
+
+test "a mistyped year that's left out doesn't hide that the log starts late or ends early" {
+  asset = "B1,boiler,2006-01-01,"
+  both = cautions_for(asset, "B1,2022-12-01,")
+  expect both.size == 2
+  expect cautions_for(asset, "B1,2022-12-01,\nB1,{each("1922", "2202")}-05-01,") == both
+}
+
+test "over a year on record with no request that counts is questioned" {
+  requests = each("", "B1,2020-01-01,", "B1,2027-01-01,")
+  expect cautions_for("B1,boiler,2006-01-01,2025-01-01", requests) == [
+    "The 2.0 years on record have no request, and count as quiet time. "
+      + "If the log doesn't cover them, give --records-from and --as-of.",
+  ]
+  expect cautions_for("B1,boiler,2006-01-01,2026-01-01", requests) == []
+  expect cautions_for("B1,boiler,2006-01-01,2025-12-31", requests).size == 1
 }
