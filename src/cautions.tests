@@ -67,3 +67,17 @@ test "over a year on record with no request that counts is questioned" {
   expect cautions_for("B1,boiler,2006-01-01,2026-01-01", requests) == []
   expect cautions_for("B1,boiler,2006-01-01,2025-12-31", requests).size == 1
 }
+
+type Year = Int where 2015 <= it <= 2030
+
+test "the requests that are left out make no difference to a doubt about the log's ends" (
+  in_service: Year,
+  records_from: Year?,
+  years: List<Year>,
+) {
+  asset = "B1,boiler,{in_service}-01-01,"
+  start = records_from.map(year => Date { year, month: 1, day: 1 })
+  counted = years.filter(year => max(in_service, records_from else 0) <= year <= 2026)
+  expect cautions_for(asset, years.map(year => "B1,{year}-06-01,\n").join(""), start)
+    == cautions_for(asset, counted.map(year => "B1,{year}-06-01,\n").join(""), start)
+}
