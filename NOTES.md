@@ -40,4 +40,4 @@
 - A falling rate isn't followed to ages below the youngest failure. A younger unit gets the rate from that age, marked with a *.
 - A tie in the ranking goes to the smaller p-value, and then by type and name.
 - A curve has a row for each year of age with a unit on record, and names the ages that it has to leave out.
-- "Check first" questions more than a year without any request at the end of the log, the same at its start if no start was given, and a fix that took over 90 days. It changes no number.
+- "Check first" questions more than a year without any request at the end of the log, the same at its start if no start was given, a record of over a year with no request at all, and a fix that took over 90 days. Only requests that are counted show what the log covers. It changes no number.

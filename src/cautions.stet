@@ -1,6 +1,6 @@
 // Spots input that's valid, but that would mislead the report if it doesn't mean what it says.
 import time { Date }
-import ./fleet { Scope }
+import ./fleet { Fleet, Scope }
 import ./power_law
 import ./records { Register }
 import ./wording
@@ -32,6 +32,16 @@ fn stale_log(scope: Scope, last_request: Date) -> Text? {
     + "If the log doesn't cover them, give --as-of."
 }
 
+// If an export failed, or is of other years, all the equipment looks as if it never breaks down.
+fn empty_log(fleet: Fleet) -> Text? {
+  histories = fleet.groups.flat_map(group => group.histories())
+  days = try histories.map(history => history.days()).max()
+  if days <= power_law.year_days { return none }
+
+  "The {wording.years(days)} years on record have no request, and count as quiet time. "
+    + "If the log doesn't cover them, give --records-from and --as-of."
+}
+
 // A mistyped year, or a ticket that nobody closed, swallows the failures that follow it.
 fn slow_fixes(requests: [records.Request]) -> Text? {
   lines = requests
@@ -42,12 +52,19 @@ fn slow_fixes(requests: [records.Request]) -> Text? {
   "Requests during a fix of over {slow_fix_days} days count as one failure: {wording.lines(lines.sorted())}."
 }
 
-pub fn find(register: Register, scope: Scope) -> List<Text> {
+pub fn find(register: Register, fleet: Fleet, scope: Scope) -> List<Text> {
   var requests = List<records.Request>()
   for _, asset in register { requests.extend(asset.requests) }
-  dates = requests.map(request => request.reported)
-  (some(first), some(last)) = (dates.min(), dates.max()) else return []
-  [late_log(register, scope, first), stale_log(scope, last), slow_fixes(requests)].filter_map(
-    caution => caution
-  )
+
+  // A request that's left out may have a mistyped year, so it doesn't show what the log covers.
+  left_out = Set.of(fleet.left_out.map(entry => entry.line))
+  dates =
+    requests.filter(request => not left_out.has(request.line)).map(request => request.reported)
+  coverage: List<Text?> = if (dates.min(), dates.max()) is (some(first), some(last)) {
+    [late_log(register, scope, first), stale_log(scope, last)]
+  } else {
+    [empty_log(fleet)]
+  }
+
+  (coverage + [slow_fixes(requests)]).filter_map(caution => caution)
 }
