@@ -69,3 +69,10 @@ test "a request has to name a known asset, and be fixed after it's reported" {
   expect problem(assets, "asset,date,fixed\nB1,2021-01-02,2021-01-01\n")
     == "line 2: it's fixed before it's reported"
 }
+
+test "any space between a heading's words stands for its underscore" {
+  space = each(" ", "  ", "\u{a0}", "\n", " \r\n")
+  register =
+    read_assets("asset,type,in_service,\"Records{space}From\"\nB1,boiler,2006-01-01,2024-01-01\n")
+  expect register.values()[0].records_from == Date.of(2024, 1, 1)
+}
