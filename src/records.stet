@@ -55,7 +55,7 @@ const row_options = csv.RecordOptions {
 // Spreadsheets export headings such as "In Service", and trailing rows of bare commas.
 fn each_row<T: csv.Csv + Owned, E>(text: Str, needed: [Str], handle: fn(Int, T) fails E) {
   var reader = csv.named_reader(text, ',')
-  reader.rename_columns(name => unicode.trim(name).lower_ascii().replace(" ", "_"))
+  reader.rename_columns(name => unicode.words(name).join("_").lower_ascii())
   for column in needed {
     if not reader.names.any(name => name == column) {
       fail BadRow { line: 1, problem: "there's no column named {column}" }
