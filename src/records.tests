@@ -76,3 +76,18 @@ test "any space between a heading's words stands for its underscore" {
     read_assets("asset,type,in_service,\"Records{space}From\"\nB1,boiler,2006-01-01,2024-01-01\n")
   expect register.values()[0].records_from == Date.of(2024, 1, 1)
 }
+
+test "other columns are ignored even if they share a heading" {
+  others = each("Name,Name", "Notes,notes", " , ")
+  assets = "asset,type,in_service,{others}\nB1,boiler,2020-01-01,a,b\n"
+  expect problem(assets, "{others},asset,date\na,b,B1,2021-01-01\n") == "no problem"
+}
+
+test "a column that's read can't be there twice, and a row has a cell for each heading" {
+  twice = "two columns have the same name, on line 1"
+  expect problem("asset,type,in_service,In Service\n") == twice
+  expect problem("asset,type,in_service,retired,retired\n") == twice
+  expect problem(heading, "asset,date,Fixed,fixed\n") == twice
+  expect problem(heading + each("B1,boiler,2020-01-01,\n", "B1,boiler,2020-01-01,,,\n"))
+    == "a row has a different number of cells than the header, on line 2"
+}
