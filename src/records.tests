@@ -91,3 +91,26 @@ test "a column that's read can't be there twice, and a row has a cell for each h
   expect problem(heading + each("B1,boiler,2020-01-01,\n", "B1,boiler,2020-01-01,,,\n"))
     == "a row has a different number of cells than the header, on line 2"
 }
+
+// A line with these cells, each in quotes.
+fn quoted(cells: [Text]) -> Text {
+  cells.map(cell => "\"{cell.replace("\"", "\"\"")}\"").join(",") + "\n"
+}
+
+test "other columns change nothing, wherever they are and whatever they hold" (
+  others: List<(u8, Text, Text)>,
+) {
+  var titles: List<Text> = ["asset", "type", "in_service", "retired"]
+  var cells: List<Text> = ["B1", "boiler", "2020-01-01", "2021-01-01"]
+  plain = read_assets(quoted(titles) + quoted(cells)).values()[0].units[0]
+  for (place, title, cell) in others {
+    at = Int(place) % (titles.size + 1)
+    titles.insert(at, "other {title}")
+    cells.insert(at, cell)
+  }
+
+  // A heading may have line breaks in it.
+  line = 1 + quoted(titles).count("\n")
+  expect read_assets(quoted(titles) + quoted(cells)).values().flat_map(asset => asset.units)
+    == [Unit { ..plain, line }]
+}
