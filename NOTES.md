@@ -25,6 +25,7 @@
 ## Other rules
 
 - Names and types match whatever their case or the spaces around them. Headings do too, and may have any spaces or a line break for an underscore.
+- A column that's read can't be there twice. Other columns may share a heading.
 - A request for an asset that isn't listed is refused, since it may be a typo. So are two units of one asset that overlap, and a fix or a retirement that comes before its start.
 - A request after the report's date, before the records start or while no unit was in service is left out, and the notes give the count and the first five lines for each reason.
 - An outage that began before the records start isn't a failure on record, and nor are the requests that repeat it. No other request that's left out prolongs an outage.

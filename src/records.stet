@@ -1,7 +1,7 @@
 // Reads the two CSV files, and refuses rows that contradict each other.
-import csv
 import time { Date }
 import unicode
+import ./sheet { BadRow, Row }
 
 // One piece of equipment. An asset has had several if it has been replaced.
 pub data Unit { line: Int, name: Text, kind: Text, in_service: Date, retired: Date? }
@@ -35,51 +35,21 @@ type Listing { units: List<Unit> = [], records_from: Date? = none }
 // Assets by the `unicode.name_key` of their names.
 pub type Register = Map<Text, Asset>
 
-pub data BadRow { line: Int, problem: Text }
-
-BadRow is Shown {
-  fn text(self) -> Text { "line {@line}: {@problem}" }
-}
-
-data AssetRow { asset: Text, kind: Text, in_service: Date, retired: Date?, records_from: Date? }
-data RequestRow { asset: Text, date: Date, fixed: Date? }
-
-AssetRow is csv.Csv { kind as "type" }
-RequestRow is csv.Csv
-
-const row_options = csv.RecordOptions {
-  allow_missing: ["retired", "records_from", "fixed"],
-  trim_cells: true,
-}
-
-// Spreadsheets export headings such as "In Service", and trailing rows of bare commas.
-fn each_row<T: csv.Csv + Owned, E>(text: Str, needed: [Str], handle: fn(Int, T) fails E) {
-  var reader = csv.named_reader(text, ',')
-  reader.rename_columns(name => unicode.words(name).join("_").lower_ascii())
-  for column in needed {
-    if not reader.names.any(name => name == column) {
-      fail BadRow { line: 1, problem: "there's no column named {column}" }
-    }
-  }
-
-  while reader.next() {
-    if reader.row.all(cell => cell.is_blank()) { continue }
-    handle(reader.line, reader.decode<T>(row_options))
-  }
-}
-
-fn Listing.add_unit(edit self, line: Int, row: AssetRow) {
-  name = unicode.trim(row.asset)
-  kind = unicode.trim(row.kind)
+fn Listing.add_unit(edit self, row: Row) {
+  line = row.line
+  name = row.text("asset")
+  kind = row.text("type")
   if name.is_empty() or kind.is_empty() {
     fail BadRow { line, problem: "the asset and its type can't be blank" }
   }
 
-  if row.retired is some(retired) and retired < row.in_service {
+  in_service = row.date("in_service")
+  retired = row.optional_date("retired")
+  if retired is some(last_day) and last_day < in_service {
     fail BadRow { line, problem: "{name} is retired before it's in service" }
   }
 
-  if row.records_from is some(date) {
+  if row.optional_date("records_from") is some(date) {
     if @records_from is some(other) and other != date {
       fail BadRow { line, problem: "another row starts the records of {name} on {other}" }
     }
@@ -87,7 +57,7 @@ fn Listing.add_unit(edit self, line: Int, row: AssetRow) {
     @records_from = date
   }
 
-  @units.push(Unit { line, name, kind, in_service: row.in_service, retired: row.retired })
+  @units.push(Unit { line, name, kind, in_service, retired })
 }
 
 fn check_succession(earlier: Unit, later: Unit) {
@@ -113,8 +83,8 @@ fn Listing.into_asset(take self) -> Asset {
 
 pub fn read_assets(text: Str) -> Register {
   var listings = Map<Text, Listing>()
-  each_row(text, ["asset", "type", "in_service"], (line: Int, row: AssetRow) => {
-    listings.get_or_insert(unicode.name_key(row.asset), Listing {}).add_unit(line, row)
+  sheet.each_row(text, ["asset", "type", "in_service"], ["retired", "records_from"], row => {
+    listings.get_or_insert(unicode.name_key(row.text("asset")), Listing {}).add_unit(row)
   })
 
   var register = Register()
@@ -124,14 +94,17 @@ pub fn read_assets(text: Str) -> Register {
 
 // An unknown asset is refused, since a mistyped name would make the real one look healthier.
 pub fn add_requests(edit register: Register, text: Str) {
-  each_row(text, ["asset", "date"], (line: Int, row: RequestRow) => {
-    edit asset = register.get(unicode.name_key(row.asset))
-      else fail BadRow { line, problem: "\"{row.asset}\" isn't in the assets file" }
-    fixed = row.fixed else row.date
-    if fixed < row.date {
+  sheet.each_row(text, ["asset", "date"], ["fixed"], row => {
+    line = row.line
+    reported = row.date("date")
+    fixed = row.optional_date("fixed") else reported
+    name = row.text("asset")
+    edit asset = register.get(unicode.name_key(name))
+      else fail BadRow { line, problem: "\"{name}\" isn't in the assets file" }
+    if fixed < reported {
       fail BadRow { line, problem: "it's fixed before it's reported" }
     }
 
-    asset.requests.push(Request { line, reported: row.date, fixed })
+    asset.requests.push(Request { line, reported, fixed })
   })
 }

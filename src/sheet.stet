@@ -1,0 +1,56 @@
+// Reads a CSV file's rows by column, as a spreadsheet exports them.
+import csv
+import time { Date }
+import unicode
+
+pub data BadRow { line: Int, problem: Text }
+
+BadRow is Shown {
+  fn text(self) -> Text { "line {@line}: {@problem}" }
+}
+
+pub type Row { pub readonly line: Int, headings: [Text], cells: [Text] }
+  where headings.size == cells.size
+
+// This is empty if the file has no such column.
+pub fn Row.text(self, column: Str) -> Str {
+  at = @headings.find_where(heading => heading == column) else return ""
+  unicode.trim(@cells[at])
+}
+
+pub fn Row.date(self, column: Str) -> Date {
+  Date.parse(@text(column))
+    else fail csv.RecordError { column, line: @line, message: "must be a date, such as 2026-01-02" }
+}
+
+pub fn Row.optional_date(self, column: Str) -> Date? {
+  if @text(column).is_empty() { none } else { @date(column) }
+}
+
+// Spreadsheets export headings such as "In Service", and trailing rows of bare commas. Columns that
+// aren't read may share a heading, which `csv.named_reader` would refuse.
+pub fn each_row<E>(text: Str, needed: [Str], optional: [Str], handle: fn(Row) fails E) {
+  var reader = csv.reader(text, ',')
+  _ = reader.next()
+  headings = reader.row.map(heading => unicode.words(heading).join("_").lower_ascii())
+  for column in needed {
+    if not headings.any(heading => heading == column) {
+      fail BadRow { line: reader.line, problem: "there's no column named {column}" }
+    }
+  }
+
+  for column in needed + optional {
+    if headings.count(heading => heading == column) > 1 {
+      fail csv.ParseError { line: reader.line, kind: :duplicate_column }
+    }
+  }
+
+  while reader.next() {
+    if reader.row.size != headings.size {
+      fail csv.ParseError { line: reader.line, kind: :wrong_cell_count }
+    }
+
+    if reader.row.all(cell => cell.is_blank()) { continue }
+    handle(Row { line: reader.line, headings, cells: reader.row })
+  }
+}
