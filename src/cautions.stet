@@ -58,8 +58,10 @@ pub fn find(register: Register, fleet: Fleet, scope: Scope) -> List<Text> {
 
   // A request that's left out may have a mistyped year, so it doesn't show what the log covers.
   left_out = Set.of(fleet.left_out.map(entry => entry.line))
-  dates =
-    requests.filter(request => not left_out.has(request.line)).map(request => request.reported)
+  dates = requests.filter_map(request => {
+    if left_out.has(request.line) { none } else { request.reported }
+  })
+
   coverage: List<Text?> = if (dates.min(), dates.max()) is (some(first), some(last)) {
     [late_log(register, scope, first), stale_log(scope, last)]
   } else {
