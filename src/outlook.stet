@@ -19,6 +19,14 @@ pub type AssetOutlook {
   pub readonly forecast: Forecast,
 }
   claim if @finding is some(finding) { agrees_with(finding.verdict, @history, @forecast.visits) }
+  claim if @finding is some(finding) {
+    is_chosen(
+      @forecast,
+      finding.verdict,
+      @history,
+      power_law.fit([@history]).forecast(@history.end),
+    )
+  }
 
 // Whether next year's visits tell the same story as the verdict.
 spec fn agrees_with(verdict: Verdict, history: History, visits: F64) -> Bool {
@@ -105,11 +113,6 @@ fn of_asset(unit: Unit, history: History, type_rate: PowerLaw, standard: Standar
     result.finding is some(finding) and finding.verdict == trend.verdict(history, standard)
   }
 
-  claim if result.finding is some(finding) {
-    fitted = power_law.fit([history]).forecast(history.end)
-    is_chosen(result.forecast, finding.verdict, history, fitted)
-  }
-
   verdict = trend.verdict(history, standard) else return AssetOutlook {
     unit,
     history,
@@ -152,8 +155,14 @@ spec fn is_outlook_of(asset: AssetOutlook, member: Member, standard: Standard) -
     and (asset.finding is none) == (member.history.failures.size < standard.min_failures)
 }
 
+// Whether this outlook has the histories of all of this type's units, and of no others.
+spec fn is_of_group(equipment: TypeOutlook, group: Group) -> Bool {
+  equipment.kind == group.kind and equipment.histories == group.members.map(each => each.history)
+}
+
 pub fn of_type(group: Group, standard: Standard) -> TypeOutlook {
   spec working = group.members.filter(member => member.is_in_service)
+  claim is_of_group(result, group)
   claim result.assets.size == working.size
   claim every at, asset in result.assets { is_outlook_of(asset, working[at], standard) }
   claim every member in group.members {
@@ -192,6 +201,10 @@ pub fn of_type(group: Group, standard: Standard) -> TypeOutlook {
 // Returns the outlook for each type, and for each asset in service, in order of type.
 pub fn of_fleet(all: Fleet, standard: Standard) -> (List<TypeOutlook>, List<AssetOutlook>) {
   proved require fleet.is_by_type(all.groups)
+
+  // Each type's curve is drawn from its own units.
+  claim result.0.size == all.groups.size
+  claim every at, group in all.groups { is_of_group(result.0[at], group) }
 
   // The assets are the units in service.
   claim result.1.size == all.groups.sum(group => group.members.count(each => each.is_in_service))
