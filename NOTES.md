@@ -10,6 +10,12 @@
 - **What ranks the deteriorating assets?** Expected visits next year, most first.
 - **How far should a steep fit be trusted?** Five failures in the last two months of ten years fit a power law that expects hundreds of thousands of visits. The report shows the fitted shape, but projects with one at which the rate at most doubles in the year after the oldest age on record, and marks the number with a * if that projection is the one shown.
 - **Is time before an asset's first failure "quiet time"?** Only the time since its last repair is. An earlier start of the records can turn no trend into deteriorating, and so raise a forecast.
+- **Is an outage that goes on "quiet time"?** It counts as that. A pump with a complaint every three days for the last two years has one failure for them and 729 quiet days, and can be called improving, with no warning. "Check first" could question any outage of over 90 days, and quiet days could count from the fix.
+- **Can an outage outlast a replacement?** No. A complaint the day after the new unit's service date is its first failure, even if the old unit's request wasn't fixed until later. It could be the old unit's until that fix.
+- **Is a repeated name always a replacement?** Yes. Two buildings that each have a "Boiler 1" are read as one asset, whose newer unit gets both boilers' requests, with no warning. The notes could name each replacement that has no `retired` date.
+- **How little can a type's rate rest on?** Any time on record. Two pumps that are three days old, with one request, are forecast 122 visits. And a fit is read at ages with no evidence: beside one 20-year-old boiler with no trend in a three-year log, a new one gets 0.0. There could be a least time on record, or a steady rate unless the type shows a trend.
+- **Should an optional column under another name be questioned?** It's ignored like any other, so "Date fixed", "Retired on" or "records-from" does nothing. The notes could list the columns that were ignored.
+- **Should "Check first" look inside the log?** It looks only at the two ends, over all assets together. So one early request that's counted, even a typo or another building's, hides that the rest start late, and a missing year in the middle isn't noticed. It could question any gap of over a year, at the cost of false alarms in small portfolios.
 
 ## Rules that must always hold
 
@@ -33,6 +39,7 @@
 - A replacement ends any outage, and may be of another type. Its day is on record for both units.
 - Days during an outage count as time on record, and quiet days count from the first day of the last outage.
 - A unit that's retired or replaced on the report's date is on record that day, but isn't in service and gets no forecast.
+- Nor does a unit get a forecast if its service or its records start after the report's date.
 - A forecast supposes that the unit stays in service all year. Retirements and replacements after the report's date are ignored.
 - A total adds up its assets' forecasts before they're rounded, so it can differ from the sum of the numbers shown.
 - The verdict and the fit weigh failures differently, so one very early failure can give a deteriorating asset a shape below 1.

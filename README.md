@@ -86,18 +86,18 @@ The proofs start from the rows as they've been read, and end at the numbers that
 
 - An asset's units are in order of service, and two of them share at most the day of a replacement.
 - A unit is on record on exactly the days that the requests cover, from its own service date through the day that it leaves service or the report's date. Its ages count from that service date.
-- A request belongs to the oldest unit that's on record on its day, and to no other. So a replacement isn't blamed for the breakdown that led to it.
-- A unit's failures are exactly the days of its requests that repeat no earlier one of its own, in whatever order they come.
+- A request belongs to the oldest unit that's on record on its day, and to no other. So a request on the day of a replacement is the old unit's. One on a later day is the new unit's, even if it's about the same breakdown.
+- A unit's failures are exactly the days of its requests that repeat no earlier one about it, in whatever order they come. The earlier one may be from before the records start.
 - Every request is counted, or is listed as left out with its line and a true reason, and the two counts add up. Printing that list is only tested.
 - Each unit that was ever on record is there once, under its own type. It's in service unless it was retired or replaced by the report's date, so no asset is in service twice. Which names count as the same is only tested.
 
 **From histories to forecasts**
 
-- The report's assets are exactly the units in service.
+- The report's assets are exactly the units that are both in service and on record on the report's date.
 - An asset gets no verdict exactly when it has too few failures, and its forecast is then its own type's rate at its age. That rate comes from all of the type's units, and is steady exactly when together they have too few failures. The fit itself is only tested.
 - Any other asset's forecast is exactly as in the table above, and has a * only if it's a held-back fit's. What the fit forecasts is only tested.
 - The ranking has each deteriorating asset once, and no other, with the most visits first and then the smaller p-value. Assets that tie on both keep their order. That this is by type and name is only tested.
-- A curve's count of units, for any age or year, is of just those on record then. Adding up its average is only tested.
+- A curve's count of units, for any age or year, is of just its type's units that are on record then. Adding up its average is only tested.
 
 **Quiet time**
 
