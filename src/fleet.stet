@@ -93,12 +93,6 @@ fn member_of(asset: Asset, at: Size, scope: Scope) -> Member? {
   })
 
   history = service.history(complaints, scope.merge_days)
-  prove every request in asset.requests {
-    day = request.reported.day_number()
-    if fails_on(asset, at, scope, day) {
-      service.owns(day) and not service.repeats(day, complaints, scope.merge_days)
-    }
-  }
 
   prove every index, request in asset.requests {
     day = request.reported.day_number()
