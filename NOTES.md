@@ -9,13 +9,8 @@
 - **Is a visit a failure?** One failure is counted as one visit. Call-backs during an outage aren't projected.
 - **What ranks the deteriorating assets?** Expected visits next year, most first.
 - **How far should a steep fit be trusted?** Five failures in the last two months of ten years fit a power law that expects hundreds of thousands of visits. The report shows the fitted shape, but projects with one at which the rate at most doubles in the year after the oldest age on record, and marks the number with a * if that projection is the one shown.
-- **Is time before an asset's first failure "quiet time"?** Only the time since its last repair is. An earlier start of the records can turn no trend into deteriorating, and so raise a forecast.
 - **Is an outage that goes on "quiet time"?** It counts as that. A pump with a complaint every three days for the last two years has one failure for them and 729 quiet days, and can be called improving, with no warning. "Check first" could question any outage of over 90 days, and quiet days could count from the fix.
-- **Can an outage outlast a replacement?** No. A complaint the day after the new unit's service date is its first failure, even if the old unit's request wasn't fixed until later. It could be the old unit's until that fix.
-- **Is a repeated name always a replacement?** Yes. Two buildings that each have a "Boiler 1" are read as one asset, whose newer unit gets both boilers' requests, with no warning. The notes could name each replacement that has no `retired` date.
 - **How little can a type's rate rest on?** Any time on record. Two pumps that are three days old, with one request, are forecast 122 visits. And a fit is read at ages with no evidence: beside one 20-year-old boiler with no trend in a three-year log, a new one gets 0.0. There could be a least time on record, or a steady rate unless the type shows a trend.
-- **Should an optional column under another name be questioned?** It's ignored like any other, so "Date fixed", "Retired on" or "records-from" does nothing. The notes could list the columns that were ignored.
-- **Should "Check first" look inside the log?** It looks only at the two ends, over all assets together. So one early request that's counted, even a typo or another building's, hides that the rest start late, and a missing year in the middle isn't noticed. It could question any gap of over a year, at the cost of false alarms in small portfolios.
 
 ## Rules that must always hold
 
@@ -27,16 +22,21 @@
 6. No request vanishes. Each one is counted, or the report says why it was left out.
 7. A type's average at any age is taken over just the units that were on record at that age.
 8. An asset with no trend is projected at its average, a deteriorating one never below that, and an improving one never above it.
+9. A caution or a note changes no number.
 
 ## Other rules
 
 - Names and types match whatever their case or the spaces around them. Headings do too, and may have any spaces or a line break for an underscore.
 - A column that's read can't be there twice. Other columns may share a heading.
+- A note for each file, assets first, lists every ignored heading that isn't blank, trimmed and in the file's order, however many there are. Those columns change nothing else.
+- A repeated name is always a replacement, even if it's really another building's "Boiler 1". So a note lists each unit, put into service by the report's date, whose predecessor has no `retired` date. It gives the name as on that unit's row and its line, in order of line, for the first five, and counts the rest. It follows the other notes, and only those on ignored columns come later.
 - A request for an asset that isn't listed is refused, since it may be a typo. So are two units of one asset that overlap, and a fix or a retirement that comes before its start.
 - A request after the report's date, before the records start or while no unit was in service is left out, and the notes give the count and the first five lines for each reason.
 - An outage that began before the records start isn't a failure on record, and nor are the requests that repeat it. No other request that's left out prolongs an outage.
 - If both the column and the option say when the records start, the later date applies. The column applies to all of an asset's rows.
-- A replacement ends any outage, and may be of another type. Its day is on record for both units.
+- An outage doesn't outlast a replacement. A complaint the day after the new unit's service date is its first failure, even if the old unit's request wasn't fixed until later.
+- A replacement may be of another type. Its day is on record for both units.
+- Only the time since the last repair is "quiet time". So an earlier start of the records can turn no trend into deteriorating, and raise a forecast.
 - Days during an outage count as time on record, and quiet days count from the first day of the last outage.
 - A unit that's retired or replaced on the report's date is on record that day, but isn't in service and gets no forecast.
 - Nor does a unit get a forecast if its service or its records start after the report's date.
@@ -48,4 +48,5 @@
 - A falling rate isn't followed to ages below the youngest failure. A younger unit gets the rate from that age, marked with a *.
 - A tie in the ranking goes to the smaller p-value, and then by type and name.
 - A curve has a row for each year of age with a unit on record, and names the ages that it has to leave out.
-- "Check first" questions more than a year without any request at the end of the log, the same at its start if no start was given, a record of over a year with no request at all, and a fix that took over 90 days. Only requests that are counted show what the log covers. It changes no number.
+- "Check first" questions more than a year without any request at the end of the log, the same at its start if no start was given, a record of over a year with no request at all, and a fix that took over 90 days. Only requests that are counted show what the log covers.
+- After those, it questions the longest gap between consecutive days that have a counted request, over all assets, if that's over 365 days and over 20 times the average of all those gaps. A tie goes to the earliest.
