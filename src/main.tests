@@ -560,3 +560,38 @@ test "a replacement's average leaves out the old unit" with scenarios {
     """
   expect_report(units, requests, records_from: "2022-01-01", expected: expected)
 }
+
+// Five failures in 2024, and then a complaint every three days for two years.
+fn endless_complaints() -> Text {
+  days = Date { year: 2025, month: 1, day: 1 }.through(Date { year: 2026, month: 12, day: 31 })
+  var log = "asset,date\n"
+  for month in 2..=10 by 2 { log.add("P1,2024-{month.zero_pad(2)}-01\n") }
+  for at in 0..days.size by 3 { log.add("P1,{days[at]}\n") }
+  log
+}
+
+test "a pump that's still being complained about has no quiet days" with scenarios {
+  with_files(one_pump, endless_complaints(), () => {
+    text = squeezed_report()
+    expect text.contains("\nOn record: 6 failures, from 249 requests\n")
+    expect text.lines().first_where(line => line.starts_with("P1 "))
+      == "P1 pump 3.0 6 0 improving 0.005 0.41 0.8 own"
+  })
+}
+
+test "quiet days follow the latest date or fix of a request about the unit" with scenarios {
+  assets = "asset,type,in_service\nP1,pump,2024-01-01\nP1,pump,2025-01-01\n"
+  (requests, quiet_days) = each(
+    ("P1,2026-12-01,2026-12-21\nP1,2026-12-05,", 10),  // The later request is closed sooner.
+    ("P1,2026-12-20,2027-01-04", 0),                   // It's fixed after the report's date.
+    ("P1,2026-12-01,\nP1,2027-01-01,", 30),            // One is dated after the report.
+    ("P1,2025-12-20,2026-01-10", 355),                 // It's from before the records start.
+    ("P1,2025-12-20,2025-12-25", 365),                 // So is its fix.
+    ("P1,2025-01-01,2026-06-01", 365),                 // It's about the old unit.
+  )
+  with_files(assets, "asset,date,fixed\n{requests}\n", () => {
+    text = squeezed_report("--as-of 2026-12-31 --records-from 2026-01-01")
+    row = text.lines().first_where(line => line.starts_with("P1 ")) else panic("it's in service")
+    expect row.words().get(4) == "{quiet_days}"
+  })
+}
