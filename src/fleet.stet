@@ -9,7 +9,7 @@ import ./records { Asset, Register, Request, Unit }
 
 pub data Scope { as_of: Date, records_from: Date?, merge_days: Size }
 
-pub data Member { unit: Unit, history: History, is_in_service: Bool }
+pub data Member { unit: Unit, history: History, quiet_days: Age, is_in_service: Bool }
 
 // The units of one type, including those that were replaced or retired.
 pub data Group { kind: Text, members: List<Member> }
@@ -86,6 +86,15 @@ fn member_of(asset: Asset, at: Size, scope: Scope) -> Member? {
   claim (result is not none) == was_on_record(asset, at, scope)
   claim if result is some(member) { describes(member, asset, at, scope) }
 
+  // No day on which a request shows the unit out of order is among its quiet days.
+  claim if result is some(member) {
+    every request in asset.requests {
+      every day in request.reported.day_number()..=request.fixed.day_number() {
+        not (is_about(asset, at, request.reported.day_number()) and counts_as_quiet(member, day))
+      }
+    }
+  }
+
   service = try service_of(asset, at, scope)
   complaints = asset.requests.map(request => Complaint {
     reported: request.reported.day_number(),
@@ -100,8 +109,14 @@ fn member_of(asset: Asset, at: Size, scope: Scope) -> Member? {
       and if fails_on(asset, at, scope, day) { history.failures.has(day - service.began) }
   }
 
+  quiet_since: Int = history.failures.last().map(age => age + 1) else history.start
   is_gone = leaves_service(asset.units, at) is some(date) and date <= scope.as_of
-  Member { unit: asset.units[at], history, is_in_service: not is_gone }
+  Member {
+    unit: asset.units[at],
+    history,
+    quiet_days: history.end - quiet_since,
+    is_in_service: not is_gone,
+  }
 }
 
 // Returns the asset's units that were ever on record.

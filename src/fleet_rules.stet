@@ -47,6 +47,22 @@ spec fn fails_on(asset: Asset, at: Int, scope: Scope, day: Int) -> Bool {
     }
 }
 
+// Whether this day is on record, and after the date and the fix of every request about this unit,
+// apart from those that are dated after the report.
+spec fn is_quiet_on(asset: Asset, at: Int, scope: Scope, day: Int) -> Bool {
+  is_on_record(asset, at, scope, day) and every request in asset.requests {
+    if is_about(asset, at, request.reported.day_number()) and request.reported <= scope.as_of {
+      request.fixed.day_number() < day
+    }
+  }
+}
+
+// A member's quiet days are the last ones of its record.
+spec fn counts_as_quiet(member: Member, day: Int) -> Bool {
+  age = day - member.unit.in_service.day_number()
+  member.history.end - member.quiet_days <= age < member.history.end
+}
+
 // Whether this member is all that the files say about this unit, by age from its own service date.
 spec fn describes(member: Member, asset: Asset, at: Int, scope: Scope) -> Bool {
   began = member.unit.in_service.day_number()
@@ -57,6 +73,9 @@ spec fn describes(member: Member, asset: Asset, at: Int, scope: Scope) -> Bool {
       (start <= age < end) == is_on_record(asset, at, scope, began + age)
     })
     and (every age: Age { failures.has(age) == fails_on(asset, at, scope, began + age) })
+    and (every day: Int {
+      counts_as_quiet(member, day) == is_quiet_on(asset, at, scope, day)
+    })
     and every next in 1..failures.size { failures[next - 1] < failures[next] }
 }
 

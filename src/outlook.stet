@@ -15,6 +15,7 @@ pub data Finding { verdict: Verdict, p_value: F64, shape: F64 }
 pub type AssetOutlook {
   pub readonly unit: Unit,
   pub readonly history: History,
+  pub readonly quiet_days: Age,
   pub readonly finding: Finding?,
   pub readonly forecast: Forecast,
 }
@@ -105,17 +106,19 @@ fn own_forecast(history: History, verdict: Verdict, fitted: Forecast) -> Forecas
   }
 }
 
-fn of_asset(unit: Unit, history: History, type_rate: PowerLaw, standard: Standard) -> AssetOutlook {
-  claim result.unit == unit and result.history == history
-  claim if history.failures.size < standard.min_failures {
-    result.finding is none and identical(result.forecast, type_rate.forecast(history.end))
+fn of_asset(member: Member, type_rate: PowerLaw, standard: Standard) -> AssetOutlook {
+  claim is_outlook_of(result, member, standard)
+  claim if member.history.failures.size < standard.min_failures {
+    identical(result.forecast, type_rate.forecast(member.history.end))
   } else {
-    result.finding is some(finding) and finding.verdict == trend.verdict(history, standard)
+    result.finding is some(finding) and finding.verdict == trend.verdict(member.history, standard)
   }
 
+  Member { unit, history, quiet_days, .. } = member
   verdict = trend.verdict(history, standard) else return AssetOutlook {
     unit,
     history,
+    quiet_days,
     finding: none,
     forecast: type_rate.forecast(history.end),
   }
@@ -123,7 +126,7 @@ fn of_asset(unit: Unit, history: History, type_rate: PowerLaw, standard: Standar
   own_rate = power_law.fit([history])
   finding = Finding { verdict, p_value: trend.p_value(history), shape: own_rate.shape }
   forecast = own_forecast(history, verdict, own_rate.forecast(history.end))
-  AssetOutlook { unit, history, finding, forecast }
+  AssetOutlook { unit, history, quiet_days, finding, forecast }
 }
 
 // A type has a shape of its own from as many failures as an asset needs for a verdict.
@@ -152,6 +155,7 @@ fn rate_of(group: Group, standard: Standard) -> PowerLaw {
 spec fn is_outlook_of(asset: AssetOutlook, member: Member, standard: Standard) -> Bool {
   asset.unit == member.unit
     and asset.history == member.history
+    and asset.quiet_days == member.quiet_days
     and (asset.finding is none) == (member.history.failures.size < standard.min_failures)
 }
 
@@ -189,7 +193,7 @@ pub fn of_type(group: Group, standard: Standard) -> TypeOutlook {
   rate = rate_of(group, standard)
   assets = group.members
     .filter(member => member.is_in_service)
-    .map(member => of_asset(member.unit, member.history, rate, standard))
+    .map(member => of_asset(member, rate, standard))
   TypeOutlook {
     kind: group.kind,
     histories,
@@ -269,20 +273,21 @@ pub fn ranking(assets: [AssetOutlook]) -> List<AssetOutlook> {
 // More quiet time never raises the forecast of an asset that has its own rate, even where it
 // changes the verdict. That it never raises the fit's own forecast is only tested.
 pub proof fn quiet_time_never_raises(
-  unit: Unit,
+  members: (Member, Member),
   before: History,
   after: History,
   type_rates: (PowerLaw, PowerLaw),
   standard: Standard,
 ) {
+  require members.0.history == before, members.1.history == after
   require after.start == before.start, after.failures == before.failures, after.end >= before.end
   require standard.min_failures <= before.failures.size
   require before.failures.size <= before.days()  // A unit has at most one failure a day.
   require power_law.fit([after]).forecast(after.end).visits
     <= power_law.fit([before]).forecast(before.end).visits
 
-  claim of_asset(unit, after, type_rates.1, standard).forecast.visits
-    <= of_asset(unit, before, type_rates.0, standard).forecast.visits
+  claim of_asset(members.1, type_rates.1, standard).forecast.visits
+    <= of_asset(members.0, type_rates.0, standard).forecast.visits
 
   trend.quiet_time_never_accuses(before, after, standard)
   trend.quiet_time_keeps_improving(before, after, standard)

@@ -11,6 +11,7 @@ fn pump(name: Str, failures: List<Age>, end: Age, is_in_service: Bool = true) ->
   Member {
     unit: Unit { line: 2, name, kind: "pump", in_service, retired: none },
     history: History { start: 0, end, failures },
+    quiet_days: 0,
     is_in_service,
   }
 }
@@ -88,7 +89,7 @@ test "steady assets of mixed ages in a three-year log add up to about the truth"
 }
 
 fn outlook_of(history: History, standard: Standard) -> AssetOutlook {
-  of_asset(pump("pump", [], 1).unit, history, power_law.steady([history]), standard)
+  of_asset(Member { ..pump("pump", [], 1), history }, power_law.steady([history]), standard)
 }
 
 test "the forecast falls with each quiet day, through all three verdicts" {

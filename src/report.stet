@@ -72,13 +72,12 @@ fn ranking_section(assets: [AssetOutlook], standard: Standard) -> Text {
 
 fn asset_row(asset: AssetOutlook) -> List<Text> {
   history = asset.history
-  quiet_since: Int = history.failures.last().map(age => age + 1) else history.start
   [
     asset.unit.name,
     asset.unit.kind,
     wording.years(history.end),
     "{history.failures.size}",
-    "{history.end - quiet_since}",
+    "{asset.quiet_days}",
     asset.finding.map(finding => "{verdict_text(finding.verdict)}") else "-",
     asset.finding.map(finding => wording.p_value(finding.p_value)) else "-",
     asset.finding.map(finding => wording.shape(finding.shape)) else "-",
