@@ -9,7 +9,6 @@
 - **Is a visit a failure?** One failure is counted as one visit. Call-backs during an outage aren't projected.
 - **What ranks the deteriorating assets?** Expected visits next year, most first.
 - **How far should a steep fit be trusted?** Five failures in the last two months of ten years fit a power law that expects hundreds of thousands of visits. The report shows the fitted shape, but projects with one at which the rate at most doubles in the year after the oldest age on record, and marks the number with a * if that projection is the one shown.
-- **Is an outage that goes on "quiet time"?** It counts as that. A pump with a complaint every three days for the last two years has one failure for them and 729 quiet days, and can be called improving, with no warning. "Check first" could question any outage of over 90 days, and quiet days could count from the fix.
 - **How little can a type's rate rest on?** Any time on record. Two pumps that are three days old, with one request, are forecast 122 visits. And a fit is read at ages with no evidence: beside one 20-year-old boiler with no trend in a three-year log, a new one gets 0.0. There could be a least time on record, or a steady rate unless the type shows a trend.
 
 ## Rules that must always hold
@@ -23,6 +22,7 @@
 7. A type's average at any age is taken over just the units that were on record at that age.
 8. An asset with no trend is projected at its average, a deteriorating one never below that, and an improving one never above it.
 9. A caution or a note changes no number.
+10. No day on which a request shows the unit out of order is among its quiet days.
 
 ## Other rules
 
@@ -37,7 +37,8 @@
 - An outage doesn't outlast a replacement. A complaint the day after the new unit's service date is its first failure, even if the old unit's request wasn't fixed until later.
 - A replacement may be of another type. Its day is on record for both units.
 - Only the time since the last repair is "quiet time". So an earlier start of the records can turn no trend into deteriorating, and raise a forecast.
-- Days during an outage count as time on record, and quiet days count from the first day of the last outage.
+- "Quiet days" are the unit's days on record after the latest `date` or `fixed` of any request about it. That includes requests from before the records start, but not those dated after the report.
+- Days during an outage still count as time on record, for verdicts and forecasts.
 - A unit that's retired or replaced on the report's date is on record that day, but isn't in service and gets no forecast.
 - Nor does a unit get a forecast if its service or its records start after the report's date.
 - A forecast supposes that the unit stays in service all year. Retirements and replacements after the report's date are ignored.

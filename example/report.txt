@@ -13,12 +13,12 @@ Of the 5 tested, bad luck alone would put about 0.13 on this list.
 All assets in service
 Asset         Type       Age  Failures  Quiet days  Verdict        p-value  Shape  Next year   Rate
 Boiler A      boiler    10.2        11          42  deteriorating   <0.001   3.35        4.0   own
-Boiler B      boiler     9.3         6         753  no trend         0.844   1.09        0.6   own
+Boiler B      boiler     9.3         6         744  no trend         0.844   1.09        0.6   own
 Boiler C      boiler     2.2         1          16  -                    -      -        0.4   type
 East lift     elevator   7.8        14           6  no trend         0.628   0.55        1.8   own
 West lift     elevator   7.8        13         153  deteriorating    0.011   2.24        4.0   own
 Booster pump  pump       5.6         6        1450  improving       <0.001   0.21        0.2   own
-Sump pump     pump       6.7         3         618  -                    -      -        0.2   type
+Sump pump     pump       6.7         3         617  -                    -      -        0.2   type
 
 Equipment types
 Type      In service  Years on record  Failures  Shape  Next year

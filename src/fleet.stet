@@ -109,12 +109,11 @@ fn member_of(asset: Asset, at: Size, scope: Scope) -> Member? {
       and if fails_on(asset, at, scope, day) { history.failures.has(day - service.began) }
   }
 
-  quiet_since: Int = history.failures.last().map(age => age + 1) else history.start
   is_gone = leaves_service(asset.units, at) is some(date) and date <= scope.as_of
   Member {
     unit: asset.units[at],
     history,
-    quiet_days: history.end - quiet_since,
+    quiet_days: service.quiet_days(complaints),
     is_in_service: not is_gone,
   }
 }

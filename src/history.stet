@@ -79,3 +79,21 @@ pub fn Service.history(self, complaints: [Complaint], merge_days: Size) -> Histo
     failures: on_record.map(day => day - @began),
   }
 }
+
+// The days on record after this unit was last known to be out of order.
+pub fn Service.quiet_days(self, complaints: [Complaint]) -> Age {
+  claim every day: Int {
+    (@last - result < day <= @last)
+      == (@first <= day <= @last and every complaint in complaints {
+        if @is_about(complaint.reported) { complaint.until < day }
+      })
+  }
+
+  var out_until = @first - 1
+  for complaint in complaints {
+    if @is_about(complaint.reported) { out_until = max(out_until, complaint.until) }
+  }
+
+  // A fix may come after the last day on record.
+  @last - min(out_until, @last)
+}

@@ -57,7 +57,7 @@ test "each option changes the verdict as it should" with scenarios {
     for (options, row) in [
       ("--records-from 2026-05-01", "5 30 no trend"),
       ("--merge-days 1", "6 30 deteriorating"),
-      ("--merge-days 28", "4 60 - - -"),
+      ("--merge-days 28", "4 30 - - -"),
       ("--min-failures 6", "5 30 - - -"),
       ("--records-from 2025-07-01", "5 30 deteriorating"),
       ("--records-from 2025-07-01 --confidence 99", "5 30 no trend"),

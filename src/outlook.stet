@@ -191,9 +191,11 @@ pub fn of_type(group: Group, standard: Standard) -> TypeOutlook {
 
   histories = group.histories()
   rate = rate_of(group, standard)
-  assets = group.members
-    .filter(member => member.is_in_service)
-    .map(member => of_asset(member, rate, standard))
+  var assets = List<AssetOutlook>()
+  for member in group.members.filter(member => member.is_in_service) {
+    assets.push(of_asset(member, rate, standard))
+  }
+
   TypeOutlook {
     kind: group.kind,
     histories,

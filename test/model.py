@@ -47,6 +47,7 @@ class Unit:
     is_in_service: bool
     request_days: set = field(default_factory=set)
     failures: list = None
+    quiet_days: int = None
 
 
 def units_of(asset, options, left_out):
@@ -73,13 +74,17 @@ def units_of(asset, options, left_out):
             left_out["when the asset wasn't in service"] += 1
 
     # A request from before the records start still shows which days were part of its outage.
-    repeats = defaultdict(set)
+    repeats, out_of_order = defaultdict(set), defaultdict(list)
     for day, fixed in asset.requests:
         began = next((began for began, leaves in lives if began <= day <= leaves), None)
         repeats[began].update(range(day + 1, (fixed or day) + options.merge_days + 1))
+        if day <= options.as_of:
+            out_of_order[began].append(fixed or day)
 
     for unit in units:
         unit.failures = sorted(day - unit.began for day in unit.request_days - repeats[unit.began])
+        latest = max(out_of_order[unit.began], default=0)
+        unit.quiet_days = len(range(max(unit.start, latest + 1 - unit.began), unit.end))
     return units
 
 
@@ -163,7 +168,7 @@ def check_assets(rows, in_service):
         age, failures, quiet, verdict, p_value, shape, visits, rate = row[2:]
         check_near(age, unit.end / 365.25, 1)
         assert (int(failures), verdict) == (len(unit.failures), unit.verdict), (row, unit)
-        assert int(quiet) == unit.end - 1 - max(unit.failures, default=unit.start - 1), (row, unit)
+        assert int(quiet) == unit.quiet_days, (row, unit)
         check_visits(visits, unit)
         if verdict == "-":
             assert (p_value, shape, rate) == ("-", "-", "type"), row
