@@ -51,3 +51,4 @@
 - A curve has a row for each year of age with a unit on record, and names the ages that it has to leave out.
 - "Check first" questions more than a year without any request at the end of the log, the same at its start if no start was given, a record of over a year with no request at all, and a fix that took over 90 days. Only requests that are counted show what the log covers.
 - After those, it questions the longest gap between consecutive days that have a counted request, over all assets, if that's over 365 days and over 20 times the average of all those gaps. A tie goes to the earliest.
+- Last, it names each asset in "All assets in service" whose unit has a counted request over 90 days after the first request of its outage. It names five, in that table's order, and counts the rest.

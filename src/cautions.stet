@@ -6,6 +6,7 @@ import ./records { Register }
 import ./wording
 
 const slow_fix_days = 90
+const long_run_days = 90
 
 // If a log starts years after the equipment did, those years pass for quiet time, and steady
 // equipment looks as if it's wearing out.
@@ -52,6 +53,23 @@ fn slow_fixes(requests: [records.Request]) -> Text? {
   "Requests during a fix of over {slow_fix_days} days count as one failure: {wording.lines(lines.sorted())}."
 }
 
+// Complaints that never stop are one failure, so a unit that's always broken seems to be improving.
+fn long_runs(fleet: Fleet) -> Text? {
+  var names = List<Text>()
+  for group in fleet.groups {
+    for member in group.members {
+      if member.is_in_service and member.longest_run > long_run_days {
+        names.push(member.unit.name)
+      }
+    }
+  }
+
+  if names.is_empty() { return none }
+
+  "Complaints that ran on for over {long_run_days} days count as one failure, "
+    + "so these may look better than they are: {wording.some_of(names)}."
+}
+
 pub fn find(register: Register, fleet: Fleet, scope: Scope) -> List<Text> {
   var requests = List<records.Request>()
   for _, asset in register { requests.extend(asset.requests) }
@@ -68,5 +86,5 @@ pub fn find(register: Register, fleet: Fleet, scope: Scope) -> List<Text> {
     [empty_log(fleet)]
   }
 
-  (coverage + [slow_fixes(requests)]).filter_map(caution => caution)
+  (coverage + [slow_fixes(requests), long_runs(fleet)]).filter_map(caution => caution)
 }

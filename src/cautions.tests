@@ -78,3 +78,34 @@ test "the requests that are left out make no difference to a doubt about the log
   expect cautions_for(asset, years.map(year => "B1,{year}-06-01,\n").join(""), start)
     == cautions_for(asset, counted.map(year => "B1,{year}-06-01,\n").join(""), start)
 }
+
+fn ran_on(names: Str) -> Text {
+  "Complaints that ran on for over 90 days count as one failure, "
+    + "so these may look better than they are: {names}."
+}
+
+// One outage, whose second request comes 91 days after its first.
+fn long_run(name: Str) -> Text { "{name},2026-03-01,2026-05-28\n{name},2026-05-31,\n" }
+
+test "a run of complaints is measured from its first request, even before the records start" {
+  asset = "P1,pump,2026-01-01,{each("", "2026-05-31")}"
+  expect cautions_for(asset, long_run("P1")) == [ran_on("P1")]
+}
+
+test "a run of complaints is only questioned for a counted request about a unit in service" {
+  expect cautions_for("P1,pump,2026-01-01,2026-06-01", long_run("P1")) == []
+  expect cautions_for("P1,pump,2026-01-01,", "P1,2026-10-02,2026-12-30\nP1,2027-01-01,") == []
+
+  replaced = each("2026-03-01", "2026-05-30", "2026-05-31", "2026-12-31")
+  expect cautions_for("P1,pump,2026-01-01,\nP1,pump,{replaced},", long_run("P1")) == []
+}
+
+test "long runs are named by type and then name, and after the fifth they're counted" {
+  var assets = "", requests = ""
+  for name in ["g", "F", "e", "d", "c", "B", "a"] {
+    assets.add("{name},{if name == "F" { "boiler" } else { "pump" }},2026-01-01,\n")
+    requests.add(long_run(name))
+  }
+
+  expect cautions_for(assets, requests) == [ran_on("F, a, B, c, d and 2 more")]
+}

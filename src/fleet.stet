@@ -9,7 +9,13 @@ import ./records { Asset, Register, Request, Unit }
 
 pub data Scope { as_of: Date, records_from: Date?, merge_days: Size }
 
-pub data Member { unit: Unit, history: History, quiet_days: Age, is_in_service: Bool }
+pub data Member {
+  unit: Unit,
+  history: History,
+  quiet_days: Age,
+  longest_run: Int,  // the most days from the first request of an outage to one that's counted
+  is_in_service: Bool,
+}
 
 // The units of one type, including those that were replaced or retired.
 pub data Group { kind: Text, members: List<Member> }
@@ -114,6 +120,7 @@ fn member_of(asset: Asset, at: Size, scope: Scope) -> Member? {
     unit: asset.units[at],
     history,
     quiet_days: service.quiet_days(complaints),
+    longest_run: service.longest_run(complaints, scope.merge_days),
     is_in_service: not is_gone,
   }
 }

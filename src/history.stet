@@ -97,3 +97,18 @@ pub fn Service.quiet_days(self, complaints: [Complaint]) -> Age {
   // A fix may come after the last day on record.
   @last - min(out_until, @last)
 }
+
+// The most days by which a request on record follows the first request of its outage, which may be
+// from before the records start.
+pub fn Service.longest_run(self, complaints: [Complaint], merge_days: Size) -> Int {
+  own = complaints.filter(complaint => @is_about(complaint.reported))
+  starts = outages.failure_days(own, merge_days)
+  var longest = 0
+  for complaint in own {
+    if not @owns(complaint.reported) { continue }
+    began = starts[starts.partition_point(day => day <= complaint.reported) - 1]
+    longest = max(longest, complaint.reported - began)
+  }
+
+  longest
+}

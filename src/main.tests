@@ -570,13 +570,48 @@ fn endless_complaints() -> Text {
   log
 }
 
-test "a pump that's still being complained about has no quiet days" with scenarios {
-  with_files(one_pump, endless_complaints(), () => {
-    text = squeezed_report()
-    expect text.contains("\nOn record: 6 failures, from 249 requests\n")
-    expect text.lines().first_where(line => line.starts_with("P1 "))
-      == "P1 pump 3.0 6 0 improving 0.005 0.41 0.8 own"
+// Checks the whole report at the end of 2026, from these two files.
+fn expect_whole_report(assets: Str, requests: Str, expected: Str) {
+  with_files(assets, requests, () => {
+    expect run_command("a.csv r.csv --as-of 2026-12-31") == CommandResult { stdout: expected }
   })
+}
+
+test "a pump that's still being complained about has no quiet days, and is questioned"
+    with scenarios {
+  expected = """
+    Repair trends as of 2026-12-31
+
+    In service:  1 asset, 0 deteriorating
+    On record:   6 failures, from 249 requests
+    Next year:   0.8 repair visits expected
+
+    Check first
+    - Complaints that ran on for over 90 days count as one failure, so these may look better than they are: P1.
+
+    Deteriorating assets
+    None.
+
+    All assets in service
+    Asset  Type  Age  Failures  Quiet days  Verdict    p-value  Shape  Next year   Rate
+    P1     pump  3.0         6           0  improving    0.005   0.41        0.8   own
+
+    Equipment types
+    Type  In service  Years on record  Failures  Shape  Next year
+    pump           1              3.0         6   0.41        0.8
+
+    Average cumulative repairs: pump
+    At age  Units  Failures  Average total
+         0      1         5           5.00  ##################################
+         1      1         1           6.00  ########################################
+         2      1         0           6.00  ########################################
+         3      1         0           6.00  ########################################
+
+    Notes
+    - Ages are in years. A shape above 1 is a failure rate that rises with age.
+
+    """
+  expect_whole_report(one_pump, endless_complaints(), expected)
 }
 
 test "quiet days follow the latest date or fix of a request about the unit" with scenarios {
@@ -594,4 +629,55 @@ test "quiet days follow the latest date or fix of a request about the unit" with
     row = text.lines().first_where(line => line.starts_with("P1 ")) else panic("it's in service")
     expect row.words().get(4) == "{quiet_days}"
   })
+}
+
+test "complaints may run on for 90 days, and a day more is questioned" with scenarios {
+  assets = """
+    asset,type,in_service
+    P1,pump,2026-01-01
+    P2,pump,2026-01-01
+    P3,pump,2026-01-01
+    """
+  requests = """
+    asset,date,fixed
+    P1,2026-03-01,2026-05-28
+    P1,2026-05-30,2026-06-10
+    P2,2026-03-01,2026-05-28
+    P2,2026-05-31,
+    P3,2026-12-20,2027-01-04
+    """
+  expected = """
+    Repair trends as of 2026-12-31
+
+    In service:  3 assets, 0 deteriorating
+    On record:   3 failures, from 5 requests
+    Next year:   3.0 repair visits expected
+
+    Check first
+    - Complaints that ran on for over 90 days count as one failure, so these may look better than they are: P2.
+
+    Deteriorating assets
+    None.
+
+    All assets in service
+    Asset  Type  Age  Failures  Quiet days  Verdict  p-value  Shape  Next year   Rate
+    P1     pump  1.0         1         204  -              -      -        1.0   type
+    P2     pump  1.0         1         214  -              -      -        1.0   type
+    P3     pump  1.0         1           0  -              -      -        1.0   type
+
+    Equipment types
+    Type  In service  Years on record  Failures  Shape  Next year
+    pump           3              3.0         3      -        3.0
+
+    Average cumulative repairs: pump
+    At age  Units  Failures  Average total
+         0      3         3           1.00  ########################################
+
+    Notes
+    - Ages are in years. A shape above 1 is a failure rate that rises with age.
+    - An asset with fewer than 5 failures gets its type's rate and no verdict.
+    - Types with too few failures to fit get a rough, steady rate: pump.
+
+    """
+  expect_whole_report(assets, requests, expected)
 }

@@ -12,6 +12,7 @@ fn pump(name: Str, failures: List<Age>, end: Age, is_in_service: Bool = true) ->
     unit: Unit { line: 2, name, kind: "pump", in_service, retired: none },
     history: History { start: 0, end, failures },
     quiet_days: 0,
+    longest_run: 0,
     is_in_service,
   }
 }

@@ -48,6 +48,7 @@ class Unit:
     request_days: set = field(default_factory=set)
     failures: list = None
     quiet_days: int = None
+    has_long_run: bool = False
 
 
 def units_of(asset, options, left_out):
@@ -85,6 +86,10 @@ def units_of(asset, options, left_out):
         unit.failures = sorted(day - unit.began for day in unit.request_days - repeats[unit.began])
         latest = max(out_of_order[unit.began], default=0)
         unit.quiet_days = len(range(max(unit.start, latest + 1 - unit.began), unit.end))
+        # A request is over 90 days into its outage if one on any of those days would be a repeat.
+        unit.has_long_run = any(
+            repeats[unit.began].issuperset(range(day - 90, day + 1)) for day in unit.request_days
+        )
     return units
 
 
@@ -214,6 +219,13 @@ def check_curve(rows, units):
         check_near(row[3], totals[year], 2)
 
 
+def check_list(report, words, items):
+    """The report has one line with these words, which lists these items, or none if there are none."""
+    rest = f" and {len(items) - 5:,} more" if len(items) > 5 else ""
+    expected = [", ".join(items[:5]) + rest] if items else []
+    assert re.findall(rf"{words}: (.*)\.\n", report) == expected, (words, expected)
+
+
 def run(assets, options, rng):
     """Writes the two files, with their rows in any order, and returns the program's report."""
 
@@ -272,6 +284,7 @@ def check(assets, options, rng):
 
     check_assets(table(report, "All assets in service"), in_service)
     check_ranking(report, in_service, options)
+    check_list(report, "look better than they are", [u.name for u in in_service if u.has_long_run])
 
     plain = report.replace(",", "")
     used = sum(len(a.requests) for a in assets) - sum(left_out.values())

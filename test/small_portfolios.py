@@ -32,7 +32,15 @@ def draw_asset(rng, name):
     return Asset(name, units, requests, rng.choice(LANDMARKS) if rng.random() < 0.2 else None)
 
 
-verdicts = Counter()
+def draw_nuisance(rng, name):
+    """An asset with a complaint that's repeated about 90 days later, often across a landmark."""
+    asset = draw_asset(rng, name)
+    first = rng.choice(LANDMARKS) - rng.choice([0, 45, 90, 91, 200])
+    asset.requests += [(first, first + 90), (first + rng.choice([90, 91]), None)]
+    return asset
+
+
+verdicts, long_runs = Counter(), 0
 for seed in range(PORTFOLIOS):
     rng = random.Random(seed)
     options = Options(
@@ -43,13 +51,17 @@ for seed in range(PORTFOLIOS):
         confidence=rng.choice([90, 95, 99]),
     )
     assets = [draw_asset(rng, name) for name in "abcdefgh"[: rng.randrange(1, 9)]]
+    if rng.random() < 0.5:
+        assets.append(draw_nuisance(rng, "z"))
     try:
         _, in_service = model.check(assets, options, rng)
     except AssertionError:
         print(f"Portfolio {seed} differs, with {options}")
         raise
     verdicts.update(unit.verdict for unit in in_service)
+    long_runs += sum(unit.has_long_run for unit in in_service)
 
 # The comparison shows little unless each rule gets used.
-print(dict(verdicts))
+print(dict(verdicts), long_runs)
 assert len(verdicts) == 4 and min(verdicts.values()) >= 30
+assert long_runs >= 30
