@@ -681,3 +681,42 @@ test "complaints may run on for 90 days, and a day more is questioned" with scen
     """
   expect_whole_report(assets, requests, expected)
 }
+
+test "a new boiler beside an old one gets a quarter of their average, with no *" with scenarios {
+  units = "B1,boiler,2006-01-01\nB2,boiler,2026-12-01"
+  requests = ["B1 2024-05-10 2025-06-20 2025-12-05 2026-03-14 2026-08-02 2026-11-21"]
+  expected = """
+    Repair trends as of 2026-12-31
+
+    In service:  2 assets, 0 deteriorating
+    On record:   6 failures, from 6 requests
+    Next year:   2.5 repair visits expected
+
+    Deteriorating assets
+    None.
+
+    All assets in service
+    Asset  Type     Age  Failures  Quiet days  Verdict   p-value  Shape  Next year   Rate
+    B1     boiler  21.0         6          40  no trend    0.252  10.05        2.0   own
+    B2     boiler   0.1         0          31  -               -      -        0.5   type
+
+    Equipment types
+    Type    In service  Years on record  Failures  Shape  Next year
+    boiler           2              3.1         6  10.05        2.5
+
+    Average cumulative repairs: boiler
+    At age  Units  Failures  Average total
+         0      1         0           0.00
+        18      1         1           1.00  #######
+        19      1         2           3.00  ####################
+        20      1         3           6.00  ########################################
+    The total leaves out ages with no unit on record: 0.1 to 18.0.
+
+    Notes
+    - Ages are in years. A shape above 1 is a failure rate that rises with age.
+    - An asset with fewer than 5 failures gets its type's rate and no verdict.
+    - An asset with no trend is projected at its own average rate.
+
+    """
+  expect_report(units, requests, records_from: "2024-01-01", expected: expected)
+}
