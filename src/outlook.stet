@@ -64,6 +64,13 @@ spec fn recent_average_of(history: History) -> F64 {
   per_year(history.failures.count(age => history.end - age <= 730), days)
 }
 
+spec fn quarter_average_of(histories: [History]) -> F64 {
+  per_year(
+    histories.sum(history => history.failures.size),
+    4 * histories.sum(history => history.end - history.start),
+  )
+}
+
 spec fn per_year(failures: Int, days: Int) -> F64 { F64(failures * 365) / F64(days) }
 
 pub data TypeOutlook {
@@ -141,6 +148,11 @@ fn rate_of(group: Group, standard: Standard) -> PowerLaw {
     identical(result, power_law.fit(all_units))
   } else {
     identical(result, power_law.steady(all_units))
+  }
+
+  // However steeply a type's rate rises, no unit of it is too young to break down.
+  claim if has_enough(all_units, standard) and power_law.fit(all_units).shape > 1.0 {
+    every age: Age { result.forecast(age).visits >= quarter_average_of(all_units) }
   }
 
   histories = group.histories()
