@@ -9,7 +9,7 @@
 - **Is a visit a failure?** One failure is counted as one visit. Call-backs during an outage aren't projected.
 - **What ranks the deteriorating assets?** Expected visits next year, most first.
 - **How far should a steep fit be trusted?** Five failures in the last two months of ten years fit a power law that expects hundreds of thousands of visits. The report shows the fitted shape, but projects with one at which the rate at most doubles in the year after the oldest age on record, and marks the number with a * if that projection is the one shown.
-- **How little can a type's rate rest on?** Any time on record. Two pumps that are three days old, with one request, are forecast 122 visits. And a fit is read at ages with no evidence: beside one 20-year-old boiler with no trend in a three-year log, a new one gets 0.0. There could be a least time on record, or a steady rate unless the type shows a trend.
+- **How little can a type's rate rest on?** Any time on record. Two pumps that are three days old, with one request, are forecast 122 visits. There could be a least time on record.
 
 ## Rules that must always hold
 
@@ -45,6 +45,7 @@
 - A total adds up its assets' forecasts before they're rounded, so it can differ from the sum of the numbers shown.
 - The verdict and the fit weigh failures differently, so one very early failure can give a deteriorating asset a shape below 1.
 - A type with fewer failures than `--min-failures` has no shape, and its rate is its failures over its time on record, which may be zero.
+- Where a type's shape is above 1, its rate at any age is at least a quarter of its average: all its units' failures times 365, over all their days on record. A number that's raised this way has no *.
 - Shapes are sought from 0.1 to 100, and one beyond that is shown as <0.1 or >100.
 - A falling rate isn't followed to ages below the youngest failure. A younger unit gets the rate from that age, marked with a *.
 - A tie in the ranking goes to the smaller p-value, and then by type and name.

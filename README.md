@@ -61,6 +61,12 @@ The exit code is 1 for a mistake in a file, 2 for a wrong option or an unreadabl
 
 A fit that's too steep to follow for a year is held back. A number has a * only if it comes from such a fit.
 
+## Where a type has little evidence
+
+No rule can always be right on so little, so take these numbers as rough.
+
+- **A rising rate has a floor.** Where a type's shape is above 1, its rate at any age is at least a quarter of its average, which is all its units' failures times 365, over all their days on record. A number that's raised this way has no *. So a new boiler gets 0.5 visits beside an old one that fails twice a year. The quarter is a convention, and isn't measured. It's too low if age really makes no difference, and too high if new units really almost never fail. A type with a shape of 1 or less has no floor.
+
 ## How far off a total can be
 
 A forecast from a handful of failures is rough, and the errors don't cancel, since the unlucky assets keep their own rate and the lucky ones get their type's. **Totals run up to about 20% high where the assets of a type are alike, and 30% to over 50% high where some fail several times as often as others.** It's worst where the average asset has about three to five failures on record, and fades once nearly all have five or more. A total can also run about 10% low, where equipment that often fails is wearing out too slowly for the log to show a trend.
@@ -73,10 +79,10 @@ Each cell below is the range of the total's error over made-up portfolios of 20,
 | Steady, a fifth fail 3 times as often | 0% to +31% | +4% to +30% | +3% to +31% | +2% to +30% |
 | Steady, a fifth fail 5 times as often | +3% to +39% | +6% to +40% | +4% to +39% | +3% to +39% |
 | Steady, a fifth fail 10 times as often | +6% to +53% | +17% to +53% | +9% to +52% | +5% to +51% |
-| Wearing, all alike | -3% to +14% | -6% to +14% | -9% to +14% | -11% to +12% |
-| Wearing, a fifth fail 3 times as often | -1% to +22% | -4% to +22% | -8% to +23% | -9% to +20% |
-| Wearing, a fifth fail 5 times as often | +4% to +31% | -2% to +32% | -6% to +29% | -8% to +29% |
-| Wearing, a fifth fail 10 times as often | +14% to +45% | +4% to +44% | -1% to +43% | -4% to +41% |
+| Wearing, all alike | -2% to +15% | -5% to +15% | -8% to +15% | -10% to +13% |
+| Wearing, a fifth fail 3 times as often | 0% to +23% | -3% to +23% | -7% to +23% | -9% to +21% |
+| Wearing, a fifth fail 5 times as often | +5% to +32% | -1% to +32% | -5% to +30% | -8% to +30% |
+| Wearing, a fifth fail 10 times as often | +15% to +46% | +5% to +45% | -1% to +44% | -3% to +42% |
 
 ## What's proved
 

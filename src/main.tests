@@ -160,9 +160,16 @@ test "the note on too few failures follows --min-failures" with scenarios {
 }
 
 test "a * on a type's rate is explained too" with scenarios {
-  with_files(one_pump + "P1,pump,2026-12-15\n", late_requests, () => {
+  with_files(one_pump + "P1,pump,2026-12-15\nP2,pump,2024-01-01\n", late_requests, () => {
     text = squeezed_report()
     expect text.contains("* type\n") and text.contains("\n- A * marks a fit ")
+  })
+}
+
+test "a held-back fit that's raised to a quarter of its type's average has no *" with scenarios {
+  with_files(one_pump + "P1,pump,2026-12-15\n", late_requests, () => {
+    text = squeezed_report()
+    expect text.contains("\nP1 pump 0.0 0 17 - - - 0.4 type\n") and not text.contains("*")
   })
 }
 

@@ -71,6 +71,11 @@ spec fn quarter_average_of(histories: [History]) -> F64 {
   )
 }
 
+// Whether a forecast is this number, with no *.
+spec fn is_plain(forecast: Forecast, visits: F64) -> Bool {
+  forecast.visits == visits and not forecast.is_restrained
+}
+
 spec fn per_year(failures: Int, days: Int) -> F64 { F64(failures * 365) / F64(days) }
 
 pub data TypeOutlook {
@@ -91,7 +96,7 @@ pub fn expected_visits(assets: [AssetOutlook]) -> F64 {
 }
 
 // The forecast that these failures in this many days would give, if they went on at that rate.
-fn at_rate(failures: Int, days: Age) -> Forecast {
+fn at_rate(failures: Int, days: Int) -> Forecast {
   Forecast { visits: F64(failures * power_law.year_days) / F64(days), is_restrained: false }
 }
 
@@ -113,7 +118,21 @@ fn own_forecast(history: History, verdict: Verdict, fitted: Forecast) -> Forecas
   }
 }
 
-fn of_asset(member: Member, type_rate: PowerLaw, standard: Standard) -> AssetOutlook {
+// The rate for those of a type's units that have too few failures of their own.
+type TypeRate = fitted(law: PowerLaw, least: Forecast) | steady(PowerLaw)
+
+fn TypeRate.forecast(self, age: Age) -> Forecast {
+  match self {
+    // A rising curve falls to nothing toward age zero, even if only old units were on record.
+    :fitted(law, least) => {
+      fitted = law.forecast(age)
+      if law.shape > 1.0 and not (fitted.visits >= least.visits) { least } else { fitted }
+    }
+    :steady(law) => law.forecast(age)
+  }
+}
+
+fn of_asset(member: Member, type_rate: TypeRate, standard: Standard) -> AssetOutlook {
   claim is_outlook_of(result, member, standard)
   claim if member.history.failures.size < standard.min_failures {
     identical(result.forecast, type_rate.forecast(member.history.end))
@@ -136,30 +155,42 @@ fn of_asset(member: Member, type_rate: PowerLaw, standard: Standard) -> AssetOut
   AssetOutlook { unit, history, quiet_days, finding, forecast }
 }
 
-// A type has a shape of its own from as many failures as an asset needs for a verdict.
-fn has_enough(histories: [History], standard: Standard) -> Bool {
-  histories.sum(history => history.failures.size) >= standard.min_failures
-}
-
-fn rate_of(group: Group, standard: Standard) -> PowerLaw {
+fn rate_of(group: Group, standard: Standard) -> TypeRate {
   // The rate is from all of the type's units, including those that are no longer in service.
   spec all_units = group.members.map(member => member.history)
-  claim if group.members.sum(member => member.history.failures.size) >= standard.min_failures {
-    identical(result, power_law.fit(all_units))
-  } else {
-    identical(result, power_law.steady(all_units))
+  spec has_enough = all_units.sum(history => history.failures.size) >= standard.min_failures
+  claim every age: Age {
+    if has_enough {
+      law = power_law.fit(all_units)
+      if law.shape > 1.0 and not (law.forecast(age).visits >= quarter_average_of(all_units)) {
+        is_plain(result.forecast(age), quarter_average_of(all_units))
+      } else {
+        identical(result.forecast(age), law.forecast(age))
+      }
+    } else {
+      identical(result.forecast(age), power_law.steady(all_units).forecast(age))
+    }
   }
 
   // However steeply a type's rate rises, no unit of it is too young to break down.
-  claim if has_enough(all_units, standard) and power_law.fit(all_units).shape > 1.0 {
+  claim if has_enough and power_law.fit(all_units).shape > 1.0 {
     every age: Age { result.forecast(age).visits >= quarter_average_of(all_units) }
   }
 
   histories = group.histories()
-  if has_enough(histories, standard) {
-    power_law.fit(histories)
+  failures = histories.sum(history => history.failures.size)
+  days = histories.sum(history => history.days())
+  prove histories == all_units
+  prove failures == all_units.sum(history => history.failures.size)
+  prove days == all_units.sum(history => history.end - history.start)
+  prove days >= histories.size
+  prove if failures > 0 { days > 0 }
+
+  // A type has a shape of its own from as many failures as an asset needs for a verdict.
+  if failures >= standard.min_failures {
+    :fitted(power_law.fit(histories), at_rate(failures, 4 * days))
   } else {
-    power_law.steady(histories)
+    :steady(power_law.steady(histories))
   }
 }
 
@@ -201,7 +232,6 @@ pub fn of_type(group: Group, standard: Standard) -> TypeOutlook {
     }
   }
 
-  histories = group.histories()
   rate = rate_of(group, standard)
   var assets = List<AssetOutlook>()
   for member in group.members.filter(member => member.is_in_service) {
@@ -210,8 +240,8 @@ pub fn of_type(group: Group, standard: Standard) -> TypeOutlook {
 
   TypeOutlook {
     kind: group.kind,
-    histories,
-    shape: if has_enough(histories, standard) { rate.shape } else { none },
+    histories: group.histories(),
+    shape: if rate is :fitted(law, _) { law.shape } else { none },
     assets,
   }
 }
@@ -290,7 +320,7 @@ pub proof fn quiet_time_never_raises(
   members: (Member, Member),
   before: History,
   after: History,
-  type_rates: (PowerLaw, PowerLaw),
+  type_rates: (TypeRate, TypeRate),
   standard: Standard,
 ) {
   require members.0.history == before, members.1.history == after

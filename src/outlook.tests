@@ -90,7 +90,11 @@ test "steady assets of mixed ages in a three-year log add up to about the truth"
 }
 
 fn outlook_of(history: History, standard: Standard) -> AssetOutlook {
-  of_asset(Member { ..pump("pump", [], 1), history }, power_law.steady([history]), standard)
+  of_asset(
+    Member { ..pump("pump", [], 1), history },
+    :steady(power_law.steady([history])),
+    standard,
+  )
 }
 
 test "the forecast falls with each quiet day, through all three verdicts" {

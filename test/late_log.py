@@ -56,12 +56,16 @@ assets = [draw_asset(rng, f"asset-{number}") for number in range(ASSETS)]
 # Repeats come on the same day, so merging more would only hide real failures.
 report, in_service = model.check(assets, Options(AS_OF, LOG_START, merge_days=0), rng)
 
-for kind, _, _, _, shape, _ in table(report, "Equipment types"):
+for kind, _, years, failures, shape, _ in table(report, "Equipment types"):
     curve = table(report, f"Average cumulative repairs: {kind}")
     ten_years = next(float(row[3]) for row in curve if row[0] == "9")
     untested = [u for u in in_service if u.kind == kind and u.verdict == "-"]
     visits = sum(u.visits for u in untested)
-    truth = sum(true_failures(kind, u.end + YEAR) - true_failures(kind, u.end) for u in untested)
+    rates = [true_failures(kind, u.end + YEAR) - true_failures(kind, u.end) for u in untested]
+
+    # A rising rate is raised to a quarter of its type's average, even where the truth is lower.
+    least = int(failures) / float(years) / 4 if TYPES[kind][0] > 1 else 0
+    truth = sum(max(rate, least) for rate in rates)
     print(f"{kind}: shape {shape}, {ten_years} in ten years, {visits:.0f} visits for {truth:.0f}")
     assert abs(float(shape) / TYPES[kind][0] - 1) < 0.03
     assert abs(ten_years / TYPES[kind][1] - 1) < 0.03

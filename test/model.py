@@ -131,6 +131,15 @@ def curve_of(units, shape):
     return forecast
 
 
+def type_rate_of(units, shape):
+    """Like `curve_of`, for a type. The shape is None if it has too few failures to fit."""
+    failures, days = sum(len(u.failures) for u in units), sum(u.end - u.start for u in units)
+    curve = curve_of(units, shape or 1)
+    if shape and shape > 1:
+        return lambda age: max(curve(age), (failures * YEAR / days / 4, False))
+    return curve
+
+
 def judge(unit, type_curve, options):
     """Gives a unit in service its verdict, p-value, shape and forecast."""
     n, days = len(unit.failures), unit.end - unit.start
@@ -267,12 +276,12 @@ def check(assets, options, rng):
         all_failures += int(failures)
         if int(failures) < options.min_failures:
             assert shape == "-"
-            type_shape = 1
+            type_shape = None
         else:
             type_shape = fitted_shape(units)
             check_shape(shape, type_shape)
 
-        type_curve = curve_of(units, type_shape)
+        type_curve = type_rate_of(units, type_shape)
         working = [u for u in units if u.is_in_service]
         for unit in working:
             judge(unit, type_curve, options)
