@@ -727,3 +727,45 @@ test "a new boiler beside an old one gets a quarter of their average, with no *"
     """
   expect_report(units, requests, records_from: "2024-01-01", expected: expected)
 }
+
+test "one request in a type's first three days is spread over half a year" with scenarios {
+  assets = """
+    asset,type,in_service
+    P1,pump,2026-12-29
+    P2,pump,2026-12-29
+    """
+  requests = """
+    asset,date
+    P1,2026-12-30
+    """
+  expected = """
+    Repair trends as of 2026-12-31
+
+    In service:  2 assets, 0 deteriorating
+    On record:   1 failure, from 1 request
+    Next year:   3.9 repair visits expected
+
+    Deteriorating assets
+    None.
+
+    All assets in service
+    Asset  Type  Age  Failures  Quiet days  Verdict  p-value  Shape  Next year   Rate
+    P1     pump  0.0         1           1  -              -      -        2.0   type
+    P2     pump  0.0         0           3  -              -      -        2.0   type
+
+    Equipment types
+    Type  In service  Years on record  Failures  Shape  Next year
+    pump           2              0.0         1      -        3.9
+
+    Average cumulative repairs: pump
+    At age  Units  Failures  Average total
+         0      2         1           0.50  ########################################
+
+    Notes
+    - Ages are in years. A shape above 1 is a failure rate that rises with age.
+    - An asset with fewer than 5 failures gets its type's rate and no verdict.
+    - Types with too few failures to fit get a rough, steady rate: pump.
+
+    """
+  expect_whole_report(assets, requests, expected)
+}
