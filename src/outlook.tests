@@ -129,3 +129,25 @@ test "more quiet time never raises the forecast of an asset that has its own rat
   standard = Standard { min_failures: 3, confidence }
   expect outlook_of(later, standard).forecast.visits <= outlook_of(sooner, standard).forecast.visits
 }
+
+type Span = Int where 1 <= it <= 400
+
+test "no unit of a type with too few failures is forecast more than twice that many" (
+  units: List<(Days, Span, Bool)>,
+) {
+  members = units.map(((start, days, has_failed)) => {
+    failures: List<Age> = if has_failed { [start] } else { [] }
+    Member { ..pump("pump", [], 1), history: History { start, end: start + days, failures } }
+  })
+
+  if members.is_empty() { return }
+  failures = units.count(unit => unit.2)
+  standard = Standard { ..usual, min_failures: failures + 3 }
+  for asset in of_type(Group { kind: "pump", members }, standard).assets {
+    expect asset.forecast.visits <= 2.0 * F64(failures)
+
+    // Nor are its failures brushed aside, by being spread over more than its record or a year.
+    days = max(units.sum(unit => Int(unit.1)), 365)
+    expect asset.forecast.visits >= F64(failures * 365) / F64(days) - 1e-6
+  }
+}
