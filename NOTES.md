@@ -9,7 +9,6 @@
 - **Is a visit a failure?** One failure is counted as one visit. Call-backs during an outage aren't projected.
 - **What ranks the deteriorating assets?** Expected visits next year, most first.
 - **How far should a steep fit be trusted?** Five failures in the last two months of ten years fit a power law that expects hundreds of thousands of visits. The report shows the fitted shape, but projects with one at which the rate at most doubles in the year after the oldest age on record, and marks the number with a * if that projection is the one shown.
-- **How little can a type's rate rest on?** Any time on record. Two pumps that are three days old, with one request, are forecast 122 visits. There could be a least time on record.
 
 ## Rules that must always hold
 
@@ -44,7 +43,7 @@
 - A forecast supposes that the unit stays in service all year. Retirements and replacements after the report's date are ignored.
 - A total adds up its assets' forecasts before they're rounded, so it can differ from the sum of the numbers shown.
 - The verdict and the fit weigh failures differently, so one very early failure can give a deteriorating asset a shape below 1.
-- A type with fewer failures than `--min-failures` has no shape, and its rate is its failures over its time on record, which may be zero.
+- A type with fewer failures than `--min-failures` has no shape, and its rate is its failures over its time on record, which may be zero. If its units together have under 365 days on record, the failures are spread over the number of days halfway between those and 365.
 - Where a type's shape is above 1, its rate at any age is at least a quarter of its average: all its units' failures times 365, over all their days on record. A number that's raised this way has no *.
 - Shapes are sought from 0.1 to 100, and one beyond that is shown as <0.1 or >100.
 - A falling rate isn't followed to ages below the youngest failure. A younger unit gets the rate from that age, marked with a *.

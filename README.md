@@ -66,6 +66,7 @@ A fit that's too steep to follow for a year is held back. A number has a * only 
 No rule can always be right on so little, so take these numbers as rough.
 
 - **A rising rate has a floor.** Where a type's shape is above 1, its rate at any age is at least a quarter of its average, which is all its units' failures times 365, over all their days on record. A number that's raised this way has no *. So a new boiler gets 0.5 visits beside an old one that fails twice a year. The quarter is a convention, and isn't measured. It's too low if age really makes no difference, and too high if new units really almost never fail. A type with a shape of 1 or less has no floor.
+- **A short record is stretched.** Where a type has too few failures to fit, and its units together have under 365 days on record, its failures are spread over the number of days halfway between those and 365. So two three-day-old pumps with one request get 3.9 visits in all. That's too low if they really do fail that often, and still too high if it was one teething fault. A type with no failures gets zero. A type with enough failures to fit isn't stretched, and nor is an asset's own rate, so five failures in a few days can still be forecast hundreds of visits.
 
 ## How far off a total can be
 

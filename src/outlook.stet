@@ -64,13 +64,6 @@ spec fn recent_average_of(history: History) -> F64 {
   per_year(history.failures.count(age => history.end - age <= 730), days)
 }
 
-spec fn quarter_average_of(histories: [History]) -> F64 {
-  per_year(
-    histories.sum(history => history.failures.size),
-    4 * histories.sum(history => history.end - history.start),
-  )
-}
-
 // Whether a forecast is this number, with no *.
 spec fn is_plain(forecast: Forecast, visits: F64) -> Bool {
   forecast.visits == visits and not forecast.is_restrained
@@ -119,7 +112,10 @@ fn own_forecast(history: History, verdict: Verdict, fitted: Forecast) -> Forecas
 }
 
 // The rate for those of a type's units that have too few failures of their own.
-type TypeRate = fitted(law: PowerLaw, least: Forecast) | steady(PowerLaw)
+type TypeRate =
+  | fitted(law: PowerLaw, least: Forecast)
+  | steady(PowerLaw)  // The type has too few failures to fit.
+  | spread(Forecast)  // It also has under a year on record.
 
 fn TypeRate.forecast(self, age: Age) -> Forecast {
   match self {
@@ -129,6 +125,7 @@ fn TypeRate.forecast(self, age: Age) -> Forecast {
       if law.shape > 1.0 and not (fitted.visits >= least.visits) { least } else { fitted }
     }
     :steady(law) => law.forecast(age)
+    :spread(forecast) => forecast
   }
 }
 
@@ -158,15 +155,20 @@ fn of_asset(member: Member, type_rate: TypeRate, standard: Standard) -> AssetOut
 fn rate_of(group: Group, standard: Standard) -> TypeRate {
   // The rate is from all of the type's units, including those that are no longer in service.
   spec all_units = group.members.map(member => member.history)
-  spec has_enough = all_units.sum(history => history.failures.size) >= standard.min_failures
+  spec all_failures = all_units.sum(history => history.failures.size)
+  spec all_days = all_units.sum(history => history.end - history.start)
+  spec has_enough = all_failures >= standard.min_failures
+  spec quarter_average = per_year(all_failures, 4 * all_days)
   claim every age: Age {
     if has_enough {
       law = power_law.fit(all_units)
-      if law.shape > 1.0 and not (law.forecast(age).visits >= quarter_average_of(all_units)) {
-        is_plain(result.forecast(age), quarter_average_of(all_units))
+      if law.shape > 1.0 and not (law.forecast(age).visits >= quarter_average) {
+        is_plain(result.forecast(age), quarter_average)
       } else {
         identical(result.forecast(age), law.forecast(age))
       }
+    } else if all_days < 365 {
+      is_plain(result.forecast(age), per_year(2 * all_failures, all_days + 365))
     } else {
       identical(result.forecast(age), power_law.steady(all_units).forecast(age))
     }
@@ -174,7 +176,7 @@ fn rate_of(group: Group, standard: Standard) -> TypeRate {
 
   // However steeply a type's rate rises, no unit of it is too young to break down.
   claim if has_enough and power_law.fit(all_units).shape > 1.0 {
-    every age: Age { result.forecast(age).visits >= quarter_average_of(all_units) }
+    every age: Age { result.forecast(age).visits >= quarter_average }
   }
 
   histories = group.histories()
@@ -189,8 +191,11 @@ fn rate_of(group: Group, standard: Standard) -> TypeRate {
   // A type has a shape of its own from as many failures as an asset needs for a verdict.
   if failures >= standard.min_failures {
     :fitted(power_law.fit(histories), at_rate(failures, 4 * days))
-  } else {
+  } else if days >= power_law.year_days {
     :steady(power_law.steady(histories))
+  } else {
+    // These are the failures over the days halfway to a year. Doubling both keeps a half day.
+    :spread(at_rate(2 * failures, days + power_law.year_days))
   }
 }
 

@@ -151,3 +151,9 @@ test "no unit of a type with too few failures is forecast more than twice that m
     expect asset.forecast.visits >= F64(failures * 365) / F64(days) - 1e-6
   }
 }
+
+test "a type's few failures are spread halfway to a year, counting units that have left" {
+  (days, spread) = each((2, 183.5), (3, 184.0), (364, 364.5), (365, 365.0), (366, 366.0))
+  outlook = pumps([pump("old", [0], days - 1, is_in_service: false), pump("new", [], 1)])
+  expect outlook.assets[0].forecast.visits.is_near(365.0 / spread, 1e-12)
+}

@@ -137,6 +137,8 @@ def type_rate_of(units, shape):
     curve = curve_of(units, shape or 1)
     if shape and shape > 1:
         return lambda age: max(curve(age), (failures * YEAR / days / 4, False))
+    if not shape and days < YEAR:
+        return lambda age: (failures * YEAR / ((days + YEAR) / 2), False)
     return curve
 
 
