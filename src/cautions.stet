@@ -8,6 +8,9 @@ import ./wording
 const slow_fix_days = 90
 const long_run_days = 90
 
+// A gap in the log is only odd if it's over this many times the average one.
+const odd_gap_ratio = 20
+
 // If a log starts years after the equipment did, those years pass for quiet time, and steady
 // equipment looks as if it's wearing out.
 fn late_log(register: Register, scope: Scope, first_request: Date) -> Text? {
@@ -53,6 +56,19 @@ fn slow_fixes(requests: [records.Request]) -> Text? {
   "Requests during a fix of over {slow_fix_days} days count as one failure: {wording.lines(lines.sorted())}."
 }
 
+// A year that's missing from the log passes for quiet time. So do the years between one stray
+// request and the log's real start. The days are distinct, and in order.
+fn gap_in_log(days: [Date]) -> Text? {
+  if days.size < 2 { return none }
+  gaps = List.filled_by(days.size - 1, at => time.days_between(days[at], days[at + 1]))
+  at = try gaps.find_max_by(gap => gap)  // A tie goes to the earliest.
+  is_odd = gaps[at] * gaps.size > odd_gap_ratio * gaps.sum()
+  if gaps[at] <= power_law.year_days or not is_odd { return none }
+
+  "No request was made between {days[at]} and {days[at + 1]}. "
+    + "If the log is missing that time, it passes for quiet time."
+}
+
 // Complaints that never stop are one failure, so a unit that's always broken seems to be improving.
 fn long_runs(fleet: Fleet) -> Text? {
   var names = List<Text>()
@@ -80,11 +96,14 @@ pub fn find(register: Register, fleet: Fleet, scope: Scope) -> List<Text> {
     if left_out.has(request.line) { none } else { request.reported }
   })
 
-  coverage: List<Text?> = if (dates.min(), dates.max()) is (some(first), some(last)) {
+  days = Set.of(dates).keys().sorted()
+  coverage: List<Text?> = if (days.first(), days.last()) is (some(first), some(last)) {
     [late_log(register, scope, first), stale_log(scope, last)]
   } else {
     [empty_log(fleet)]
   }
 
-  (coverage + [slow_fixes(requests), long_runs(fleet)]).filter_map(caution => caution)
+  (coverage + [slow_fixes(requests), gap_in_log(days), long_runs(fleet)]).filter_map(
+    caution => caution
+  )
 }

@@ -109,3 +109,56 @@ test "long runs are named by type and then name, and after the fifth they're cou
 
   expect cautions_for(assets, requests) == [ran_on("F, a, B, c, d and 2 more")]
 }
+
+fn missing(from: Str, to: Str) -> Text {
+  "No request was made between {from} and {to}. "
+    + "If the log is missing that time, it passes for quiet time."
+}
+
+// Requests that are these many days apart, and end on the report's date. They take turns between
+// two assets, and each is made twice.
+fn spaced(gaps: [Int]) -> Text {
+  var log = "", days_ago = 0
+  for at, gap in reverse gaps + [0] {
+    days_ago += gap
+    day = Date { year: 2026, month: 12, day: 31 }.plus_days(-days_ago) else panic("it's recent")
+    log.add("P{at % 2},{day},\n".repeat(2))
+  }
+
+  log
+}
+
+const two_pumps = "P0,pump,2010-01-01,2010-01-01\nP1,pump,2010-01-01,2010-01-01"
+
+test "a gap in the log is questioned if it's over 365 days" {
+  expect cautions_for(two_pumps, spaced(List.filled(50, 1) + [365])) == []
+  expect cautions_for(two_pumps, spaced(List.filled(50, 1) + [366]))
+    == [missing("2025-12-30", "2026-12-31")]
+}
+
+test "a gap has to be over 20 times the average gap between distinct days" {
+  // With a gap of 400 days, these 39 make an average of exactly 20.
+  others = List.filled(38, 10) + [20]
+  expect cautions_for(two_pumps, spaced(others + [400])) == []
+  expect cautions_for(two_pumps, spaced(others + [401])) == [missing("2025-11-25", "2026-12-31")]
+}
+
+test "only the longest gap is questioned, and the earliest if they tie" {
+  busy = List.filled(60, 1)
+  expect cautions_for(two_pumps, spaced(busy + [730, 730])) == [missing("2023-01-01", "2024-12-31")]
+  expect cautions_for(two_pumps, spaced(busy + [729, 730])) == [missing("2024-12-31", "2026-12-31")]
+}
+
+test "a request that's left out neither makes a gap nor fills one" {
+  busy = List.filled(50, 1)
+  expect cautions_for(two_pumps, spaced(busy) + "P0,{each(2009, 2030)}-01-01,") == []
+  expect cautions_for(two_pumps + "\nP2,pump,2026-12-01,", spaced(busy + [366]) + "P2,2026-06-01,")
+    == [missing("2025-12-30", "2026-12-31")]
+}
+
+test "a gap and then long runs follow the other cautions" {
+  requests = spaced(List.filled(50, 1) + [2000]) + "P1,2021-07-10,2021-12-31\nP1,2022-01-01,"
+  expect cautions_for("P0,pump,2010-01-01,\nP1,pump,2010-01-01,", requests)
+      .map(caution => caution.words().first() else "")
+    == ["The", "Requests", "No", "Complaints"]
+}

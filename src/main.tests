@@ -769,3 +769,48 @@ test "one request in a type's first three days is spread over half a year" with 
     """
   expect_whole_report(assets, requests, expected)
 }
+
+test "one early request doesn't hide that the log starts late" with scenarios {
+  days = Date { year: 2024, month: 1, day: 10 }.through(Date { year: 2026, month: 12, day: 31 })
+  var requests = "asset,date\nE1,2019-03-01\n"
+  for at in 0..days.size by 30 { requests.add("E1,{days[at]}\n") }
+  expected = """
+    Repair trends as of 2026-12-31
+
+    In service:  1 asset, 1 deteriorating
+    On record:   38 failures, from 38 requests
+    Next year:   16.8 repair visits expected
+
+    Check first
+    - No request was made between 2019-03-01 and 2024-01-10. If the log is missing that time, it passes for quiet time.
+
+    Deteriorating assets
+    Rank  Asset  Type      Last year  Next year   p-value
+       1  E1     elevator         12       16.8    <0.001
+    Of the 1 tested, bad luck alone would put about 0.03 on this list.
+
+    All assets in service
+    Asset  Type      Age  Failures  Quiet days  Verdict        p-value  Shape  Next year   Rate
+    E1     elevator  8.0        38           6  deteriorating   <0.001   3.11       16.8   own
+
+    Equipment types
+    Type      In service  Years on record  Failures  Shape  Next year
+    elevator           1              8.0        38   3.11       16.8
+
+    Average cumulative repairs: elevator
+    At age  Units  Failures  Average total
+         0      1         1           1.00  ##
+         1      1         0           1.00  ##
+         2      1         0           1.00  ##
+         3      1         0           1.00  ##
+         4      1         0           1.00  ##
+         5      1        12          13.00  ##############
+         6      1        13          26.00  ############################
+         7      1        12          38.00  ########################################
+
+    Notes
+    - Ages are in years. A shape above 1 is a failure rate that rises with age.
+
+    """
+  expect_whole_report("asset,type,in_service\nE1,elevator,2019-01-01\n", requests, expected)
+}

@@ -10,6 +10,7 @@ import subprocess
 from collections import Counter, defaultdict
 from dataclasses import dataclass, field
 from datetime import date
+from fractions import Fraction
 from itertools import accumulate
 
 from reading import check_near, table
@@ -237,6 +238,17 @@ def check_list(report, words, items):
     assert re.findall(rf"{words}: (.*)\.\n", report) == expected, (words, expected)
 
 
+def check_gap(report, units):
+    days = sorted(set().union(*(u.request_days for u in units)))
+    gaps = list(zip(days, days[1:]))
+    expected = []
+    if gaps:
+        start, end = min(gaps, key=lambda gap: (gap[0] - gap[1], gap[0]))
+        if end - start > max(365, 20 * Fraction(days[-1] - days[0], len(gaps))):
+            expected = [(str(date.fromordinal(start)), str(date.fromordinal(end)))]
+    assert re.findall(r"No request was made between (\S+) and (\S+)\.", report) == expected
+
+
 def run(assets, options, rng):
     """Writes the two files, with their rows in any order, and returns the program's report."""
 
@@ -295,6 +307,7 @@ def check(assets, options, rng):
 
     check_assets(table(report, "All assets in service"), in_service)
     check_ranking(report, in_service, options)
+    check_gap(report, [u for units in by_type.values() for u in units])
     check_list(report, "look better than they are", [u.name for u in in_service if u.has_long_run])
 
     plain = report.replace(",", "")

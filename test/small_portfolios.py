@@ -40,7 +40,7 @@ def draw_nuisance(rng, name):
     return asset
 
 
-verdicts, long_runs = Counter(), 0
+verdicts, long_runs, gaps = Counter(), 0, 0
 for seed in range(PORTFOLIOS):
     rng = random.Random(seed)
     options = Options(
@@ -54,14 +54,15 @@ for seed in range(PORTFOLIOS):
     if rng.random() < 0.5:
         assets.append(draw_nuisance(rng, "z"))
     try:
-        _, in_service = model.check(assets, options, rng)
+        report, in_service = model.check(assets, options, rng)
     except AssertionError:
         print(f"Portfolio {seed} differs, with {options}")
         raise
     verdicts.update(unit.verdict for unit in in_service)
     long_runs += sum(unit.has_long_run for unit in in_service)
+    gaps += "No request was made between" in report
 
 # The comparison shows little unless each rule gets used.
-print(dict(verdicts), long_runs)
+print(dict(verdicts), long_runs, gaps)
 assert len(verdicts) == 4 and min(verdicts.values()) >= 30
-assert long_runs >= 30
+assert long_runs >= 30 and gaps >= 15
