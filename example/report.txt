@@ -65,3 +65,4 @@ Notes
 - Ages are in years. A shape above 1 is a failure rate that rises with age.
 - An asset with fewer than 5 failures gets its type's rate and no verdict.
 - An asset with no trend is projected at its own average rate.
+- Read as replacements, since the name is repeated: Boiler C (line 5).

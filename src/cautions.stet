@@ -107,3 +107,23 @@ pub fn find(register: Register, fleet: Fleet, scope: Scope) -> List<Text> {
     caution => caution
   )
 }
+
+// Two buildings' "Boiler 1" look like one boiler and its replacement, unless a row says `retired`.
+fn assumed_replacements(register: Register, scope: Scope) -> Text? {
+  var found = List<records.Unit>()
+  for _, asset in register {
+    for at in 1..asset.units.size {
+      unit = asset.units[at]
+      if asset.units[at - 1].retired is none and unit.in_service <= scope.as_of { found.push(unit) }
+    }
+  }
+
+  if found.is_empty() { return none }
+  names = found.sorted_by(unit => unit.line).map(unit => "{unit.name} (line {unit.line})")
+  "Read as replacements, since the name is repeated: {wording.some_of(names)}."
+}
+
+// The lesser doubts, which go at the end of the report's notes.
+pub fn notes(register: Register, scope: Scope) -> List<Text> {
+  [assumed_replacements(register, scope)].filter_map(note => note)
+}

@@ -162,3 +162,29 @@ test "a gap and then long runs follow the other cautions" {
       .map(caution => caution.words().first() else "")
     == ["The", "Requests", "No", "Complaints"]
 }
+
+fn notes_for(units: Str) -> List<Text> {
+  as_of = Date { year: 2026, month: 12, day: 31 }
+  scope = Scope { as_of, records_from: Date.of(2026, 1, 1), merge_days: 3 }
+  notes(records.read_assets("asset,type,in_service,retired\n{units}"), scope)
+}
+
+test "replacements are noted as on their rows, in order of line, even if never on record" {
+  units = """
+    b,pump,2026-12-31,
+    A,pump,2001-01-01,
+    a,boiler,2002-01-01,2003-01-01
+    A,pump,2004-01-01,
+    B,pump,2020-01-01,
+    A,pump,2027-01-01,
+    """
+  expect notes_for(units)
+    == ["Read as replacements, since the name is repeated: b (line 2), a (line 4)."]
+}
+
+test "five replacements are named, and the rest are counted" {
+  expect notes_for(List.filled_by(8, at => "P,pump,200{at}-01-01,\n").join("")) == [
+    "Read as replacements, since the name is repeated: "
+      + "P (line 3), P (line 4), P (line 5), P (line 6), P (line 7) and 2 more.",
+  ]
+}

@@ -38,9 +38,10 @@ test "the example's report" with scenarios {
   })
 }
 
-test "the order of the rows doesn't matter" with scenarios {
+test "the order of the rows only changes the lines that are cited" with scenarios {
   with_files(upside_down(example_assets), upside_down(example_requests), () => {
-    expect run_command(example_command).stdout == example_report.utf8_lossy()
+    expect run_command(example_command).stdout
+      == example_report.utf8_lossy().replace("Boiler C (line 5)", "Boiler C (line 6)")
   })
 }
 
@@ -563,6 +564,7 @@ test "a replacement's average leaves out the old unit" with scenarios {
     Notes
     - Ages are in years. A shape above 1 is a failure rate that rises with age.
     - An asset with no trend is projected at its own average rate.
+    - Read as replacements, since the name is repeated: P1 (line 3).
 
     """
   expect_report(units, requests, records_from: "2022-01-01", expected: expected)
@@ -813,4 +815,62 @@ test "one early request doesn't hide that the log starts late" with scenarios {
 
     """
   expect_whole_report("asset,type,in_service\nE1,elevator,2019-01-01\n", requests, expected)
+}
+
+test "a replacement is noted unless the old unit was retired, or it's still to come"
+    with scenarios {
+  assets = """
+    asset,type,in_service,retired
+    Boiler 1,boiler,2025-03-01,
+    Boiler 1,boiler,2024-01-01,
+    Sump,pump,2024-01-01,2025-06-01
+    Sump,pump,2025-06-01,
+    Sump,pump,2027-03-01,
+    """
+  requests = """
+    asset,date
+    Boiler 1,2024-06-01
+    Boiler 1,2025-05-01
+    Boiler 1,2026-02-01
+    Sump,2025-06-01
+    Sump,2026-09-01
+    """
+  expected = """
+    Repair trends as of 2026-12-31
+
+    In service:  2 assets, 0 deteriorating
+    On record:   5 failures, from 5 requests
+    Next year:   1.7 repair visits expected
+
+    Deteriorating assets
+    None.
+
+    All assets in service
+    Asset     Type    Age  Failures  Quiet days  Verdict  p-value  Shape  Next year   Rate
+    Boiler 1  boiler  1.8         2         333  -              -      -        1.0   type
+    Sump      pump    1.6         1         121  -              -      -        0.7   type
+
+    Equipment types
+    Type    In service  Years on record  Failures  Shape  Next year
+    boiler           1              3.0         3      -        1.0
+    pump             1              3.0         2      -        0.7
+
+    Average cumulative repairs: boiler
+    At age  Units  Failures  Average total
+         0      2         3           1.50  ########################################
+         1      2         0           1.50  ########################################
+
+    Average cumulative repairs: pump
+    At age  Units  Failures  Average total
+         0      2         0           0.00
+         1      2         2           1.00  ########################################
+
+    Notes
+    - Ages are in years. A shape above 1 is a failure rate that rises with age.
+    - An asset with fewer than 5 failures gets its type's rate and no verdict.
+    - Types with too few failures to fit get a rough, steady rate: boiler, pump.
+    - Read as replacements, since the name is repeated: Boiler 1 (line 2).
+
+    """
+  expect_whole_report(assets, requests, expected)
 }

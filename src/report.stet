@@ -165,6 +165,7 @@ fn notes_section(
   fleet: Fleet,
   types: [TypeOutlook],
   assets: [AssetOutlook],
+  input_notes: [Text],
   standard: Standard,
 ) -> Text {
   var notes: List<Text> = [
@@ -204,10 +205,17 @@ fn notes_section(
     notes.push("Left out {count} {exclusion.reason}: {wording.lines(lines)}.")
   }
 
+  notes.extend(input_notes)
   bullets("Notes", notes)
 }
 
-pub fn write(fleet: Fleet, cautions: [Text], scope: Scope, standard: Standard) -> Text {
+pub fn write(
+  fleet: Fleet,
+  cautions: [Text],
+  notes: [Text],
+  scope: Scope,
+  standard: Standard,
+) -> Text {
   proved require is_by_type(fleet.groups)
 
   (types, assets) = outlook.of_fleet(fleet, standard)
@@ -217,6 +225,6 @@ pub fn write(fleet: Fleet, cautions: [Text], scope: Scope, standard: Standard) -
   if not assets.is_empty() { sections.push(assets_section(assets)) }
   if not types.is_empty() { sections.push(types_section(types)) }
   sections.append(types.map(curve_section))
-  sections.push(notes_section(fleet, types, assets, standard))
+  sections.push(notes_section(fleet, types, assets, notes, standard))
   sections.join("\n")
 }

@@ -249,6 +249,18 @@ def check_gap(report, units):
     assert re.findall(r"No request was made between (\S+) and (\S+)\.", report) == expected
 
 
+def check_replacements(report, assets, options):
+    with open("assets.csv") as file:
+        rows = [row.split(",") for row in file]
+    lines = {(row[0], row[2]): line for line, row in enumerate(rows, 1)}
+    found = sorted(
+        (lines[a.name, str(date.fromordinal(began))], a.name)
+        for a in assets for (_, _, retired), (_, began, _) in zip(a.units, a.units[1:])
+        if not retired and began <= options.as_of
+    )
+    check_list(report, "the name is repeated", [f"{name} (line {line})" for line, name in found])
+
+
 def run(assets, options, rng):
     """Writes the two files, with their rows in any order, and returns the program's report."""
 
@@ -309,6 +321,7 @@ def check(assets, options, rng):
     check_ranking(report, in_service, options)
     check_gap(report, [u for units in by_type.values() for u in units])
     check_list(report, "look better than they are", [u.name for u in in_service if u.has_long_run])
+    check_replacements(report, assets, options)
 
     plain = report.replace(",", "")
     used = sum(len(a.requests) for a in assets) - sum(left_out.values())
