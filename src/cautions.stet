@@ -3,6 +3,7 @@ import time { Date }
 import ./fleet { Fleet, Scope }
 import ./power_law
 import ./records { Register }
+import ./sheet
 import ./wording
 
 const slow_fix_days = 90
@@ -123,7 +124,20 @@ fn assumed_replacements(register: Register, scope: Scope) -> Text? {
   "Read as replacements, since the name is repeated: {wording.some_of(names)}."
 }
 
-// The lesser doubts, which go at the end of the report's notes.
-pub fn notes(register: Register, scope: Scope) -> List<Text> {
-  [assumed_replacements(register, scope)].filter_map(note => note)
+// A column such as "Date fixed" may have been meant to be read, so all of them are listed.
+fn ignored_columns(file: Str, text: Str, columns: sheet.Columns) -> Text? {
+  headings = sheet.ignored_headings(text, columns)
+  if headings.is_empty() { return none }
+
+  "Ignored columns in the {file} file: {wording.safe(headings.join(", "))}."
+}
+
+// The lesser doubts, which go at the end of the report's notes. The register is from these files.
+pub fn notes(register: Register, assets: Str, requests: Str, scope: Scope) -> List<Text> {
+  doubts = [
+    assumed_replacements(register, scope),
+    ignored_columns("assets", assets, records.asset_columns),
+    ignored_columns("requests", requests, records.request_columns),
+  ]
+  doubts.filter_map(note => note)
 }

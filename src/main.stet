@@ -64,7 +64,7 @@ fn run(options: Options) {
   scope = Scope { as_of, records_from: options.records_from, merge_days: options.merge_days }
   standard = Standard { min_failures: options.min_failures, confidence: options.confidence }
   equipment = fleet.build(register, scope)
-  notes = cautions.notes(register, scope)
+  notes = cautions.notes(register, assets, requests, scope)
   text = report.write(equipment, cautions.find(register, equipment, scope), notes, scope, standard)
   io.with_stdout(add => add(text)) catch e {
     fail Failure { exit_code: 3, message: "the report is incomplete: {e}" }

@@ -874,3 +874,66 @@ test "a replacement is noted unless the old unit was retired, or it's still to c
     """
   expect_whole_report(assets, requests, expected)
 }
+
+test "each file's ignored columns are noted" with scenarios {
+  assets = """
+    asset,Building,type,in_service
+    P1,North,pump,2025-01-01
+    """
+  requests = """
+    asset,date, Date fixed ,,Vendor
+    P1,2025-06-01,2025-06-20,,Acme
+    P1,2025-06-10,2025-06-20,,Acme
+    P1,2026-08-01,,,Acme
+    """
+  expected = """
+    Repair trends as of 2026-12-31
+
+    In service:  1 asset, 0 deteriorating
+    On record:   3 failures, from 3 requests
+    Next year:   1.5 repair visits expected
+
+    Deteriorating assets
+    None.
+
+    All assets in service
+    Asset  Type  Age  Failures  Quiet days  Verdict  p-value  Shape  Next year   Rate
+    P1     pump  2.0         3         152  -              -      -        1.5   type
+
+    Equipment types
+    Type  In service  Years on record  Failures  Shape  Next year
+    pump           1              2.0         3      -        1.5
+
+    Average cumulative repairs: pump
+    At age  Units  Failures  Average total
+         0      1         2           2.00  ###########################
+         1      1         1           3.00  ########################################
+
+    Notes
+    - Ages are in years. A shape above 1 is a failure rate that rises with age.
+    - An asset with fewer than 5 failures gets its type's rate and no verdict.
+    - Types with too few failures to fit get a rough, steady rate: pump.
+    - Ignored columns in the assets file: Building.
+    - Ignored columns in the requests file: Date fixed, Vendor.
+
+    """
+  expect_whole_report(assets, requests, expected)
+}
+
+test "the notes on the input come last, and ignored columns change nothing else" with scenarios {
+  assets = one_pump + "P1,pump,2026-07-01\n"
+  command = "a.csv r.csv --as-of 2026-11-30"
+  with_files(assets, late_requests, () => {
+    plain = run_command(command).stdout
+    expect plain.ends_with(
+      "after the report: line 7.\n- Read as replacements, since the name is repeated: P1 (line 3).\n"
+    )
+
+    scenarios.write_file("a.csv", assets.lines().map(line => "Site,{line}\n").join(""))
+    scenarios.write_file("r.csv", late_requests.lines().map(line => "{line},Cost\n").join(""))
+    expect run_command(command).stdout
+      == plain
+        + "- Ignored columns in the assets file: Site.\n"
+        + "- Ignored columns in the requests file: Cost.\n"
+  })
+}

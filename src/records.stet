@@ -1,7 +1,14 @@
 // Reads the two CSV files, and refuses rows that contradict each other.
 import time { Date }
 import unicode
-import ./sheet { BadRow, Row }
+import ./sheet { BadRow, Columns, Row }
+
+pub const asset_columns = Columns {
+  needed: ["asset", "type", "in_service"],
+  optional: ["retired", "records_from"],
+}
+
+pub const request_columns = Columns { needed: ["asset", "date"], optional: ["fixed"] }
 
 // One piece of equipment. An asset has had several if it has been replaced.
 pub data Unit { line: Int, name: Text, kind: Text, in_service: Date, retired: Date? }
@@ -83,7 +90,7 @@ fn Listing.into_asset(take self) -> Asset {
 
 pub fn read_assets(text: Str) -> Register {
   var listings = Map<Text, Listing>()
-  sheet.each_row(text, ["asset", "type", "in_service"], ["retired", "records_from"], row => {
+  sheet.each_row(text, asset_columns, row => {
     listings.get_or_insert(unicode.name_key(row.text("asset")), Listing {}).add_unit(row)
   })
 
@@ -94,7 +101,7 @@ pub fn read_assets(text: Str) -> Register {
 
 // An unknown asset is refused, since a mistyped name would make the real one look healthier.
 pub fn add_requests(edit register: Register, text: Str) {
-  sheet.each_row(text, ["asset", "date"], ["fixed"], row => {
+  sheet.each_row(text, request_columns, row => {
     line = row.line
     reported = row.date("date")
     fixed = row.optional_date("fixed") else reported

@@ -27,19 +27,27 @@ pub fn Row.optional_date(self, column: Str) -> Date? {
   if @text(column).is_empty() { none } else { @date(column) }
 }
 
-// Spreadsheets export headings such as "In Service", and trailing rows of bare commas. Columns that
-// aren't read may share a heading, which `csv.named_reader` would refuse.
-pub fn each_row<E>(text: Str, needed: [Str], optional: [Str], handle: fn(Row) fails E) {
+// The columns that are read from a file.
+pub data Columns { needed: List<Text>, optional: List<Text> }
+
+fn Columns.all(self) -> List<Text> { @needed + @optional }
+
+// Spreadsheets export headings such as "In Service".
+fn column_of(heading: Str) -> Text { unicode.words(heading).join("_").lower_ascii() }
+
+// Rows of bare commas are skipped. Columns that aren't read may share a heading, which
+// `csv.named_reader` would refuse.
+pub fn each_row<E>(text: Str, columns: Columns, handle: fn(Row) fails E) {
   var reader = csv.reader(text, ',')
   _ = reader.next()
-  headings = reader.row.map(heading => unicode.words(heading).join("_").lower_ascii())
-  for column in needed {
+  headings = reader.row.map(heading => column_of(heading))
+  for column in columns.needed {
     if not headings.any(heading => heading == column) {
       fail BadRow { line: reader.line, problem: "there's no column named {column}" }
     }
   }
 
-  for column in needed + optional {
+  for column in columns.all() {
     if headings.count(heading => heading == column) > 1 {
       fail csv.ParseError { line: reader.line, kind: :duplicate_column }
     }
@@ -53,4 +61,14 @@ pub fn each_row<E>(text: Str, needed: [Str], optional: [Str], handle: fn(Row) fa
     if reader.row.all(cell => cell.is_blank()) { continue }
     handle(Row { line: reader.line, headings, cells: reader.row })
   }
+}
+
+// The headings that aren't blank and aren't read, in a file that `each_row` has accepted.
+pub fn ignored_headings(text: Str, columns: Columns) -> List<Text> {
+  var reader = csv.reader(text, ',')
+  _ = reader.next() catch _ { panic("the heading row has been read before") }
+  known = columns.all()
+  reader.row
+    .map(heading => "{unicode.trim(heading)}")
+    .filter(heading => not heading.is_empty() and not known.has(column_of(heading)))
 }
