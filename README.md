@@ -22,12 +22,12 @@ The report begins like this, and [example/report.txt](example/report.txt) has al
 
 ## Input
 
-Both files are UTF-8 CSV with a heading row, and dates such as 2026-12-31. Other columns are ignored.
+Both files are UTF-8 CSV with a heading row, and dates such as 2026-12-31. Other columns are ignored, and the report's notes list them.
 
 | File | Column | Meaning |
 |-|-|-|
 | assets | `asset`, `type` | Its name, and its equipment type |
-| | `in_service` | The day that it was put into service. For a replacement, add a row with the same name |
+| | `in_service` | The day that it was put into service. For a replacement, add a row with the same name. The notes list it unless the old row has a `retired` date |
 | | `retired` (optional) | Its last day in service, if it wasn't replaced that day |
 | | `records_from` (optional) | The first day that the requests cover for this asset |
 | requests | `asset`, `date` | What the request was about, and when it was made |
@@ -41,7 +41,7 @@ Both files are UTF-8 CSV with a heading row, and dates such as 2026-12-31. Other
 | `--min-failures N` | 5 | The fewest failures for a verdict and a rate of the asset's own. At least 3 |
 | `--confidence N` | 95 | How sure a verdict has to be: 90, 95 or 99 |
 
-**Every day between those two dates with no request counts as a day without trouble.** If your log is younger than your equipment, give `--records-from`, or steady equipment will look as if it's wearing out.
+**Every day between those two dates with no request counts as a day without trouble.** If your log is younger than your equipment, give `--records-from`, or steady equipment will look as if it's wearing out. "Check first" questions a log that seems to start late, end early or have a gap. It also names the assets whose complaints ran on for over 90 days, since those count as one failure.
 
 The exit code is 1 for a mistake in a file, 2 for a wrong option or an unreadable file, and 3 if the report couldn't be written.
 
@@ -50,6 +50,7 @@ The exit code is 1 for a mistake in a file, 2 for a wrong option or an unreadabl
 - **Verdict:** the two-sided Laplace test, over the asset's whole time on record. At 95%, about one steady asset in forty is called deteriorating by bad luck.
 - **Rate:** a power law (Crow-AMSAA), fitted by maximum likelihood with the shape scaled by (n − 1) / n to remove its bias. A shape above 1 is a rate that rises with age. A type's rate is fitted to all its units, including replaced ones, and read at the asset's age.
 - **Next year:** by the table below. An asset's *average* is its failures times 365, over its days on record. Its *recent average* is the same over its last 730 days on record, counting the report's date, or over all of them if it has fewer. Both are of the unit now in service alone.
+- **Quiet days:** the unit's days on record after the latest `date` or `fixed` of any request about it, leaving out those dated after the report. The verdict and the rate go by the days that outages began.
 - **Curve:** Nelson's mean cumulative function.
 
 | Verdict | Next year's visits |
@@ -102,24 +103,26 @@ The proofs start from the rows as they've been read, and end at the numbers that
 
 - The report's assets are exactly the units that are both in service and on record on the report's date.
 - An asset gets no verdict exactly when it has too few failures, and its forecast is then its own type's rate at its age. That rate comes from all of the type's units, and is steady exactly when together they have too few failures. The fit itself is only tested.
+- The floor under a rising type's rate and the stretching of a short record are exactly as given above, and neither has a *.
 - Any other asset's forecast is exactly as in the table above, and has a * only if it's a held-back fit's. What the fit forecasts is only tested.
 - The ranking has each deteriorating asset once, and no other, with the most visits first and then the smaller p-value. Assets that tie on both keep their order. That this is by type and name is only tested.
 - A curve's count of units, for any age or year, is of just its type's units that are on record then. Adding up its average is only tested.
 
 **Quiet time**
 
+- A unit's quiet days are exactly those given above, so no day on which a request about it shows it out of order is among them.
 - A later report date, with no new request, leaves a unit's failures and the start of its record as they were, and never shortens its record.
 - More quiet time never gets an asset called deteriorating, and nor is one that has been quiet for the later half of its record.
 - More quiet time never raises the forecast of an asset that has its own rate, even where it changes the verdict, so long as it doesn't raise its fit's forecast. That it never raises the fit's is only tested.
 
 ## What's only tested
 
-Reading the files and options, the test's formula and its rate of false alarms, the fits and their forecasts, the totals, the curves' averages, the bad-luck count, "Check first" and the printed report. Besides the tests in src/, three scripts run the built program:
+Reading the files and options, the test's formula and its rate of false alarms, the fits and their forecasts, the totals, the curves' averages, the bad-luck count, "Check first", the notes and the printed report. Besides the tests in src/, three scripts run the built program:
 
 | Script | Its made-up input | Compared with |
 |-|-|-|
-| test/small_portfolios.py | 600 small portfolios whose dates often coincide, with every option | The plain model in test/model.py, for each number in the summary and the tables |
-| test/late_log.py | 12,000 assets from up to 30 years ago in a six-year log, with replacements, some by another type | That model, and the true rates |
+| test/small_portfolios.py | 600 small portfolios whose dates often coincide, with every option | The plain model in test/model.py, for each number in the summary and the tables, and for the long runs, gaps and replacements that are pointed out |
+| test/late_log.py | 12,000 assets from up to 30 years ago in a six-year log, with replacements, some by another type | That model, and the true rates with the floor under a rising one |
 | test/portfolio.py | 30,000 assets on record from new and 600,000 requests, which takes the program half a second | The textbook's formulas, and the true rates |
 
 ## What's checked at run time
