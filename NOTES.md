@@ -15,7 +15,7 @@
 1. Several requests about one outage count as one failure, and separate outages are never counted as one.
 2. A replacement starts at age zero, and is never blamed for the old unit's failures.
 3. Quiet time since the last repair always counts as evidence. More of it never gets an asset called deteriorating, or raises the forecast of an asset that has its own rate, even where it changes the verdict.
-4. An asset with too few failures gets its type's rate and no trend verdict.
+4. An asset with too few failures gets its type's rate and no trend verdict. One with enough is judged by its own failures alone, whatever its type's rate is.
 5. The ranking has every deteriorating asset and no other, and bad luck seldom puts an asset there.
 6. No request vanishes. Each one is counted, or the report says why it was left out.
 7. A type's average at any age is taken over just the units that were on record at that age.

@@ -183,10 +183,8 @@ fn rate_of(group: Group, standard: Standard) -> TypeRate {
   failures = histories.sum(history => history.failures.size)
   days = histories.sum(history => history.days())
   prove histories == all_units
-  prove failures == all_units.sum(history => history.failures.size)
-  prove days == all_units.sum(history => history.end - history.start)
+  prove failures == all_failures and days == all_days
   prove days >= histories.size
-  prove if failures > 0 { days > 0 }
 
   // A type has a shape of its own from as many failures as an asset needs for a verdict.
   if failures >= standard.min_failures {
