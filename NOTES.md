@@ -9,6 +9,8 @@
 - **Is a visit a failure?** One failure is counted as one visit. Call-backs during an outage aren't projected.
 - **What ranks the deteriorating assets?** Expected visits next year, most first.
 - **How far should a steep fit be trusted?** Five failures in the last two months of ten years fit a power law that expects hundreds of thousands of visits. The report shows the fitted shape, but projects with one at which the rate at most doubles in the year after the oldest age on record, and marks the number with a * if that projection is the one shown.
+- **Is a payback of 30.04 years "over 30"?** Yes. It's compared before it's rounded, so it's shown as >30, and one of exactly 30 years as 30.0.
+- **Should the summary's budget be 0 where no asset has a price?** It is, since assets with no price are left out of the totals. "Check first" names them.
 
 ## Rules that must always hold
 
@@ -22,13 +24,16 @@
 8. An asset with no trend is projected at its average, a deteriorating one never below that, and an improving one never above it.
 9. A caution or a note changes no number.
 10. No day on which a request shows the unit out of order is among its quiet days.
+11. Every cent in the requests is counted exactly once: on a unit in service, on a former unit, or in no failure on record.
+12. An old unit's bills reach its replacement only through the type's price.
+13. Money changes no failure, verdict, forecast of visits or rank.
 
 ## Other rules
 
 - Names and types match whatever their case or the spaces around them. Headings do too, and may have any spaces or a line break for an underscore.
 - A column that's read can't be there twice. Other columns may share a heading.
 - A note for each file, assets first, lists every ignored heading that isn't blank, trimmed and in the file's order, however many there are. Those columns change nothing else.
-- A repeated name is always a replacement, even if it's really another building's "Boiler 1". So a note lists each unit, put into service by the report's date, whose predecessor has no `retired` date. It gives the name as on that unit's row and its line, in order of line, for the first five, and counts the rest. It follows the other notes, and only those on ignored columns come later.
+- A repeated name is always a replacement, even if it's really another building's "Boiler 1". So a note lists each unit, put into service by the report's date, whose predecessor has no `retired` date. It gives the name as on that unit's row and its line, in order of line, for the first five, and counts the rest. It follows the other notes, and only those on ignored columns and on the budget come later.
 - A request for an asset that isn't listed is refused, since it may be a typo. So are two units of one asset that overlap, and a fix or a retirement that comes before its start.
 - A request after the report's date, before the records start or while no unit was in service is left out, and the notes give the count and the first five lines for each reason.
 - An outage that began before the records start isn't a failure on record, and nor are the requests that repeat it. No other request that's left out prolongs an outage.
@@ -51,4 +56,12 @@
 - A curve has a row for each year of age with a unit on record, and names the ages that it has to leave out.
 - "Check first" questions more than a year without any request at the end of the log, the same at its start if no start was given, a record of over a year with no request at all, and a fix that took over 90 days. Only requests that are counted show what the log covers.
 - After those, it questions the longest gap between consecutive days that have a counted request, over all assets, if that's over 365 days and over 20 times the average of all those gaps. A tie goes to the earliest.
-- Last, it names each asset in "All assets in service" whose unit has a counted request over 90 days after the first request of its outage. It names five, in that table's order, and counts the rest.
+- Then it names each asset in "All assets in service" whose unit has a counted request over 90 days after the first request of its outage. It names five, in that table's order, and counts the rest.
+- Last, with `--budget`, it names the assets that have no price, in the same way.
+- An amount has all of its commas or none, and a digit before its point. Spaces around it and leading zeros are allowed. It's checked on every row, even a former unit's or one that's left out.
+- A request that's dated after the report adds nothing to the cost of the outage that it repeats.
+- A type that has a price but no unit in service is budgeted 0.
+- A total of money adds up its parts before they're rounded. A bad year for everything is less than the sum of its types' bad years, since they're seldom all unlucky at once.
+- "New" uses the type's rate as a new unit would get it, with the floor under a rising rate and the holding back of a steep fit.
+- A forecast of money or a payback that falls short of a half only by the computer's rounding error is rounded up. That's taken to be up to a trillionth of the number, and never over a thousandth of the last digit shown.
+- With `--budget`, the report always ends with three notes: how many failures have a cost, where the file's costs went, and what a bad year allows for.
