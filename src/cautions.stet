@@ -133,11 +133,17 @@ fn ignored_columns(file: Str, text: Str, columns: sheet.Columns) -> Text? {
 }
 
 // The lesser doubts, which go at the end of the report's notes. The register is from these files.
-pub fn notes(register: Register, assets: Str, requests: Str, scope: Scope) -> List<Text> {
+pub fn notes(
+  register: Register,
+  assets: Str,
+  requests: Str,
+  scope: Scope,
+  with_costs: Bool = false,
+) -> List<Text> {
   doubts = [
     assumed_replacements(register, scope),
-    ignored_columns("assets", assets, records.asset_columns),
-    ignored_columns("requests", requests, records.request_columns),
+    ignored_columns("assets", assets, records.asset_columns(with_costs)),
+    ignored_columns("requests", requests, records.request_columns(with_costs)),
   ]
   doubts.filter_map(note => note)
 }

@@ -22,6 +22,7 @@ data Options {
   merge_days: Size = 3,  // requests up to this many days apart are one outage
   min_failures: MinFailures = 5,  // the fewest failures for a verdict and a rate of its own
   confidence: Confidence = 95,  // how sure a verdict has to be: 90, 95 or 99
+  budget: Bool,  // add a budget, from the columns cost and maybe replacement_cost
 }
 
 Options is cli.Cli {
@@ -53,18 +54,18 @@ fn run(options: Options) {
 
   assets = read(options.assets)
   requests = read(options.requests)
-  var register = records.read_assets(assets) catch e {
+  var register = records.read_assets(assets, options.budget) catch e {
     fail Failure { exit_code: 1, message: "{options.assets.text()}: {e}" }
   }
 
-  records.add_requests(edit register, requests) catch e {
+  records.add_requests(edit register, requests, options.budget) catch e {
     fail Failure { exit_code: 1, message: "{options.requests.text()}: {e}" }
   }
 
   scope = Scope { as_of, records_from: options.records_from, merge_days: options.merge_days }
   standard = Standard { min_failures: options.min_failures, confidence: options.confidence }
   equipment = fleet.build(register, scope)
-  notes = cautions.notes(register, assets, requests, scope)
+  notes = cautions.notes(register, assets, requests, scope, options.budget)
   text = report.write(equipment, cautions.find(register, equipment, scope), notes, scope, standard)
   io.with_stdout(add => add(text)) catch e {
     fail Failure { exit_code: 3, message: "the report is incomplete: {e}" }

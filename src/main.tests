@@ -937,3 +937,60 @@ test "the notes on the input come last, and ignored columns change nothing else"
         + "- Ignored columns in the requests file: Cost.\n"
   })
 }
+
+const unpriced_pump = "asset,type,in_service,replacement_cost\nP1,pump,2025-01-01,\n"
+const mistyped_cost = "asset,date,cost\nP1,2025-06-01,250\nP1,2026-06-01,\"1,20\"\n"
+
+test "a budget needs a column of sound costs" with scenarios {
+  (requests, message) = each(
+    (mistyped_cost, "cost: must be an amount up to 999,999,999.99, such as 1,450.50, on line 3"),
+    ("asset,date,amount\nP1,2025-06-01,250\n", "line 1: there's no column named cost"),
+  )
+  with_files(unpriced_pump, requests, () => {
+    expect run_command("a.csv r.csv --as-of 2026-12-31 --budget") == refusal(1, "r.csv: {message}")
+  })
+}
+
+test "without --budget, the columns of money are ignored" with scenarios {
+  expected = """
+    Repair trends as of 2026-12-31
+
+    In service:  1 asset, 0 deteriorating
+    On record:   2 failures, from 2 requests
+    Next year:   1.0 repair visits expected
+
+    Deteriorating assets
+    None.
+
+    All assets in service
+    Asset  Type  Age  Failures  Quiet days  Verdict  p-value  Shape  Next year   Rate
+    P1     pump  2.0         2         213  -              -      -        1.0   type
+
+    Equipment types
+    Type  In service  Years on record  Failures  Shape  Next year
+    pump           1              2.0         2      -        1.0
+
+    Average cumulative repairs: pump
+    At age  Units  Failures  Average total
+         0      1         1           1.00  ####################
+         1      1         1           2.00  ########################################
+
+    Notes
+    - Ages are in years. A shape above 1 is a failure rate that rises with age.
+    - An asset with fewer than 5 failures gets its type's rate and no verdict.
+    - Types with too few failures to fit get a rough, steady rate: pump.
+    - Ignored columns in the assets file: replacement_cost.
+    - Ignored columns in the requests file: cost.
+
+    """
+  expect_whole_report(unpriced_pump, mistyped_cost, expected)
+}
+
+test "with --budget, the columns of money aren't listed as ignored" with scenarios {
+  with_files(unpriced_pump, "asset,date,Cost,Vendor\nP1,2025-06-01,250,Acme\n", () => {
+    expect squeezed_report("--as-of 2026-12-31 --budget")
+        .lines()
+        .filter(line => { line.contains("Ignored") })
+      == ["- Ignored columns in the requests file: Vendor."]
+  })
+}

@@ -1,20 +1,32 @@
 // Reads the two CSV files, and refuses rows that contradict each other.
 import time { Date }
 import unicode
+import ./money { Amount }
 import ./sheet { BadRow, Columns, Row }
 
-pub const asset_columns = Columns {
-  needed: ["asset", "type", "in_service"],
-  optional: ["retired", "records_from"],
+pub fn asset_columns(with_costs: Bool) -> Columns {
+  var optional: List<Text> = ["retired", "records_from"]
+  if with_costs { optional.push("replacement_cost") }
+  Columns { needed: ["asset", "type", "in_service"], optional }
 }
 
-pub const request_columns = Columns { needed: ["asset", "date"], optional: ["fixed"] }
+pub fn request_columns(with_costs: Bool) -> Columns {
+  var needed: List<Text> = ["asset", "date"]
+  if with_costs { needed.push("cost") }
+  Columns { needed, optional: ["fixed"] }
+}
 
 // One piece of equipment. An asset has had several if it has been replaced.
-pub data Unit { line: Int, name: Text, kind: Text, in_service: Date, retired: Date? }
-  where (retired else in_service) >= in_service
+pub data Unit {
+  line: Int,
+  name: Text,
+  kind: Text,
+  in_service: Date,
+  retired: Date?,
+  replacement_cost: Amount? = none,
+} where (retired else in_service) >= in_service
 
-pub data Request { line: Int, reported: Date, fixed: Date } where reported <= fixed
+pub data Request { line: Int, reported: Date, fixed: Date, cost: Amount? } where reported <= fixed
 
 pub type Asset {
   pub readonly units: List<Unit>,
@@ -42,7 +54,7 @@ type Listing { units: List<Unit> = [], records_from: Date? = none }
 // Assets by the `unicode.name_key` of their names.
 pub type Register = Map<Text, Asset>
 
-fn Listing.add_unit(edit self, row: Row) {
+fn Listing.add_unit(edit self, row: Row, with_costs: Bool) {
   line = row.line
   name = row.text("asset")
   kind = row.text("type")
@@ -64,7 +76,8 @@ fn Listing.add_unit(edit self, row: Row) {
     @records_from = date
   }
 
-  @units.push(Unit { line, name, kind, in_service, retired })
+  replacement_cost = if with_costs { row.optional_amount("replacement_cost") } else { none }
+  @units.push(Unit { line, name, kind, in_service, retired, replacement_cost })
 }
 
 fn check_succession(earlier: Unit, later: Unit) {
@@ -88,10 +101,11 @@ fn Listing.into_asset(take self) -> Asset {
   Asset { units, records_from }
 }
 
-pub fn read_assets(text: Str) -> Register {
+pub fn read_assets(text: Str, with_costs: Bool = false) -> Register {
   var listings = Map<Text, Listing>()
-  sheet.each_row(text, asset_columns, row => {
-    listings.get_or_insert(unicode.name_key(row.text("asset")), Listing {}).add_unit(row)
+  sheet.each_row(text, asset_columns(with_costs), row => {
+    key = unicode.name_key(row.text("asset"))
+    listings.get_or_insert(key, Listing {}).add_unit(row, with_costs)
   })
 
   var register = Register()
@@ -100,8 +114,8 @@ pub fn read_assets(text: Str) -> Register {
 }
 
 // An unknown asset is refused, since a mistyped name would make the real one look healthier.
-pub fn add_requests(edit register: Register, text: Str) {
-  sheet.each_row(text, request_columns, row => {
+pub fn add_requests(edit register: Register, text: Str, with_costs: Bool = false) {
+  sheet.each_row(text, request_columns(with_costs), row => {
     line = row.line
     reported = row.date("date")
     fixed = row.optional_date("fixed") else reported
@@ -112,6 +126,7 @@ pub fn add_requests(edit register: Register, text: Str) {
       fail BadRow { line, problem: "it's fixed before it's reported" }
     }
 
-    asset.requests.push(Request { line, reported, fixed })
+    cost = if with_costs { row.optional_amount("cost") } else { none }
+    asset.requests.push(Request { line, reported, fixed, cost })
   })
 }

@@ -1,8 +1,8 @@
 const heading = "asset,type,in_service,retired,records_from\n"
 
-fn problem(assets: Str, requests: Str = "asset,date\n") -> Text {
-  var register = read_assets(assets) catch e { return "{e}" }
-  add_requests(edit register, requests) catch e { return "{e}" }
+fn problem(assets: Str, requests: Str = "asset,date\n", with_costs: Bool = false) -> Text {
+  var register = read_assets(assets, with_costs) catch e { return "{e}" }
+  add_requests(edit register, requests, with_costs) catch e { return "{e}" }
   "no problem"
 }
 
@@ -113,4 +113,30 @@ test "other columns change nothing, wherever they are and whatever they hold" (
   line = 1 + quoted(titles).count("\n")
   expect read_assets(quoted(titles) + quoted(cells)).values().flat_map(asset => asset.units)
     == [Unit { ..plain, line }]
+}
+
+test "a blank cost is unknown, and 0 is free" {
+  assets = "asset,type,in_service,Replacement cost\nP1,pump,2020-01-01,\nP1,pump,2024-01-01,$900\n"
+  var register = read_assets(assets, with_costs: true)
+  requests = "asset,date,Cost\nP1,2021-01-01, \nP1,2022-01-01,0\nP1,2023-01-01,\" 1,200.5 \"\n"
+  add_requests(edit register, requests, with_costs: true)
+  asset = register.values()[0]
+  expect asset.units.map(unit => unit.replacement_cost) == [none, 90_000]
+  expect asset.requests.map(request => request.cost) == [none, 0, 120_050]
+}
+
+test "a bad amount is refused on any row, but only if costs are read" {
+  retired = "asset,type,in_service,retired,replacement_cost\nP1,pump,2020-01-01,2021-01-01,"
+  message = "must be an amount up to 999,999,999.99, such as 1,450.50, on line 2"
+  expect problem(retired + "-1", with_costs: true) == "replacement_cost: {message}"
+  expect problem(retired, "asset,date,cost\nP1,1999-01-01,tbd", true) == "cost: {message}"
+  expect problem(retired + "-1", "asset,date,cost\nP1,1999-01-01,tbd") == "no problem"
+}
+
+test "a column of costs can't be there twice, unless it's ignored" {
+  twice = "two columns have the same name, on line 1"
+  assets = "asset,type,in_service,replacement_cost,Replacement Cost\n"
+  expect problem(assets, with_costs: true) == twice
+  expect problem(heading, "asset,date,cost,Cost\n", with_costs: true) == twice
+  expect problem(assets, "asset,date,cost,Cost\n") == "no problem"
 }

@@ -2,6 +2,7 @@
 import csv
 import time { Date }
 import unicode
+import ./money { Amount }
 
 pub data BadRow { line: Int, problem: Text }
 
@@ -25,6 +26,18 @@ pub fn Row.date(self, column: Str) -> Date {
 
 pub fn Row.optional_date(self, column: Str) -> Date? {
   if @text(column).is_empty() { none } else { @date(column) }
+}
+
+pub fn Row.optional_amount(self, column: Str) -> Amount? {
+  text = @text(column)
+  if text.is_empty() { return none }
+  amount = money.parse(text) else fail csv.RecordError {
+    column,
+    line: @line,
+    message: "must be an amount up to 999,999,999.99, such as 1,450.50",
+  }
+
+  amount
 }
 
 // The columns that are read from a file.

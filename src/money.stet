@@ -1,0 +1,18 @@
+// Reads and writes amounts of money, which are counted in cents.
+
+// What one cell may hold, which is up to 999,999,999.99.
+pub type Amount = Int where 0 <= it <= 99_999_999_999
+
+// Reads an amount such as 800, 950.5 or $1,450.50.
+pub fn parse(text: Str) -> Amount? {
+  (whole, fraction) = text.trim_prefix("$").cut('.')
+  decimals = fraction else "00"
+  if whole.is_empty() or not has_sound_commas(whole) or decimals.size is not 1..=2 { return none }
+  Amount.of(try (whole.replace(",", "") + decimals.pad_end(2, '0')).parse_digits(10))
+}
+
+// Whether there are no commas, or there's one between each group of thousands and the next.
+fn has_sound_commas(whole: Str) -> Bool {
+  (first, some(rest)) = whole.cut(',') else return true
+  1 <= first.size <= 3 and rest.split(',').all(group => group.size == 3)
+}
