@@ -3,7 +3,9 @@ part fleet_rules
 
 import time { Date, DayNumber }
 import unicode
+import ./billing { Account }
 import ./history { Age, History, Service }
+import ./money { Amount }
 import ./outages { Complaint }
 import ./records { Asset, Register, Request, Unit }
 
@@ -15,6 +17,7 @@ pub data Member {
   quiet_days: Age,
   longest_run: Int,  // the most days from the first request of an outage to one that's counted
   is_in_service: Bool,
+  account: Account,
 }
 
 // The units of one type, including those that were replaced or retired.
@@ -26,7 +29,7 @@ pub table Exclusion | reason: Str {
   not_in_service    | "dated when the asset wasn't in service"
 }
 
-pub data LeftOut { line: Int, exclusion: Exclusion }
+pub data LeftOut { line: Int, exclusion: Exclusion, cost: Amount? }
 
 pub data Fleet {
   groups: List<Group>,  // in order of type
@@ -36,6 +39,22 @@ pub data Fleet {
 }
 
 pub fn Group.histories(self) -> List<History> { @members.map(member => member.history) }
+
+// Where the costs in the requests went, in cents.
+pub data Spending { in_service: Int, former: Int, in_no_failure: Int }
+
+pub fn Fleet.spending(self) -> Spending {
+  var in_service = 0, former = 0, in_no_failure = @left_out.sum(request => request.cost else 0)
+  for group in @groups {
+    for member in group.members {
+      billed = billing.total(member.account.bills)
+      if member.is_in_service { in_service += billed } else { former += billed }
+      in_no_failure += member.account.carried_over
+    }
+  }
+
+  Spending { in_service, former, in_no_failure }
+}
 
 // The first day that the requests about this asset cover.
 fn records_start(asset: Asset, scope: Scope) -> Date {
@@ -122,6 +141,7 @@ fn member_of(asset: Asset, at: Size, scope: Scope) -> Member? {
     quiet_days: service.quiet_days(complaints),
     longest_run: service.longest_run(complaints, scope.merge_days),
     is_in_service: not is_gone,
+    account: billing.account(service, history.failures, asset.requests),
   }
 }
 
@@ -180,7 +200,7 @@ fn exclusion_of(request: Request, asset: Asset, services: [Service?], scope: Sco
     :not_in_service
   }
 
-  LeftOut { line: request.line, exclusion }
+  LeftOut { line: request.line, exclusion, cost: request.cost }
 }
 
 fn left_out_of(asset: Asset, scope: Scope) -> List<LeftOut> {

@@ -135,3 +135,48 @@ test "starting the records later only drops the failures before that, and never 
   expect failure_days(register, date(day_text(records_from)), merge_days)
     == failure_days(register, none, merge_days).filter(day => day >= records_from)
 }
+
+// The fleet at the end of January, from records that start on the 5th.
+fn billed_fleet(assets: Str, requests: Str) -> Fleet {
+  var register = records.read_assets("asset,type,in_service,retired\n{assets}")
+  records.add_requests(edit register, "asset,date,fixed,cost\n{requests}", with_costs: true)
+  scope = Scope { as_of: date("2026-01-31"), records_from: date("2026-01-05"), merge_days: 3 }
+  build(register, scope)
+}
+
+// Each unit's bills, as the day in January that the failure began and its cents.
+fn bills_of(fleet: Fleet) -> List<List<(Int, Int)>> {
+  eve = date("2025-12-31").day_number()
+  fleet.groups.flat_map(group => group.members).map(member => {
+    member.account.bills.map(bill => (bill.began - eve, Int(bill.cost))).sorted()
+  })
+}
+
+test "a failure costs what its requests are known to, and has no cost if all are blank" {
+  fleet = billed_fleet(
+    "P1,pump,2026-01-01,\n",
+    "P1,2026-01-16,,2\nP1,2026-01-06,2026-01-10,\nP1,2026-01-13,,1\nP1,2026-01-13,,0.50\n"
+      + "P1,2026-01-20,,\nP1,2026-01-21,,\nP1,2026-01-25,,0\n",
+  )
+  expect fleet.groups[0].members[0].history.failures == [5, 19, 24]
+  expect bills_of(fleet) == [[(6, 350), (25, 0)]]
+}
+
+test "the old unit is billed for the day of its replacement, and the new one after that" {
+  fleet = billed_fleet(
+    "P1,pump,2026-01-01,\nP1,pump,2026-01-11,\n",
+    "P1,2026-01-10,2026-01-20,1\nP1,2026-01-11,,2\nP1,2026-01-12,,4\n",
+  )
+  expect bills_of(fleet) == [[(10, 300)], [(12, 400)]]
+  expect fleet.spending() == Spending { in_service: 400, former: 300, in_no_failure: 0 }
+}
+
+test "a request that's left out, or repeats an outage from before the records, is in no bill" {
+  fleet = billed_fleet(
+    "P1,pump,2026-01-01,\nP2,pump,2026-01-01,2026-01-20\nP3,pump,2026-02-01,\n",
+    "P1,2026-01-04,,1\nP1,2026-01-06,,2\nP1,2026-01-31,,4\nP1,2026-02-01,,8\n"
+      + "P2,2026-01-20,,16\nP2,2026-01-21,,32\nP3,2026-01-21,,64\n",
+  )
+  expect bills_of(fleet) == [[(31, 400)], [(20, 1600)]]
+  expect fleet.spending() == Spending { in_service: 400, former: 1600, in_no_failure: 10_700 }
+}

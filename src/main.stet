@@ -66,7 +66,8 @@ fn run(options: Options) {
   standard = Standard { min_failures: options.min_failures, confidence: options.confidence }
   equipment = fleet.build(register, scope)
   notes = cautions.notes(register, assets, requests, scope, options.budget)
-  text = report.write(equipment, cautions.find(register, equipment, scope), notes, scope, standard)
+  doubts = cautions.find(register, equipment, scope)
+  text = report.write(equipment, doubts, notes, scope, standard, options.budget)
   io.with_stdout(add => add(text)) catch e {
     fail Failure { exit_code: 3, message: "the report is incomplete: {e}" }
   }

@@ -994,3 +994,21 @@ test "with --budget, the columns of money aren't listed as ignored" with scenari
       == ["- Ignored columns in the requests file: Vendor."]
   })
 }
+
+test "the notes on costs come last, and are exact to the cent" with scenarios {
+  assets = one_pump + "P1,pump,2026-07-01\n"
+  requests = """
+    asset,date,cost,Vendor
+    P1,2025-01-01,1000.01,Acme
+    P1,2026-08-01,0.20,Acme
+    P1,2026-09-01,,Acme
+    P1,2027-01-01,"999,999,999.99",Acme
+    """
+  with_files(assets, requests, () => {
+    expect squeezed_report("--as-of 2026-12-31 --budget").contains(
+      "requests file: Vendor.\n- Failures with a cost: 2 of 3.\n"
+        + "- Costs in the file come to 1,000,001,000.20: 0.20 on units in service, "
+        + "1,000.01 on former units, and 999,999,999.99 in no failure on record."
+    )
+  })
+}

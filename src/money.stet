@@ -1,5 +1,7 @@
 // Reads and writes amounts of money, which are counted in cents.
 
+pub type Cents = Int where it >= 0
+
 // What one cell may hold, which is up to 999,999,999.99.
 pub type Amount = Int where 0 <= it <= 99_999_999_999
 
@@ -16,3 +18,5 @@ fn has_sound_commas(whole: Str) -> Bool {
   (first, some(rest)) = whole.cut(',') else return true
   1 <= first.size <= 3 and rest.split(',').all(group => group.size == 3)
 }
+
+pub fn exact(cents: Cents) -> Text { "{(cents / 100).with_commas()}.{(cents % 100).zero_pad(2)}" }

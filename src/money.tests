@@ -27,3 +27,5 @@ test "every amount is read as it's written" (cents: Amount, has_sign: Bool, has_
   whole = if has_commas { (cents / 100).with_commas() } else { "{cents / 100}" }
   expect parse("{if has_sign { "$" } else { "" }}{whole}.{(cents % 100).zero_pad(2)}") == cents
 }
+
+expect [0, 5, 99_999, 123_456_780].map(exact) == ["0.00", "0.05", "999.99", "1,234,567.80"]

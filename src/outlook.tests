@@ -1,5 +1,6 @@
 import random
 import time { Date }
+import ./billing { Account }
 import ./fleet { Member }
 import ./history { Age }
 
@@ -14,6 +15,7 @@ fn pump(name: Str, failures: List<Age>, end: Age, is_in_service: Bool = true) ->
     quiet_days: 0,
     longest_run: 0,
     is_in_service,
+    account: Account {},
   }
 }
 

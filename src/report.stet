@@ -1,4 +1,5 @@
 // Writes the report, with what a manager has to act on first.
+import ./budget_report
 import ./fleet { Exclusion, Fleet, Scope, is_by_type }
 import ./mean_curve
 import ./outlook { AssetOutlook, TypeOutlook }
@@ -165,7 +166,7 @@ fn notes_section(
   fleet: Fleet,
   types: [TypeOutlook],
   assets: [AssetOutlook],
-  input_notes: [Text],
+  last_notes: [Text],
   standard: Standard,
 ) -> Text {
   var notes: List<Text> = [
@@ -205,7 +206,7 @@ fn notes_section(
     notes.push("Left out {count} {exclusion.reason}: {wording.lines(lines)}.")
   }
 
-  notes.extend(input_notes)
+  notes.extend(last_notes)
   bullets("Notes", notes)
 }
 
@@ -215,6 +216,7 @@ pub fn write(
   notes: [Text],
   scope: Scope,
   standard: Standard,
+  with_budget: Bool,
 ) -> Text {
   proved require is_by_type(fleet.groups)
 
@@ -225,6 +227,7 @@ pub fn write(
   if not assets.is_empty() { sections.push(assets_section(assets)) }
   if not types.is_empty() { sections.push(types_section(types)) }
   sections.append(types.map(curve_section))
-  sections.push(notes_section(fleet, types, assets, notes, standard))
+  last_notes = if with_budget { notes + budget_report.notes(fleet) } else { copy notes }
+  sections.push(notes_section(fleet, types, assets, last_notes, standard))
   sections.join("\n")
 }
