@@ -1,8 +1,51 @@
 // Writes the parts of the report that --budget adds.
+import time { Date }
+import ./budget { AssetBudget }
 import ./fleet { Fleet }
 import ./money
+import ./outlook { TypeOutlook }
+import ./trend { Standard }
+import ./wording { Column }
 
-pub fn notes(fleet: Fleet) -> List<Text> {
+// Each of these goes after what the report has there anyway.
+pub data Additions {
+  cautions: List<Text> = [],
+  sections: List<Text> = [],  // These follow the deteriorating assets.
+  notes: List<Text> = [],
+}
+
+fn cautions(assets: [AssetBudget]) -> List<Text> {
+  names = assets.filter(asset => asset.price is none).map(asset => asset.unit.name)
+  if names.is_empty() { return [] }
+
+  ["No failure of their type has a cost, so the budget leaves out: {wording.some_of(names)}."]
+}
+
+fn asset_row(asset: AssetBudget) -> List<Text> {
+  [
+    asset.unit.name,
+    asset.unit.kind,
+    money.whole(asset.last_year),
+    asset.next_year().map(money.estimate) else "-",
+    // Part of a cent can't take a price past a half, so it's safe to drop.
+    asset.price.map(price => money.whole(price.total / price.failures)) else "-",
+    if asset.price is none { "-" } else if asset.has_own_price { "own" } else { "type" },
+  ]
+}
+
+fn assets_section(assets: [AssetBudget]) -> Text {
+  columns: List<Column> = [
+    :left("Asset"),
+    :left("Type"),
+    :right("Last year"),
+    :right("Next year"),
+    :right("Per failure"),
+    :left("Price"),
+  ]
+  "Budget by asset\n" + wording.table_text(columns, budget.costliest_first(assets).map(asset_row))
+}
+
+fn notes(fleet: Fleet) -> List<Text> {
   priced = fleet.groups.sum(group => group.members.sum(member => member.account.bills.size))
   failures = fleet.groups.sum(group => group.members.sum(member => member.history.failures.size))
   spent = fleet.spending()
@@ -14,4 +57,13 @@ pub fn notes(fleet: Fleet) -> List<Text> {
       + "{money.exact(spent.former)} on former units, "
       + "and {money.exact(spent.in_no_failure)} in no failure on record.",
   ]
+}
+
+// The outlooks are those of this fleet's types.
+pub fn write(fleet: Fleet, outlooks: [TypeOutlook], as_of: Date, standard: Standard) -> Additions {
+  types = outlooks.map(equipment => budget.of_type(equipment, as_of, standard))
+  assets = types.flat_map(equipment => equipment.assets)
+  var sections = List<Text>()
+  if not assets.is_empty() { sections.push(assets_section(assets)) }
+  Additions { cautions: cautions(assets), sections, notes: notes(fleet) }
 }

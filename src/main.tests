@@ -1012,3 +1012,11 @@ test "the notes on costs come last, and are exact to the cent" with scenarios {
     )
   })
 }
+
+test "the caution on assets with no price comes last" with scenarios {
+  with_files(one_pump, "asset,date,cost\nP1,2026-06-01,\n", () => {
+    expect squeezed_report("--as-of 2026-12-31 --budget").contains(
+      "--records-from.\n- No failure of their type has a cost, so the budget leaves out: P1.\n\n"
+    )
+  })
+}

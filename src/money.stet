@@ -20,3 +20,14 @@ fn has_sound_commas(whole: Str) -> Bool {
 }
 
 pub fn exact(cents: Cents) -> Text { "{(cents / 100).with_commas()}.{(cents % 100).zero_pad(2)}" }
+
+// Whole units, with halves up.
+pub fn whole(cents: Cents) -> Text { ((cents + 50) / 100).with_commas() }
+
+// Like `whole`, for a forecast of this many cents.
+pub fn estimate(cents: F64) -> Text { round_to_units(cents).to_fixed(0).with_commas() }
+
+pub fn round_to_units(cents: F64) -> F64 { round_half_up(cents / 100.0) }
+
+// A fifth of a visit at 502.50 is 100.5, but its float may fall just short of that.
+fn round_half_up(value: F64) -> F64 { (value + min(value * 1e-12, 0.001)).round() }

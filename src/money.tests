@@ -29,3 +29,6 @@ test "every amount is read as it's written" (cents: Amount, has_sign: Bool, has_
 }
 
 expect [0, 5, 99_999, 123_456_780].map(exact) == ["0.00", "0.05", "999.99", "1,234,567.80"]
+expect [0, 49, 50, 250, 99_950].map(whole) == ["0", "0", "1", "3", "1,000"]
+expect [0.0, 49.999_999, 50.0, 249.999_999_999_99].map(estimate) == ["0", "0", "1", "3"]
+expect [1e14 + 49.0, 1e22].map(estimate) == ["1,000,000,000,000", "100,000,000,000,000,000,000"]

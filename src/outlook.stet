@@ -1,5 +1,6 @@
 // Decides which rate each asset gets, and ranks the assets that are deteriorating.
 import math
+import ./billing { Bill }
 import ./fleet { Fleet, Group, Member }
 import ./history { Age, History }
 import ./power_law { Forecast, PowerLaw }
@@ -16,6 +17,7 @@ pub type AssetOutlook {
   pub readonly unit: Unit,
   pub readonly history: History,
   pub readonly quiet_days: Age,
+  pub readonly bills: List<Bill>,
   pub readonly finding: Finding?,
   pub readonly forecast: Forecast,
 }
@@ -74,6 +76,7 @@ spec fn per_year(failures: Int, days: Int) -> F64 { F64(failures * 365) / F64(da
 pub data TypeOutlook {
   kind: Text,
   histories: List<History>,    // These include the units that were replaced or retired.
+  bills: List<Bill>,           // So do these.
   shape: F64?,                 // This is none if the whole type has too few failures to fit.
   assets: List<AssetOutlook>,  // These are the units in service.
 }
@@ -137,11 +140,12 @@ fn of_asset(member: Member, type_rate: TypeRate, standard: Standard) -> AssetOut
     result.finding is some(finding) and finding.verdict == trend.verdict(member.history, standard)
   }
 
-  Member { unit, history, quiet_days, .. } = member
+  Member { unit, history, quiet_days, account, .. } = member
   verdict = trend.verdict(history, standard) else return AssetOutlook {
     unit,
     history,
     quiet_days,
+    bills: account.bills,
     finding: none,
     forecast: type_rate.forecast(history.end),
   }
@@ -149,7 +153,7 @@ fn of_asset(member: Member, type_rate: TypeRate, standard: Standard) -> AssetOut
   own_rate = power_law.fit([history])
   finding = Finding { verdict, p_value: trend.p_value(history), shape: own_rate.shape }
   forecast = own_forecast(history, verdict, own_rate.forecast(history.end))
-  AssetOutlook { unit, history, quiet_days, finding, forecast }
+  AssetOutlook { unit, history, quiet_days, bills: account.bills, finding, forecast }
 }
 
 fn rate_of(group: Group, standard: Standard) -> TypeRate {
@@ -244,6 +248,7 @@ pub fn of_type(group: Group, standard: Standard) -> TypeOutlook {
   TypeOutlook {
     kind: group.kind,
     histories: group.histories(),
+    bills: group.members.flat_map(member => member.account.bills),
     shape: if rate is :fitted(law, _) { law.shape } else { none },
     assets,
   }

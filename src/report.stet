@@ -1,5 +1,5 @@
 // Writes the report, with what a manager has to act on first.
-import ./budget_report
+import ./budget_report { Additions }
 import ./fleet { Exclusion, Fleet, Scope, is_by_type }
 import ./mean_curve
 import ./outlook { AssetOutlook, TypeOutlook }
@@ -221,13 +221,20 @@ pub fn write(
   proved require is_by_type(fleet.groups)
 
   (types, assets) = outlook.of_fleet(fleet, standard)
+  extra = if with_budget {
+    budget_report.write(fleet, types, scope.as_of, standard)
+  } else {
+    Additions {}
+  }
+
   var sections: List<Text> = [summary(fleet, types, assets, scope)]
-  if not cautions.is_empty() { sections.push(bullets("Check first", cautions)) }
+  doubts = cautions + extra.cautions
+  if not doubts.is_empty() { sections.push(bullets("Check first", doubts)) }
   sections.push(ranking_section(assets, standard))
+  sections.extend(extra.sections)
   if not assets.is_empty() { sections.push(assets_section(assets)) }
   if not types.is_empty() { sections.push(types_section(types)) }
   sections.append(types.map(curve_section))
-  last_notes = if with_budget { notes + budget_report.notes(fleet) } else { copy notes }
-  sections.push(notes_section(fleet, types, assets, last_notes, standard))
+  sections.push(notes_section(fleet, types, assets, notes + extra.notes, standard))
   sections.join("\n")
 }

@@ -1,0 +1,67 @@
+// Prices each asset's failures, and turns its expected visits into money. Amounts are in cents.
+import time { Date }
+import ./billing { Bill }
+import ./money { Cents }
+import ./outlook { AssetOutlook, TypeOutlook }
+import ./power_law
+import ./records { Unit }
+import ./trend { Standard }
+
+// The average cost of some failures.
+pub data Price { total: Cents, failures: Int } where failures > 0
+
+pub fn Price.average(self) -> F64 { F64(@total) / F64(@failures) }
+
+fn price_of(bills: [Bill]) -> Price? {
+  if bills.is_empty() { return none }
+  Price { total: billing.total(bills), failures: bills.size }
+}
+
+pub data AssetBudget {
+  unit: Unit,
+  last_year: Cents,
+  visits: F64,
+  price: Price?,  // This is none if no failure of its type has a cost.
+  has_own_price: Bool,
+}
+
+pub fn AssetBudget.next_year(self) -> F64? { @price.map(price => @visits * price.average()) }
+
+pub data TypeBudget { kind: Text, assets: List<AssetBudget> }
+
+// The cost of the failures that began in the year that ends on the report's date.
+fn last_year(bills: [Bill], as_of: Date) -> Cents {
+  year_ago = as_of.day_number() - power_law.year_days
+  bills.sum(bill => if bill.began > year_ago { bill.cost } else { 0 })
+}
+
+fn of_asset(
+  asset: AssetOutlook,
+  type_price: Price?,
+  as_of: Date,
+  standard: Standard,
+) -> AssetBudget {
+  has_own_price = asset.bills.size >= standard.min_failures
+  AssetBudget {
+    unit: asset.unit,
+    last_year: last_year(asset.bills, as_of),
+    visits: asset.forecast.visits,
+    price: if has_own_price { price_of(asset.bills) } else { type_price },
+    has_own_price,
+  }
+}
+
+pub fn of_type(equipment: TypeOutlook, as_of: Date, standard: Standard) -> TypeBudget {
+  price = price_of(equipment.bills)
+  TypeBudget {
+    kind: equipment.kind,
+    assets: equipment.assets.map(asset => of_asset(asset, price, as_of, standard)),
+  }
+}
+
+// The assets by the next year that's shown, largest first, and then those with no price.
+pub fn costliest_first(assets: [AssetBudget]) -> List<AssetBudget> {
+  assets.sorted_by(
+    asset => (asset.price is none, -money.round_to_units(asset.next_year() else 0.0))
+  )
+}

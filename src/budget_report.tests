@@ -1,0 +1,70 @@
+import ./fleet { Scope }
+import ./outlook
+import ./records
+
+// What --budget adds at the end of 2026. The assets' rows end with a replacement cost.
+fn additions(assets: Str, requests: Str) -> Additions {
+  var register = records.read_assets("asset,type,in_service,replacement_cost\n{assets}", true)
+  records.add_requests(edit register, "asset,date,cost\n{requests}", with_costs: true)
+  as_of = Date { year: 2026, month: 12, day: 31 }
+  standard = Standard { min_failures: 3, confidence: 95 }
+  all = fleet.build(register, Scope { as_of, records_from: none, merge_days: 3 })
+  write(all, outlook.of_fleet(all, standard).0, as_of, standard)
+}
+
+// The lines under a table's titles, with single spaces between their cells.
+fn Additions.rows(self, heading: Str) -> List<Text> {
+  section = @sections.first_where(text => text.starts_with("{heading}\n")) else return []
+  section.lines()[2..].map(line => line.words().list().join(" "))
+}
+
+const two_pumps = "A,pump,2025-01-01,\nB,pump,2025-01-01,\n"
+
+test "an asset has its own price once enough of its failures have a cost" {
+  (cost, row) = each(("", "A pump 200 900 600 type"), ("0", "A pump 200 150 100 own"))
+  requests = "A,2025-03-01,100\nA,2026-01-01,{cost}\nA,2026-11-01,200\nB,2025-06-01,1500\n"
+  expect additions(two_pumps, requests).rows("Budget by asset").has(row)
+}
+
+test "an old unit's bills reach its replacement only through the type's price" {
+  old_bills = "A,2026-02-01,9000\nA,2026-03-01,9000\nA,2026-04-01,9000\n"
+  (kind, new_bills, shown) = each(
+    ("pump", "", "0 9,000 type"),
+    ("fan", "", "0 - -"),
+    ("pump", "A,2026-05-01,10\nA,2026-08-01,20\nA,2026-12-01,30\n", "60 20 own"),
+  )
+  rows = additions("A,pump,2026-01-01,\nA,{kind},2026-04-01,\n", old_bills + new_bills)
+    .rows("Budget by asset")
+  [_, _, last_year, _, price, source] = rows[0].words().list() else panic("it has six cells")
+  expect "{last_year} {price} {source}" == shown
+}
+
+test "last year has the whole cost of the failures that began in its 365 days" {
+  requests = "A,2025-12-31,1\nA,2026-01-02,2\nB,2026-01-01,40\nB,2026-01-02,80.50\n"
+  expect additions(two_pumps, requests).rows("Budget by asset")
+    == ["A pump 0 31 62 type", "B pump 121 31 62 type"]
+}
+
+test "half a unit is rounded up, even where the visits are only nearly exact as a float" {
+  // The type has had one failure in five years, so each asset expects a fifth of one.
+  for days in 1..=365 {
+    began = Date { year: 2027, month: 1, day: 1 }.plus_days(-days) else panic("it's in 2026")
+    older = Date { year: 2027, month: 1, day: 1 }.plus_days(days - 1825) else panic("it's recent")
+    assets = "A,pump,{older},\nB,pump,{began},\n"
+    expect additions(assets, "A,2024-06-01,502.50\n").rows("Budget by asset")
+      == ["A pump 0 101 503 type", "B pump 0 101 503 type"]
+  }
+}
+
+test "assets that show the same next year keep their order, and a free one precedes a -" {
+  assets = "A,pump,2025-01-01,\nB,valve,2025-01-01,\nC,door,2025-01-01,\nD,fan,2025-01-01,\n"
+  requests = "A,2025-06-01,200\nB,2025-06-01,200.98\nD,2025-06-01,0\n"
+  expect additions(assets, requests).rows("Budget by asset")
+    == ["A pump 0 100 200 type", "B valve 0 100 201 type", "D fan 0 0 0 type", "C door 0 - - -"]
+}
+
+test "the caution names five assets with no price, by type and name, and counts the rest" {
+  fans = ["G", "F", "E", "D", "C"].map(name => "{name},fan,2026-01-01,\n").join("")
+  expect additions(two_pumps + fans + "Z,door,2026-01-01,\n", "A,2026-06-01,0\n").cautions
+    == ["No failure of their type has a cost, so the budget leaves out: Z, C, D, E, F and 1 more."]
+}
