@@ -1,4 +1,5 @@
 // Prices each asset's failures, and turns its expected visits into money. Amounts are in cents.
+import math
 import time { Date }
 import ./billing { Bill }
 import ./money { Cents }
@@ -7,14 +8,22 @@ import ./power_law
 import ./records { Unit }
 import ./trend { Standard }
 
-// The average cost of some failures.
-pub data Price { total: Cents, failures: Int } where failures > 0
+// A normal distribution is above its mean by this many standard deviations one time in ten.
+const bad_year_score = 1.28
+
+// The average cost of some failures, and the mean of the squares of their costs.
+pub data Price { total: Cents, failures: Int, mean_square: F64 } where failures > 0
 
 pub fn Price.average(self) -> F64 { F64(@total) / F64(@failures) }
 
 fn price_of(bills: [Bill]) -> Price? {
   if bills.is_empty() { return none }
-  Price { total: billing.total(bills), failures: bills.size }
+  squares = math.sum_of(bills, bill => F64(bill.cost) * F64(bill.cost))
+  Price {
+    total: billing.total(bills),
+    failures: bills.size,
+    mean_square: squares / F64(bills.size),
+  }
 }
 
 pub data AssetBudget {
@@ -27,7 +36,23 @@ pub data AssetBudget {
 
 pub fn AssetBudget.next_year(self) -> F64? { @price.map(price => @visits * price.average()) }
 
-pub data TypeBudget { kind: Text, assets: List<AssetBudget> }
+pub data TypeBudget {
+  kind: Text,
+  last_year: Cents,  // This includes the units that were replaced or retired.
+  price: Price?,
+  assets: List<AssetBudget>,
+}
+
+// Assets with no price are left out.
+pub fn next_year(assets: [AssetBudget]) -> F64 {
+  math.sum_of(assets, asset => asset.next_year() else 0.0)
+}
+
+// If failures come at random, a year's cost has a variance of its visits times their mean square.
+pub fn bad_year(assets: [AssetBudget]) -> F64 {
+  variance = math.sum_of(assets, asset => asset.visits * (asset.price?.mean_square else 0.0))
+  next_year(assets) + bad_year_score * variance.sqrt()
+}
 
 // The cost of the failures that began in the year that ends on the report's date.
 fn last_year(bills: [Bill], as_of: Date) -> Cents {
@@ -55,6 +80,8 @@ pub fn of_type(equipment: TypeOutlook, as_of: Date, standard: Standard) -> TypeB
   price = price_of(equipment.bills)
   TypeBudget {
     kind: equipment.kind,
+    last_year: last_year(equipment.bills, as_of),
+    price,
     assets: equipment.assets.map(asset => of_asset(asset, price, as_of, standard)),
   }
 }

@@ -1,6 +1,6 @@
 // Writes the parts of the report that --budget adds.
 import time { Date }
-import ./budget { AssetBudget }
+import ./budget { AssetBudget, TypeBudget }
 import ./fleet { Fleet }
 import ./money
 import ./outlook { TypeOutlook }
@@ -9,9 +9,15 @@ import ./wording { Column }
 
 // Each of these goes after what the report has there anyway.
 pub data Additions {
+  summary: Text = "",
   cautions: List<Text> = [],
   sections: List<Text> = [],  // These follow the deteriorating assets.
   notes: List<Text> = [],
+}
+
+fn summary(assets: [AssetBudget]) -> Text {
+  expected = money.estimate(budget.next_year(assets))
+  "Budget:      {expected} expected, {money.estimate(budget.bad_year(assets))} in a bad year\n"
 }
 
 fn cautions(assets: [AssetBudget]) -> List<Text> {
@@ -19,6 +25,26 @@ fn cautions(assets: [AssetBudget]) -> List<Text> {
   if names.is_empty() { return [] }
 
   ["No failure of their type has a cost, so the budget leaves out: {wording.some_of(names)}."]
+}
+
+fn type_row(equipment: TypeBudget) -> List<Text> {
+  has_price = equipment.price is not none
+  [
+    equipment.kind,
+    money.whole(equipment.last_year),
+    if has_price { money.estimate(budget.next_year(equipment.assets)) } else { "-" },
+    if has_price { money.estimate(budget.bad_year(equipment.assets)) } else { "-" },
+  ]
+}
+
+fn types_section(types: [TypeBudget]) -> Text {
+  columns: List<Column> = [
+    :left("Type"),
+    :right("Last year"),
+    :right("Next year"),
+    :right("Bad year"),
+  ]
+  "Budget by type\n" + wording.table_text(columns, types.map(type_row))
 }
 
 fn asset_row(asset: AssetBudget) -> List<Text> {
@@ -56,6 +82,7 @@ fn notes(fleet: Fleet) -> List<Text> {
       + "{money.exact(spent.in_service)} on units in service, "
       + "{money.exact(spent.former)} on former units, "
       + "and {money.exact(spent.in_no_failure)} in no failure on record.",
+    "A bad year allows for luck, and not for wrong rates or rising prices.",
   ]
 }
 
@@ -64,6 +91,7 @@ pub fn write(fleet: Fleet, outlooks: [TypeOutlook], as_of: Date, standard: Stand
   types = outlooks.map(equipment => budget.of_type(equipment, as_of, standard))
   assets = types.flat_map(equipment => equipment.assets)
   var sections = List<Text>()
+  if not types.is_empty() { sections.push(types_section(types)) }
   if not assets.is_empty() { sections.push(assets_section(assets)) }
-  Additions { cautions: cautions(assets), sections, notes: notes(fleet) }
+  Additions { summary: summary(assets), cautions: cautions(assets), sections, notes: notes(fleet) }
 }

@@ -68,3 +68,22 @@ test "the caution names five assets with no price, by type and name, and counts 
   expect additions(two_pumps + fans + "Z,door,2026-01-01,\n", "A,2026-06-01,0\n").cautions
     == ["No failure of their type has a cost, so the budget leaves out: Z, C, D, E, F and 1 more."]
 }
+
+test "a former unit's last year ends on the report's date, and not when it left" {
+  assets = "A,pump,2024-01-01,\nA,fan,2026-02-01,\n"
+  requests = "A,2025-12-31,100\nA,2026-01-15,30\n"
+  expect additions(assets, requests).rows("Budget by type") == ["fan 0 - -", "pump 30 0 0"]
+}
+
+test "a bad year for everything adds up the types' variances, and not their bad years" {
+  assets = "A,fan,2026-01-01,\nB,pump,2026-01-01,\n"
+  extra = additions(assets, "A,2026-06-01,300\nB,2026-06-01,400\n")
+  expect extra.rows("Budget by type") == ["fan 300 300 684", "pump 400 400 912"]
+  expect extra.summary == "Budget:      700 expected, 1,340 in a bad year\n"
+}
+
+test "files with no rows give a budget of nothing, with no tables" {
+  extra = additions("", "")
+  expect extra.summary == "Budget:      0 expected, 0 in a bad year\n"
+  expect extra.sections.is_empty() and extra.cautions.is_empty() and extra.notes.size == 3
+}

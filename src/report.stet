@@ -227,7 +227,7 @@ pub fn write(
     Additions {}
   }
 
-  var sections: List<Text> = [summary(fleet, types, assets, scope)]
+  var sections: List<Text> = [summary(fleet, types, assets, scope) + extra.summary]
   doubts = cautions + extra.cautions
   if not doubts.is_empty() { sections.push(bullets("Check first", doubts)) }
   sections.push(ranking_section(assets, standard))
