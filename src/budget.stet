@@ -2,7 +2,7 @@
 import math
 import time { Date }
 import ./billing { Bill }
-import ./money { Cents }
+import ./money { Amount, Cents }
 import ./outlook { AssetOutlook, TypeOutlook }
 import ./power_law
 import ./records { Unit }
@@ -10,6 +10,8 @@ import ./trend { Standard }
 
 // A normal distribution is above its mean by this many standard deviations one time in ten.
 const bad_year_score = 1.28
+
+pub const max_payback_years = 30
 
 // The average cost of some failures, and the mean of the squares of their costs.
 pub data Price { total: Cents, failures: Int, mean_square: F64 } where failures > 0
@@ -24,6 +26,17 @@ fn price_of(bills: [Bill]) -> Price? {
     failures: bills.size,
     mean_square: squares / F64(bills.size),
   }
+}
+
+// A year's repairs to an asset and to a new one, and what the new one would cost to buy.
+pub data Choice { unit: Unit, keep: F64, new: F64, replacement: Amount }
+
+// Returns the years to one decimal, or none if there's no saving or it takes too long.
+pub fn Choice.payback(self) -> F64? {
+  if not money.exceeds(@keep, @new) { return none }
+  years = F64(@replacement) / (@keep - @new)
+  if money.exceeds(years, F64(max_payback_years)) { return none }
+  money.round_half_up(10.0 * years) / 10.0
 }
 
 pub data AssetBudget {
@@ -41,6 +54,7 @@ pub data TypeBudget {
   last_year: Cents,  // This includes the units that were replaced or retired.
   price: Price?,
   assets: List<AssetBudget>,
+  choices: List<Choice>,
 }
 
 // Assets with no price are left out.
@@ -76,13 +90,36 @@ fn of_asset(
   }
 }
 
+// Returns none unless the asset has a verdict, a price and a replacement cost.
+fn choice_for(asset: AssetOutlook, price: Price?, new: F64?) -> Choice? {
+  if asset.finding is none { return none }
+
+  // A steep forecast alone shouldn't buy a boiler.
+  visits = min(asset.forecast.visits, outlook.recent_average(asset.history).visits)
+  Choice {
+    unit: asset.unit,
+    keep: visits * (try price).average(),
+    new: try new,
+    replacement: try asset.unit.replacement_cost,
+  }
+}
+
 pub fn of_type(equipment: TypeOutlook, as_of: Date, standard: Standard) -> TypeBudget {
   price = price_of(equipment.bills)
+  new = price.map(each => equipment.when_new.visits * each.average())
+  var assets = List<AssetBudget>(), choices = List<Choice>()
+  for asset in equipment.assets {
+    priced = of_asset(asset, price, as_of, standard)
+    if choice_for(asset, priced.price, new) is some(choice) { choices.push(choice) }
+    assets.push(priced)
+  }
+
   TypeBudget {
     kind: equipment.kind,
     last_year: last_year(equipment.bills, as_of),
     price,
-    assets: equipment.assets.map(asset => of_asset(asset, price, as_of, standard)),
+    assets,
+    choices,
   }
 }
 
@@ -91,4 +128,9 @@ pub fn costliest_first(assets: [AssetBudget]) -> List<AssetBudget> {
   assets.sorted_by(
     asset => (asset.price is none, -money.round_to_units(asset.next_year() else 0.0))
   )
+}
+
+// The choices by the payback that's shown, shortest first.
+pub fn soonest_first(choices: [Choice]) -> List<Choice> {
+  choices.sorted_by(choice => choice.payback() else F64.infinity())
 }

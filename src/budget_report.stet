@@ -1,6 +1,6 @@
 // Writes the parts of the report that --budget adds.
 import time { Date }
-import ./budget { AssetBudget, TypeBudget }
+import ./budget { AssetBudget, Choice, TypeBudget }
 import ./fleet { Fleet }
 import ./money
 import ./outlook { TypeOutlook }
@@ -71,6 +71,31 @@ fn assets_section(assets: [AssetBudget]) -> Text {
   "Budget by asset\n" + wording.table_text(columns, budget.costliest_first(assets).map(asset_row))
 }
 
+fn choice_row(choice: Choice) -> List<Text> {
+  [
+    choice.unit.name,
+    choice.unit.kind,
+    money.estimate(choice.keep),
+    money.estimate(choice.new),
+    money.whole(choice.replacement),
+    choice.payback().map(years => years.to_fixed(1)) else ">{budget.max_payback_years}",
+  ]
+}
+
+fn choices_section(choices: [Choice]) -> Text {
+  columns: List<Column> = [
+    :left("Asset"),
+    :left("Type"),
+    :right("Keep"),
+    :right("New"),
+    :right("Replacement"),
+    :right("Payback"),
+  ]
+  "Replace or keep\n"
+    + wording.table_text(columns, budget.soonest_first(choices).map(choice_row))
+    + "Keep and New are a year's repairs, and Payback is in years.\n"
+}
+
 fn notes(fleet: Fleet) -> List<Text> {
   priced = fleet.groups.sum(group => group.members.sum(member => member.account.bills.size))
   failures = fleet.groups.sum(group => group.members.sum(member => member.history.failures.size))
@@ -90,8 +115,10 @@ fn notes(fleet: Fleet) -> List<Text> {
 pub fn write(fleet: Fleet, outlooks: [TypeOutlook], as_of: Date, standard: Standard) -> Additions {
   types = outlooks.map(equipment => budget.of_type(equipment, as_of, standard))
   assets = types.flat_map(equipment => equipment.assets)
+  choices = types.flat_map(equipment => equipment.choices)
   var sections = List<Text>()
   if not types.is_empty() { sections.push(types_section(types)) }
   if not assets.is_empty() { sections.push(assets_section(assets)) }
+  if not choices.is_empty() { sections.push(choices_section(choices)) }
   Additions { summary: summary(assets), cautions: cautions(assets), sections, notes: notes(fleet) }
 }

@@ -87,3 +87,18 @@ test "files with no rows give a budget of nothing, with no tables" {
   expect extra.summary == "Budget:      0 expected, 0 in a bad year\n"
   expect extra.sections.is_empty() and extra.cautions.is_empty() and extra.notes.size == 3
 }
+
+// These give A a verdict, and 1.5 visits a year at 200 each.
+const steady_bills = "A,2025-04-01,200\nA,2026-01-01,200\nA,2026-10-01,200\n"
+
+test "a choice needs a verdict, a price and a replacement cost from the unit in service" {
+  unpriced = steady_bills.replace("200\n", "\n")
+  for (assets, requests, has_row) in [
+    ("A,pump,2025-01-01,900\n", "{steady_bills}", true),
+    ("A,pump,2025-01-01,900\n", unpriced, false),
+    ("A,pump,2025-01-01,900\n", "A,2025-04-01,200\n", false),
+    ("A,pump,2020-01-01,900\nA,pump,2025-01-01,\nA,pump,2027-01-01,900\n", "{steady_bills}", false),
+  ] {
+    expect additions(assets, requests).rows("Replace or keep").is_empty() == not has_row
+  }
+}

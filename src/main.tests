@@ -6,6 +6,11 @@ const example_requests: [u8] = embed "../example/requests.csv"
 const example_report: [u8] = embed "../example/report.txt"
 const example_command = "a.csv r.csv --records-from 2015-01-01 --as-of 2026-12-31"
 
+const budget_assets: [u8] = embed "../example/budget/assets.csv"
+const budget_requests: [u8] = embed "../example/budget/requests.csv"
+const budget_report: [u8] = embed "../example/budget/report.txt"
+const budget_command = "a.csv r.csv --records-from 2019-01-01 --as-of 2026-12-31 --budget"
+
 const one_pump = "asset,type,in_service\nP1,pump,2024-01-01\n"
 const late_requests = """
   asset,date
@@ -1230,4 +1235,109 @@ test "a type with no costs is left out of the budget, and is questioned" with sc
 
     """
   expect_whole_report(assets, requests, expected, "--budget")
+}
+
+test "the example's budget, whatever the order of the rows" with scenarios {
+  (assets, requests) = each(
+    (budget_assets.utf8_lossy(), budget_requests.utf8_lossy()),
+    (upside_down(budget_assets), upside_down(budget_requests)),
+  )
+  with_files(assets, requests, () => {
+    expect run_command(budget_command) == CommandResult { stdout: budget_report.utf8_lossy() }
+  })
+}
+
+test "each verdict gets a payback, which a steep forecast doesn't shorten" with scenarios {
+  assets = """
+    asset,type,in_service,replacement_cost
+    Calm,pump,2022-01-01,2500
+    Lemon,pump,2022-01-01,2500
+    Rare,pump,2022-01-01,2500
+    Spare,pump,2022-01-01,2500
+    Worn,pump,2022-01-01,2500
+    """
+  requests = """
+    asset,date,cost
+    Calm,2022-02-01,200
+    Calm,2022-05-01,260
+    Calm,2022-09-01,230
+    Lemon,2022-04-01,700
+    Lemon,2022-11-01,650
+    Lemon,2023-06-01,720
+    Lemon,2024-01-10,900
+    Lemon,2024-08-01,610
+    Lemon,2025-01-01,830
+    Lemon,2025-06-01,760
+    Lemon,2025-11-01,680
+    Lemon,2026-04-01,940
+    Lemon,2026-09-01,810
+    Rare,2025-03-01,150
+    Worn,2025-10-01,
+    Worn,2026-04-10,400
+    Worn,2026-08-01,
+    Worn,2026-11-15,560
+    """
+  expected = """
+    Repair trends as of 2026-12-31
+
+    In service:  5 assets, 1 deteriorating
+    On record:   18 failures, from 18 requests
+    Next year:   9.0 repair visits expected
+    Budget:      5,595 expected, 8,154 in a bad year
+
+    Deteriorating assets
+    Rank  Asset  Type  Last year  Next year   p-value
+       1  Worn   pump          3        5.6*    0.010
+    Of the 3 tested, bad luck alone would put about 0.07 on this list.
+
+    Budget by type
+    Type  Last year  Next year  Bad year
+    pump      2,710      5,595     8,154
+
+    Budget by asset
+    Asset  Type  Last year  Next year  Per failure  Price
+    Worn   pump        960      3,289          588  type
+    Lemon  pump      1,750      1,519          760  own
+    Rare   pump          0        378          588  type
+    Spare  pump          0        378          588  type
+    Calm   pump          0         29          230  own
+
+    Replace or keep
+    Asset  Type   Keep  New  Replacement  Payback
+    Lemon  pump  1,519  478        2,500      2.4
+    Worn   pump  1,175  478        2,500      3.6
+    Calm   pump      0  478        2,500      >30
+    Keep and New are a year's repairs, and Payback is in years.
+
+    All assets in service
+    Asset  Type  Age  Failures  Quiet days  Verdict        p-value  Shape  Next year   Rate
+    Calm   pump  5.0         3        1582  improving        0.010   0.23        0.1   own
+    Lemon  pump  5.0        10         121  no trend         0.780   1.00        2.0   own
+    Rare   pump  5.0         1         670  -                    -      -        0.6   type
+    Spare  pump  5.0         0        1826  -                    -      -        0.6   type
+    Worn   pump  5.0         4          46  deteriorating    0.010   5.38        5.6*  own
+
+    Equipment types
+    Type  In service  Years on record  Failures  Shape  Next year
+    pump           5             25.0        18   0.90        9.0
+
+    Average cumulative repairs: pump
+    At age  Units  Failures  Average total
+         0      5         5           1.00  ############
+         1      5         1           1.20  ##############
+         2      5         2           1.60  ##################
+         3      5         5           2.60  #############################
+         4      5         5           3.60  ########################################
+
+    Notes
+    - Ages are in years. A shape above 1 is a failure rate that rises with age.
+    - An asset with fewer than 3 failures gets its type's rate and no verdict.
+    - An asset with no trend is projected at its own average rate.
+    - A * marks a fit that's too steep to follow for a year, so its projection is held back.
+    - Failures with a cost: 16 of 18.
+    - Costs in the file come to 9,400.00: 9,400.00 on units in service, 0.00 on former units, and 0.00 in no failure on record.
+    - A bad year allows for luck, and not for wrong rates or rising prices.
+
+    """
+  expect_whole_report(assets, requests, expected, "--min-failures 3 --budget")
 }

@@ -29,5 +29,10 @@ pub fn estimate(cents: F64) -> Text { round_to_units(cents).to_fixed(0).with_com
 
 pub fn round_to_units(cents: F64) -> F64 { round_half_up(cents / 100.0) }
 
-// A fifth of a visit at 502.50 is 100.5, but its float may fall just short of that.
-fn round_half_up(value: F64) -> F64 { (value + min(value * 1e-12, 0.001)).round() }
+pub fn round_half_up(value: F64) -> F64 { (value + rounding_error(value)).round() }
+
+// Whether this value is above the limit by more than floats can account for.
+pub fn exceeds(value: F64, limit: F64) -> Bool { value > limit + rounding_error(limit) }
+
+// A fifth of a visit at 502.50 is 100.5, but its float may miss that by up to this much.
+fn rounding_error(value: F64) -> F64 { min(value * 1e-12, 0.001) }

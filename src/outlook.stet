@@ -78,6 +78,7 @@ pub data TypeOutlook {
   histories: List<History>,    // These include the units that were replaced or retired.
   bills: List<Bill>,           // So do these.
   shape: F64?,                 // This is none if the whole type has too few failures to fit.
+  when_new: Forecast,          // This is its rate at age zero.
   assets: List<AssetOutlook>,  // These are the units in service.
 }
 
@@ -96,6 +97,10 @@ fn at_rate(failures: Int, days: Int) -> Forecast {
   Forecast { visits: F64(failures * power_law.year_days) / F64(days), is_restrained: false }
 }
 
+pub fn recent_average(history: History) -> Forecast {
+  at_rate(history.failures_in_last(recent_days), min(history.days(), recent_days))
+}
+
 // The verdict and the fit weigh failures differently, so they can disagree. The fit is only
 // followed where it points the same way as the verdict.
 fn own_forecast(history: History, verdict: Verdict, fitted: Forecast) -> Forecast {
@@ -105,7 +110,7 @@ fn own_forecast(history: History, verdict: Verdict, fitted: Forecast) -> Forecas
   average = at_rate(history.failures.size, history.days())
   match verdict {
     :deteriorating => {
-      recent = at_rate(history.failures_in_last(recent_days), min(history.days(), recent_days))
+      recent = recent_average(history)
       least = if recent.visits > average.visits { recent } else { average }
       if fitted.visits >= least.visits { fitted } else { least }
     }
@@ -250,6 +255,7 @@ pub fn of_type(group: Group, standard: Standard) -> TypeOutlook {
     histories: group.histories(),
     bills: group.members.flat_map(member => member.account.bills),
     shape: if rate is :fitted(law, _) { law.shape } else { none },
+    when_new: rate.forecast(0),
     assets,
   }
 }
