@@ -1237,6 +1237,22 @@ test "a type with no costs is left out of the budget, and is questioned" with sc
   expect_whole_report(assets, requests, expected, "--budget")
 }
 
+test "a changed byte gives a refusal or a budget with real numbers" (
+  is_in_assets: Bool,
+  position: u16,
+  new_byte: u8,
+) with scenarios {
+  var assets = copy budget_assets, requests = copy budget_requests
+  edit file = if is_in_assets { assets } else { requests }
+  at = Int(position) % file.size
+  file[at] = new_byte
+  with_files(assets, requests, () => {
+    outcome = run_command(budget_command)
+    expect outcome.exit_code <= 2 and outcome.stdout.is_empty() == (outcome.exit_code != 0)
+    expect not outcome.stdout.words().any(word => word.to_inf_or_nan() is not none)
+  })
+}
+
 test "the example's budget, whatever the order of the rows" with scenarios {
   (assets, requests) = each(
     (budget_assets.utf8_lossy(), budget_requests.utf8_lossy()),

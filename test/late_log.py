@@ -7,6 +7,7 @@ is compared with the plain model, and with the true failure rates.
 import random
 from datetime import date
 
+import budget_model
 import model
 from model import YEAR, Asset, Options
 from reading import table
@@ -54,7 +55,9 @@ rng = random.Random(1)
 assets = [draw_asset(rng, f"asset-{number}") for number in range(ASSETS)]
 
 # Repeats come on the same day, so merging more would only hide real failures.
-report, in_service = model.check(assets, Options(AS_OF, LOG_START, merge_days=0), rng)
+options = Options(AS_OF, LOG_START, merge_days=0)
+report, in_service = model.check(assets, options, rng)
+budget_model.check(assets, options, report, rng)
 
 for kind, _, years, failures, shape, _ in table(report, "Equipment types"):
     curve = table(report, f"Average cumulative repairs: {kind}")

@@ -261,11 +261,12 @@ def check_replacements(report, assets, options):
     check_list(report, "the name is repeated", [f"{name} (line {line})" for line, name in found])
 
 
+def text(day):
+    return str(date.fromordinal(day)) if day else ""
+
+
 def run(assets, options, rng):
     """Writes the two files, with their rows in any order, and returns the program's report."""
-
-    def text(day):
-        return str(date.fromordinal(day)) if day else ""
 
     def save(file, heading, rows):
         rng.shuffle(rows)
@@ -279,10 +280,14 @@ def run(assets, options, rng):
     save("requests.csv", "asset,date,fixed", [
         f"{a.name},{text(day)},{text(fixed)}" for a in assets for day, fixed in a.requests
     ])
+    return report_of(options)
+
+
+def report_of(options, *flags):
     command = [os.environ["PROGRAM"], "assets.csv", "requests.csv", "--as-of", text(options.as_of)]
     command += ["--records-from", text(options.records_from)] if options.records_from else []
     command += ["--merge-days", str(options.merge_days), "--confidence", str(options.confidence)]
-    command += ["--min-failures", str(options.min_failures)]
+    command += ["--min-failures", str(options.min_failures), *flags]
     return subprocess.run(command, check=True, capture_output=True, text=True, timeout=60).stdout
 
 

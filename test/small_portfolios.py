@@ -8,8 +8,10 @@ import random
 from collections import Counter
 from datetime import date
 
+import budget_model
 import model
 from model import Asset, Options
+from reading import table
 
 PORTFOLIOS = 600
 AS_OF = date(2026, 12, 31).toordinal()
@@ -41,6 +43,7 @@ def draw_nuisance(rng, name):
 
 
 verdicts, long_runs, gaps = Counter(), 0, 0
+prices, paybacks = Counter(), Counter()
 for seed in range(PORTFOLIOS):
     rng = random.Random(seed)
     options = Options(
@@ -55,14 +58,19 @@ for seed in range(PORTFOLIOS):
         assets.append(draw_nuisance(rng, "z"))
     try:
         report, in_service = model.check(assets, options, rng)
+        budget = budget_model.check(assets, options, report, rng)
     except AssertionError:
         print(f"Portfolio {seed} differs, with {options}")
         raise
     verdicts.update(unit.verdict for unit in in_service)
     long_runs += sum(unit.has_long_run for unit in in_service)
     gaps += "No request was made between" in report
+    prices.update(row[5] for row in table(budget, "Budget by asset"))
+    paybacks.update(row[5] == ">30" for row in table(budget, "Replace or keep"))
 
 # The comparison shows little unless each rule gets used.
-print(dict(verdicts), long_runs, gaps)
+print(dict(verdicts), long_runs, gaps, dict(prices), dict(paybacks))
 assert len(verdicts) == 4 and min(verdicts.values()) >= 30
 assert long_runs >= 30 and gaps >= 15
+assert len(prices) == 3 and min(prices.values()) >= 30
+assert len(paybacks) == 2 and min(paybacks.values()) >= 30
