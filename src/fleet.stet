@@ -3,7 +3,7 @@ part fleet_rules
 
 import time { Date, DayNumber }
 import unicode
-import ./billing { Account }
+import ./billing { Account, Bill }
 import ./history { Age, History, Service }
 import ./money { Amount }
 import ./outages { Complaint }
@@ -44,6 +44,10 @@ pub fn Group.histories(self) -> List<History> { @members.map(member => member.hi
 pub data Spending { in_service: Int, former: Int, in_no_failure: Int }
 
 pub fn Fleet.spending(self) -> Spending {
+  claim result.in_service == billed_to(@groups, true) and result.former == billed_to(@groups, false)
+  claim result.in_service + result.former + result.in_no_failure
+    == @groups.sum(group => spent_by(group.members)) + @left_out.sum(request => request.cost else 0)
+
   var in_service = 0, former = 0, in_no_failure = @left_out.sum(request => request.cost else 0)
   for group in @groups {
     for member in group.members {
@@ -104,12 +108,41 @@ fn service_of(asset: Asset, at: Size, scope: Scope) -> Service? {
   }
 }
 
+// The unit's own failures decide which requests are billed together, just as the files' dates do.
+proof fn bills_follow_the_files(
+  asset: Asset,
+  at: Size,
+  scope: Scope,
+  service: Service,
+  failures: [Age],
+  bills: [Bill],
+) {
+  require every day: DayNumber { belongs_to(asset, at, scope, day) == service.owns(day) }
+  require every day: Int {
+    fails_on(asset, at, scope, day) == any age in failures { service.began + age == day }
+  }
+
+  require billing.are_bills_for(bills, service, failures, asset.requests)
+
+  claim are_bills_of(bills, asset, at, scope)
+
+  prove every age in failures { fails_on(asset, at, scope, service.began + age) }
+  prove every request in asset.requests {
+    every began: Int {
+      billing.is_part_of(service, failures, request, began)
+        == is_in_failure(asset, at, scope, request, began)
+    }
+  }
+}
+
 // Returns none if the unit was never on record.
 fn member_of(asset: Asset, at: Size, scope: Scope) -> Member? {
   require at < asset.units.size
 
   claim (result is not none) == was_on_record(asset, at, scope)
   claim if result is some(member) { describes(member, asset, at, scope) }
+  claim (if result is some(member) { member.account.spent() } else { 0 })
+    == cost_of_units(asset.requests, asset, at, at + 1, scope)
 
   // No day on which a request shows the unit out of order is among its quiet days.
   claim if result is some(member) {
@@ -134,6 +167,9 @@ fn member_of(asset: Asset, at: Size, scope: Scope) -> Member? {
       and if fails_on(asset, at, scope, day) { history.failures.has(day - service.began) }
   }
 
+  account = billing.account(service, history.failures, asset.requests)
+  proof bills_follow_the_files(asset, at, scope, service, history.failures, account.bills)
+
   is_gone = leaves_service(asset.units, at) is some(date) and date <= scope.as_of
   Member {
     unit: asset.units[at],
@@ -141,7 +177,18 @@ fn member_of(asset: Asset, at: Size, scope: Scope) -> Member? {
     quiet_days: service.quiet_days(complaints),
     longest_run: service.longest_run(complaints, scope.merge_days),
     is_in_service: not is_gone,
-    account: billing.account(service, history.failures, asset.requests),
+    account,
+  }
+}
+
+// No request belongs to two units, so their costs add up.
+proof fn one_more_unit(requests: [Request], asset: Asset, at: Size, scope: Scope) {
+  claim cost_of_units(requests, asset, 0, at + 1, scope)
+    == cost_of_units(requests, asset, 0, at, scope)
+      + cost_of_units(requests, asset, at, at + 1, scope)
+
+  if requests.size > 0 {
+    one_more_unit(requests[..requests.size - 1], asset, at, scope)
   }
 }
 
@@ -150,6 +197,7 @@ fn members_of(asset: Asset, scope: Scope) -> List<Member> {
   claim every member in result { is_unit_of(member, asset, scope) }
   claim has_units_of(result, asset, scope)
   claim result.size == unit_count(asset, scope)
+  claim spent_by(result) == counted_cost(asset, scope)
 
   // No unit is there twice, and no asset is in service twice.
   claim every later in 0..result.size {
@@ -175,6 +223,9 @@ fn members_of(asset: Asset, scope: Scope) -> List<Member> {
       }
     }
 
+    invariant spent_by(members) == cost_of_units(asset.requests, asset, 0, at, scope)
+
+    proof one_more_unit(asset.requests, asset, at, scope)
     if member_of(asset, at, scope) is some(member) { members.push(member) }
   }
 
@@ -187,7 +238,9 @@ fn exclusion_of(request: Request, asset: Asset, services: [Service?], scope: Sco
   proved require every at, service in services { service == service_of(asset, at, scope) }
 
   claim (result is none) == is_counted(asset, scope, request)
-  claim if result is some(entry) { explains(entry, asset, scope, request) }
+  claim if result is some(entry) {
+    explains(entry, asset, scope, request) and entry.cost == request.cost
+  }
 
   day = request.reported.day_number()
   if services.any(each => each is some(service) and service.owns(day)) { return none }
@@ -206,6 +259,8 @@ fn exclusion_of(request: Request, asset: Asset, services: [Service?], scope: Sco
 fn left_out_of(asset: Asset, scope: Scope) -> List<LeftOut> {
   claim accounts_for(result, asset, scope)
   claim asset.requests.size - result.size == counted(asset, scope)
+  claim result.sum(entry => entry.cost else 0) + counted_cost(asset, scope)
+    == asset.requests.sum(request => request.cost else 0)
 
   services = List.filled_by(asset.units.size, at => service_of(asset, at, scope))
   var entries = List<LeftOut>()
@@ -224,6 +279,7 @@ fn all_members(register: Register, scope: Scope) -> (List<Member>, List<Text>) {
 
   claim every _, asset in register { has_units_of(result.0, asset, scope) }
   claim result.0.size == register.values().sum(asset => unit_count(asset, scope))
+  claim spent_by(result.0) == register.values().sum(asset => counted_cost(asset, scope))
 
   // Going by name keeps the report the same, whatever the order of the rows.
   keys = register.keys().sorted()
@@ -231,6 +287,7 @@ fn all_members(register: Register, scope: Scope) -> (List<Member>, List<Text>) {
   for at, key in keys {
     invariant every done in keys[..at] { has_units_of(members, register[done], scope) }
     invariant members.size == keys[..at].sum(done => unit_count(register[done], scope))
+    invariant spent_by(members) == keys[..at].sum(done => counted_cost(register[done], scope))
 
     asset = register[key]
     units = members_of(asset, scope)
@@ -240,6 +297,8 @@ fn all_members(register: Register, scope: Scope) -> (List<Member>, List<Text>) {
 
   prove keys.sum(key => unit_count(register[key], scope))
     == register.keys().sum(key => unit_count(register[key], scope))
+  prove keys.sum(key => counted_cost(register[key], scope))
+    == register.keys().sum(key => counted_cost(register[key], scope))
   (members, idle_assets)
 }
 
@@ -259,6 +318,7 @@ fn by_type(take members: List<Member>) -> List<Group> {
 
   claim has_each_type_once(result)
   claim result.sum(group => group.members.size) == (old members).size
+  claim result.sum(group => spent_by(group.members)) == spent_by(old members)
 
   var groups = Map<Text, Group>()
   for at, member in take members {
@@ -271,9 +331,14 @@ fn by_type(take members: List<Member>) -> List<Group> {
 
     invariant every done in (old members)[..at] { groups.has(unicode.name_key(done.unit.kind)) }
     invariant groups.values().sum(group => group.members.size) == at
+    invariant groups.values().sum(group => spent_by(group.members)) == spent_by((old members)[..at])
 
     kind = member.unit.kind
-    groups.get_or_insert(unicode.name_key(kind), Group { kind, members: [] }).members.push(member)
+    prove spent_by((old members)[..at + 1])
+      == spent_by((old members)[..at]) + member.account.spent()
+    edit group = groups.get_or_insert(unicode.name_key(kind), Group { kind, members: [] })
+    prove spent_by(group.members + [member]) == spent_by(group.members) + member.account.spent()
+    group.members.push(member)
   }
 
   groups.values().sorted_by(group => unicode.name_key(group.kind))
@@ -307,6 +372,11 @@ pub fn build(register: Register, scope: Scope) -> Fleet {
   claim result.used_requests + result.left_out.size
     == register.values().sum(asset => asset.requests.size)
 
+  // Nor does a cent.
+  claim result.groups.sum(group => spent_by(group.members))
+      + result.left_out.sum(request => request.cost else 0)
+    == cost_in_file(register)
+
   var used_requests = 0, left_out = List<LeftOut>()
   for _, asset in register {
     entries = left_out_of(asset, scope)
@@ -320,6 +390,14 @@ pub fn build(register: Register, scope: Scope) -> Fleet {
     used_requests,
     left_out: left_out.sorted_by(request => request.line),
     idle_assets,
+  }
+}
+
+// Every cent in the requests is counted exactly once: on a unit in service, on a former unit, or in
+// no failure on record.
+pub proof fn every_cent_is_counted_once(register: Register, scope: Scope) {
+  claim if build(register, scope).spending() returns spent {
+    spent.in_service + spent.former + spent.in_no_failure == cost_in_file(register)
   }
 }
 

@@ -63,6 +63,60 @@ spec fn counts_as_quiet(member: Member, day: Int) -> Bool {
   member.history.end - member.quiet_days <= age < member.history.end
 }
 
+// Whether this request is the unit's, and is part of its failure that began on this day.
+spec fn is_in_failure(asset: Asset, at: Int, scope: Scope, request: Request, began: Int) -> Bool {
+  day = request.reported.day_number()
+  belongs_to(asset, at, scope, day)
+    and began <= day
+    and fails_on(asset, at, scope, began)
+    and every later in began + 1..=day { not fails_on(asset, at, scope, later) }
+}
+
+// Whether there's one bill for each of this unit's failures that has a request with a cost, and no
+// other, and each is for the known costs of just that failure's requests.
+spec fn are_bills_of(bills: [Bill], asset: Asset, at: Int, scope: Scope) -> Bool {
+  billing.has_each_failure_once(bills)
+    and (every began: Int {
+      (any bill in bills { bill.began == began }) == any request in asset.requests {
+        request.cost is not none and is_in_failure(asset, at, scope, request, began)
+      }
+    })
+    and every bill in bills {
+      bill.cost == asset.requests.sum(request => {
+        if is_in_failure(asset, at, scope, request, bill.began) { request.cost else 0 } else { 0 }
+      })
+    }
+}
+
+// The known costs of the requests that belong to the asset's units `from..to`.
+spec fn cost_of_units(requests: [Request], asset: Asset, from: Int, to: Int, scope: Scope) -> Int {
+  requests.sum(request => {
+    is_theirs = any at in from..to { belongs_to(asset, at, scope, request.reported.day_number()) }
+    if is_theirs { request.cost else 0 } else { 0 }
+  })
+}
+
+spec fn counted_cost(asset: Asset, scope: Scope) -> Int {
+  cost_of_units(asset.requests, asset, 0, asset.units.size, scope)
+}
+
+spec fn cost_in_file(register: Register) -> Int {
+  register.values().sum(asset => asset.requests.sum(request => request.cost else 0))
+}
+
+spec fn spent_by(members: [Member]) -> Int { members.sum(member => member.account.spent()) }
+
+// The bills of the units that are in service, or of those that aren't.
+spec fn billed_to(groups: [Group], is_in_service: Bool) -> Int {
+  groups.sum(group => group.members.sum(member => {
+    if member.is_in_service == is_in_service {
+      member.account.bills.sum(bill => bill.cost)
+    } else {
+      0
+    }
+  }))
+}
+
 // Whether this member is all that the files say about this unit, by age from its own service date.
 spec fn describes(member: Member, asset: Asset, at: Int, scope: Scope) -> Bool {
   began = member.unit.in_service.day_number()
@@ -76,6 +130,7 @@ spec fn describes(member: Member, asset: Asset, at: Int, scope: Scope) -> Bool {
     and (every day: Int {
       counts_as_quiet(member, day) == is_quiet_on(asset, at, scope, day)
     })
+    and are_bills_of(member.account.bills, asset, at, scope)
     and every next in 1..failures.size { failures[next - 1] < failures[next] }
 }
 
