@@ -18,7 +18,17 @@ pub data Price { total: Cents, failures: Int, mean_square: F64 } where failures 
 
 pub fn Price.average(self) -> F64 { F64(@total) / F64(@failures) }
 
+// Whether this is the average of just these bills, or is none because there are none.
+spec fn is_price_of(price: Price?, bills: [Bill]) -> Bool {
+  match price {
+    some(known) => known.total == bills.sum(bill => bill.cost) and known.failures == bills.size
+    none => bills.size == 0
+  }
+}
+
 fn price_of(bills: [Bill]) -> Price? {
+  claim is_price_of(result, bills)
+
   if bills.is_empty() { return none }
   squares = math.sum_of(bills, bill => F64(bill.cost) * F64(bill.cost))
   Price {
@@ -33,6 +43,9 @@ pub data Choice { unit: Unit, keep: F64, new: F64, replacement: Amount }
 
 // Returns the years to one decimal, or none if there's no saving or it takes too long.
 pub fn Choice.payback(self) -> F64? {
+  // A replacement that saves nothing is never said to pay for itself.
+  claim if result is not none and @new >= 0.0 { @keep > @new }
+
   if not money.exceeds(@keep, @new) { return none }
   years = F64(@replacement) / (@keep - @new)
   if money.exceeds(years, F64(max_payback_years)) { return none }
@@ -70,8 +83,33 @@ pub fn bad_year(assets: [AssetBudget]) -> F64 {
 
 // The cost of the failures that began in the year that ends on the report's date.
 fn last_year(bills: [Bill], as_of: Date) -> Cents {
+  claim result == cost_in_365_days(bills, as_of)
+
   year_ago = as_of.day_number() - power_law.year_days
   bills.sum(bill => if bill.began > year_ago { bill.cost } else { 0 })
+}
+
+spec fn cost_in_365_days(bills: [Bill], as_of: Date) -> Int {
+  bills.sum(bill => if as_of.day_number() - bill.began < 365 { bill.cost } else { 0 })
+}
+
+// Whether this budget is this asset's, and has other units' bills in nothing but its type's price.
+spec fn is_budget_of(
+  priced: AssetBudget,
+  asset: AssetOutlook,
+  type_bills: [Bill],
+  as_of: Date,
+  standard: Standard,
+) -> Bool {
+  priced.unit == asset.unit
+    and identical(priced.visits, asset.forecast.visits)
+    and priced.last_year == cost_in_365_days(asset.bills, as_of)
+    and priced.has_own_price == (asset.bills.size >= standard.min_failures)
+    and if priced.has_own_price {
+      is_price_of(priced.price, asset.bills)
+    } else {
+      is_price_of(priced.price, type_bills)
+    }
 }
 
 fn of_asset(
@@ -105,6 +143,22 @@ fn choice_for(asset: AssetOutlook, price: Price?, new: F64?) -> Choice? {
 }
 
 pub fn of_type(equipment: TypeOutlook, as_of: Date, standard: Standard) -> TypeBudget {
+  claim result.last_year == cost_in_365_days(equipment.bills, as_of)
+  claim is_price_of(result.price, equipment.bills)
+  claim result.assets.size == equipment.assets.size
+  claim every at, asset in equipment.assets {
+    is_budget_of(result.assets[at], asset, equipment.bills, as_of, standard)
+  }
+
+  // Nobody is told to replace an asset for which there was too little evidence.
+  claim every choice in result.choices {
+    any asset in equipment.assets {
+      asset.unit == choice.unit
+        and asset.finding is not none
+        and asset.unit.replacement_cost == choice.replacement
+    }
+  }
+
   price = price_of(equipment.bills)
   new = price.map(each => equipment.when_new.visits * each.average())
   var assets = List<AssetBudget>(), choices = List<Choice>()

@@ -426,3 +426,34 @@ pub proof fn waiting_adds_quiet_time(asset: Asset, at: Size, scope: Scope, later
     }
   }
 }
+
+// Costs and replacement costs change no failure, and nothing else in a unit's history.
+pub proof fn money_changes_no_history(asset: Asset, other: Asset, at: Size, scope: Scope) {
+  require at < asset.units.size, has_same_dates(asset, other)
+
+  claim if member_of(asset, at, scope) returns some(one) {
+    if member_of(other, at, scope) returns found {
+      found is some(member)
+        and member.history == one.history
+        and member.is_in_service == one.is_in_service
+    }
+  }
+
+  prove every unit: Int {
+    every day: Int { serves_on(asset, unit, day) == serves_on(other, unit, day) }
+  }
+
+  prove every day: Int {
+    fails_on(asset, at, scope, day) == fails_on(other, at, scope, day)
+  }
+
+  if member_of(asset, at, scope) returns some(one) {
+    if member_of(other, at, scope) returns some(member) {
+      prove every age: Age {
+        member.history.failures.has(age) == one.history.failures.has(age)
+      }
+
+      same_members_sorted(member.history.failures, one.history.failures, (a, b) => a < b)
+    }
+  }
+}

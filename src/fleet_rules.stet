@@ -200,3 +200,16 @@ pub spec fn is_by_type(groups: [Group]) -> Bool {
     every member in group.members { is_same_type(member.unit.kind, group.kind) }
   }
 }
+
+// Whether two assets' rows have the same dates, whatever their amounts are.
+spec fn has_same_dates(asset: Asset, other: Asset) -> Bool {
+  asset.records_from == other.records_from
+    and asset.units.size == other.units.size
+    and (every at, unit in asset.units {
+      unit.in_service == other.units[at].in_service and unit.retired == other.units[at].retired
+    })
+    and asset.requests.size == other.requests.size
+    and every at, request in asset.requests {
+      request.reported == other.requests[at].reported and request.fixed == other.requests[at].fixed
+    }
+}

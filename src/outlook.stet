@@ -211,17 +211,21 @@ spec fn is_outlook_of(asset: AssetOutlook, member: Member, standard: Standard) -
   asset.unit == member.unit
     and asset.history == member.history
     and asset.quiet_days == member.quiet_days
+    and asset.bills == member.account.bills
     and (asset.finding is none) == (member.history.failures.size < standard.min_failures)
 }
 
-// Whether this outlook has the histories of all of this type's units, and of no others.
+// Whether this outlook has the histories and bills of all of this type's units, and of no others.
 spec fn is_of_group(equipment: TypeOutlook, group: Group) -> Bool {
-  equipment.kind == group.kind and equipment.histories == group.members.map(each => each.history)
+  equipment.kind == group.kind
+    and equipment.histories == group.members.map(each => each.history)
+    and equipment.bills == group.members.flat_map(each => each.account.bills)
 }
 
 pub fn of_type(group: Group, standard: Standard) -> TypeOutlook {
   spec working = group.members.filter(member => member.is_in_service)
   claim is_of_group(result, group)
+  claim identical(result.when_new, rate_of(group, standard).forecast(0))
   claim result.assets.size == working.size
   claim every at, asset in result.assets { is_outlook_of(asset, working[at], standard) }
   claim every member in group.members {
@@ -360,6 +364,22 @@ pub proof fn quiet_time_never_raises(
 
   prove average_of(after) <= average_of(before)
   prove recent_average_of(after) <= recent_average_of(before)
+}
+
+// Two types with the same histories give a unit the same verdict, p-value and forecast, whatever
+// their bills and replacement costs are. The ranking goes by nothing else.
+pub proof fn money_changes_no_forecast(
+  groups: (Group, Group),
+  members: (Member, Member),
+  standard: Standard,
+) {
+  require groups.0.histories() == groups.1.histories(), members.0.history == members.1.history
+
+  claim if of_asset(members.0, rate_of(groups.0, standard), standard) returns one {
+    if of_asset(members.1, rate_of(groups.1, standard), standard) returns other {
+      identical(one.finding, other.finding) and identical(one.forecast, other.forecast)
+    }
+  }
 }
 
 proof fn lower_rate(failures: Age, days: Age, fewer: Age, more_days: Age) {
