@@ -1,0 +1,86 @@
+#!/usr/bin/env python3
+"""Measures how often next year really costs more than the "bad year", for the table in README.md.
+
+Usage: slow/bad_years.py PROGRAM
+
+Each portfolio is made up, with 40 assets of three types and of all ages up to 25 years. Its log and
+its possible next years are drawn from the same true rates and prices.
+"""
+import math
+import os
+import random
+import re
+import subprocess
+import sys
+import tempfile
+from concurrent.futures import ProcessPoolExecutor
+from datetime import date, timedelta
+from itertools import product
+
+PORTFOLIOS = 1000
+NEXT_YEARS = 20  # For each portfolio.
+AS_OF = date(2026, 12, 31)
+YEAR = 365
+OLDEST = 25 * YEAR
+
+# Each type's assets, its average asset's failures a year, and the median cost of a failure.
+TYPES = {"boiler": (12, 1, 900), "elevator": (8, 2, 1200), "pump": (20, 0.5, 400)}
+
+LOG_YEARS = [2, 5, 10]
+SHAPES = {"Steady": 1.0, "Wearing": 2.0}
+SPREADS = [1, 5]  # One asset in five fails this many times as often as the rest.
+COSTS = {"even": 0.5, "uneven": 1.25}  # The standard deviation of the logarithm of a cost.
+
+
+def draw_ages(rng, lifetime, shape, start, end):
+    """An asset expects `lifetime * (age / OLDEST) ** shape` failures by each age."""
+    expected = lifetime * (start / OLDEST) ** shape + rng.expovariate(1)
+    while expected < lifetime * (end / OLDEST) ** shape:
+        yield int(OLDEST * (expected / lifetime) ** (1 / shape))
+        expected += rng.expovariate(1)
+
+
+def bad_year(assets, requests, log_years):
+    with tempfile.TemporaryDirectory() as folder:
+        for file, lines in ("assets.csv", assets), ("requests.csv", requests):
+            with open(os.path.join(folder, file), "w") as out:
+                out.write("\n".join(lines))
+        command = [os.path.abspath(sys.argv[1]), "assets.csv", "requests.csv", "--budget"]
+        command += ["--as-of", str(AS_OF)]
+        command += ["--records-from", str(AS_OF - timedelta(log_years * YEAR - 1))]
+        report = subprocess.check_output(command, cwd=folder, text=True, timeout=60)
+    return int(re.search(r"(\S+) in a bad year", report)[1].replace(",", ""))
+
+
+def share_exceeded(shape, spread, sigma, log_years):
+    rng, exceeded = random.Random(1), 0
+    for _ in range(PORTFOLIOS):
+        assets, requests, years = ["asset,type,in_service"], ["asset,date,cost"], [0] * NEXT_YEARS
+        for kind, (count, rate, median) in TYPES.items():
+            for number in range(count):
+                days = rng.randint(1, OLDEST)
+                began = AS_OF - timedelta(days - 1)
+                assets.append(f"{kind} {number},{kind},{began}")
+                lifetime = 25 * rate * (spread if rng.random() < 0.2 else 1) / (0.8 + 0.2 * spread)
+                for age in draw_ages(rng, lifetime, shape, max(days - log_years * YEAR, 0), days):
+                    cost = rng.lognormvariate(math.log(median), sigma)
+                    requests.append(f"{kind} {number},{began + timedelta(age)},{cost:.2f}")
+                for at in range(NEXT_YEARS):
+                    for _ in draw_ages(rng, lifetime, shape, days, days + YEAR):
+                        years[at] += rng.lognormvariate(math.log(median), sigma)
+        limit = bad_year(assets, requests, log_years)
+        exceeded += sum(cost > limit for cost in years)
+    return exceeded / (PORTFOLIOS * NEXT_YEARS)
+
+
+if __name__ == "__main__":
+    cases = list(product(SHAPES.values(), SPREADS, COSTS.values(), LOG_YEARS))
+    with ProcessPoolExecutor() as pool:
+        shares = dict(zip(cases, pool.map(share_exceeded, *zip(*cases))))
+
+    print("| Equipment | Costs |", " | ".join(f"{years}-year log" for years in LOG_YEARS), "|")
+    print("|-" * (2 + len(LOG_YEARS)) + "|")
+    for (title, shape), spread, (costs, sigma) in product(SHAPES.items(), SPREADS, COSTS.items()):
+        mix = "all alike" if spread == 1 else f"a fifth fail {spread} times as often"
+        cells = [f"{shares[shape, spread, sigma, years]:.0%}" for years in LOG_YEARS]
+        print(f"| {title}, {mix} | {costs} |", " | ".join(cells), "|")
