@@ -48,10 +48,15 @@ fn empty_log(fleet: Fleet) -> Text? {
 }
 
 // A mistyped year, or a ticket that nobody closed, swallows the failures that follow it.
-fn slow_fixes(requests: [records.Request]) -> Text? {
-  lines = requests
-    .filter(request => time.days_between(request.reported, request.fixed) > slow_fix_days)
-    .map(request => request.line)
+fn slow_fixes(register: Register) -> Text? {
+  var lines = List<Int>()
+  for _, asset in register {
+    for request in asset.requests {
+      days = time.days_between(request.reported, request.fixed)
+      if days > slow_fix_days { lines.push(request.line) }
+    }
+  }
+
   if lines.is_empty() { return none }
 
   "Requests during a fix of over {slow_fix_days} days count as one failure: {wording.lines(lines.sorted())}."
@@ -88,23 +93,23 @@ fn long_runs(fleet: Fleet) -> Text? {
 }
 
 pub fn find(register: Register, fleet: Fleet, scope: Scope) -> List<Text> {
-  var requests = List<records.Request>()
-  for _, asset in register { requests.extend(asset.requests) }
-
   // A request that's left out may have a mistyped year, so it doesn't show what the log covers.
   left_out = Set.of(fleet.left_out.map(entry => entry.line))
-  dates = requests.filter_map(request => {
-    if left_out.has(request.line) { none } else { request.reported }
-  })
+  var dates = Set<Date>()
+  for _, asset in register {
+    for request in asset.requests {
+      if not left_out.has(request.line) { dates.add(request.reported) }
+    }
+  }
 
-  days = Set.of(dates).keys().sorted()
+  days = dates.keys().sorted()
   coverage: List<Text?> = if (days.first(), days.last()) is (some(first), some(last)) {
     [late_log(register, scope, first), stale_log(scope, last)]
   } else {
     [empty_log(fleet)]
   }
 
-  (coverage + [slow_fixes(requests), gap_in_log(days), long_runs(fleet)]).filter_map(
+  (coverage + [slow_fixes(register), gap_in_log(days), long_runs(fleet)]).filter_map(
     caution => caution
   )
 }
