@@ -223,6 +223,12 @@ fn members_of(asset: Asset, scope: Scope) -> List<Member> {
       }
     }
 
+    invariant every member in members {
+      if member.is_in_service {
+        member.unit.in_service.day_number() + member.history.end - 1 == scope.as_of.day_number()
+      }
+    }
+
     invariant spent_by(members) == cost_of_units(asset.requests, asset, 0, at, scope)
 
     proof one_more_unit(asset.requests, asset, at, scope)
