@@ -1,6 +1,6 @@
 # Repeat Repair Trends
 
-A command that tests whether each boiler, elevator or pump is breaking down more and more often, ranks the ones that are, and projects next year's repair visits. It also draws each equipment type's average cumulative repair curve.
+A command that tests whether each boiler, elevator or pump is breaking down more and more often, ranks the ones that are, and projects next year's repair visits. It also draws each equipment type's average cumulative repair curve. With `--budget`, it [puts next year in money](#a-budget-in-money).
 
 Build it with `stet build -o tmp/repair-trends`, and try the example:
 
@@ -30,8 +30,10 @@ Both files are UTF-8 CSV with a heading row, and dates such as 2026-12-31. Other
 | | `in_service` | The day that it was put into service. For a replacement, add a row with the same name. The notes list it unless the old row has a `retired` date |
 | | `retired` (optional) | Its last day in service, if it wasn't replaced that day |
 | | `records_from` (optional) | The first day that the requests cover for this asset |
+| | `replacement_cost` (optional, with `--budget`) | What a new unit would cost. It's taken from the row of the unit in service |
 | requests | `asset`, `date` | What the request was about, and when it was made |
 | | `fixed` (optional) | The day that the equipment ran again |
+| | `cost` (with `--budget`) | What the request cost. Blank means unknown, and 0 means free |
 
 | Option | Default | Meaning |
 |-|-|-|
@@ -40,6 +42,7 @@ Both files are UTF-8 CSV with a heading row, and dates such as 2026-12-31. Other
 | `--merge-days N` | 3 | A request up to N days after another, or after its fix, is the same outage |
 | `--min-failures N` | 5 | The fewest failures for a verdict and a rate of the asset's own. At least 3 |
 | `--confidence N` | 95 | How sure a verdict has to be: 90, 95 or 99 |
+| `--budget` | off | Read the costs, and add a budget to the report |
 
 **Every day between those two dates with no request counts as a day without trouble.** If your log is younger than your equipment, give `--records-from`, or steady equipment will look as if it's wearing out. "Check first" questions a log that seems to start late, end early or have a gap. It also names the assets whose complaints ran on for over 90 days, since those count as one failure.
 
@@ -86,6 +89,69 @@ Each cell below is the range of the total's error over made-up portfolios of 20,
 | Wearing, a fifth fail 5 times as often | +5% to +32% | -1% to +32% | -5% to +30% | -8% to +30% |
 | Wearing, a fifth fail 10 times as often | +15% to +46% | +5% to +45% | -1% to +44% | -3% to +42% |
 
+## A budget in money
+
+    tmp/repair-trends example/budget/assets.csv example/budget/requests.csv --records-from 2019-01-01 --as-of 2026-12-31 --budget
+
+That adds a line to the summary and three tables. [example/budget/report.txt](example/budget/report.txt) has the whole report.
+
+    Budget:      13,531 expected, 20,047 in a bad year
+
+    Budget by type
+    Type      Last year  Next year  Bad year
+    boiler        8,171     12,002    18,044
+    elevator        560      1,530     3,967
+
+    Budget by asset
+    Asset     Type      Last year  Next year  Per failure  Price
+    Boiler A  boiler        7,551      9,969        1,634  own
+    Boiler B  boiler          620      2,033        1,353  type
+    Lift      elevator        560      1,530        1,312  own
+
+    Replace or keep
+    Asset     Type       Keep    New  Replacement  Payback
+    Boiler A  boiler    4,084    193       38,000      9.8
+    Lift      elevator  1,312  1,803      120,000      >30
+    Keep and New are a year's repairs, and Payback is in years.
+
+An amount is written as `800`, `950.5` or `"$1,450.50"`, up to 999,999,999.99. Anything else, on any row, is a mistake in the file.
+
+A failure's cost is the sum of the known costs of its outage's requests. If all are blank it has no cost, but is still a failure. A request that's left out, or repeats an outage from before the records start, is "in no failure on record" and affects no price. The notes say where every cent went. Other money is rounded only when it's shown, to whole units with halves up.
+
+| Column | Meaning |
+|-|-|
+| Per failure | The asset's price. It's the average cost of its own unit's failures, if at least `--min-failures` have a cost. Otherwise it's the average over all its type's failures with a cost, including former units'. If there are none, the asset is left out of next year's totals, and "Check first" names it |
+| Last year | The whole cost of the failures that began in the 365 days ending on the report's date. A type's includes its former units |
+| Next year | The asset's expected visits times its price |
+| Bad year | Next year, plus 1.28 times the square root of this sum over the assets: visits times the mean of the squares of the costs that gave the price |
+| Keep | The price times the smaller of the asset's forecast and its recent average, since a steep forecast alone shouldn't buy a boiler |
+| New | The type's rate at age zero, times the type's price |
+| Payback | The replacement cost over (Keep − New), in years. It's `>30` with no saving, or over 30 years |
+
+"Replace or keep" has each asset with a verdict of any kind, a price and a replacement cost.
+
+### The budget's limits
+
+- **One currency.** A `$` is ignored, and nothing is converted.
+- **No inflation.** A bill from ten years ago counts as it stands, so old logs give low prices.
+- **A payback counts only repairs.** It leaves out energy, downtime, interest and the old unit's remaining life, and supposes that Keep and New stay as they are.
+- **It's no better than the visits.** The errors in their totals, above, carry over.
+
+**A bad year is meant to be exceeded one year in ten. On made-up portfolios of 40 assets, it was really exceeded in 2% to 26% of years.** It allows for luck, and not for wrong rates or prices. It's exceeded most often where equipment is wearing out or a few bills dwarf the rest, and least where the visits run high.
+
+Each cell below is from 1,000 portfolios, with 20 possible next years for each. They have 12 boilers, 8 elevators and 20 pumps, of all ages up to 25 years, which fail on average 1, 2 and 0.5 times a year. Wearing equipment has a shape of 2. Every cost is known, and is lognormal: one in ten is over about twice its type's median where costs are even, and over five times where they're uneven. `slow/bad_years.py tmp/repair-trends` measures it again, in about half a minute.
+
+| Equipment | Costs | 2-year log | 5-year log | 10-year log |
+|-|-|-|-|-|
+| Steady, all alike | even | 9% | 6% | 8% |
+| Steady, all alike | uneven | 15% | 11% | 11% |
+| Steady, a fifth fail 5 times as often | even | 4% | 2% | 4% |
+| Steady, a fifth fail 5 times as often | uneven | 12% | 7% | 8% |
+| Wearing, all alike | even | 11% | 15% | 26% |
+| Wearing, all alike | uneven | 19% | 17% | 20% |
+| Wearing, a fifth fail 5 times as often | even | 5% | 7% | 14% |
+| Wearing, a fifth fail 5 times as often | uneven | 12% | 12% | 15% |
+
 ## What's proved
 
 The proofs start from the rows as they've been read, and end at the numbers that are handed to the printed report. They cover the runs that don't stop at a run-time check.
@@ -115,16 +181,24 @@ The proofs start from the rows as they've been read, and end at the numbers that
 - More quiet time never gets an asset called deteriorating, and nor is one that has been quiet for the later half of its record.
 - More quiet time never raises the forecast of an asset that has its own rate, even where it changes the verdict, so long as it doesn't raise its fit's forecast. That it never raises the fit's is only tested.
 
+**Money**
+
+- A failure has a cost exactly when one of its requests has, and that's the sum of the known costs of just its own outage's requests on record. So no bill of an old unit's is among its replacement's.
+- The costs on units in service, on former units and in no failure on record add up to the costs of all the requests, to the cent. The first two are exactly those units' failures' costs.
+- An asset's price is from its own unit's failures exactly when enough of them have a cost, and otherwise from all of its type's. It has none exactly when none of those has a cost. The total and the count behind each price are exact, and so is each "Last year" before it's rounded. The forecasts of money are only tested.
+- No asset without a verdict is in "Replace or keep". That every asset that belongs there is listed is only tested.
+- Other amounts on the same rows change no unit's failures or time on record, and units with the same histories get the same verdicts, p-values and forecasts of visits. That the rest of the report is the same with `--budget` is only tested.
+
 ## What's only tested
 
-Reading the files and options, the test's formula and its rate of false alarms, the fits and their forecasts, the totals, the curves' averages, the bad-luck count, "Check first", the notes and the printed report. Besides the tests in src/, three scripts run the built program:
+Reading the files and options, the test's formula and its rate of false alarms, the fits and their forecasts, the totals, the curves' averages, the bad-luck count, the budget's forecasts, paybacks, rounding and order, "Check first", the notes and the printed report. Besides the tests in src/, three scripts run the built program:
 
 | Script | Its made-up input | Compared with |
 |-|-|-|
-| test/small_portfolios.py | 600 small portfolios whose dates often coincide, with every option | The plain model in test/model.py, for each number in the summary and the tables, and for the long runs, gaps and replacements that are pointed out |
-| test/late_log.py | 12,000 assets from up to 30 years ago in a six-year log, with replacements, some by another type | That model, and the true rates with the floor under a rising one |
+| test/small_portfolios.py | 600 small portfolios whose dates often coincide, with every option | The plain model in test/model.py, for each number in the summary and the tables, and for the long runs, gaps and replacements that are pointed out. Then, with costs added, the model of the budget in test/budget_model.py |
+| test/late_log.py | 12,000 assets from up to 30 years ago in a six-year log, with replacements, some by another type | Both models, and the true rates with the floor under a rising one |
 | test/portfolio.py | 30,000 assets on record from new and 600,000 requests, which takes the program half a second | The textbook's formulas, and the true rates |
 
 ## What's checked at run time
 
-Arithmetic and indexes that aren't proved safe, and that each p-value is a number before the ranking is sorted.
+Arithmetic and indexes that aren't proved safe, and that each p-value is a number before the ranking is sorted. Costs are added up in 64-bit cents, which takes over 92 million requests of the largest amount to overflow.
