@@ -181,17 +181,6 @@ fn member_of(asset: Asset, at: Size, scope: Scope) -> Member? {
   }
 }
 
-// No request belongs to two units, so their costs add up.
-proof fn one_more_unit(requests: [Request], asset: Asset, at: Size, scope: Scope) {
-  claim cost_of_units(requests, asset, 0, at + 1, scope)
-    == cost_of_units(requests, asset, 0, at, scope)
-      + cost_of_units(requests, asset, at, at + 1, scope)
-
-  if requests.size > 0 {
-    one_more_unit(requests[..requests.size - 1], asset, at, scope)
-  }
-}
-
 // Returns the asset's units that were ever on record.
 fn members_of(asset: Asset, scope: Scope) -> List<Member> {
   claim every member in result { is_unit_of(member, asset, scope) }
@@ -231,7 +220,6 @@ fn members_of(asset: Asset, scope: Scope) -> List<Member> {
 
     invariant spent_by(members) == cost_of_units(asset.requests, asset, 0, at, scope)
 
-    proof one_more_unit(asset.requests, asset, at, scope)
     if member_of(asset, at, scope) is some(member) { members.push(member) }
   }
 
