@@ -48,15 +48,11 @@ fn empty_log(fleet: Fleet) -> Text? {
 }
 
 // A mistyped year, or a ticket that nobody closed, swallows the failures that follow it.
-fn slow_fixes(register: Register) -> Text? {
-  var lines = List<Int>()
-  for _, asset in register {
-    for request in asset.requests {
-      days = time.days_between(request.reported, request.fixed)
-      if days > slow_fix_days { lines.push(request.line) }
-    }
-  }
+fn is_slow_fix(request: records.Request) -> Bool {
+  time.days_between(request.reported, request.fixed) > slow_fix_days
+}
 
+fn slow_fixes(lines: [Int]) -> Text? {
   if lines.is_empty() { return none }
 
   "Requests during a fix of over {slow_fix_days} days count as one failure: {wording.lines(lines.sorted())}."
@@ -95,10 +91,11 @@ fn long_runs(fleet: Fleet) -> Text? {
 pub fn find(register: Register, fleet: Fleet, scope: Scope) -> List<Text> {
   // A request that's left out may have a mistyped year, so it doesn't show what the log covers.
   left_out = Set.of(fleet.left_out.map(entry => entry.line))
-  var dates = Set<Date>()
+  var dates = Set<Date>(), slow_lines = List<Int>()
   for _, asset in register {
     for request in asset.requests {
       if not left_out.has(request.line) { dates.add(request.reported) }
+      if is_slow_fix(request) { slow_lines.push(request.line) }
     }
   }
 
@@ -109,7 +106,7 @@ pub fn find(register: Register, fleet: Fleet, scope: Scope) -> List<Text> {
     [empty_log(fleet)]
   }
 
-  (coverage + [slow_fixes(register), gap_in_log(days), long_runs(fleet)]).filter_map(
+  (coverage + [slow_fixes(slow_lines), gap_in_log(days), long_runs(fleet)]).filter_map(
     caution => caution
   )
 }
