@@ -9,8 +9,7 @@
 - **Is a visit a failure?** One failure is counted as one visit. Call-backs during an outage aren't projected.
 - **What ranks the deteriorating assets?** Expected visits next year, most first.
 - **How far should a steep fit be trusted?** Five failures in the last two months of ten years fit a power law that expects hundreds of thousands of visits. The report shows the fitted shape, but projects with one at which the rate at most doubles in the year after the oldest age on record, and marks the number with a * if that projection is the one shown.
-- **Is a payback of 30.04 years "over 30"?** Yes. It's compared before it's rounded, so it's shown as >30, and one of exactly 30 years as 30.0.
-- **Should the summary's budget be 0 where no asset has a price?** It is, since assets with no price are left out of the totals. "Check first" names them.
+- **Is a planned visit's cost among the "Costs in the file"?** Yes, as "in no failure on record", like that of any other request that's left out. The budget is to come out as if planned rows weren't in the file, but rule 11 counts every cent. So that one note includes them, and no price, "Last year", forecast or payback does.
 
 ## Rules that must always hold
 
@@ -27,6 +26,7 @@
 11. Every cent in the requests is counted exactly once: on a unit in service, on a former unit, or in no failure on record.
 12. An old unit's bills reach its replacement only through the type's price.
 13. Money changes no failure, verdict, forecast of visits or rank.
+14. Adding or removing a planned visit never changes a failure, a verdict, a forecast or a rank.
 
 ## Other rules
 
@@ -36,6 +36,8 @@
 - A repeated name is always a replacement, even if it's really another building's "Boiler 1". So a note lists each unit, put into service by the report's date, whose predecessor has no `retired` date. It gives the name as on that unit's row and its line, in order of line, for the first five, and counts the rest. It follows the other notes, and only those on ignored columns and on the budget come later.
 - A request for an asset that isn't listed is refused, since it may be a typo. So are two units of one asset that overlap, and a fix or a retirement that comes before its start.
 - A request after the report's date, before the records start or while no unit was in service is left out, and the notes give the count and the first five lines for each reason.
+- A planned visit is checked for mistakes like any other row, and then left out. Its note follows the other "Left out" notes, and it's in that one alone, whatever its date.
+- A planned visit doesn't show a unit out of order, even if it has a `fixed` date. So it ends no quiet time, joins no two outages, and is never questioned as a slow fix.
 - An outage that began before the records start isn't a failure on record, and nor are the requests that repeat it. No other request that's left out prolongs an outage.
 - If both the column and the option say when the records start, the later date applies. The column applies to all of an asset's rows.
 - An outage doesn't outlast a replacement. A complaint the day after the new unit's service date is its first failure, even if the old unit's request wasn't fixed until later.
@@ -61,6 +63,8 @@
 - An amount has all of its commas or none, and a digit before its point. Spaces around it and leading zeros are allowed. It's checked on every row, even a former unit's or one that's left out.
 - A request that's dated after the report adds nothing to the cost of the outage that it repeats.
 - A type that has a price but no unit in service is budgeted 0.
+- The summary's budget is 0 where no asset has a price.
+- A payback is compared with 30 years before it's rounded, so 30.04 is shown as >30, and exactly 30 as 30.0.
 - A total of money adds up its parts before they're rounded. A bad year for everything is less than the sum of its types' bad years, since they're seldom all unlucky at once.
 - "New" uses the type's rate as a new unit would get it, with the floor under a rising rate and the holding back of a steep fit.
 - A forecast of money or a payback that falls short of a half only by the computer's rounding error is rounded up. That's taken to be up to a trillionth of the number, and never over a thousandth of the last digit shown.
