@@ -5,10 +5,10 @@ import ./records
 // What --budget adds at the end of 2026. The assets' rows end with a replacement cost.
 fn additions(assets: Str, requests: Str) -> Additions {
   var register = records.read_assets("asset,type,in_service,replacement_cost\n{assets}", true)
-  records.add_requests(edit register, "asset,date,cost\n{requests}", with_costs: true)
+  planned = records.add_requests(edit register, "asset,date,cost\n{requests}", with_costs: true)
   as_of = Date { year: 2026, month: 12, day: 31 }
   standard = Standard { min_failures: 3, confidence: 95 }
-  all = fleet.build(register, Scope { as_of, records_from: none, merge_days: 3 })
+  all = fleet.build(register, planned, Scope { as_of, records_from: none, merge_days: 3 })
   write(all, outlook.of_fleet(all, standard).0, as_of, standard)
 }
 

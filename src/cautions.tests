@@ -1,8 +1,8 @@
 fn cautions_for(asset: Str, requests: Str, records_from: Date? = none) -> List<Text> {
   var register = records.read_assets("asset,type,in_service,records_from\n{asset}")
-  records.add_requests(edit register, "asset,date,fixed\n{requests}")
+  planned = records.add_requests(edit register, "asset,date,fixed\n{requests}")
   scope = Scope { as_of: Date { year: 2026, month: 12, day: 31 }, records_from, merge_days: 3 }
-  find(register, fleet.build(register, scope), scope)
+  find(register, fleet.build(register, planned, scope), scope)
 }
 
 test "a log that starts late is questioned, unless its start is given" {

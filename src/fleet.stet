@@ -27,6 +27,7 @@ pub table Exclusion | reason: Str {
   after_report      | "dated after the report"
   before_records    | "dated before the records start"
   not_in_service    | "dated when the asset wasn't in service"
+  planned           | "marked as planned"
 }
 
 pub data LeftOut { line: Int, exclusion: Exclusion, cost: Amount? }
@@ -338,7 +339,7 @@ fn by_type(take members: List<Member>) -> List<Group> {
   groups.values().sorted_by(group => unicode.name_key(group.kind))
 }
 
-pub fn build(register: Register, scope: Scope) -> Fleet {
+pub fn build(register: Register, planned: [Request], scope: Scope) -> Fleet {
   // Each unit that was ever on record is in the fleet once, in the one group for its own type.
   claim is_by_type(result.groups)
   claim every group in result.groups {
@@ -362,16 +363,22 @@ pub fn build(register: Register, scope: Scope) -> Fleet {
 
   // No request vanishes, and none is both counted and left out.
   claim every _, asset in register { accounts_for(result.left_out, asset, scope) }
+  claim every visit in planned {
+    any entry in result.left_out { entry.line == visit.line and entry.exclusion == :planned }
+  }
+
   claim result.used_requests == register.values().sum(asset => counted(asset, scope))
   claim result.used_requests + result.left_out.size
-    == register.values().sum(asset => asset.requests.size)
+    == register.values().sum(asset => asset.requests.size) + planned.size
 
   // Nor does a cent.
   claim result.groups.sum(group => spent_by(group.members))
       + result.left_out.sum(request => request.cost else 0)
-    == cost_in_file(register)
+    == cost_in_file(register, planned)
 
-  var used_requests = 0, left_out = List<LeftOut>()
+  var used_requests = 0
+  var left_out =
+    planned.map(visit => LeftOut { line: visit.line, exclusion: :planned, cost: visit.cost })
   for _, asset in register {
     entries = left_out_of(asset, scope)
     used_requests += asset.requests.size - entries.size
@@ -389,9 +396,9 @@ pub fn build(register: Register, scope: Scope) -> Fleet {
 
 // Every cent in the requests is counted exactly once: on a unit in service, on a former unit, or in
 // no failure on record.
-pub proof fn every_cent_is_counted_once(register: Register, scope: Scope) {
-  claim if build(register, scope).spending() returns spent {
-    spent.in_service + spent.former + spent.in_no_failure == cost_in_file(register)
+pub proof fn every_cent_is_counted_once(register: Register, planned: [Request], scope: Scope) {
+  claim if build(register, planned, scope).spending() returns spent {
+    spent.in_service + spent.former + spent.in_no_failure == cost_in_file(register, planned)
   }
 }
 

@@ -4,8 +4,8 @@ fn date(text: Str) -> Date { Date.parse(text) else panic("the test's date is val
 
 fn fleet_of(assets: Str, requests: Str, records_from: Date? = none) -> Fleet {
   var register = records.read_assets("asset,type,in_service,retired,records_from\n{assets}")
-  records.add_requests(edit register, "asset,date\n{requests}")
-  build(register, Scope { as_of: date("2026-01-31"), records_from, merge_days: 3 })
+  planned = records.add_requests(edit register, "asset,date\n{requests}")
+  build(register, planned, Scope { as_of: date("2026-01-31"), records_from, merge_days: 3 })
 }
 
 test "a replacement ends the outage, and starts a new history at age zero" {
@@ -104,8 +104,9 @@ test "each request goes to the oldest unit in service that day, or is left out" 
 
   var register = records.read_assets("asset,type,in_service,retired,records_from\n{assets}")
   requests = reported.map(day => "P1,{day_text(day)}\n").join("")
-  records.add_requests(edit register, "asset,date\n{requests}")
-  fleet = build(register, Scope { as_of: date("2026-01-31"), records_from: none, merge_days: 0 })
+  planned = records.add_requests(edit register, "asset,date\n{requests}")
+  fleet =
+    build(register, planned, Scope { as_of: date("2026-01-31"), records_from: none, merge_days: 0 })
   histories = fleet.groups.flat_map(group => group.histories())
   expect histories.map(history => history.failures) == ages
   expect histories.map(history => Int(history.days()))
@@ -115,7 +116,7 @@ test "each request goes to the oldest unit in service that day, or is left out" 
 
 // The days in January on which the asset's units failed.
 fn failure_days(register: Register, records_from: Date?, merge_days: Size) -> List<Int> {
-  fleet = build(register, Scope { as_of: date("2026-01-31"), records_from, merge_days })
+  fleet = build(register, [], Scope { as_of: date("2026-01-31"), records_from, merge_days })
   fleet.groups.flat_map(group => group.members).flat_map(member => {
     member.history.failures.map(age => member.unit.in_service.day + age)
   })
@@ -131,7 +132,7 @@ test "starting the records later only drops the failures before that, and never 
   for day in Set.of(service_days + [2]) { assets.add("P1,pump,{day_text(day)}\n") }
   for (day, length) in requests { log.add("P1,{day_text(day)},{day_text(day + length)}\n") }
   var register = records.read_assets(assets)
-  records.add_requests(edit register, log)
+  _ = records.add_requests(edit register, log)
   expect failure_days(register, date(day_text(records_from)), merge_days)
     == failure_days(register, none, merge_days).filter(day => day >= records_from)
 }
@@ -139,9 +140,10 @@ test "starting the records later only drops the failures before that, and never 
 // The fleet at the end of January, from records that start on the 5th.
 fn billed_fleet(assets: Str, requests: Str) -> Fleet {
   var register = records.read_assets("asset,type,in_service,retired\n{assets}")
-  records.add_requests(edit register, "asset,date,fixed,cost\n{requests}", with_costs: true)
+  planned =
+    records.add_requests(edit register, "asset,date,fixed,cost\n{requests}", with_costs: true)
   scope = Scope { as_of: date("2026-01-31"), records_from: date("2026-01-05"), merge_days: 3 }
-  build(register, scope)
+  build(register, planned, scope)
 }
 
 // Each unit's bills, as the day in January that the failure began and its cents.

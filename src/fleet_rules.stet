@@ -100,8 +100,9 @@ spec fn counted_cost(asset: Asset, scope: Scope) -> Int {
   cost_of_units(asset.requests, asset, 0, asset.units.size, scope)
 }
 
-spec fn cost_in_file(register: Register) -> Int {
+spec fn cost_in_file(register: Register, planned: [Request]) -> Int {
   register.values().sum(asset => asset.requests.sum(request => request.cost else 0))
+    + planned.sum(visit => visit.cost else 0)
 }
 
 spec fn spent_by(members: [Member]) -> Int { members.sum(member => member.account.spent()) }
@@ -150,6 +151,7 @@ spec fn explains(entry: LeftOut, asset: Asset, scope: Scope, request: Request) -
     :before_records => day <= scope.as_of.day_number() and not is_logged(asset, scope, day)
     :not_in_service => is_logged(asset, scope, day)
       and every at in 0..asset.units.size { not is_on_record(asset, at, scope, day) }
+    :planned => false  // An asset's requests are all for repairs.
   }
 }
 

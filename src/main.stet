@@ -16,7 +16,7 @@ import ./trend { Confidence, MinFailures, Standard }
 // Tests whether equipment is breaking down more and more often, and projects next year's repairs.
 data Options {
   assets: cli.File,  // CSV with asset, type, in_service, and maybe retired, records_from
-  requests: cli.File,  // CSV with asset, date, and maybe fixed
+  requests: cli.File,  // CSV with asset, date, and maybe fixed, planned (yes or no)
   as_of: Date?,  // the last day that the requests cover (default: today)
   records_from: Date?,  // the first day that they cover (default: each service date)
   merge_days: Size = 3,  // requests up to this many days apart are one outage
@@ -58,13 +58,13 @@ fn run(options: Options) {
     fail Failure { exit_code: 1, message: "{options.assets.text()}: {e}" }
   }
 
-  records.add_requests(edit register, requests, options.budget) catch e {
+  planned = records.add_requests(edit register, requests, options.budget) catch e {
     fail Failure { exit_code: 1, message: "{options.requests.text()}: {e}" }
   }
 
   scope = Scope { as_of, records_from: options.records_from, merge_days: options.merge_days }
   standard = Standard { min_failures: options.min_failures, confidence: options.confidence }
-  equipment = fleet.build(register, scope)
+  equipment = fleet.build(register, planned, scope)
   notes = cautions.notes(register, assets, requests, scope, options.budget)
   doubts = cautions.find(register, equipment, scope)
   text = report.write(equipment, doubts, notes, scope, standard, options.budget)

@@ -13,7 +13,7 @@ pub fn asset_columns(with_costs: Bool) -> Columns {
 pub fn request_columns(with_costs: Bool) -> Columns {
   var needed: List<Text> = ["asset", "date"]
   if with_costs { needed.push("cost") }
-  Columns { needed, optional: ["fixed"] }
+  Columns { needed, optional: ["fixed", "planned"] }
 }
 
 // One piece of equipment. An asset has had several if it has been replaced.
@@ -114,19 +114,29 @@ pub fn read_assets(text: Str, with_costs: Bool = false) -> Register {
 }
 
 // An unknown asset is refused, since a mistyped name would make the real one look healthier.
-pub fn add_requests(edit register: Register, text: Str, with_costs: Bool = false) {
-  sheet.each_row(text, request_columns(with_costs), row => {
-    line = row.line
-    reported = row.date("date")
-    fixed = row.optional_date("fixed") else reported
-    name = row.text("asset")
-    edit asset = register.get(unicode.name_key(name))
-      else fail BadRow { line, problem: "\"{name}\" isn't in the assets file" }
-    if fixed < reported {
-      fail BadRow { line, problem: "it's fixed before it's reported" }
-    }
+fn add_request(edit register: Register, edit planned: List<Request>, row: Row, with_costs: Bool) {
+  line = row.line
+  reported = row.date("date")
+  fixed = row.optional_date("fixed") else reported
+  name = row.text("asset")
+  edit asset = register.get(unicode.name_key(name))
+    else fail BadRow { line, problem: "\"{name}\" isn't in the assets file" }
+  if fixed < reported {
+    fail BadRow { line, problem: "it's fixed before it's reported" }
+  }
 
-    cost = if with_costs { row.optional_amount("cost") } else { none }
-    asset.requests.push(Request { line, reported, fixed, cost })
+  cost = if with_costs { row.optional_amount("cost") } else { none }
+  request = Request { line, reported, fixed, cost }
+  if row.is_yes("planned") { planned.push(request) } else { asset.requests.push(request) }
+}
+
+// Gives each asset its repair requests. Returns the planned visits, which stay out of the register
+// so that nothing can take them for breakdowns.
+pub fn add_requests(edit register: Register, text: Str, with_costs: Bool = false) -> List<Request> {
+  var planned = List<Request>()
+  sheet.each_row(text, request_columns(with_costs), row => {
+    add_request(edit register, edit planned, row, with_costs)
   })
+
+  planned
 }

@@ -2,7 +2,7 @@ const heading = "asset,type,in_service,retired,records_from\n"
 
 fn problem(assets: Str, requests: Str = "asset,date\n", with_costs: Bool = false) -> Text {
   var register = read_assets(assets, with_costs) catch e { return "{e}" }
-  add_requests(edit register, requests, with_costs) catch e { return "{e}" }
+  _ = add_requests(edit register, requests, with_costs) catch e { return "{e}" }
   "no problem"
 }
 
@@ -11,7 +11,7 @@ test "a spreadsheet's export is read, and an asset's units are put in order" {
     "\u{feff}Type, Asset ,In Service,Notes\r\npump,P1,2024-05-01,\"new, quiet\"\r\n"
       + "Pump, p1 , 2015-01-01 ,\r\n,,,\r\n"
   )
-  add_requests(edit register, "Date,Asset,Fixed\n2020-02-29,P1,\n2021-01-01,p1,2021-01-09\n")
+  _ = add_requests(edit register, "Date,Asset,Fixed\n2020-02-29,P1,\n2021-01-01,p1,2021-01-09\n")
   expect register.keys() == ["p1"]
   asset = register.values()[0]
   expect asset.units.map(unit => "{unit.name} {unit.in_service}")
@@ -22,7 +22,7 @@ test "a spreadsheet's export is read, and an asset's units are put in order" {
 
 test "names and types match whatever their case or the spaces around them, in any alphabet" {
   var register = read_assets(heading + "\u{a0}Écluse 1,pump\u{a0},2020-01-01,,\n")
-  add_requests(edit register, "asset,date\nÉCLUSE 1\u{a0},2021-01-01\n")
+  _ = add_requests(edit register, "asset,date\nÉCLUSE 1\u{a0},2021-01-01\n")
   [asset] = register.values() else panic("there's one asset")
   expect asset.units.map(unit => "{unit.name}/{unit.kind}") == ["Écluse 1/pump"]
   expect asset.requests.size == 1
@@ -119,7 +119,7 @@ test "a blank cost is unknown, and 0 is free" {
   assets = "asset,type,in_service,Replacement cost\nP1,pump,2020-01-01,\nP1,pump,2024-01-01,$900\n"
   var register = read_assets(assets, with_costs: true)
   requests = "asset,date,Cost\nP1,2021-01-01, \nP1,2022-01-01,0\nP1,2023-01-01,\" 1,200.5 \"\n"
-  add_requests(edit register, requests, with_costs: true)
+  _ = add_requests(edit register, requests, with_costs: true)
   asset = register.values()[0]
   expect asset.units.map(unit => unit.replacement_cost) == [none, 90_000]
   expect asset.requests.map(request => request.cost) == [none, 0, 120_050]
@@ -139,4 +139,38 @@ test "a column of costs can't be there twice, unless it's ignored" {
   expect problem(assets, with_costs: true) == twice
   expect problem(heading, "asset,date,cost,Cost\n", with_costs: true) == twice
   expect problem(assets, "asset,date,cost,Cost\n") == "no problem"
+}
+
+test "yes marks a planned visit, and no or a blank a repair, whatever the case or spaces" {
+  yes = each("yes", "YES", " yEs ", "\u{a0}Yes\t")
+  no = each("no", "NO", " No\u{a0}", "", " ")
+  var register = read_assets(heading + "P1,pump,2020-01-01,,\n")
+  requests = "asset,date,Planned\nP1,2021-01-01,{yes}\nP1,2021-01-01,{no}\n"
+  planned = add_requests(edit register, requests)
+  expect planned.map(visit => visit.line) == [2]
+  expect register.values()[0].requests.map(request => request.line) == [3]
+}
+
+test "any other mark is refused, and so is a second column of them" {
+  assets = heading + "P1,pump,2020-01-01,,\n"
+  mark = each("y", "n", "true", "1", "yes!", "not", "y es", "-")
+  expect problem(assets, "asset,date,planned\nP1,2021-01-01,{mark}\n")
+    == "planned: must be yes, no or blank, on line 2"
+  expect problem(assets, "asset,date,planned,Planned\n")
+    == "two columns have the same name, on line 1"
+}
+
+test "a planned row is checked for mistakes like any other" {
+  (cells, message) = each(
+    ("P2,2021-01-01,,", "line 2: \"P2\" isn't in the assets file"),
+    ("P1,,,", "date: must be a date, such as 2026-01-02, on line 2"),
+    ("P1,2021-01-01,soon,", "fixed: must be a date, such as 2026-01-02, on line 2"),
+    ("P1,2021-01-02,2021-01-01,", "line 2: it's fixed before it's reported"),
+    (
+      "P1,2021-01-01,,tbd",
+      "cost: must be an amount up to 999,999,999.99, such as 1,450.50, on line 2",
+    ),
+  )
+  requests = "asset,date,fixed,cost,planned\n{cells},{each("yes", "no")}\n"
+  expect problem(heading + "P1,pump,2020-01-01,,\n", requests, with_costs: true) == message
 }

@@ -40,6 +40,14 @@ pub fn Row.optional_amount(self, column: Str) -> Amount? {
   amount
 }
 
+// A blank means no.
+pub fn Row.is_yes(self, column: Str) -> Bool {
+  text = @text(column)
+  if text.is_empty() or text.equals_no_case_ascii("no") { return false }
+  if text.equals_no_case_ascii("yes") { return true }
+  fail csv.RecordError { column, line: @line, message: "must be yes, no or blank" }
+}
+
 // The columns that are read from a file.
 pub data Columns { needed: List<Text>, optional: List<Text> }
 

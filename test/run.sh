@@ -48,3 +48,4 @@ expect_text err "can't tell today's date"
 
 expect_exit 0 "$PROGRAM" --help
 expect_text out usage
+expect_text out 'planned (yes or no)'
