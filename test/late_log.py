@@ -9,6 +9,7 @@ from datetime import date
 
 import budget_model
 import model
+import planned_visits
 from model import YEAR, Asset, Options
 from reading import table
 
@@ -57,7 +58,8 @@ assets = [draw_asset(rng, f"asset-{number}") for number in range(ASSETS)]
 # Repeats come on the same day, so merging more would only hide real failures.
 options = Options(AS_OF, LOG_START, merge_days=0)
 report, in_service = model.check(assets, options, rng)
-budget_model.check(assets, options, report, rng)
+budget = budget_model.check(assets, options, report, rng)
+planned_visits.check(assets, options, budget, 10 * ASSETS, rng)
 
 for kind, _, years, failures, shape, _ in table(report, "Equipment types"):
     curve = table(report, f"Average cumulative repairs: {kind}")

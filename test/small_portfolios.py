@@ -10,6 +10,7 @@ from datetime import date
 
 import budget_model
 import model
+import planned_visits
 from model import Asset, Options
 from reading import table
 
@@ -59,6 +60,7 @@ for seed in range(PORTFOLIOS):
     try:
         report, in_service = model.check(assets, options, rng)
         budget = budget_model.check(assets, options, report, rng)
+        planned_visits.check(assets, options, budget, rng.choice([0, 1, 5, 6, 30, 100]), rng)
     except AssertionError:
         print(f"Portfolio {seed} differs, with {options}")
         raise
