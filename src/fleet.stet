@@ -361,6 +361,9 @@ pub fn build(register: Register, planned: [Request], scope: Scope) -> Fleet {
   claim result.groups.sum(group => group.members.size)
     == register.values().sum(asset => unit_count(asset, scope))
 
+  // Planned visits have no part in any unit.
+  claim identical(result.groups, by_type(all_members(register, scope).0))
+
   // No request vanishes, and none is both counted and left out.
   claim every _, asset in register { accounts_for(result.left_out, asset, scope) }
   claim every visit in planned {

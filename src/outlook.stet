@@ -1,10 +1,10 @@
 // Decides which rate each asset gets, and ranks the assets that are deteriorating.
 import math
 import ./billing { Bill }
-import ./fleet { Fleet, Group, Member }
+import ./fleet { Fleet, Group, Member, Scope }
 import ./history { Age, History }
 import ./power_law { Forecast, PowerLaw }
-import ./records { Unit }
+import ./records { Register, Request, Unit }
 import ./trend { Standard, Verdict }
 
 // The most days that an asset's recent average covers.
@@ -378,6 +378,26 @@ pub proof fn money_changes_no_forecast(
   claim if of_asset(members.0, rate_of(groups.0, standard), standard) returns one {
     if of_asset(members.1, rate_of(groups.1, standard), standard) returns other {
       identical(one.finding, other.finding) and identical(one.forecast, other.forecast)
+    }
+  }
+}
+
+// Adding or removing a planned visit never changes a failure, a verdict, a forecast or a rank.
+// `ranking` is given nothing but these outlooks.
+pub proof fn planned_visits_change_nothing(
+  register: Register,
+  planned: [Request],
+  others: [Request],
+  scope: Scope,
+  standard: Standard,
+) {
+  claim if fleet.build(register, planned, scope) returns before {
+    if fleet.build(register, others, scope) returns after {
+      identical(before.groups, after.groups)
+        and before.used_requests == after.used_requests
+        and if of_fleet(before, standard) returns one {
+          if of_fleet(after, standard) returns other { identical(one, other) }
+        }
     }
   }
 }

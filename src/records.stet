@@ -115,6 +115,18 @@ pub fn read_assets(text: Str, with_costs: Bool = false) -> Register {
 
 // An unknown asset is refused, since a mistyped name would make the real one look healthier.
 fn add_request(edit register: Register, edit planned: List<Request>, row: Row, with_costs: Bool) {
+  // A planned visit leaves every asset as it was, and a repair is never set aside as one.
+  claim if succeeds {
+    if row.text("planned").equals_no_case_ascii("yes") {
+      identical(register, old register)
+        and planned.map(visit => visit.line) == (old planned).map(visit => visit.line) + [row.line]
+    } else {
+      planned == old planned
+        and register.get(unicode.name_key(row.text("asset"))) is some(named)
+        and named.requests.last()?.line == row.line
+    }
+  }
+
   line = row.line
   reported = row.date("date")
   fixed = row.optional_date("fixed") else reported
