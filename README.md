@@ -33,6 +33,7 @@ Both files are UTF-8 CSV with a heading row, and dates such as 2026-12-31. Other
 | | `replacement_cost` (optional, with `--budget`) | What a new unit would cost. It's taken from the row of the unit in service |
 | requests | `asset`, `date` | What the request was about, and when it was made |
 | | `fixed` (optional) | The day that the equipment ran again |
+| | `planned` (optional) | `yes` for a planned visit, such as routine servicing, and `no` or blank for a repair, in any case. Anything else is a mistake in the file |
 | | `cost` (with `--budget`) | What the request cost. Blank means unknown, and 0 means free |
 
 | Option | Default | Meaning |
@@ -45,6 +46,8 @@ Both files are UTF-8 CSV with a heading row, and dates such as 2026-12-31. Other
 | `--budget` | off | Read the costs, and add a budget to the report |
 
 **Every day between those two dates with no request counts as a day without trouble.** If your log is younger than your equipment, give `--records-from`, or steady equipment will look as if it's wearing out. "Check first" questions a log that seems to start late, end early or have a gap. It also names the assets whose complaints ran on for over 90 days, since those count as one failure.
+
+**Planned visits aren't breakdowns.** A row that's marked as planned is checked for mistakes like any other, and then left out, and one note gives those rows' lines. The rest of the report is as if they weren't in the file, except that the budget's note on where every cent went still counts their costs.
 
 The exit code is 1 for a mistake in a file, 2 for a wrong option or an unreadable file, and 3 if the report couldn't be written.
 
@@ -116,7 +119,7 @@ That adds a line to the summary and three tables. [example/budget/report.txt](ex
 
 An amount is written as `800`, `950.5` or `"$1,450.50"`, up to 999,999,999.99. Anything else, on any row, is a mistake in the file.
 
-A failure's cost is the sum of the known costs of its outage's requests. If all are blank it has no cost, but is still a failure. A request that's left out, or repeats an outage from before the records start, is "in no failure on record" and affects no price. The notes say where every cent went. Other money is rounded only when it's shown, to whole units with halves up.
+A failure's cost is the sum of the known costs of its outage's requests. If all are blank it has no cost, but is still a failure. A request that's left out, as a planned visit is, or that repeats an outage from before the records start, is "in no failure on record" and affects no price. The notes say where every cent went. Other money is rounded only when it's shown, to whole units with halves up.
 
 | Column | Meaning |
 |-|-|
@@ -133,6 +136,7 @@ A failure's cost is the sum of the known costs of its outage's requests. If all 
 ### The budget's limits
 
 - **One currency.** A `$` is ignored, and nothing is converted.
+- **It's for repairs alone.** Planned visits are in no "Last year" or "Next year", so budget for servicing separately.
 - **No inflation.** A bill from ten years ago counts as it stands, so old logs give low prices.
 - **A payback counts only repairs.** It leaves out energy, downtime, interest and the old unit's remaining life, and supposes that Keep and New stay as they are.
 - **It's no better than the visits.** The errors in their totals, above, carry over.
@@ -189,14 +193,19 @@ The proofs start from the rows as they've been read, and end at the numbers that
 - No asset without a verdict is in "Replace or keep". That every asset that belongs there is listed is only tested.
 - Other amounts on the same rows change no unit's failures or time on record, and units with the same histories get the same verdicts, p-values and forecasts of visits. That the rest of the report is the same with `--budget` is only tested.
 
+**Planned visits**
+
+- Reading a row that's marked `yes` sets it aside, and leaves every asset's requests as they were. Any other row that's accepted goes to its asset.
+- With the same assets and repair requests, any planned visits or none give the same failures, quiet days, bills, verdicts, p-values, forecasts of visits and count of requests. The ranking is made from those alone. That the whole report is as given above when they're mixed into a file, which moves its other lines, is only tested.
+
 ## What's only tested
 
 Reading the files and options, the test's formula and its rate of false alarms, the fits and their forecasts, the totals, the curves' averages, the bad-luck count, the budget's forecasts, paybacks, rounding and order, "Check first", the notes and the printed report. Besides the tests in src/, three scripts run the built program:
 
 | Script | Its made-up input | Compared with |
 |-|-|-|
-| test/small_portfolios.py | 600 small portfolios whose dates often coincide, with every option | The plain model in test/model.py, for each number in the summary and the tables, and for the long runs, gaps and replacements that are pointed out. Then, with costs added, the model of the budget in test/budget_model.py |
-| test/late_log.py | 12,000 assets from up to 30 years ago in a six-year log, with replacements, some by another type | Both models, and the true rates with the floor under a rising one |
+| test/small_portfolios.py | 600 small portfolios whose dates often coincide, with every option | The plain model in test/model.py, for each number in the summary and the tables, and for the long runs, gaps and replacements that are pointed out. Then, with costs added, the model of the budget in test/budget_model.py. Last, with planned visits mixed in by test/planned_visits.py, its own whole report without them |
+| test/late_log.py | 12,000 assets from up to 30 years ago in a six-year log, with replacements, some by another type | Both models, its own report with 120,000 planned visits mixed in, and the true rates with the floor under a rising one |
 | test/portfolio.py | 30,000 assets on record from new and 600,000 requests, which takes the program half a second | The textbook's formulas, and the true rates |
 
 ## What's checked at run time
