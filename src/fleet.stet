@@ -266,6 +266,12 @@ fn left_out_of(asset: Asset, scope: Scope) -> List<LeftOut> {
   entries
 }
 
+fn left_out_as_planned(planned: [Request]) -> List<LeftOut> {
+  claim result.sum(entry => entry.cost else 0) == planned.sum(visit => visit.cost else 0)
+
+  planned.map(visit => LeftOut { line: visit.line, exclusion: :planned, cost: visit.cost })
+}
+
 // Returns every unit that was ever on record, and the names of the assets with none in service.
 fn all_members(register: Register, scope: Scope) -> (List<Member>, List<Text>) {
   claim every member in result.0 {
@@ -379,15 +385,19 @@ pub fn build(register: Register, planned: [Request], scope: Scope) -> Fleet {
       + result.left_out.sum(request => request.cost else 0)
     == cost_in_file(register, planned)
 
-  var used_requests = 0
-  var left_out =
-    planned.map(visit => LeftOut { line: visit.line, exclusion: :planned, cost: visit.cost })
+  var used_requests = 0, left_out = List<LeftOut>()
   for _, asset in register {
     entries = left_out_of(asset, scope)
     used_requests += asset.requests.size - entries.size
     left_out.append(entries)
   }
 
+  // So far, these are just the costs of the repair requests that no unit has.
+  prove left_out.sum(entry => entry.cost else 0)
+      + register.values().sum(asset => counted_cost(asset, scope))
+    == register.values().sum(asset => asset.requests.sum(request => request.cost else 0))
+
+  left_out.append(left_out_as_planned(planned))
   (members, idle_assets) = all_members(register, scope)
   Fleet {
     groups: by_type(members),
