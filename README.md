@@ -158,45 +158,49 @@ Each cell below is from 1,000 portfolios, with 20 possible next years for each. 
 
 ## What's proved
 
-The proofs start from the rows as they've been read, and end at the numbers that are handed to the printed report. They cover the runs that don't stop at a run-time check.
+The rules below are proved for every run that doesn't stop at a run-time check. They rely on three things that are only tested:
+
+- **Reading:** that each column is found, each row is kept with the right dates and amounts, and the right names count as the same.
+- **The statistics:** that an asset with enough failures gets the right verdict and p-value, and that a fit, or a type's steady rate, forecasts the right number of visits.
+- **Printing:** that the report shows the numbers and lists that were worked out.
 
 **From rows to histories**
 
 - An asset's units are in order of service, and two of them share at most the day of a replacement.
 - A unit is on record on exactly the days that the requests cover, from its own service date through the day that it leaves service or the report's date. Its ages count from that service date.
 - A request belongs to the oldest unit that's on record on its day, and to no other. So a request on the day of a replacement is the old unit's. One on a later day is the new unit's, even if it's about the same breakdown.
-- A unit's failures are exactly the days of its requests that repeat no earlier one about it, in whatever order they come. The earlier one may be from before the records start.
-- Every request is counted, or is listed as left out with its line and a true reason, and the two counts add up. Printing that list is only tested.
-- Each unit that was ever on record is there once, under its own type. It's in service unless it was retired or replaced by the report's date, so no asset is in service twice. Which names count as the same is only tested.
+- A unit has one failure on each day that one of its requests doesn't repeat an earlier one about it, and no other failures. The earlier request may be from before the records start, and the order of the rows doesn't matter.
+- Every request is counted, or is listed as left out with its line and a true reason, and the two counts add up.
+- Each unit that was ever on record is there once, under its own type. It's in service unless it was retired or replaced by the report's date, so no asset is in service twice.
 
 **From histories to forecasts**
 
 - The report's assets are exactly the units that are both in service and on record on the report's date.
-- An asset gets no verdict exactly when it has too few failures, and its forecast is then its own type's rate at its age. That rate comes from all of the type's units, and is steady exactly when together they have too few failures. The fit itself is only tested.
+- An asset gets no verdict exactly when it has too few failures, and its forecast is then its own type's rate at its age. That rate comes from all of the type's units. It's a fit if together they have enough failures, and otherwise a steady rate.
 - The floor under a rising type's rate and the stretching of a short record are exactly as given above, and neither has a *.
-- Any other asset's forecast is exactly as in the table above, and has a * only if it's a held-back fit's. What the fit forecasts is only tested.
-- The ranking has each deteriorating asset once, and no other, with the most visits first and then the smaller p-value. Assets that tie on both keep their order. That this is by type and name is only tested.
-- A curve's count of units, for any age or year, is of just its type's units that are on record then. Adding up its average is only tested.
+- An asset with a verdict gets the forecast in the table under [Method](#method). It has a * only if it comes from a fit that was held back.
+- The ranking has each asset that's called deteriorating once, and no other, with the most visits first and then the smaller p-value. Assets that tie on both keep their order. That this is by type and name is only tested.
+- At any age, a curve counts just its type's units that were on record at that age. Its failures, its average and that it skips no year are only tested.
 
 **Quiet time**
 
 - A unit's quiet days are exactly those given above, so no day on which a request about it shows it out of order is among them.
 - A later report date, with no new request, leaves a unit's failures and the start of its record as they were, and never shortens its record.
-- More quiet time never gets an asset called deteriorating, and nor is one that has been quiet for the later half of its record.
-- More quiet time never raises the forecast of an asset that has its own rate, even where it changes the verdict, so long as it doesn't raise its fit's forecast. That it never raises the fit's is only tested.
+- More quiet time since the last repair never turns a verdict into deteriorating. An asset with no failure in the later half of its record is never called deteriorating.
+- More quiet time never raises the forecast of an asset that has its own rate, even where it changes the verdict. The proof assumes that quiet time never raises what the fit forecasts, which is only tested.
 
 **Money**
 
-- A failure has a cost exactly when one of its requests has, and that's the sum of the known costs of just its own outage's requests on record. So no bill of an old unit's is among its replacement's.
+- A failure's cost is the sum of the known costs of its own outage's requests on record, and it has none only if they're all blank. A cost goes only to the unit that its request belongs to. So a bill that's dated after a replacement is the new unit's, even if the work was on the old one.
 - The costs on units in service, on former units and in no failure on record add up to the costs of all the requests, to the cent. The first two are exactly those units' failures' costs.
-- An asset's price is from its own unit's failures exactly when enough of them have a cost, and otherwise from all of its type's. It has none exactly when none of those has a cost. The total and the count behind each price are exact, and so is each "Last year" before it's rounded. The forecasts of money are only tested.
+- An asset's price is from its own unit's failures exactly when enough of them have a cost, and otherwise from all of its type's. It has none exactly when none of those has a cost. The total and the count behind each price are exact, and so is each "Last year" in the budget before it's rounded. The forecasts of money are only tested.
 - No asset without a verdict is in "Replace or keep". That every asset that belongs there is listed is only tested.
-- Other amounts on the same rows change no unit's failures or time on record, and units with the same histories get the same verdicts, p-values and forecasts of visits. That the rest of the report is the same with `--budget` is only tested.
+- Changing a cost or a replacement cost changes no unit's failures, time on record, verdict, p-value or forecast of visits. That the rest of the report is the same with `--budget` is only tested.
 
 **Planned visits**
 
-- Reading a row that's marked `yes` sets it aside, and leaves every asset's requests as they were. Any other row that's accepted goes to its asset.
-- With the same assets and repair requests, any planned visits or none give the same failures, quiet days, bills, verdicts, p-values, forecasts of visits and count of requests. The ranking is made from those alone. That the whole report is as given above when they're mixed into a file, which moves its other lines, is only tested.
+- An accepted row whose `planned` cell is read as `yes` is set aside, and changes no asset's requests. No other row is set aside as planned.
+- The visits that are set aside change no failure or its cost, and no quiet days, verdict, p-value, forecast of visits or count of requests. So they change no rank. Two things are only tested: that the rest of the report is as described under [Input](#input), and that it doesn't matter when planned rows push the repairs onto other lines.
 
 ## What's only tested
 
