@@ -1636,3 +1636,130 @@ test "a bad mark, or a planned visit to an unknown asset, is refused with its li
     expect run_command("a.csv r.csv --as-of 2026-12-31") == refusal(1, "r.csv: {message}")
   })
 }
+
+// Requests on the 5th and the 20th of each of these months, which are written as "2025-01 2025-02".
+fn twice_a_month(name: Str, months: Str) -> Text {
+  months.words().map(month => "{name},{month}-05\n{name},{month}-20\n").join("")
+}
+
+test "two identical winters keep their verdict, and are questioned" with scenarios {
+  assets = "asset,type,in_service\nA,boiler,2010-01-01\n"
+  requests = "asset,date\n" + twice_a_month("A", "2025-01 2025-02 2025-03 2026-01 2026-02 2026-03")
+  expected = """
+    Repair trends as of 2026-03-31
+
+    In service:  1 asset, 1 deteriorating
+    On record:   12 failures, from 12 requests
+    Next year:   16.7 repair visits expected
+
+    Check first
+    - Most failures of these types fall in one half of the year, so a season may pass for a trend: boiler.
+
+    Deteriorating assets
+    Rank  Asset  Type    Last year  Next year   p-value
+       1  A      boiler          6       16.7*    0.027
+    Of the 1 tested, bad luck alone would put about 0.03 on this list.
+
+    All assets in service
+    Asset  Type     Age  Failures  Quiet days  Verdict        p-value  Shape  Next year   Rate
+    A      boiler  16.2        12          11  deteriorating    0.027  18.00       16.7*  own
+
+    Equipment types
+    Type    In service  Years on record  Failures  Shape  Next year
+    boiler           1              2.0        12  18.00       16.7
+
+    Average cumulative repairs: boiler
+    At age  Units  Failures  Average total
+        14      1         0           0.00
+        15      1         6           6.00  ####################
+        16      1         6          12.00  ########################################
+    The total leaves out ages with no unit on record: 0.0 to 14.2.
+
+    Notes
+    - Ages are in years. A shape above 1 is a failure rate that rises with age.
+    - A * marks a fit that's too steep to follow for a year, so its projection is held back.
+
+    """
+  with_files(assets, requests, () => {
+    expect run_command("a.csv r.csv --records-from 2024-04-01 --as-of 2026-03-31")
+      == CommandResult { stdout: expected }
+  })
+}
+
+test "a season needs a trend, 12 failures, and four fifths of them in six months" with scenarios {
+  assets = """
+    asset,type,in_service
+    B,boiler,2024-04-01
+    C,chiller,2024-04-01
+    F,fan,2024-04-01
+    P,pump,2024-04-01
+    """
+  winter = "2025-11 2025-12 2026-01 2026-02 2026-03"
+  requests = "asset,date\nB,2024-07-10\nB,2025-06-10\nB,2025-07-10\n"
+    + twice_a_month("B", "2025-10 {winter}")
+    + twice_a_month("C", "2024-09 2024-10 2024-11 2025-09 2025-10 2025-11")
+    + "F,2024-07-10\nF,2025-06-10\nF,2025-07-10\nF,2025-07-25\n"
+    + twice_a_month("F", "2025-10 {winter}")
+    + "P,2025-10-20\n"
+    + twice_a_month("P", winter)
+  expected = """
+    Repair trends as of 2026-03-31
+
+    In service:  4 assets, 3 deteriorating
+    On record:   54 failures, from 54 requests
+    Next year:   90.0 repair visits expected
+
+    Check first
+    - Most failures of these types fall in one half of the year, so a season may pass for a trend: boiler.
+
+    Deteriorating assets
+    Rank  Asset  Type    Last year  Next year   p-value
+       1  F      fan            15       32.0*   <0.001
+       2  B      boiler         14       30.0*   <0.001
+       3  P      pump           11       22.0*   <0.001
+    Of the 4 tested, bad luck alone would put about 0.10 on this list.
+
+    All assets in service
+    Asset  Type     Age  Failures  Quiet days  Verdict        p-value  Shape  Next year   Rate
+    B      boiler   2.0        15          11  deteriorating   <0.001   3.02       30.0*  own
+    C      chiller  2.0        12         131  no trend         0.833   1.15        6.0   own
+    F      fan      2.0        16          11  deteriorating   <0.001   2.97       32.0*  own
+    P      pump     2.0        11          11  deteriorating   <0.001   7.09       22.0*  own
+
+    Equipment types
+    Type     In service  Years on record  Failures  Shape  Next year
+    boiler            1              2.0        15   3.02       30.0
+    chiller           1              2.0        12   1.15        6.0
+    fan               1              2.0        16   2.97       32.0
+    pump              1              2.0        11   7.09       22.0
+
+    Average cumulative repairs: boiler
+    At age  Units  Failures  Average total
+         0      1         1           1.00  ###
+         1      1        14          15.00  ########################################
+
+    Average cumulative repairs: chiller
+    At age  Units  Failures  Average total
+         0      1         6           6.00  ####################
+         1      1         6          12.00  ########################################
+
+    Average cumulative repairs: fan
+    At age  Units  Failures  Average total
+         0      1         1           1.00  ###
+         1      1        15          16.00  ########################################
+
+    Average cumulative repairs: pump
+    At age  Units  Failures  Average total
+         0      1         0           0.00
+         1      1        11          11.00  ########################################
+
+    Notes
+    - Ages are in years. A shape above 1 is a failure rate that rises with age.
+    - An asset with no trend is projected at its own average rate.
+    - A * marks a fit that's too steep to follow for a year, so its projection is held back.
+
+    """
+  with_files(assets, requests, () => {
+    expect run_command("a.csv r.csv --as-of 2026-03-31") == CommandResult { stdout: expected }
+  })
+}
