@@ -249,6 +249,14 @@ def check_gap(report, units):
     assert re.findall(r"No request was made between (\S+) and (\S+)\.", report) == expected
 
 
+def is_seasonal(units):
+    """Whether a type's trends may be a season's doing. Its units in service have been judged."""
+    months = [date.fromordinal(u.began + age).month for u in units for age in u.failures]
+    most = max(sum((month - first) % 12 < 6 for month in months) for first in range(1, 13))
+    has_trend = any(u.is_in_service and u.verdict in ("deteriorating", "improving") for u in units)
+    return has_trend and len(months) >= 12 and Fraction(most, len(months)) >= Fraction(4, 5)
+
+
 def check_replacements(report, assets, options):
     with open("assets.csv") as file:
         rows = [row.split(",") for row in file]
@@ -326,6 +334,7 @@ def check(assets, options, rng):
     check_ranking(report, in_service, options)
     check_gap(report, [u for units in by_type.values() for u in units])
     check_list(report, "look better than they are", [u.name for u in in_service if u.has_long_run])
+    check_list(report, "pass for a trend", [k for k in sorted(by_type) if is_seasonal(by_type[k])])
     check_replacements(report, assets, options)
 
     plain = report.replace(",", "")

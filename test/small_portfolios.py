@@ -43,7 +43,17 @@ def draw_nuisance(rng, name):
     return asset
 
 
-verdicts, long_runs, gaps = Counter(), 0, 0
+def draw_seasonal(rng, name):
+    """A chiller with about 12 requests, nearly all in six or seven months of the year."""
+    first, length = rng.randrange(12), rng.choice([6, 7])
+    recent = range(AS_OF - 800, AS_OF + 1)
+    season = [day for day in recent if (date.fromordinal(day).month - first) % 12 < length]
+    days = rng.sample(season, rng.randrange(9, 15)) + rng.sample(recent, rng.randrange(5))
+    starts = [LANDMARKS[0]] + rng.choice([[], [], [AS_OF - 700]])
+    return Asset(name, [("chiller", began, None) for began in starts], [(d, None) for d in days])
+
+
+verdicts, long_runs, gaps, seasons = Counter(), 0, 0, 0
 prices, paybacks = Counter(), Counter()
 for seed in range(PORTFOLIOS):
     rng = random.Random(seed)
@@ -57,6 +67,8 @@ for seed in range(PORTFOLIOS):
     assets = [draw_asset(rng, name) for name in "abcdefgh"[: rng.randrange(1, 9)]]
     if rng.random() < 0.5:
         assets.append(draw_nuisance(rng, "z"))
+    if rng.random() < 0.5:
+        assets.append(draw_seasonal(rng, "y"))
     try:
         report, in_service = model.check(assets, options, rng)
         budget = budget_model.check(assets, options, report, rng)
@@ -67,12 +79,13 @@ for seed in range(PORTFOLIOS):
     verdicts.update(unit.verdict for unit in in_service)
     long_runs += sum(unit.has_long_run for unit in in_service)
     gaps += "No request was made between" in report
+    seasons += "a season may pass for a trend" in report
     prices.update(row[5] for row in table(budget, "Budget by asset"))
     paybacks.update(row[5] == ">30" for row in table(budget, "Replace or keep"))
 
 # The comparison shows little unless each rule gets used.
-print(dict(verdicts), long_runs, gaps, dict(prices), dict(paybacks))
+print(dict(verdicts), long_runs, gaps, seasons, dict(prices), dict(paybacks))
 assert len(verdicts) == 4 and min(verdicts.values()) >= 30
-assert long_runs >= 30 and gaps >= 15
+assert long_runs >= 30 and gaps >= 15 and seasons >= 30
 assert len(prices) == 3 and min(prices.values()) >= 30
 assert len(paybacks) == 2 and min(paybacks.values()) >= 30
