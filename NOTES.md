@@ -17,7 +17,7 @@
 2. A replacement starts at age zero, and is never blamed for the old unit's failures.
 3. Quiet time since the last repair always counts as evidence. More of it never gets an asset called deteriorating, or raises the forecast of an asset that has its own rate, even where it changes the verdict.
 4. An asset with too few failures gets its type's rate and no trend verdict. One with enough is judged by its own failures alone, whatever its type's rate is.
-5. The ranking has every deteriorating asset and no other, and bad luck seldom puts an asset there.
+5. The ranking has every deteriorating asset and no other, and bad luck seldom puts an asset there. A season can, more often, so a strong one is pointed out.
 6. No request vanishes. Each one is counted, or the report says why it was left out.
 7. A type's average at any age is taken over just the units that were on record at that age.
 8. An asset with no trend is projected at its average, a deteriorating one never below that, and an improving one never above it.
@@ -59,6 +59,7 @@
 - "Check first" questions more than a year without any request at the end of the log, the same at its start if no start was given, a record of over a year with no request at all, and a fix that took over 90 days. Only requests that are counted show what the log covers.
 - After those, it questions the longest gap between consecutive days that have a counted request, over all assets, if that's over 365 days and over 20 times the average of all those gaps. A tie goes to the earliest.
 - Then it names each asset in "All assets in service" whose unit has a counted request over 90 days after the first request of its outage. It names five, in that table's order, and counts the rest.
+- Then it names the types whose trend may be a season's, in the order of "Equipment types". It names five, and counts the rest.
 - Last, with `--budget`, it names the assets that have no price, in the same way.
 - An amount has all of its commas or none, and a digit before its point. Spaces around it and leading zeros are allowed. It's checked on every row, even a former unit's or one that's left out.
 - A request that's dated after the report adds nothing to the cost of the outage that it repeats.

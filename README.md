@@ -53,7 +53,7 @@ The exit code is 1 for a mistake in a file, 2 for a wrong option or an unreadabl
 
 ## Method
 
-- **Verdict:** the two-sided Laplace test, over the asset's whole time on record. At 95%, about one steady asset in forty is called deteriorating by bad luck.
+- **Verdict:** the two-sided Laplace test, over the asset's whole time on record. At 95%, about one steady asset in forty is called deteriorating by bad luck, and [seasons raise that](#where-a-verdict-can-mislead).
 - **Rate:** a power law (Crow-AMSAA), fitted by maximum likelihood with the shape scaled by (n − 1) / n to remove its bias. A shape above 1 is a rate that rises with age. A type's rate is fitted to all its units, including replaced ones, and read at the asset's age.
 - **Next year:** by the table below. An asset's *average* is its failures times 365, over its days on record. Its *recent average* is the same over its last 730 days on record, counting the report's date, or over all of them if it has fewer. Both are of the unit now in service alone.
 - **Quiet days:** the unit's days on record after the latest `date` or `fixed` of any request about it, leaving out those dated after the report. The verdict and the rate go by the days that outages began.
@@ -67,6 +67,12 @@ The exit code is 1 for a mistake in a file, 2 for a wrong option or an unreadabl
 | None, with too few failures | Its type's rate at its age |
 
 A fit that's too steep to follow for a year is held back. A number has a * only if it comes from such a fit.
+
+## Where a verdict can mislead
+
+"Check first" points these out by simple rules, which can't always be right. A caution changes no verdict or number.
+
+- **A season can pass for a trend.** The test takes a steady asset to fail as often in one month as in another, so **seasons raise false alarms above one in forty**, and above the report's count of bad luck. Of made-up boilers that never wear and fail four times a year from November to March, a three-year log that ends on March 31 ranks about one in five. So "Check first" names each type that has an asset called deteriorating or improving, and at least 12 failures on record, of which at least four fifths began in the same six consecutive calendar months. Former units' failures count too. The rule misses a milder season, two seasons half a year apart, a type with fewer failures, and one seasonal asset among many that aren't. It also names real wear whose failures bunch in a few months, and any type with a trend and a dozen failures in a log that touches only six months.
 
 ## Where a type has little evidence
 
@@ -204,13 +210,14 @@ The rules below are proved for every run that doesn't stop at a run-time check. 
 
 ## What's only tested
 
-Reading the files and options, the test's formula and its rate of false alarms, the fits and their forecasts, the totals, the curves' averages, the bad-luck count, the budget's forecasts, paybacks, rounding and order, "Check first", the notes and the printed report. Besides the tests in src/, three scripts run the built program:
+Reading the files and options, the test's formula and its rate of false alarms, the fits and their forecasts, the totals, the curves' averages, the bad-luck count, the budget's forecasts, paybacks, rounding and order, "Check first", the notes and the printed report. Besides the tests in src/, these scripts run the built program:
 
 | Script | Its made-up input | Compared with |
 |-|-|-|
-| test/small_portfolios.py | 600 small portfolios whose dates often coincide, with every option | The plain model in test/model.py, for each number in the summary and the tables, and for the long runs, gaps and replacements that are pointed out. Then, with costs added, the model of the budget in test/budget_model.py. Last, with planned visits mixed in by test/planned_visits.py, its own whole report without them |
+| test/small_portfolios.py | 600 small portfolios whose dates often coincide, with every option | The plain model in test/model.py, for each number in the summary and the tables, and for the long runs, gaps, seasons and replacements that are pointed out. Then, with costs added, the model of the budget in test/budget_model.py. Last, with planned visits mixed in by test/planned_visits.py, its own whole report without them |
 | test/late_log.py | 12,000 assets from up to 30 years ago in a six-year log, with replacements, some by another type | Both models, its own report with 120,000 planned visits mixed in, and the true rates with the floor under a rising one |
 | test/portfolio.py | 30,000 assets on record from new and 600,000 requests, which takes the program half a second | The textbook's formulas, and the true rates |
+| test/seasons.py | Steady boilers that only fail in a season, which starts in any month | The truth, which is that any trend is a false alarm and needs its caution |
 
 ## What's checked at run time
 

@@ -1,6 +1,7 @@
 // Spots input that's valid, but that would mislead the report if it doesn't mean what it says.
 import time { Date }
-import ./fleet { Fleet, Scope }
+import ./fleet { Fleet, Group, Scope }
+import ./outlook { TypeOutlook }
 import ./power_law
 import ./records { Register }
 import ./sheet
@@ -11,6 +12,9 @@ const long_run_days = 90
 
 // A gap in the log is only odd if it's over this many times the average one.
 const odd_gap_ratio = 20
+
+// Fewer failures than this fall in one half of the year too often by chance.
+const min_seasonal_failures = 12
 
 // If a log starts years after the equipment did, those years pass for quiet time, and steady
 // equipment looks as if it's wearing out.
@@ -109,6 +113,43 @@ pub fn find(register: Register, fleet: Fleet, scope: Scope) -> List<Text> {
   (coverage + [slow_fixes(slow_lines), gap_in_log(days), long_runs(fleet)]).filter_map(
     caution => caution
   )
+}
+
+// Whether at least four fifths of a type's failures began in the same six months of the year.
+fn is_seasonal(group: Group) -> Bool {
+  var by_month = List.filled(12, 0)
+  for member in group.members {
+    for age in member.history.failures {
+      began = Date.from_day_number(member.unit.in_service.day_number() + age)
+      by_month[began.month - 1] += 1
+    }
+  }
+
+  failures = by_month.sum()
+  two_years = by_month + by_month  // A season may run past December.
+  half_years = List.filled_by(12, first => two_years[first..first + 6].sum())
+  failures >= min_seasonal_failures and half_years.any(count => 5 * count >= 4 * failures)
+}
+
+// The trend test takes a steady unit to fail as often in one month as in another. So a log that
+// starts in spring and ends in winter makes a steady boiler look as if it's wearing out.
+fn seasons(groups: [Group], types: [TypeOutlook]) -> Text? {
+  var kinds = List<Text>()
+  for at, equipment in types {
+    has_trend =
+      equipment.assets.any(asset => asset.finding?.verdict is some(:deteriorating | :improving))
+    if has_trend and is_seasonal(groups[at]) { kinds.push(equipment.kind) }
+  }
+
+  if kinds.is_empty() { return none }
+
+  "Most failures of these types fall in one half of the year, "
+    + "so a season may pass for a trend: {wording.some_of(kinds)}."
+}
+
+// The doubts about the verdicts, which follow those from `find`. The outlooks are this fleet's.
+pub fn about_outlooks(fleet: Fleet, types: [TypeOutlook]) -> List<Text> {
+  [seasons(fleet.groups, types)].filter_map(caution => caution)
 }
 
 // Two buildings' "Boiler 1" look like one boiler and its replacement, unless a row says `retired`.

@@ -1,5 +1,6 @@
 // Writes the report, with what a manager has to act on first.
 import ./budget_report { Additions }
+import ./cautions
 import ./fleet { Exclusion, Fleet, Scope, is_by_type }
 import ./mean_curve
 import ./outlook { AssetOutlook, TypeOutlook }
@@ -212,7 +213,7 @@ fn notes_section(
 
 pub fn write(
   fleet: Fleet,
-  cautions: [Text],
+  input_doubts: [Text],
   notes: [Text],
   scope: Scope,
   standard: Standard,
@@ -228,7 +229,7 @@ pub fn write(
   }
 
   var sections: List<Text> = [summary(fleet, types, assets, scope) + extra.summary]
-  doubts = cautions + extra.cautions
+  doubts = input_doubts + cautions.about_outlooks(fleet, types) + extra.cautions
   if not doubts.is_empty() { sections.push(bullets("Check first", doubts)) }
   sections.push(ranking_section(assets, standard))
   sections.extend(extra.sections)
