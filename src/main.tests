@@ -1763,3 +1763,169 @@ test "a season needs a trend, 12 failures, and four fifths of them in six months
     expect run_command("a.csv r.csv --as-of 2026-03-31") == CommandResult { stdout: expected }
   })
 }
+
+// A bill each May 1 and November 1, from 2024 to 2026.
+fn twice_a_year(name: Str, cost: Int) -> Text {
+  List
+    .filled_by(3, at => "{name},{2024 + at}-05-01,{cost}\n{name},{2024 + at}-11-01,{cost}\n")
+    .join("")
+}
+
+test "replacing a steady boiler doesn't pay back, if no young one is on record" with scenarios {
+  assets = "asset,type,in_service,replacement_cost\nB,boiler,2000-01-01,12000\n"
+  requests = "asset,date,cost\n" + twice_a_year("B", 2000)
+  expected = """
+    Repair trends as of 2026-12-31
+
+    In service:  1 asset, 0 deteriorating
+    On record:   6 failures, from 6 requests
+    Next year:   2.0 repair visits expected
+    Budget:      3,996 expected, 7,615 in a bad year
+
+    Deteriorating assets
+    None.
+
+    Budget by type
+    Type    Last year  Next year  Bad year
+    boiler      4,000      3,996     7,615
+
+    Budget by asset
+    Asset  Type    Last year  Next year  Per failure  Price
+    B      boiler      4,000      3,996        2,000  own
+
+    Replace or keep
+    Asset  Type     Keep    New  Replacement  Payback
+    B      boiler  3,996  3,996       12,000      >30
+    Keep and New are a year's repairs, and Payback is in years.
+
+    All assets in service
+    Asset  Type     Age  Failures  Quiet days  Verdict   p-value  Shape  Next year   Rate
+    B      boiler  27.0         6          60  no trend    0.813   3.21        2.0   own
+
+    Equipment types
+    Type    In service  Years on record  Failures  Shape  Next year
+    boiler           1              3.0         6   3.21        2.0
+
+    Average cumulative repairs: boiler
+    At age  Units  Failures  Average total
+        24      1         2           2.00  ##############
+        25      1         2           4.00  ###########################
+        26      1         2           6.00  ########################################
+        27      1         0           6.00  ########################################
+    The total leaves out ages with no unit on record: 0.0 to 24.0.
+
+    Notes
+    - Ages are in years. A shape above 1 is a failure rate that rises with age.
+    - An asset with no trend is projected at its own average rate.
+    - Failures with a cost: 6 of 6.
+    - Costs in the file come to 12,000.00: 12,000.00 on units in service, 0.00 on former units, and 0.00 in no failure on record.
+    - A bad year allows for luck, and not for wrong rates or rising prices.
+
+    """
+  expect_whole_report(assets, requests, expected, "--records-from 2024-01-01 --budget")
+}
+
+test "a young unit on record, or a deteriorating asset, keeps New at the rate at age zero"
+    with scenarios {
+  assets = """
+    asset,type,in_service,replacement_cost
+    B,boiler,2000-01-01,12000
+    Young,boiler,2023-06-01,
+    L,lift,2000-01-01,30000
+    P1,pump,2000-01-01,3000
+    P2,pump,2000-01-01,
+    """
+  lift_months = ["2025-09", "2026-03", "2026-06", "2026-08", "2026-10", "2026-12"]
+  requests = "asset,date,cost\n"
+    + twice_a_year("B", 2000)
+    + lift_months.map(month => "L,{month}-01,1500\n").join("")
+    + twice_a_year("P1", 500)
+    + "P2,2026-02-01,500\n"
+  expected = """
+    Repair trends as of 2026-12-31
+
+    In service:  5 assets, 1 deteriorating
+    On record:   19 failures, from 19 requests
+    Next year:   13.0 repair visits expected
+    Budget:      16,974 expected, 23,488 in a bad year
+
+    Deteriorating assets
+    Rank  Asset  Type  Last year  Next year   p-value
+       1  L      lift          5        7.1*    0.010
+    Of the 3 tested, bad luck alone would put about 0.07 on this list.
+
+    Budget by type
+    Type    Last year  Next year  Bad year
+    boiler      4,000      4,496     8,334
+    lift        7,500     10,669    15,789
+    pump        1,500      1,809     3,027
+
+    Budget by asset
+    Asset  Type    Last year  Next year  Per failure  Price
+    L      lift        7,500     10,669        1,500  own
+    B      boiler      4,000      3,996        2,000  own
+    P1     pump        1,000        999          500  own
+    P2     pump          500        810          500  type
+    Young  boiler          0        500        2,000  type
+
+    Replace or keep
+    Asset  Type     Keep  New  Replacement  Payback
+    B      boiler  3,996  500       12,000      3.4
+    P1     pump      999  583        3,000      7.2
+    L      lift    4,500  749       30,000      8.0
+    Keep and New are a year's repairs, and Payback is in years.
+
+    All assets in service
+    Asset  Type     Age  Failures  Quiet days  Verdict        p-value  Shape  Next year   Rate
+    B      boiler  27.0         6          60  no trend         0.813   3.21        2.0   own
+    Young  boiler   3.6         0        1096  -                    -      -        0.2   type
+    L      lift    27.0         6          30  deteriorating    0.010  36.80        7.1*  own
+    P1     pump    27.0         6          60  no trend         0.813   3.21        2.0   own
+    P2     pump    27.0         1         333  -                    -      -        1.6   type
+
+    Equipment types
+    Type    In service  Years on record  Failures  Shape  Next year
+    boiler           2              6.0         6   3.71        2.2
+    lift             1              3.0         6  36.80        7.1
+    pump             2              6.0         7   5.47        3.6
+
+    Average cumulative repairs: boiler
+    At age  Units  Failures  Average total
+         0      1         0           0.00
+         1      1         0           0.00
+         2      1         0           0.00
+         3      1         0           0.00
+        24      1         2           2.00  ##############
+        25      1         2           4.00  ###########################
+        26      1         2           6.00  ########################################
+        27      1         0           6.00  ########################################
+    The total leaves out ages with no unit on record: 0.0 to 0.6, 3.6 to 24.0.
+
+    Average cumulative repairs: lift
+    At age  Units  Failures  Average total
+        24      1         0           0.00
+        25      1         1           1.00  #######
+        26      1         5           6.00  ########################################
+        27      1         0           6.00  ########################################
+    The total leaves out ages with no unit on record: 0.0 to 24.0.
+
+    Average cumulative repairs: pump
+    At age  Units  Failures  Average total
+        24      2         2           1.00  ############
+        25      2         2           2.00  #######################
+        26      2         3           3.50  ########################################
+        27      2         0           3.50  ########################################
+    The total leaves out ages with no unit on record: 0.0 to 24.0.
+
+    Notes
+    - Ages are in years. A shape above 1 is a failure rate that rises with age.
+    - An asset with fewer than 5 failures gets its type's rate and no verdict.
+    - An asset with no trend is projected at its own average rate.
+    - A * marks a fit that's too steep to follow for a year, so its projection is held back.
+    - Failures with a cost: 19 of 19.
+    - Costs in the file come to 24,500.00: 24,500.00 on units in service, 0.00 on former units, and 0.00 in no failure on record.
+    - A bad year allows for luck, and not for wrong rates or rising prices.
+
+    """
+  expect_whole_report(assets, requests, expected, "--records-from 2024-01-01 --budget")
+}
