@@ -102,3 +102,46 @@ test "a choice needs a verdict, a price and a replacement cost from the unit in 
     expect additions(assets, requests).rows("Replace or keep").is_empty() == not has_row
   }
 }
+
+// Whether a pump is deteriorating, and its payback if it has a verdict. Its repairs were this many
+// days before the report. The records start 1,000 days before it, when the pump is `first_age`.
+fn paybacks(first_age: Int, days_ago: [Int], other_assets: Str = "") -> (Bool, List<F64?>) {
+  as_of = Date { year: 2026, month: 12, day: 31 }
+  records_from = as_of.plus_days(-1000) else panic("it's recent")
+  began = records_from.plus_days(-first_age) else panic("it's in the calendar")
+  assets = "asset,type,in_service,retired,replacement_cost\nA,pump,{began},,1000\n{other_assets}"
+  var register = records.read_assets(assets, true), log = "asset,date,cost\n"
+  for days in days_ago {
+    log.add("A,{as_of.plus_days(-days) else panic("it's recent")},500\n")
+  }
+
+  planned = records.add_requests(edit register, log, with_costs: true)
+  standard = Standard { min_failures: 3, confidence: 95 }
+  all = fleet.build(register, planned, Scope { as_of, records_from, merge_days: 3 })
+  pumps = outlook.of_type(all.groups[0], standard)
+  choices = budget.of_type(pumps, as_of, standard).choices
+  (pumps.assets[0].is_deteriorating(), choices.map(choice => choice.payback()))
+}
+
+type FirstAge = Int where 365 <= it <= 20_000
+type DaysAgo = Int where 0 <= it <= 1000
+
+test "with no young unit on record, replacing a type's only one pays back only if it's wearing out" (
+  first_age: FirstAge,
+  days_ago: List<DaysAgo>,
+) {
+  (is_deteriorating, years) = paybacks(first_age, days_ago)
+  expect is_deteriorating or years.all(each => each is none)
+}
+
+test "one day on record at an age under 365 days is evidence, even of a unit that has left" {
+  // These have no trend, but lean late enough for the type's rate to rise with age.
+  days_ago = [60, 200, 350, 500, 700, 850]
+  (age, has_payback) = each((364, true), (365, false))
+  expect paybacks(age, days_ago).1.any(years => years is not none) == has_payback
+
+  // The records start on 2024-04-05.
+  began = Date { year: 2024, month: 4, day: 5 }.plus_days(-age) else panic("it's in 2023")
+  former = "B,pump,{began},2024-04-05,\n"
+  expect paybacks(7000, days_ago, former).1.any(years => years is not none) == has_payback
+}

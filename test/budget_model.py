@@ -125,13 +125,16 @@ def check_type(row, units, options):
 
     working = [u for u in units if u.is_in_service]
     of_type = stats(costs) if costs else None
+    average = sum(len(u.failures) for u in units) * YEAR / sum(u.end - u.start for u in units)
+    has_young = any(u.start < 365 for u in units)
     for unit in working:
         model.judge(unit, curve, options)
         unit.basis = "own" if len(unit.costs) >= options.min_failures else "type" if costs else None
         if unit.basis:
             is_own = unit.basis == "own"
             unit.price, unit.mean_square = stats(unit.costs.values()) if is_own else of_type
-            unit.new = curve(0)[0] * of_type[0]
+            least = 0 if has_young or unit.verdict == "deteriorating" else average
+            unit.new = max(curve(0)[0], least) * of_type[0]
     if costs:
         check_forecasts(row[2], row[3], working)
     else:
