@@ -67,6 +67,6 @@
 - The summary's budget is 0 where no asset has a price.
 - A payback is compared with 30 years before it's rounded, so 30.04 is shown as >30, and exactly 30 as 30.0.
 - A total of money adds up its parts before they're rounded. A bad year for everything is less than the sum of its types' bad years, since they're seldom all unlucky at once.
-- "New" uses the type's rate as a new unit would get it, with the floor under a rising rate and the holding back of a steep fit.
+- The rate at age zero in "New" is as a new unit would get it, with the floor under a rising rate and the holding back of a steep fit. The average that may take its place is over all the type's units, including former ones.
 - A forecast of money or a payback that falls short of a half only by the computer's rounding error is rounded up. That's taken to be up to a trillionth of the number, and never over a thousandth of the last digit shown.
 - With `--budget`, the report always ends with three notes: how many failures have a cost, where the file's costs went, and what a bad year allows for.

@@ -134,7 +134,7 @@ A failure's cost is the sum of the known costs of its outage's requests. If all 
 | Next year | The asset's expected visits times its price |
 | Bad year | Next year, plus 1.28 times the square root of this sum over the assets: visits times the mean of the squares of the costs that gave the price |
 | Keep | The price times the smaller of the asset's forecast and its recent average, since a steep forecast alone shouldn't buy a boiler |
-| New | The type's rate at age zero, times the type's price |
+| New | The type's rate at age zero, times the type's price. If the asset isn't deteriorating, and no unit of its type has a day on record at an age under 365 days, it uses the larger of that rate and the type's average |
 | Payback | The replacement cost over (Keep − New), in years. It's `>30` with no saving, or over 30 years |
 
 "Replace or keep" has each asset with a verdict of any kind, a price and a replacement cost.
@@ -145,6 +145,7 @@ A failure's cost is the sum of the known costs of its outage's requests. If all 
 - **It's for repairs alone.** Planned visits are in no "Last year" or "Next year", so budget for servicing separately.
 - **No inflation.** A bill from ten years ago counts as it stands, so old logs give low prices.
 - **A payback counts only repairs.** It leaves out energy, downtime, interest and the old unit's remaining life, and supposes that Keep and New stay as they are.
+- **"New" is a guess until young units are on record.** Using the type's average is a simple rule, which can't always be right. It hides a real saving where new units do fail less. One day on record in any unit's first year turns it off, even a former unit's, though a day shows next to nothing. And a steady asset that fails more often than its type's average, or costs more to repair, can still show a payback.
 - **It's no better than the visits.** The errors in their totals, above, carry over.
 
 **A bad year is meant to be exceeded one year in ten. On made-up portfolios of 40 assets, it was really exceeded in 2% to 26% of years.** It allows for luck, and not for wrong rates or prices. It's exceeded most often where equipment is wearing out or a few bills dwarf the rest, and least where the visits run high.

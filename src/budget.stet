@@ -160,10 +160,12 @@ pub fn of_type(equipment: TypeOutlook, as_of: Date, standard: Standard) -> TypeB
   }
 
   price = price_of(equipment.bills)
-  new = price.map(each => equipment.when_new.visits * each.average())
+  cautious = equipment.cautious_when_new()
   var assets = List<AssetBudget>(), choices = List<Choice>()
   for asset in equipment.assets {
     priced = of_asset(asset, price, as_of, standard)
+    when_new = if asset.is_deteriorating() { equipment.when_new } else { cautious }
+    new = price.map(each => when_new.visits * each.average())
     if choice_for(asset, priced.price, new) is some(choice) { choices.push(choice) }
     assets.push(priced)
   }

@@ -97,6 +97,15 @@ fn at_rate(failures: Int, days: Int) -> Forecast {
   Forecast { visits: F64(failures * power_law.year_days) / F64(days), is_restrained: false }
 }
 
+// The visits to expect of a new unit, in place of one that isn't deteriorating. Unless a unit was
+// on record in its first year, nothing shows that a new one would do better than the type's
+// average.
+pub fn TypeOutlook.cautious_when_new(self) -> Forecast {
+  if @histories.any(history => history.start < power_law.year_days) { return @when_new }
+  average = at_rate(@failures(), @histories.sum(history => history.days()))
+  if average.visits > @when_new.visits { average } else { @when_new }
+}
+
 pub fn recent_average(history: History) -> Forecast {
   at_rate(history.failures_in_last(recent_days), min(history.days(), recent_days))
 }
