@@ -1929,3 +1929,93 @@ test "a young unit on record, or a deteriorating asset, keeps New at the rate at
     """
   expect_whole_report(assets, requests, expected, "--records-from 2024-01-01 --budget")
 }
+
+test "an old boiler gets the rate from a year after its type's oldest failure" with scenarios {
+  var assets = "asset,type,in_service,records_from\nOld,boiler,1997-01-01,2026-12-01\n"
+  var requests = "asset,date,cost\n"
+  for number in 0..10 {
+    assets.add("B{number},boiler,2022-01-01,\n")
+    for month in "2024-03 2025-02 2025-09 2026-02 2026-06 2026-09 2026-12".words() {
+      requests.add("B{number},{month}-01,1000\n")
+    }
+  }
+
+  expected = """
+    Repair trends as of 2026-12-31
+
+    In service:  11 assets, 10 deteriorating
+    On record:   70 failures, from 70 requests
+    Next year:   54.2 repair visits expected
+    Budget:      54,186 expected, 63,608 in a bad year
+
+    Deteriorating assets
+    Rank  Asset  Type    Last year  Next year   p-value
+       1  B0     boiler          4        5.0     0.013
+       2  B1     boiler          4        5.0     0.013
+       3  B2     boiler          4        5.0     0.013
+       4  B3     boiler          4        5.0     0.013
+       5  B4     boiler          4        5.0     0.013
+       6  B5     boiler          4        5.0     0.013
+       7  B6     boiler          4        5.0     0.013
+       8  B7     boiler          4        5.0     0.013
+       9  B8     boiler          4        5.0     0.013
+      10  B9     boiler          4        5.0     0.013
+    Of the 10 tested, bad luck alone would put about 0.25 on this list.
+
+    Budget by type
+    Type    Last year  Next year  Bad year
+    boiler     40,000     54,186    63,608
+
+    Budget by asset
+    Asset  Type    Last year  Next year  Per failure  Price
+    B0     boiler      4,000      4,961        1,000  own
+    B1     boiler      4,000      4,961        1,000  own
+    B2     boiler      4,000      4,961        1,000  own
+    B3     boiler      4,000      4,961        1,000  own
+    B4     boiler      4,000      4,961        1,000  own
+    B5     boiler      4,000      4,961        1,000  own
+    B6     boiler      4,000      4,961        1,000  own
+    B7     boiler      4,000      4,961        1,000  own
+    B8     boiler      4,000      4,961        1,000  own
+    B9     boiler      4,000      4,961        1,000  own
+    Old    boiler          0      4,576        1,000  type
+
+    All assets in service
+    Asset  Type     Age  Failures  Quiet days  Verdict        p-value  Shape  Next year   Rate
+    B0     boiler   5.0         7          30  deteriorating    0.013   2.94        5.0   own
+    B1     boiler   5.0         7          30  deteriorating    0.013   2.94        5.0   own
+    B2     boiler   5.0         7          30  deteriorating    0.013   2.94        5.0   own
+    B3     boiler   5.0         7          30  deteriorating    0.013   2.94        5.0   own
+    B4     boiler   5.0         7          30  deteriorating    0.013   2.94        5.0   own
+    B5     boiler   5.0         7          30  deteriorating    0.013   2.94        5.0   own
+    B6     boiler   5.0         7          30  deteriorating    0.013   2.94        5.0   own
+    B7     boiler   5.0         7          30  deteriorating    0.013   2.94        5.0   own
+    B8     boiler   5.0         7          30  deteriorating    0.013   2.94        5.0   own
+    B9     boiler   5.0         7          30  deteriorating    0.013   2.94        5.0   own
+    Old    boiler  30.0         0          31  -                    -      -        4.6*  type
+
+    Equipment types
+    Type    In service  Years on record  Failures  Shape  Next year
+    boiler          11             50.1        70   2.42       54.2
+
+    Average cumulative repairs: boiler
+    At age  Units  Failures  Average total
+         0     10         0           0.00
+         1     10         0           0.00
+         2     10        10           1.00  ######
+         3     10        20           3.00  ##################
+         4     10        40           7.00  ########################################
+        29      1         0           7.00  ########################################
+    The total leaves out ages with no unit on record: 5.0 to 29.9.
+
+    Notes
+    - Ages are in years. A shape above 1 is a failure rate that rises with age.
+    - An asset with fewer than 5 failures gets its type's rate and no verdict.
+    - A * marks a fit that's too steep to follow for a year, so its projection is held back.
+    - Failures with a cost: 70 of 70.
+    - Costs in the file come to 70,000.00: 70,000.00 on units in service, 0.00 on former units, and 0.00 in no failure on record.
+    - A bad year allows for luck, and not for wrong rates or rising prices.
+
+    """
+  expect_whole_report(assets, requests, expected, "--records-from 2022-01-01 --budget")
+}
