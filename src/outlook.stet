@@ -173,6 +173,7 @@ fn of_asset(member: Member, type_rate: TypeRate, standard: Standard) -> AssetOut
 fn rate_of(group: Group, standard: Standard) -> TypeRate {
   // The rate is from all of the type's units, including those that are no longer in service.
   spec all_units = group.members.map(member => member.history)
+  spec all_ages = all_units.flat_map(history => history.failures)
   spec all_failures = all_units.sum(history => history.failures.size)
   spec all_days = all_units.sum(history => history.end - history.start)
   spec has_enough = all_failures >= standard.min_failures
@@ -195,6 +196,18 @@ fn rate_of(group: Group, standard: Standard) -> TypeRate {
   // However steeply a type's rate rises, no unit of it is too young to break down.
   claim if has_enough and power_law.fit(all_units).shape > 1.0 {
     every age: Age { result.forecast(age).visits >= quarter_average }
+  }
+
+  // Nor does age alone go on raising a unit's forecast, from a year past all of the type's
+  // failures.
+  claim if has_enough and power_law.fit(all_units).shape > 1.0 {
+    every age: Age {
+      every older: Age {
+        if age <= older and every failure in all_ages { failure + 365 <= age } {
+          result.forecast(older).visits <= result.forecast(age).visits
+        }
+      }
+    }
   }
 
   histories = group.histories()

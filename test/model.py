@@ -137,7 +137,9 @@ def type_rate_of(units, shape):
     failures, days = sum(len(u.failures) for u in units), sum(u.end - u.start for u in units)
     curve = curve_of(units, shape or 1)
     if shape and shape > 1:
-        return lambda age: max(curve(age), (failures * YEAR / days / 4, False))
+        limit = max(age for u in units for age in u.failures) + 365
+        floor = failures * YEAR / days / 4, False
+        return lambda age: max((curve(limit)[0], True) if age > limit else curve(age), floor)
     if not shape and days < YEAR:
         return lambda age: (failures * YEAR / ((days + YEAR) / 2), False)
     return curve
