@@ -52,6 +52,7 @@
 - The verdict and the fit weigh failures differently, so one very early failure can give a deteriorating asset a shape below 1.
 - A type with fewer failures than `--min-failures` has no shape, and its rate is its failures over its time on record, which may be zero. If its units together have under 365 days on record, the failures are spread over the number of days halfway between those and 365.
 - Where a type's shape is above 1, its rate at any age is at least a quarter of its average: all its units' failures times 365, over all their days on record. A number that's raised this way has no *.
+- The age that's compared with a rising type's oldest failure is the one that the forecast starts from, on the day after the report. That failure may be a former unit's.
 - Shapes are sought from 0.1 to 100, and one beyond that is shown as <0.1 or >100.
 - A falling rate isn't followed to ages below the youngest failure. A younger unit gets the rate from that age, marked with a *.
 - A tie in the ranking goes to the smaller p-value, and then by type and name.

@@ -64,9 +64,9 @@ The exit code is 1 for a mistake in a file, 2 for a wrong option or an unreadabl
 | No trend | Its average |
 | Deteriorating | The largest of its own fit's forecast, its average and its recent average |
 | Improving | The smaller of its own fit's forecast and its average |
-| None, with too few failures | Its type's rate at its age |
+| None, with too few failures | Its type's rate at its age, within [these limits](#where-a-type-has-little-evidence) |
 
-A fit that's too steep to follow for a year is held back. A number has a * only if it comes from such a fit.
+A fit is held back if it's too steep to follow for a year, or to an age far from its failures. A number has a * only if it comes from such a fit.
 
 ## Where a verdict can mislead
 
@@ -79,6 +79,7 @@ A fit that's too steep to follow for a year is held back. A number has a * only 
 No rule can always be right on so little, so take these numbers as rough.
 
 - **A rising rate has a floor.** Where a type's shape is above 1, its rate at any age is at least a quarter of its average, which is all its units' failures times 365, over all their days on record. A number that's raised this way has no *. So a new boiler gets 0.5 visits beside an old one that fails twice a year. The quarter is a convention, and isn't measured. It's too low if age really makes no difference, and too high if new units really almost never fail. A type with a shape of 1 or less has no floor.
+- **A rising rate stops a year past the oldest failure.** Where a type's shape is above 1, an asset without a verdict that's over 365 days older than the greatest age of any of the type's failures gets the rate from that age plus 365 days, with a *. The floor still applies afterwards, and shapes and assets' own forecasts aren't affected. So a boiler of 30 with one quiet month on record gets 4.6* visits, beside boilers of five that failed four times last year. The year is a convention too. It's too low if units really do go on wearing out, and too high if the old one is simply sound. One failure at a great age, even a former unit's, lifts the limit for the whole type.
 - **A short record is stretched.** Where a type has too few failures to fit, and its units together have under 365 days on record, its failures are spread over the number of days halfway between those and 365. So two three-day-old pumps with one request get 3.9 visits in all. That's too low if they really do fail that often, and still too high if it was one teething fault. A type with no failures gets zero. A type with enough failures to fit isn't stretched, and nor is an asset's own rate, so five failures in a few days can still be forecast hundreds of visits.
 
 ## How far off a total can be
@@ -185,6 +186,7 @@ The rules below are proved for every run that doesn't stop at a run-time check. 
 - The report's assets are exactly the units that are both in service and on record on the report's date.
 - An asset gets no verdict exactly when it has too few failures, and its forecast is then its own type's rate at its age. That rate comes from all of the type's units. It's a fit if together they have enough failures, and otherwise a steady rate.
 - The floor under a rising type's rate and the stretching of a short record are exactly as given above, and neither has a *.
+- So is the limit on a rising type's rate, which has a * unless the floor raises it. From a year past all of the type's failures, being older never raises the forecast of an asset without a verdict.
 - An asset with a verdict gets the forecast in the table under [Method](#method). It has a * only if it comes from a fit that was held back.
 - The ranking has each asset that's called deteriorating once, and no other, with the most visits first and then the smaller p-value. Assets that tie on both keep their order. That this is by type and name is only tested.
 - At any age, a curve counts just its type's units that were on record at that age. Its failures, its average and that it skips no year are only tested.

@@ -130,18 +130,25 @@ fn own_forecast(history: History, verdict: Verdict, fitted: Forecast) -> Forecas
 
 // The rate for those of a type's units that have too few failures of their own.
 type TypeRate =
-  | fitted(law: PowerLaw, least: Forecast)
+  | fitted(law: PowerLaw, least: Forecast, oldest_failure: Age)
   | steady(PowerLaw)  // The type has too few failures to fit.
   | spread(Forecast)  // It also has under a year on record.
 
 fn TypeRate.forecast(self, age: Age) -> Forecast {
   match self {
-    // A rising curve falls to nothing toward age zero, even if only old units were on record.
-    :fitted(law, least) => {
-      fitted = law.forecast(age)
-      if law.shape > 1.0 and not (fitted.visits >= least.visits) { least } else { fitted }
+    :fitted(law, least, oldest_failure) if law.shape > 1.0 => {
+      // A rising curve has no bound, so it's only followed to a year past the oldest failure.
+      limit = oldest_failure + power_law.year_days
+      fitted = if age > limit {
+        Forecast { ..law.forecast(limit), is_restrained: true }
+      } else {
+        law.forecast(age)
+      }
+
+      // It also falls to nothing toward age zero, even if only old units were on record.
+      if fitted.visits >= least.visits { fitted } else { least }
     }
-    :steady(law) => law.forecast(age)
+    :fitted(law, _, _) | :steady(law) => law.forecast(age)
     :spread(forecast) => forecast
   }
 }
@@ -174,6 +181,7 @@ fn rate_of(group: Group, standard: Standard) -> TypeRate {
   // The rate is from all of the type's units, including those that are no longer in service.
   spec all_units = group.members.map(member => member.history)
   spec all_ages = all_units.flat_map(history => history.failures)
+  spec oldest = all_ages.max() else 0
   spec all_failures = all_units.sum(history => history.failures.size)
   spec all_days = all_units.sum(history => history.end - history.start)
   spec has_enough = all_failures >= standard.min_failures
@@ -181,8 +189,12 @@ fn rate_of(group: Group, standard: Standard) -> TypeRate {
   claim every age: Age {
     if has_enough {
       law = power_law.fit(all_units)
-      if law.shape > 1.0 and not (law.forecast(age).visits >= quarter_average) {
+      is_too_old = law.shape > 1.0 and age - oldest > 365
+      visits = law.forecast(if is_too_old { oldest + 365 } else { age }).visits
+      if law.shape > 1.0 and not (visits >= quarter_average) {
         is_plain(result.forecast(age), quarter_average)
+      } else if is_too_old {
+        result.forecast(age).visits == visits and result.forecast(age).is_restrained
       } else {
         identical(result.forecast(age), law.forecast(age))
       }
@@ -219,7 +231,9 @@ fn rate_of(group: Group, standard: Standard) -> TypeRate {
 
   // A type has a shape of its own from as many failures as an asset needs for a verdict.
   if failures >= standard.min_failures {
-    :fitted(power_law.fit(histories), at_rate(failures, 4 * days))
+    oldest_failure = histories.flat_map(history => history.failures).max() else panic("it has some")
+    prove oldest_failure == oldest
+    :fitted(power_law.fit(histories), at_rate(failures, 4 * days), oldest_failure)
   } else if days >= power_law.year_days {
     :steady(power_law.steady(histories))
   } else {
@@ -280,7 +294,7 @@ pub fn of_type(group: Group, standard: Standard) -> TypeOutlook {
     kind: group.kind,
     histories: group.histories(),
     bills: group.members.flat_map(member => member.account.bills),
-    shape: if rate is :fitted(law, _) { law.shape } else { none },
+    shape: if rate is :fitted(law, _, _) { law.shape } else { none },
     when_new: rate.forecast(0),
     assets,
   }

@@ -159,3 +159,17 @@ test "a type's few failures are spread halfway to a year, counting units that ha
   outlook = pumps([pump("old", [0], days - 1, is_in_service: false), pump("new", [], 1)])
   expect outlook.assets[0].forecast.visits.is_near(365.0 / spread, 1e-12)
 }
+
+test "a rising rate is followed to 365 days past the type's oldest failure, and then gets a *" {
+  gone = pump("gone", [1500, 2400, 2900, 3300, 3600], 3650, is_in_service: false)
+  ages: List<Age> = [3964, 3965, 3966]
+  newly_on_record = ages.map(end => {
+    Member { ..pump("old", [], end), history: History { start: end - 1, end, failures: [] } }
+  })
+
+  outlook = pumps([gone] + newly_on_record)
+  [under, at_limit, over] =
+    outlook.assets.map(asset => asset.forecast) else panic("there are three")
+  expect under.visits < at_limit.visits and not at_limit.is_restrained
+  expect over == Forecast { visits: at_limit.visits, is_restrained: true }
+}
