@@ -2019,3 +2019,123 @@ test "an old boiler gets the rate from a year after its type's oldest failure" w
     """
   expect_whole_report(assets, requests, expected, "--records-from 2022-01-01 --budget")
 }
+
+test "a request on the day that a retired unit was replaced isn't the new one's failure or bill"
+    with scenarios {
+  assets = """
+    asset,type,in_service,retired
+    B,boiler,2022-01-01,2026-12-02
+    B,boiler,2026-12-03,
+    """
+  requests = """
+    asset,date,fixed,cost
+    B,2024-03-01,,600
+    B,2025-02-01,,600
+    B,2025-09-01,,600
+    B,2026-02-01,,600
+    B,2026-06-01,,600
+    B,2026-09-01,,600
+    B,2026-12-01,2026-12-03,
+    B,2026-12-03,2026-12-03,900
+    """
+  expected = """
+    Repair trends as of 2026-12-31
+
+    In service:  1 asset, 0 deteriorating
+    On record:   7 failures, from 7 requests
+    Next year:   0.3 repair visits expected
+    Budget:      210 expected, 664 in a bad year
+
+    Deteriorating assets
+    None.
+
+    Budget by type
+    Type    Last year  Next year  Bad year
+    boiler      1,800        210       664
+
+    Budget by asset
+    Asset  Type    Last year  Next year  Per failure  Price
+    B      boiler          0        210          600  type
+
+    All assets in service
+    Asset  Type    Age  Failures  Quiet days  Verdict  p-value  Shape  Next year   Rate
+    B      boiler  0.1         0          29  -              -      -        0.3   type
+
+    Equipment types
+    Type    In service  Years on record  Failures  Shape  Next year
+    boiler           1              5.0         7   3.11        0.3
+
+    Average cumulative repairs: boiler
+    At age  Units  Failures  Average total
+         0      2         0           0.00
+         1      1         0           0.00
+         2      1         1           1.00  ######
+         3      1         2           3.00  ##################
+         4      1         4           7.00  ########################################
+
+    Notes
+    - Ages are in years. A shape above 1 is a failure rate that rises with age.
+    - An asset with fewer than 5 failures gets its type's rate and no verdict.
+    - Left out 1 request dated on the day that a retired unit was replaced: line 9.
+    - Failures with a cost: 6 of 7.
+    - Costs in the file come to 4,500.00: 0.00 on units in service, 3,600.00 on former units, and 900.00 in no failure on record.
+    - A bad year allows for luck, and not for wrong rates or rising prices.
+
+    """
+  expect_whole_report(assets, requests, expected, "--records-from 2022-01-01 --budget")
+}
+
+test "a request that's left out on a replacement's day prolongs no outage, and has its own note"
+    with scenarios {
+  assets = """
+    asset,type,in_service,retired
+    P,pump,2026-01-01,2026-06-01
+    P,pump,2026-06-10,
+    Q,pump,2026-01-01,2026-06-10
+    Q,pump,2026-06-10,
+    R,pump,2026-06-10,
+    """
+  requests = """
+    asset,date,fixed,planned
+    P,2026-06-05,,
+    P,2026-06-10,2026-06-20,
+    P,2026-06-10,,yes
+    P,2026-06-11,,
+    Q,2026-06-10,,
+    R,2026-06-10,,
+    """
+  expected = """
+    Repair trends as of 2026-12-31
+
+    In service:  3 assets, 0 deteriorating
+    On record:   3 failures, from 3 requests
+    Next year:   3.5 repair visits expected
+
+    Deteriorating assets
+    None.
+
+    All assets in service
+    Asset  Type  Age  Failures  Quiet days  Verdict  p-value  Shape  Next year   Rate
+    P      pump  0.6         1         203  -              -      -        1.2   type
+    Q      pump  0.6         0         205  -              -      -        1.2   type
+    R      pump  0.6         1         204  -              -      -        1.2   type
+
+    Equipment types
+    Type  In service  Years on record  Failures  Shape  Next year
+    pump           3              2.5         3      -        3.5
+
+    Average cumulative repairs: pump
+    At age  Units  Failures  Average total
+         0      5         3           0.65  ########################################
+
+    Notes
+    - Ages are in years. A shape above 1 is a failure rate that rises with age.
+    - An asset with fewer than 5 failures gets its type's rate and no verdict.
+    - Types with too few failures to fit get a rough, steady rate: pump.
+    - Left out 1 request dated when the asset wasn't in service: line 2.
+    - Left out 1 request dated on the day that a retired unit was replaced: line 3.
+    - Left out 1 request marked as planned: line 4.
+
+    """
+  expect_whole_report(assets, requests, expected)
+}
