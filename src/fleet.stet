@@ -415,6 +415,31 @@ pub proof fn every_cent_is_counted_once(register: Register, planned: [Request], 
   }
 }
 
+// No request dated on or before a replacement's first day gives the new unit a failure or a bill,
+// or shortens its quiet time, whenever the old one left.
+pub proof fn replacement_starts_clean(asset: Asset, at: Size, scope: Scope) {
+  require 0 < at < asset.units.size
+
+  spec first_day = asset.units[at].in_service.day_number()
+  claim if member_of(asset, at, scope) returns some(member) {
+    (every age in member.history.failures { age > 0 })
+      and (every bill in member.account.bills { bill.began > first_day })
+      and member.account.spent() <= asset.requests.sum(request => {
+        if request.reported.day_number() > first_day { request.cost else 0 } else { 0 }
+      })
+  }
+
+  claim if member_of(asset, at, scope) returns some(member) {
+    every day: Int {
+      if is_on_record(asset, at, scope, day) and not counts_as_quiet(member, day) {
+        any request in asset.requests {
+          request.reported.day_number() > first_day and request.fixed.day_number() >= day
+        }
+      }
+    }
+  }
+}
+
 // Moving the report's date later, with no new request, only adds quiet time to a unit's history.
 // So the proofs about more quiet time apply to it.
 pub proof fn waiting_adds_quiet_time(asset: Asset, at: Size, scope: Scope, later: Date) {

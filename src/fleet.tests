@@ -75,7 +75,7 @@ fn day_text(day: Int) -> Text {
   "{date("2025-12-31").plus_days(day) else panic("it's in 2026")}"
 }
 
-test "each request goes to the oldest unit in service that day, or is left out" (
+test "each request goes to the unit in service, but not a replacement on its first day" (
   plans: List<(Day, Lifetime?)>,
   reported: List<Day>,
   records_from: Day,
@@ -95,7 +95,8 @@ test "each request goes to the oldest unit in service that day, or is left out" 
 
   var ages = List.filled(lives.size, List<history.Age>()), left_out = 0
   for day in reported.sorted() {
-    if lives.find_where(life => life.0 <= day <= life.1) is some(at) and records_from <= day <= 31 {
+    owner = lives.find_where(life => life.0 < day <= life.1 or day == life.0 == starts[0].0)
+    if owner is some(at) and records_from <= day <= 31 {
       ages[at].push_unique(day - lives[at].0)
     } else {
       left_out += 1

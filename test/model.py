@@ -64,21 +64,28 @@ def units_of(asset, options, left_out):
         if start < end:
             units.append(Unit(asset.name, kind, began, start, end, leaves > options.as_of))
 
+    def about(day):
+        """The service date of the unit that a request on this day is about, if there is one."""
+        serving = [began for began, leaves in lives if began <= day <= leaves]
+        return next((began for began in serving if not (began == day and day in next_dates)), None)
+
     for day, _ in asset.requests:
-        oldest = next((u for u in units if u.start <= day - u.began < u.end), None)
-        if oldest:
-            oldest.request_days.add(day)
+        unit = next((u for u in units if u.began == about(day)), None)
+        if unit and unit.start <= day - unit.began < unit.end:
+            unit.request_days.add(day)
         elif day > options.as_of:
             left_out["after the report"] += 1
         elif day < records_from:
             left_out["before the records start"] += 1
+        elif day in next_dates:
+            left_out["on the day that a retired unit was replaced"] += 1
         else:
             left_out["when the asset wasn't in service"] += 1
 
     # A request from before the records start still shows which days were part of its outage.
     repeats, out_of_order = defaultdict(set), defaultdict(list)
     for day, fixed in asset.requests:
-        began = next((began for began, leaves in lives if began <= day <= leaves), None)
+        began = about(day)
         repeats[began].update(range(day + 1, (fixed or day) + options.merge_days + 1))
         if day <= options.as_of:
             out_of_order[began].append(fixed or day)
