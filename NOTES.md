@@ -4,7 +4,6 @@
 
 - **What makes requests "about one outage"?** The spec gives no test. A request joins an outage if it comes at most 3 days (`--merge-days`) after an earlier request about the same unit, or after the day that one was fixed. So an unbroken run of complaints is one failure, however long it lasts.
 - **Are "service dates" the days that equipment was put into service?** They're read that way, and not as days of routine servicing. A second service date for an asset is a replacement.
-- **Whose is a request on the day of a replacement?** The old unit's, since it's most likely the breakdown that led to the replacement.
 - **How few is "too few failures"?** Fewer than 5 (`--min-failures`) since the asset's latest service date.
 - **Is a visit a failure?** One failure is counted as one visit. Call-backs during an outage aren't projected.
 - **What ranks the deteriorating assets?** Expected visits next year, most first.
@@ -14,11 +13,11 @@
 ## Rules that must always hold
 
 1. Several requests about one outage count as one failure, and separate outages are never counted as one.
-2. A replacement starts at age zero, and is never blamed for the old unit's failures.
+2. A replacement starts at age zero, and is never blamed for the old unit's failures. No request dated on or before its first day gives it a failure or a bill, or shortens its quiet time.
 3. Quiet time since the last repair always counts as evidence. More of it never gets an asset called deteriorating, or raises the forecast of an asset that has its own rate, even where it changes the verdict.
 4. An asset with too few failures gets its type's rate and no trend verdict. One with enough is judged by its own failures alone, whatever its type's rate is.
 5. The ranking has every deteriorating asset and no other, and bad luck seldom puts an asset there. A season can, more often, so a strong one is pointed out.
-6. No request vanishes. Each one is counted, or the report says why it was left out.
+6. No request vanishes. Each one is counted, or the report gives a true reason why it was left out.
 7. A type's average at any age is taken over just the units that were on record at that age.
 8. An asset with no trend is projected at its average, a deteriorating one never below that, and an improving one never above it.
 9. A caution or a note changes no number.
@@ -35,7 +34,7 @@
 - A note for each file, assets first, lists every ignored heading that isn't blank, trimmed and in the file's order, however many there are. Those columns change nothing else.
 - A repeated name is always a replacement, even if it's really another building's "Boiler 1". So a note lists each unit, put into service by the report's date, whose predecessor has no `retired` date. It gives the name as on that unit's row and its line, in order of line, for the first five, and counts the rest. It follows the other notes, and only those on ignored columns and on the budget come later.
 - A request for an asset that isn't listed is refused, since it may be a typo. So are two units of one asset that overlap, and a fix or a retirement that comes before its start.
-- A request after the report's date, before the records start or while no unit was in service is left out, and the notes give the count and the first five lines for each reason.
+- A request after the report's date, before the records start, while no unit was in service or on the day that a retired unit was replaced is left out. The first of those reasons that fits is given, and the notes have the count and the first five lines for each, in that order.
 - A planned visit is checked for mistakes like any other row, and then left out. Its note follows the other "Left out" notes, and it's in that one alone, whatever its date.
 - A planned visit doesn't show a unit out of order, even if it has a `fixed` date. So it ends no quiet time, joins no two outages, and is never questioned as a slow fix.
 - An outage that began before the records start isn't a failure on record, and nor are the requests that repeat it. No other request that's left out prolongs an outage.
@@ -57,7 +56,7 @@
 - A falling rate isn't followed to ages below the youngest failure. A younger unit gets the rate from that age, marked with a *.
 - A tie in the ranking goes to the smaller p-value, and then by type and name.
 - A curve has a row for each year of age with a unit on record, and names the ages that it has to leave out.
-- "Check first" questions more than a year without any request at the end of the log, the same at its start if no start was given, a record of over a year with no request at all, and a fix that took over 90 days. Only requests that are counted show what the log covers.
+- "Check first" questions more than a year without any request at the end of the log, the same at its start if no start was given, a record of over a year with no request at all, and a fix that took over 90 days, even if its request is left out. Only requests that are counted show what the log covers.
 - After those, it questions the longest gap between consecutive days that have a counted request, over all assets, if that's over 365 days and over 20 times the average of all those gaps. A tie goes to the earliest.
 - Then it names each asset in "All assets in service" whose unit has a counted request over 90 days after the first request of its outage. It names five, in that table's order, and counts the rest.
 - Then it names the types whose trend may be a season's, in the order of "Equipment types". It names five, and counts the rest.

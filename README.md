@@ -47,6 +47,8 @@ Both files are UTF-8 CSV with a heading row, and dates such as 2026-12-31. Other
 
 **Every day between those two dates with no request counts as a day without trouble.** If your log is younger than your equipment, give `--records-from`, or steady equipment will look as if it's wearing out. "Check first" questions a log that seems to start late, end early or have a gap. It also names the assets whose complaints ran on for over 90 days, since those count as one failure.
 
+**A request on a replacement's first day is never about the new unit.** It's the old unit's, unless that was retired before that day. Then it's left out and listed in a note, so it prolongs no outage and ends no quiet time, even if the new unit really did fail on its first day.
+
 **Planned visits aren't breakdowns.** A row that's marked as planned is checked for mistakes like any other, and then left out, and one note gives those rows' lines. The rest of the report is as if they weren't in the file, except that the budget's note on where every cent went still counts their costs.
 
 The exit code is 1 for a mistake in a file, 2 for a wrong option or an unreadable file, and 3 if the report couldn't be written.
@@ -176,7 +178,8 @@ The rules below are proved for every run that doesn't stop at a run-time check. 
 
 - An asset's units are in order of service, and two of them share at most the day of a replacement.
 - A unit is on record on exactly the days that the requests cover, from its own service date through the day that it leaves service or the report's date. Its ages count from that service date.
-- A request belongs to the oldest unit that's on record on its day, and to no other. So a request on the day of a replacement is the old unit's. One on a later day is the new unit's, even if it's about the same breakdown.
+- A request belongs to the unit that's on record on its day, and to no other. But one on a replacement's first day is the old unit's if that's still on record, and otherwise no unit's. One on a later day is the new unit's, even if it's about the same breakdown.
+- No request dated on or before a replacement's first day gives the new unit a failure or a bill, or shortens its quiet time.
 - A unit has one failure on each day that one of its requests doesn't repeat an earlier one about it, and no other failures. The earlier request may be from before the records start, and the order of the rows doesn't matter.
 - Every request is counted, or is listed as left out with its line and a true reason, and the two counts add up.
 - Each unit that was ever on record is there once, under its own type. It's in service unless it was retired or replaced by the report's date, so no asset is in service twice.

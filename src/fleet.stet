@@ -27,6 +27,7 @@ pub table Exclusion | reason: Str {
   after_report      | "dated after the report"
   before_records    | "dated before the records start"
   not_in_service    | "dated when the asset wasn't in service"
+  on_replacement    | "dated on the day that a retired unit was replaced"
   planned           | "marked as planned"
 }
 
@@ -84,7 +85,7 @@ fn service_of(asset: Asset, at: Size, scope: Scope) -> Service? {
       == (result is some(service) and service.first <= day <= service.last)
   }
 
-  // So no request belongs to two units, and one that has a unit on record belongs to one.
+  // So no request belongs to two units, or to a replacement on its first day.
   claim every day: DayNumber {
     belongs_to(asset, at, scope, day) == (result is some(service) and service.owns(day))
   }
@@ -105,7 +106,7 @@ fn service_of(asset: Asset, at: Size, scope: Scope) -> Service? {
     began: began.day_number(),
     first: first.day_number(),
     last: last.day_number(),
-    takes_over: at > 0 and leaves_service(asset.units, at - 1) == began,
+    is_replacement: at > 0,
   }
 }
 
@@ -244,6 +245,8 @@ fn exclusion_of(request: Request, asset: Asset, services: [Service?], scope: Sco
     :after_report
   } else if request.reported < records_start(asset, scope) {
     :before_records
+  } else if asset.units[1..].any(unit => unit.in_service == request.reported) {
+    :on_replacement
   } else {
     :not_in_service
   }
@@ -437,6 +440,14 @@ pub proof fn replacement_starts_clean(asset: Asset, at: Size, scope: Scope) {
         }
       }
     }
+  }
+
+  if member_of(asset, at, scope) returns some(member) {
+    prove every bill in member.account.bills {
+      any request in asset.requests { is_in_failure(asset, at, scope, request, bill.began) }
+    }
+
+    prove every bill in member.account.bills { fails_on(asset, at, scope, bill.began) }
   }
 }
 

@@ -37,6 +37,18 @@ test "each request that's left out has its reason" {
   expect fleet.used_requests == 2 and fleet.idle_assets == ["P1"]
 }
 
+test "a request on the day that a retired unit was replaced only gets that reason on record" {
+  (began, records_from, reason) = each(
+    ("2026-01-11", "2026-01-11", Exclusion.on_replacement),
+    ("2026-01-11", "2026-01-12", Exclusion.before_records),
+    ("2026-01-31", "", Exclusion.on_replacement),
+    ("2026-02-01", "", Exclusion.after_report),
+  )
+  fleet =
+    fleet_of("P1,pump,2026-01-01,2026-01-05,\nP1,pump,{began},,{records_from}\n", "P1,{began}\n")
+  expect fleet.left_out.map(request => request.exclusion) == [reason]
+}
+
 test "assets that were never on record are idle, and their requests are left out in order" {
   fleet = fleet_of(
     "P1,pump,2026-02-01,,\nP2,pump,2025-01-01,2025-06-01,2026-01-01\n",

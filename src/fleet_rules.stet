@@ -26,14 +26,23 @@ spec fn is_on_record(asset: Asset, at: Int, scope: Scope, day: Int) -> Bool {
   serves_on(asset, at, day) and is_logged(asset, scope, day)
 }
 
-// A request is about the oldest unit that serves on its day, whenever the records start.
-spec fn is_about(asset: Asset, at: Int, day: Int) -> Bool {
-  serves_on(asset, at, day) and every earlier in 0..at { not serves_on(asset, earlier, day) }
+// Whether this unit is a replacement, and this is its first day.
+spec fn takes_over_on(asset: Asset, at: Int, day: Int) -> Bool {
+  at > 0 and asset.units.get(at) is some(unit) and unit.in_service.day_number() == day
 }
 
-// A request belongs to the oldest unit that's on record on its day.
+// A request is about the oldest unit that serves on its day, whenever the records start, unless
+// that unit only takes over that day.
+spec fn is_about(asset: Asset, at: Int, day: Int) -> Bool {
+  serves_on(asset, at, day)
+    and not takes_over_on(asset, at, day)
+    and every earlier in 0..at { not serves_on(asset, earlier, day) }
+}
+
+// A request belongs to the oldest unit that's on record on its day, with the same exception.
 spec fn belongs_to(asset: Asset, at: Int, scope: Scope, day: Int) -> Bool {
   is_on_record(asset, at, scope, day)
+    and not takes_over_on(asset, at, day)
     and every earlier in 0..at { not is_on_record(asset, earlier, scope, day) }
 }
 
@@ -151,6 +160,11 @@ spec fn explains(entry: LeftOut, asset: Asset, scope: Scope, request: Request) -
     :before_records => day <= scope.as_of.day_number() and not is_logged(asset, scope, day)
     :not_in_service => is_logged(asset, scope, day)
       and every at in 0..asset.units.size { not is_on_record(asset, at, scope, day) }
+    :on_replacement => is_logged(asset, scope, day) and any at in 1..asset.units.size {
+      takes_over_on(asset, at, day)
+        and asset.units[at - 1].retired is some(retired)
+        and retired.day_number() < day
+    }
     :planned => false  // An asset's requests are all for repairs.
   }
 }

@@ -17,16 +17,12 @@ pub fn History.failures_in_last(self, days: Age) -> Int {
 }
 
 // One unit's time on record, which is from `first` through `last`.
-pub data Service {
-  began: DayNumber,
-  first: DayNumber,
-  last: DayNumber,
-  takes_over: Bool,  // The unit that it replaced was still in service on the day that it began.
-} where began <= first <= last
+pub data Service { began: DayNumber, first: DayNumber, last: DayNumber, is_replacement: Bool }
+  where began <= first <= last
 
-// A request on the day of a replacement is taken to be about the old unit.
+// A request on a replacement's first day is never about it, even if the old unit had already gone.
 pub fn Service.is_about(self, day: DayNumber) -> Bool {
-  @began <= day <= @last and not (@takes_over and day == @began)
+  @began <= day <= @last and not (@is_replacement and day == @began)
 }
 
 // Whether a request on this day is about this unit, and is on record.
@@ -67,7 +63,7 @@ pub fn Service.history(self, complaints: [Complaint], merge_days: Size) -> Histo
   claim every next in 1..result.failures.size { result.failures[next - 1] < result.failures[next] }
 
   // A replacement isn't blamed for the breakdown that led to it.
-  claim if @takes_over {
+  claim if @is_replacement {
     every age in result.failures { age > 0 }
   }
 
