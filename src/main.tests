@@ -2139,3 +2139,53 @@ test "a request that's left out on a replacement's day prolongs no outage, and h
     """
   expect_whole_report(assets, requests, expected)
 }
+
+test "a bad first year doesn't hide eight failures in the last eight months" with scenarios {
+  assets = "asset,type,in_service\nB,boiler,2016-01-01\n"
+  first_year =
+    Date { year: 2016, month: 1, day: 10 }.through(Date { year: 2016, month: 12, day: 5 })
+  var requests = "asset,date\n"
+  for at in 0..first_year.size by 22 { requests.add("B,{first_year[at]}\n") }
+  for month in 5..=12 { requests.add("B,2026-{month.zero_pad(2)}-01\n") }
+  expected = """
+    Repair trends as of 2026-12-31
+
+    In service:  1 asset, 0 deteriorating
+    On record:   24 failures, from 24 requests
+    Next year:   0.9 repair visits expected
+
+    Check first
+    - These failed over three times as often last year as is forecast for next: B.
+
+    Deteriorating assets
+    None.
+
+    All assets in service
+    Asset  Type     Age  Failures  Quiet days  Verdict    p-value  Shape  Next year   Rate
+    B      boiler  11.0        24          30  improving    0.011   0.42        0.9   own
+
+    Equipment types
+    Type    In service  Years on record  Failures  Shape  Next year
+    boiler           1             11.0        24   0.42        0.9
+
+    Average cumulative repairs: boiler
+    At age  Units  Failures  Average total
+         0      1        16          16.00  ###########################
+         1      1         0          16.00  ###########################
+         2      1         0          16.00  ###########################
+         3      1         0          16.00  ###########################
+         4      1         0          16.00  ###########################
+         5      1         0          16.00  ###########################
+         6      1         0          16.00  ###########################
+         7      1         0          16.00  ###########################
+         8      1         0          16.00  ###########################
+         9      1         0          16.00  ###########################
+        10      1         8          24.00  ########################################
+        11      1         0          24.00  ########################################
+
+    Notes
+    - Ages are in years. A shape above 1 is a failure rate that rises with age.
+
+    """
+  expect_whole_report(assets, requests, expected)
+}
