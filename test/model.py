@@ -266,6 +266,12 @@ def is_seasonal(units):
     return has_trend and len(months) >= 12 and Fraction(most, len(months)) >= Fraction(4, 5)
 
 
+def has_surged(unit, options):
+    last_year = sum(options.as_of - (unit.began + age) < 365 for age in unit.failures)
+    is_many = last_year >= options.min_failures and last_year > 3 * unit.visits
+    return is_many and unit.verdict != "deteriorating"
+
+
 def check_replacements(report, assets, options):
     with open("assets.csv") as file:
         rows = [row.split(",") for row in file]
@@ -344,6 +350,7 @@ def check(assets, options, rng):
     check_gap(report, [u for units in by_type.values() for u in units])
     check_list(report, "look better than they are", [u.name for u in in_service if u.has_long_run])
     check_list(report, "pass for a trend", [k for k in sorted(by_type) if is_seasonal(by_type[k])])
+    check_list(report, "forecast for next", [u.name for u in in_service if has_surged(u, options)])
     check_replacements(report, assets, options)
 
     plain = report.replace(",", "")

@@ -53,7 +53,16 @@ def draw_seasonal(rng, name):
     return Asset(name, [("chiller", began, None) for began in starts], [(d, None) for d in days])
 
 
-verdicts, long_runs, gaps, seasons = Counter(), 0, 0, 0
+def draw_relapse(rng, name):
+    """An asset that had a bad first year, and is failing again after years of quiet."""
+    began = AS_OF - rng.randrange(3 * 365, 15 * 365)
+    days = rng.sample(range(began, began + 365), rng.randrange(25))
+    days += rng.sample(range(AS_OF - 364, AS_OF + 1), rng.randrange(2, 12))
+    days += rng.sample([AS_OF - 365, AS_OF - 364], rng.randrange(2))
+    return Asset(name, [("boiler", began, None)], [(day, None) for day in days])
+
+
+verdicts, long_runs, gaps, seasons, surges = Counter(), 0, 0, 0, Counter()
 prices, paybacks = Counter(), Counter()
 for seed in range(PORTFOLIOS):
     rng = random.Random(seed)
@@ -69,6 +78,8 @@ for seed in range(PORTFOLIOS):
         assets.append(draw_nuisance(rng, "z"))
     if rng.random() < 0.5:
         assets.append(draw_seasonal(rng, "y"))
+    if rng.random() < 0.5:
+        assets.append(draw_relapse(rng, "x"))
     try:
         report, in_service = model.check(assets, options, rng)
         budget = budget_model.check(assets, options, report, rng)
@@ -80,12 +91,14 @@ for seed in range(PORTFOLIOS):
     long_runs += sum(unit.has_long_run for unit in in_service)
     gaps += "No request was made between" in report
     seasons += "a season may pass for a trend" in report
+    surges.update(unit.verdict for unit in in_service if model.has_surged(unit, options))
     prices.update(row[5] for row in table(budget, "Budget by asset"))
     paybacks.update(row[5] == ">30" for row in table(budget, "Replace or keep"))
 
 # The comparison shows little unless each rule gets used.
-print(dict(verdicts), long_runs, gaps, seasons, dict(prices), dict(paybacks))
+print(dict(verdicts), long_runs, gaps, seasons, dict(surges), dict(prices), dict(paybacks))
 assert len(verdicts) == 4 and min(verdicts.values()) >= 30
 assert long_runs >= 30 and gaps >= 15 and seasons >= 30
+assert len(surges) == 2 and min(surges.values()) >= 15
 assert len(prices) == 3 and min(prices.values()) >= 30
 assert len(paybacks) == 2 and min(paybacks.values()) >= 30
