@@ -59,7 +59,7 @@
 - "Check first" questions more than a year without any request at the end of the log, the same at its start if no start was given, a record of over a year with no request at all, and a fix that took over 90 days, even if its request is left out. Only requests that are counted show what the log covers.
 - After those, it questions the longest gap between consecutive days that have a counted request, over all assets, if that's over 365 days and over 20 times the average of all those gaps. A tie goes to the earliest.
 - Then it names each asset in "All assets in service" whose unit has a counted request over 90 days after the first request of its outage. It names five, in that table's order, and counts the rest.
-- Then it names the types whose trend may be a season's, in the order of "Equipment types". It names five, and counts the rest.
+- Then it names the types whose trend may be a season's, in the order of "Equipment types", and then the assets that failed over three times as often last year as is forecast, in the order of "All assets in service". Each names five, and counts the rest.
 - Last, with `--budget`, it names the assets that have no price, in the same way.
 - An amount has all of its commas or none, and a digit before its point. Spaces around it and leading zeros are allowed. It's checked on every row, even a former unit's or one that's left out.
 - A request that's dated after the report adds nothing to the cost of the outage that it repeats.

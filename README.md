@@ -32,7 +32,7 @@ Both files are UTF-8 CSV with a heading row, and dates such as 2026-12-31. Other
 | | `records_from` (optional) | The first day that the requests cover for this asset |
 | | `replacement_cost` (optional, with `--budget`) | What a new unit would cost. It's taken from the row of the unit in service |
 | requests | `asset`, `date` | What the request was about, and when it was made |
-| | `fixed` (optional) | The day that the equipment ran again |
+| | `fixed` (optional) | The day that the equipment ran again. A blank means fixed on the day of the request, and not still broken. So weekly complaints about one open outage count as separate failures, unless they have its `fixed` date or `--merge-days` covers the gaps |
 | | `planned` (optional) | `yes` for a planned visit, such as routine servicing, and `no` or blank for a repair, in any case. Anything else is a mistake in the file |
 | | `cost` (with `--budget`) | What the request cost. Blank means unknown, and 0 means free |
 
@@ -75,6 +75,7 @@ A fit is held back if it's too steep to follow for a year, or to an age far from
 "Check first" points these out by simple rules, which can't always be right. A caution changes no verdict or number.
 
 - **A season can pass for a trend.** The test takes a steady asset to fail as often in one month as in another, so **seasons raise false alarms above one in forty**, and above the report's count of bad luck. Of made-up boilers that never wear and fail four times a year from November to March, a three-year log that ends on March 31 ranks about one in five. So "Check first" names each type that has an asset called deteriorating or improving, and at least 12 failures on record, of which at least four fifths began in the same six consecutive calendar months. Former units' failures count too. The rule misses a milder season, two seasons half a year apart, a type with fewer failures, and one seasonal asset among many that aren't. It also names real wear whose failures bunch in a few months, and any type with a trend and a dozen failures in a log that touches only six months.
+- **Early trouble can hide new wear.** A boiler with a bad first year and eight failures in the last eight months can be "improving", with 0.9 visits. So "Check first" names each asset in service that isn't deteriorating, whose unit's failures in the 365 days ending on the report's date are at least `--min-failures`, and over three times its unrounded forecast. The rule misses a smaller or slower rise, and can't tell new wear from one unlucky year or a fault that has since been cured.
 
 ## Where a type has little evidence
 
@@ -220,7 +221,7 @@ Reading the files and options, the test's formula and its rate of false alarms, 
 
 | Script | Its made-up input | Compared with |
 |-|-|-|
-| test/small_portfolios.py | 600 small portfolios whose dates often coincide, with every option | The plain model in test/model.py, for each number in the summary and the tables, and for the long runs, gaps, seasons and replacements that are pointed out. Then, with costs added, the model of the budget in test/budget_model.py. Last, with planned visits mixed in by test/planned_visits.py, its own whole report without them |
+| test/small_portfolios.py | 600 small portfolios whose dates often coincide, with every option | The plain model in test/model.py, for each number in the summary and the tables, and for the long runs, gaps, seasons, surges of failures and replacements that are pointed out. Then, with costs added, the model of the budget in test/budget_model.py. Last, with planned visits mixed in by test/planned_visits.py, its own whole report without them |
 | test/late_log.py | 12,000 assets from up to 30 years ago in a six-year log, with replacements, some by another type | Both models, its own report with 120,000 planned visits mixed in, and the true rates with the floor under a rising one |
 | test/portfolio.py | 30,000 assets on record from new and 600,000 requests, which takes the program half a second | The textbook's formulas, and the true rates |
 | test/seasons.py | Steady boilers that only fail in a season, which starts in any month | The truth, which is that any trend is a false alarm and needs its caution |

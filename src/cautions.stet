@@ -1,10 +1,11 @@
 // Spots input that's valid, but that would mislead the report if it doesn't mean what it says.
 import time { Date }
 import ./fleet { Fleet, Group, Scope }
-import ./outlook { TypeOutlook }
+import ./outlook { AssetOutlook, TypeOutlook }
 import ./power_law
 import ./records { Register }
 import ./sheet
+import ./trend { Standard }
 import ./wording
 
 const slow_fix_days = 90
@@ -147,9 +148,30 @@ fn seasons(groups: [Group], types: [TypeOutlook]) -> Text? {
     + "so a season may pass for a trend: {wording.some_of(kinds)}."
 }
 
-// The doubts about the verdicts, which follow those from `find`. The outlooks are this fleet's.
-pub fn about_outlooks(fleet: Fleet, types: [TypeOutlook]) -> List<Text> {
-  [seasons(fleet.groups, types)].filter_map(caution => caution)
+// Early trouble outweighs new wear in the trend test, and quiet years water it down in an average.
+fn has_surged(asset: AssetOutlook, standard: Standard) -> Bool {
+  last_year = asset.history.failures_in_last(power_law.year_days)
+  not asset.is_deteriorating()
+    and last_year >= standard.min_failures
+    and F64(last_year) > 3.0 * asset.forecast.visits
+}
+
+fn surges(assets: [AssetOutlook], standard: Standard) -> Text? {
+  names = assets.filter(asset => has_surged(asset, standard)).map(asset => asset.unit.name)
+  if names.is_empty() { return none }
+
+  "These failed over three times as often last year as is forecast for next: {wording.some_of(names)}."
+}
+
+// The doubts about the verdicts and forecasts, which follow those from `find`. The outlooks are
+// this fleet's.
+pub fn about_outlooks(
+  fleet: Fleet,
+  types: [TypeOutlook],
+  assets: [AssetOutlook],
+  standard: Standard,
+) -> List<Text> {
+  [seasons(fleet.groups, types), surges(assets, standard)].filter_map(caution => caution)
 }
 
 // Two buildings' "Boiler 1" look like one boiler and its replacement, unless a row says `retired`.

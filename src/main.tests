@@ -2189,3 +2189,46 @@ test "a bad first year doesn't hide eight failures in the last eight months" wit
     """
   expect_whole_report(assets, requests, expected)
 }
+
+// Twenty failures in a record of 3,650 days, so that no trend means exactly 2 visits a year. Six of
+// them are in 2026, and one more is on this date.
+fn relapse(name: Str, date: Str) -> Text {
+  twice_a_month(name, "2020-01 2020-02 2020-03 2020-10 2020-11 2020-12 2026-10 2026-11 2026-12")
+    + "{name},2019-12-01\n{name},{date}\n"
+}
+
+test "last year's 365 days need enough failures, and over three times the forecast" with scenarios {
+  (date, min_failures, is_named) =
+    each(("2025-12-31", 5, false), ("2026-01-01", 7, true), ("2026-01-01", 8, false))
+  with_files(
+    "asset,type,in_service\nB,boiler,2017-01-03\n",
+    "asset,date\n" + relapse("B", date),
+    () => {
+      text = squeezed_report("--as-of 2026-12-31 --min-failures {min_failures}")
+      expect text.contains(" no trend ") and text.contains(" 2.0 own\n")
+      expect text.contains("as is forecast for next: B.\n") == is_named
+    },
+  )
+}
+
+test "the cautions on seasons and on last year each name five, between long runs and prices"
+    with scenarios {
+  var assets = "asset,type,in_service\nP,pump,2026-01-01\n"
+  var requests = "asset,date,fixed,cost\nP,2026-03-01,2026-05-28,\nP,2026-05-31,,\n"
+  for (name, kind) in [("A", "f"), ("B", "E"), ("C", "d"), ("D", "c"), ("E", "b"), ("F", "a")] {
+    assets.add("{name},{kind},2017-01-03\n")
+    early = twice_a_month(name, "2017-01 2017-02 2017-03 2017-10 2017-11 2017-12 2018-01 2018-02")
+    requests.add((early + twice_a_month(name, "2026-10 2026-11 2026-12")).replace("\n", ",,\n"))
+  }
+
+  with_files(assets, requests, () => {
+    expect squeezed_report("--as-of 2026-12-31 --budget").contains(
+      "may look better than they are: P.\n"
+        + "- Most failures of these types fall in one half of the year, "
+        + "so a season may pass for a trend: a, b, c, d, E and 1 more.\n"
+        + "- These failed over three times as often last year as is forecast for next: "
+        + "F, E, D, C, B and 1 more.\n"
+        + "- No failure of their type has a cost"
+    )
+  })
+}

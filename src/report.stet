@@ -229,7 +229,7 @@ pub fn write(
   }
 
   var sections: List<Text> = [summary(fleet, types, assets, scope) + extra.summary]
-  doubts = input_doubts + cautions.about_outlooks(fleet, types) + extra.cautions
+  doubts = input_doubts + cautions.about_outlooks(fleet, types, assets, standard) + extra.cautions
   if not doubts.is_empty() { sections.push(bullets("Check first", doubts)) }
   sections.push(ranking_section(assets, standard))
   sections.extend(extra.sections)
