@@ -8,7 +8,6 @@
 - **Is a visit a failure?** One failure is counted as one visit. Call-backs during an outage aren't projected.
 - **What ranks the deteriorating assets?** Expected visits next year, most first.
 - **How far should a steep fit be trusted?** Five failures in the last two months of ten years fit a power law that expects hundreds of thousands of visits. The report shows the fitted shape, but projects with one at which the rate at most doubles in the year after the oldest age on record, and marks the number with a * if that projection is the one shown.
-- **Is a planned visit's cost among the "Costs in the file"?** Yes, as "in no failure on record", like that of any other request that's left out. The budget is to come out as if planned rows weren't in the file, but rule 11 counts every cent. So that one note includes them, and no price, "Last year", forecast or payback does.
 
 ## Rules that must always hold
 
@@ -36,6 +35,7 @@
 - A request for an asset that isn't listed is refused, since it may be a typo. So are two units of one asset that overlap, and a fix or a retirement that comes before its start.
 - A request after the report's date, before the records start, while no unit was in service or on the day that a retired unit was replaced is left out. The first of those reasons that fits is given, and the notes have the count and the first five lines for each, in that order.
 - A planned visit is checked for mistakes like any other row, and then left out. Its note follows the other "Left out" notes, and it's in that one alone, whatever its date.
+- A planned visit's cost is among the "Costs in the file", as "in no failure on record". No price, "Last year", forecast or payback includes it.
 - A planned visit doesn't show a unit out of order, even if it has a `fixed` date. So it ends no quiet time, joins no two outages, and is never questioned as a slow fix.
 - An outage that began before the records start isn't a failure on record, and nor are the requests that repeat it. No other request that's left out prolongs an outage.
 - If both the column and the option say when the records start, the later date applies. The column applies to all of an asset's rows.
