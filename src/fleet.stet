@@ -443,10 +443,6 @@ pub proof fn replacement_starts_clean(asset: Asset, at: Size, scope: Scope) {
   }
 
   if member_of(asset, at, scope) returns some(member) {
-    prove every bill in member.account.bills {
-      any request in asset.requests { is_in_failure(asset, at, scope, request, bill.began) }
-    }
-
     prove every bill in member.account.bills { fails_on(asset, at, scope, bill.began) }
   }
 }
