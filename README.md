@@ -190,7 +190,7 @@ The rules below are proved for every run that doesn't stop at a run-time check. 
 - The report's assets are exactly the units that are both in service and on record on the report's date.
 - An asset gets no verdict exactly when it has too few failures, and its forecast is then its own type's rate at its age. That rate comes from all of the type's units. It's a fit if together they have enough failures, and otherwise a steady rate.
 - The floor under a rising type's rate and the stretching of a short record are exactly as given above, and neither has a *.
-- So is the limit on a rising type's rate, which has a * unless the floor raises it. From a year past all of the type's failures, being older never raises the forecast of an asset without a verdict.
+- So is the limit on a rising type's rate, which has a * unless the floor raises it. From a year past all of a rising type's failures, being older never raises the forecast of one of its assets without a verdict.
 - An asset with a verdict gets the forecast in the table under [Method](#method). It has a * only if it comes from a fit that was held back.
 - The ranking has each asset that's called deteriorating once, and no other, with the most visits first and then the smaller p-value. Assets that tie on both keep their order. That this is by type and name is only tested.
 - At any age, a curve counts just its type's units that were on record at that age. Its failures, its average and that it skips no year are only tested.
