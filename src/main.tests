@@ -2232,3 +2232,444 @@ test "the cautions on seasons and on last year each name five, between long runs
     )
   })
 }
+
+test "an improving asset's New is at least its type's average, and a deteriorating one's isn't"
+    with scenarios {
+  assets = """
+    asset,type,in_service,replacement_cost
+    Mended,boiler,2015-01-01,6000
+    Worn,boiler,2005-01-01,6000
+    """
+  requests = """
+    asset,date,cost
+    Mended,2024-01-10,1000
+    Mended,2024-02-15,1000
+    Mended,2024-04-01,1000
+    Mended,2024-06-01,1000
+    Mended,2024-09-01,1000
+    Mended,2025-03-01,1000
+    Worn,2024-12-01,1000
+    Worn,2025-08-01,1000
+    Worn,2026-01-15,1000
+    Worn,2026-04-01,1000
+    Worn,2026-06-01,1000
+    Worn,2026-07-15,1000
+    Worn,2026-09-01,1000
+    Worn,2026-10-15,1000
+    Worn,2026-12-01,1000
+    """
+  expected = """
+    Repair trends as of 2026-12-31
+
+    In service:  2 assets, 1 deteriorating
+    On record:   15 failures, from 15 requests
+    Next year:   12.5 repair visits expected
+    Budget:      12,459 expected, 16,977 in a bad year
+
+    Deteriorating assets
+    Rank  Asset  Type    Last year  Next year   p-value
+       1  Worn   boiler          7       10.8*    0.011
+    Of the 2 tested, bad luck alone would put about 0.05 on this list.
+
+    Budget by type
+    Type    Last year  Next year  Bad year
+    boiler      7,000     12,459    16,977
+
+    Budget by asset
+    Asset   Type    Last year  Next year  Per failure  Price
+    Worn    boiler      7,000     10,760        1,000  own
+    Mended  boiler          0      1,699        1,000  own
+
+    Replace or keep
+    Asset   Type     Keep    New  Replacement  Payback
+    Worn    boiler  4,000    816        6,000      1.9
+    Mended  boiler    500  2,498        6,000      >30
+    Keep and New are a year's repairs, and Payback is in years.
+
+    All assets in service
+    Asset   Type     Age  Failures  Quiet days  Verdict        p-value  Shape  Next year   Rate
+    Mended  boiler  12.0         6         670  improving        0.003   <0.1        1.7   own
+    Worn    boiler  22.0         9          30  deteriorating    0.011  22.52       10.8*  own
+
+    Equipment types
+    Type    In service  Years on record  Failures  Shape  Next year
+    boiler           2              6.0        15   1.31       12.5
+
+    Average cumulative repairs: boiler
+    At age  Units  Failures  Average total
+         9      1         5           5.00  ##############
+        10      1         1           6.00  ################
+        11      1         0           6.00  ################
+        19      1         1           7.00  ###################
+        20      1         1           8.00  ######################
+        21      1         7          15.00  ########################################
+    The total leaves out ages with no unit on record: 0.0 to 9.0, 12.0 to 19.0.
+
+    Notes
+    - Ages are in years. A shape above 1 is a failure rate that rises with age.
+    - A * marks a fit that's too steep to follow for a year, so its projection is held back.
+    - Failures with a cost: 15 of 15.
+    - Costs in the file come to 15,000.00: 15,000.00 on units in service, 0.00 on former units, and 0.00 in no failure on record.
+    - A bad year allows for luck, and not for wrong rates or rising prices.
+
+    """
+  expect_whole_report(assets, requests, expected, "--records-from 2024-01-01 --budget")
+}
+
+test "the cautions and the notes keep their order when many apply at once" with scenarios {
+  assets = """
+    asset,type,in_service,retired,site
+    B,boiler,2022-01-01,,North
+    F,fan,2022-01-01,2023-06-30,North
+    P,pump,2022-01-01,,South
+    P,pump,2025-01-01,,South
+    """
+  requests = """
+    asset,date,fixed,cost,planned,note
+    F,2023-03-01,,50,,
+    B,2026-10-01,,400,,
+    B,2026-10-08,,400,,
+    B,2026-10-15,,400,,
+    B,2026-10-22,,400,,
+    B,2026-10-29,,400,,
+    B,2026-11-05,,400,,
+    B,2026-11-12,,400,,
+    B,2026-11-19,,400,,
+    B,2026-11-26,,400,,
+    B,2026-12-03,,400,,
+    B,2026-12-10,,400,,
+    B,2026-12-17,,400,,
+    P,2025-01-02,2025-04-10,,,
+    P,2025-04-11,,,,
+    P,2025-04-12,,,,
+    P,2025-04-13,,,,
+    P,2025-04-14,,,,
+    P,2025-04-15,,,,
+    P,2025-04-16,,,,
+    P,2025-04-17,,,,
+    P,2025-04-18,,,,
+    P,2025-04-19,,,,
+    P,2025-04-20,,,,
+    P,2025-04-21,,,,
+    P,2025-04-22,,,,
+    P,2025-04-23,,,,
+    P,2025-04-24,,,,
+    P,2025-04-25,,,,
+    P,2025-04-26,,,,
+    P,2025-04-27,,,,
+    P,2025-04-28,,,,
+    P,2025-04-29,,,,
+    P,2025-04-30,,,,
+    P,2025-05-01,,,,
+    P,2025-05-02,,,,
+    P,2025-05-03,,,,
+    P,2025-05-04,,,,
+    P,2025-05-05,,,,
+    B,2026-06-01,,120,yes,service
+    B,2027-01-05,,400,,
+    """
+  expected = """
+    Repair trends as of 2026-12-31
+
+    In service:  2 assets, 1 deteriorating
+    On record:   14 failures, from 39 requests
+    Next year:   17.0 repair visits expected
+    Budget:      6,719 expected, 8,817 in a bad year
+
+    Check first
+    - The 1.2 years before the first request, on 2023-03-01, count as quiet time. If the log doesn't cover them, give --records-from.
+    - Requests during a fix of over 90 days count as one failure: line 15.
+    - Complaints that ran on for over 90 days count as one failure, so these may look better than they are: P.
+    - Most failures of these types fall in one half of the year, so a season may pass for a trend: boiler.
+    - No failure of their type has a cost, so the budget leaves out: P.
+
+    Deteriorating assets
+    Rank  Asset  Type    Last year  Next year   p-value
+       1  B      boiler         12       16.8*   <0.001
+    Of the 1 tested, bad luck alone would put about 0.03 on this list.
+
+    Budget by type
+    Type    Last year  Next year  Bad year
+    boiler      4,800      6,719     8,817
+    fan             0          0         0
+    pump            0          -         -
+
+    Budget by asset
+    Asset  Type    Last year  Next year  Per failure  Price
+    B      boiler      4,800      6,719          400  own
+    P      pump            0          -            -  -
+
+    All assets in service
+    Asset  Type    Age  Failures  Quiet days  Verdict        p-value  Shape  Next year   Rate
+    B      boiler  5.0        12          14  deteriorating   <0.001  31.02       16.8*  own
+    P      pump    2.0         1         605  -                    -      -        0.2   type
+
+    Equipment types
+    Type    In service  Years on record  Failures  Shape  Next year
+    boiler           1              5.0        12  31.02       16.8
+    fan              0              1.5         1      -        0.0
+    pump             1              5.0         1      -        0.2
+
+    Average cumulative repairs: boiler
+    At age  Units  Failures  Average total
+         0      1         0           0.00
+         1      1         0           0.00
+         2      1         0           0.00
+         3      1         0           0.00
+         4      1        12          12.00  ########################################
+
+    Average cumulative repairs: fan
+    At age  Units  Failures  Average total
+         0      1         0           0.00
+         1      1         1           1.00  ########################################
+
+    Average cumulative repairs: pump
+    At age  Units  Failures  Average total
+         0      2         1           0.50  ########################################
+         1      2         0           0.50  ########################################
+         2      1         0           0.50  ########################################
+         3      1         0           0.50  ########################################
+
+    Notes
+    - Ages are in years. A shape above 1 is a failure rate that rises with age.
+    - An asset with fewer than 5 failures gets its type's rate and no verdict.
+    - A * marks a fit that's too steep to follow for a year, so its projection is held back.
+    - Types with too few failures to fit get a rough, steady rate: fan, pump.
+    - Not in service and on record on this date: F.
+    - Left out 1 request dated after the report: line 42.
+    - Left out 1 request marked as planned: line 41.
+    - Read as replacements, since the name is repeated: P (line 5).
+    - Ignored columns in the assets file: site.
+    - Ignored columns in the requests file: note.
+    - Failures with a cost: 13 of 14.
+    - Costs in the file come to 5,370.00: 4,800.00 on units in service, 50.00 on former units, and 520.00 in no failure on record.
+    - A bad year allows for luck, and not for wrong rates or rising prices.
+
+    """
+  expect_whole_report(assets, requests, expected, "--budget")
+}
+
+test "a log that starts late and ends early is questioned at both ends, in that order"
+    with scenarios {
+  assets = "asset,type,in_service\nL,elevator,2021-01-01\n"
+  requests = """
+    asset,date
+    L,2023-01-01
+    L,2023-09-01
+    L,2024-06-30
+    """
+  expected = """
+    Repair trends as of 2026-12-31
+
+    In service:  1 asset, 0 deteriorating
+    On record:   3 failures, from 3 requests
+    Next year:   0.5 repair visits expected
+
+    Check first
+    - The 2.0 years before the first request, on 2023-01-01, count as quiet time. If the log doesn't cover them, give --records-from.
+    - The 2.5 years since the last request, on 2024-06-30, count as quiet time. If the log doesn't cover them, give --as-of.
+
+    Deteriorating assets
+    None.
+
+    All assets in service
+    Asset  Type      Age  Failures  Quiet days  Verdict  p-value  Shape  Next year   Rate
+    L      elevator  6.0         3         914  -              -      -        0.5   type
+
+    Equipment types
+    Type      In service  Years on record  Failures  Shape  Next year
+    elevator           1              6.0         3      -        0.5
+
+    Average cumulative repairs: elevator
+    At age  Units  Failures  Average total
+         0      1         0           0.00
+         1      1         0           0.00
+         2      1         2           2.00  ###########################
+         3      1         1           3.00  ########################################
+         4      1         0           3.00  ########################################
+         5      1         0           3.00  ########################################
+
+    Notes
+    - Ages are in years. A shape above 1 is a failure rate that rises with age.
+    - An asset with fewer than 5 failures gets its type's rate and no verdict.
+    - Types with too few failures to fit get a rough, steady rate: elevator.
+
+    """
+  expect_whole_report(assets, requests, expected)
+}
+
+test "an empty log is questioned, and assets that are gone or still to come are noted"
+    with scenarios {
+  assets = """
+    asset,type,in_service,retired
+    P,pump,2024-01-01,
+    Gone,pump,2025-01-01,2025-06-30
+    Coming,boiler,2027-03-01,
+    """
+  requests = "asset,date\n"
+  expected = """
+    Repair trends as of 2026-12-31
+
+    In service:  1 asset, 0 deteriorating
+    On record:   0 failures, from 0 requests
+    Next year:   0.0 repair visits expected
+
+    Check first
+    - The 3.0 years on record have no request, and count as quiet time. If the log doesn't cover them, give --records-from and --as-of.
+
+    Deteriorating assets
+    None.
+
+    All assets in service
+    Asset  Type  Age  Failures  Quiet days  Verdict  p-value  Shape  Next year   Rate
+    P      pump  3.0         0        1096  -              -      -        0.0   type
+
+    Equipment types
+    Type  In service  Years on record  Failures  Shape  Next year
+    pump           1              3.5         0      -        0.0
+
+    Average cumulative repairs: pump
+    At age  Units  Failures  Average total
+         0      2         0           0.00
+         1      1         0           0.00
+         2      1         0           0.00
+         3      1         0           0.00
+
+    Notes
+    - Ages are in years. A shape above 1 is a failure rate that rises with age.
+    - An asset with fewer than 5 failures gets its type's rate and no verdict.
+    - Types with too few failures to fit get a rough, steady rate: pump.
+    - Not in service and on record on this date: Coming, Gone.
+
+    """
+  expect_whole_report(assets, requests, expected)
+}
+
+test "--merge-days 7 joins requests a week apart, and --confidence 90 ranks a weak trend"
+    with scenarios {
+  assets = "asset,type,in_service\nP,pump,2024-01-01\n"
+  requests = """
+    asset,date
+    P,2024-09-01
+    P,2025-11-01
+    P,2025-11-08
+    P,2026-04-01
+    P,2026-07-01
+    P,2026-07-09
+    P,2026-11-01
+    """
+  expected = """
+    Repair trends as of 2026-12-31
+
+    In service:  1 asset, 1 deteriorating
+    On record:   6 failures, from 7 requests
+    Next year:   4.2 repair visits expected
+
+    Deteriorating assets
+    Rank  Asset  Type  Last year  Next year   p-value
+       1  P      pump          4        4.2     0.089
+    Of the 1 tested, bad luck alone would put about 0.05 on this list.
+
+    All assets in service
+    Asset  Type  Age  Failures  Quiet days  Verdict        p-value  Shape  Next year   Rate
+    P      pump  3.0         6          60  deteriorating    0.089   1.86        4.2   own
+
+    Equipment types
+    Type  In service  Years on record  Failures  Shape  Next year
+    pump           1              3.0         6   1.86        4.2
+
+    Average cumulative repairs: pump
+    At age  Units  Failures  Average total
+         0      1         1           1.00  #######
+         1      1         1           2.00  ##############
+         2      1         4           6.00  ########################################
+         3      1         0           6.00  ########################################
+
+    Notes
+    - Ages are in years. A shape above 1 is a failure rate that rises with age.
+
+    """
+  expect_whole_report(assets, requests, expected, "--merge-days 7 --confidence 90")
+}
+
+test "a shape beyond the range that's sought is shown as <0.1 or >100" with scenarios {
+  assets = """
+    asset,type,in_service
+    Early,boiler,2000-01-01
+    Late,pump,2000-01-01
+    """
+  requests = """
+    asset,date
+    Early,2025-01-05
+    Early,2025-01-20
+    Early,2025-02-05
+    Early,2025-03-01
+    Early,2025-04-01
+    Late,2026-11-01
+    Late,2026-11-15
+    Late,2026-12-01
+    Late,2026-12-10
+    Late,2026-12-20
+    """
+  expected = """
+    Repair trends as of 2026-12-31
+
+    In service:  2 assets, 1 deteriorating
+    On record:   10 failures, from 10 requests
+    Next year:   9.2 repair visits expected
+
+    Deteriorating assets
+    Rank  Asset  Type  Last year  Next year   p-value
+       1  Late   pump          5        6.8*   <0.001
+    Of the 2 tested, bad luck alone would put about 0.05 on this list.
+
+    All assets in service
+    Asset  Type     Age  Failures  Quiet days  Verdict        p-value  Shape  Next year   Rate
+    Early  boiler  27.0         5         639  improving       <0.001   <0.1        2.4   own
+    Late   pump    27.0         5          11  deteriorating   <0.001   >100        6.8*  own
+
+    Equipment types
+    Type    In service  Years on record  Failures  Shape  Next year
+    boiler           1              2.0         5   <0.1        2.4
+    pump             1              2.0         5   >100        6.8
+
+    Average cumulative repairs: boiler
+    At age  Units  Failures  Average total
+        25      1         5           5.00  ########################################
+        26      1         0           5.00  ########################################
+        27      1         0           5.00  ########################################
+    The total leaves out ages with no unit on record: 0.0 to 25.0.
+
+    Average cumulative repairs: pump
+    At age  Units  Failures  Average total
+        25      1         0           0.00
+        26      1         5           5.00  ########################################
+        27      1         0           5.00  ########################################
+    The total leaves out ages with no unit on record: 0.0 to 25.0.
+
+    Notes
+    - Ages are in years. A shape above 1 is a failure rate that rises with age.
+    - A * marks a fit that's too steep to follow for a year, so its projection is held back.
+
+    """
+  expect_whole_report(assets, requests, expected, "--records-from 2025-01-01")
+}
+
+test "two units of one asset that overlap are refused" with scenarios {
+  assets = """
+    asset,type,in_service,retired
+    B,boiler,2020-01-01,2025-06-02
+    B,boiler,2025-06-01,
+    """
+  with_files(assets, "asset,date\n", () => {
+    expect run_command("a.csv r.csv --as-of 2026-12-31")
+      == refusal(1, "a.csv: line 3: B is already in service on 2025-06-01, by line 2")
+  })
+}
+
+test "records can't start after the report's date" with scenarios {
+  with_files(one_pump, "asset,date\n", () => {
+    expect run_command("a.csv r.csv --as-of 2026-12-31 --records-from 2027-01-01")
+      == refusal(2, "--records-from is after the report's date, 2026-12-31")
+  })
+}
