@@ -1,14 +1,17 @@
+import ./fixtures { read_fleet }
 import ./fleet { Scope }
 import ./outlook
-import ./records
 
 // What --budget adds at the end of 2026. The assets' rows end with a replacement cost.
 fn additions(assets: Str, requests: Str) -> Additions {
-  var register = records.read_assets("asset,type,in_service,replacement_cost\n{assets}", true)
-  planned = records.add_requests(edit register, "asset,date,cost\n{requests}", with_costs: true)
   as_of = Date { year: 2026, month: 12, day: 31 }
   standard = Standard { min_failures: 3, confidence: 95 }
-  all = fleet.build(register, planned, Scope { as_of, records_from: none, merge_days: 3 })
+  all = read_fleet(
+    "asset,type,in_service,replacement_cost\n{assets}",
+    "asset,date,cost\n{requests}",
+    Scope { as_of, records_from: none, merge_days: 3 },
+    with_costs: true,
+  )
   write(all, outlook.of_fleet(all, standard).0, as_of, standard)
 }
 
@@ -110,14 +113,13 @@ fn paybacks(first_age: Int, days_ago: [Int], other_assets: Str = "") -> (Bool, L
   records_from = as_of.plus_days(-1000) else panic("it's recent")
   began = records_from.plus_days(-first_age) else panic("it's in the calendar")
   assets = "asset,type,in_service,retired,replacement_cost\nA,pump,{began},,1000\n{other_assets}"
-  var register = records.read_assets(assets, true), log = "asset,date,cost\n"
+  var log = "asset,date,cost\n"
   for days in days_ago {
     log.add("A,{as_of.plus_days(-days) else panic("it's recent")},500\n")
   }
 
-  planned = records.add_requests(edit register, log, with_costs: true)
   standard = Standard { min_failures: 3, confidence: 95 }
-  all = fleet.build(register, planned, Scope { as_of, records_from, merge_days: 3 })
+  all = read_fleet(assets, log, Scope { as_of, records_from, merge_days: 3 }, with_costs: true)
   pumps = outlook.of_type(all.groups[0], standard)
   choices = budget.of_type(pumps, as_of, standard).choices
   (pumps.assets[0].is_deteriorating(), choices.map(choice => choice.payback()))

@@ -3,8 +3,7 @@ import time { Date }
 import ./fleet { Fleet, Group, Scope }
 import ./outlook { AssetOutlook, TypeOutlook }
 import ./power_law
-import ./records { Register }
-import ./sheet
+import ./records { Records, Register }
 import ./trend { Standard }
 import ./wording
 
@@ -190,25 +189,18 @@ fn assumed_replacements(register: Register, scope: Scope) -> Text? {
 }
 
 // A column such as "Date fixed" may have been meant to be read, so all of them are listed.
-fn ignored_columns(file: Str, text: Str, columns: sheet.Columns) -> Text? {
-  headings = sheet.ignored_headings(text, columns)
+fn ignored_columns(file: Str, headings: [Text]) -> Text? {
   if headings.is_empty() { return none }
 
   "Ignored columns in the {file} file: {wording.safe(headings.join(", "))}."
 }
 
-// The lesser doubts, which go at the end of the report's notes. The register is from these files.
-pub fn notes(
-  register: Register,
-  assets: Str,
-  requests: Str,
-  scope: Scope,
-  with_costs: Bool = false,
-) -> List<Text> {
+// The lesser doubts, which go at the end of the report's notes.
+pub fn notes(input: Records, scope: Scope) -> List<Text> {
   doubts = [
-    assumed_replacements(register, scope),
-    ignored_columns("assets", assets, records.asset_columns(with_costs)),
-    ignored_columns("requests", requests, records.request_columns(with_costs)),
+    assumed_replacements(input.register, scope),
+    ignored_columns("assets", input.ignored_in_assets),
+    ignored_columns("requests", input.ignored_in_requests),
   ]
   doubts.filter_map(note => note)
 }

@@ -1,8 +1,11 @@
 fn cautions_for(asset: Str, requests: Str, records_from: Date? = none) -> List<Text> {
-  var register = records.read_assets("asset,type,in_service,records_from\n{asset}")
-  planned = records.add_requests(edit register, "asset,date,fixed\n{requests}")
+  input = records.read(
+    "asset,type,in_service,records_from\n{asset}",
+    "asset,date,fixed\n{requests}",
+    with_costs: false,
+  )
   scope = Scope { as_of: Date { year: 2026, month: 12, day: 31 }, records_from, merge_days: 3 }
-  find(register, fleet.build(register, planned, scope), scope)
+  find(input.register, fleet.build(input.register, input.planned, scope), scope)
 }
 
 test "a log that starts late is questioned, unless its start is given" {
@@ -166,7 +169,7 @@ test "a gap and then long runs follow the other cautions" {
 fn notes_for(assets: Str, requests: Str = "asset,date") -> List<Text> {
   as_of = Date { year: 2026, month: 12, day: 31 }
   scope = Scope { as_of, records_from: Date.of(2026, 1, 1), merge_days: 3 }
-  notes(records.read_assets(assets), assets, requests, scope)
+  notes(records.read(assets, requests, with_costs: false), scope)
 }
 
 test "replacements are noted as on their rows, in order of line, even if never on record" {

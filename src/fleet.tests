@@ -1,11 +1,14 @@
-import ./records
+import ./fixtures { read_fleet }
 
 fn date(text: Str) -> Date { Date.parse(text) else panic("the test's date is valid") }
 
-fn fleet_of(assets: Str, requests: Str, records_from: Date? = none) -> Fleet {
-  var register = records.read_assets("asset,type,in_service,retired,records_from\n{assets}")
-  planned = records.add_requests(edit register, "asset,date\n{requests}")
-  build(register, planned, Scope { as_of: date("2026-01-31"), records_from, merge_days: 3 })
+fn fleet_of(assets: Str, requests: Str, records_from: Date? = none, merge_days: Size = 3) -> Fleet {
+  scope = Scope { as_of: date("2026-01-31"), records_from, merge_days }
+  read_fleet(
+    "asset,type,in_service,retired,records_from\n{assets}",
+    "asset,date\n{requests}",
+    scope,
+  )
 }
 
 test "a replacement ends the outage, and starts a new history at age zero" {
@@ -115,11 +118,8 @@ test "each request goes to the unit in service, but not a replacement on its fir
     }
   }
 
-  var register = records.read_assets("asset,type,in_service,retired,records_from\n{assets}")
   requests = reported.map(day => "P1,{day_text(day)}\n").join("")
-  planned = records.add_requests(edit register, "asset,date\n{requests}")
-  fleet =
-    build(register, planned, Scope { as_of: date("2026-01-31"), records_from: none, merge_days: 0 })
+  fleet = fleet_of(assets, requests, merge_days: 0)
   histories = fleet.groups.flat_map(group => group.histories())
   expect histories.map(history => history.failures) == ages
   expect histories.map(history => Int(history.days()))
@@ -128,8 +128,8 @@ test "each request goes to the unit in service, but not a replacement on its fir
 }
 
 // The days in January on which the asset's units failed.
-fn failure_days(register: Register, records_from: Date?, merge_days: Size) -> List<Int> {
-  fleet = build(register, [], Scope { as_of: date("2026-01-31"), records_from, merge_days })
+fn failure_days(assets: Str, log: Str, records_from: Date?, merge_days: Size) -> List<Int> {
+  fleet = read_fleet(assets, log, Scope { as_of: date("2026-01-31"), records_from, merge_days })
   fleet.groups.flat_map(group => group.members).flat_map(member => {
     member.history.failures.map(age => member.unit.in_service.day + age)
   })
@@ -144,19 +144,19 @@ test "starting the records later only drops the failures before that, and never 
   var assets = "asset,type,in_service\n", log = "asset,date,fixed\n"
   for day in Set.of(service_days + [2]) { assets.add("P1,pump,{day_text(day)}\n") }
   for (day, length) in requests { log.add("P1,{day_text(day)},{day_text(day + length)}\n") }
-  var register = records.read_assets(assets)
-  _ = records.add_requests(edit register, log)
-  expect failure_days(register, date(day_text(records_from)), merge_days)
-    == failure_days(register, none, merge_days).filter(day => day >= records_from)
+  expect failure_days(assets, log, date(day_text(records_from)), merge_days)
+    == failure_days(assets, log, none, merge_days).filter(day => day >= records_from)
 }
 
 // The fleet at the end of January, from records that start on the 5th.
 fn billed_fleet(assets: Str, requests: Str) -> Fleet {
-  var register = records.read_assets("asset,type,in_service,retired\n{assets}")
-  planned =
-    records.add_requests(edit register, "asset,date,fixed,cost\n{requests}", with_costs: true)
   scope = Scope { as_of: date("2026-01-31"), records_from: date("2026-01-05"), merge_days: 3 }
-  build(register, planned, scope)
+  read_fleet(
+    "asset,type,in_service,retired\n{assets}",
+    "asset,date,fixed,cost\n{requests}",
+    scope,
+    with_costs: true,
+  )
 }
 
 // Each unit's bills, as the day in January that the failure began and its cents.

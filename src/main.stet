@@ -9,7 +9,7 @@ import time { Date }
 import zone
 import ./cautions
 import ./fleet { Scope }
-import ./records
+import ./records { Records }
 import ./report
 import ./trend { Confidence, MinFailures, Standard }
 
@@ -38,6 +38,15 @@ fn read(file: cli.File) -> Text {
   io.read_text(file.path()) catch e { fail Failure { exit_code: 2, message: "{e}" } }
 }
 
+fn read_records(options: Options) -> Records {
+  assets = read(options.assets)
+  requests = read(options.requests)
+  records.read(assets, requests, with_costs: options.budget) catch mistake {
+    name = if mistake.file is :assets { options.assets.text() } else { options.requests.text() }
+    fail Failure { exit_code: 1, message: "{name}: {mistake.problem}" }
+  }
+}
+
 fn today() -> Date {
   local = zone.local(system.time_zone()) catch e {
     fail Failure { exit_code: 2, message: "can't tell today's date, so give --as-of: {e}" }
@@ -52,21 +61,12 @@ fn run(options: Options) {
     fail Failure { exit_code: 2, message: "--records-from is after the report's date, {as_of}" }
   }
 
-  assets = read(options.assets)
-  requests = read(options.requests)
-  var register = records.read_assets(assets, options.budget) catch e {
-    fail Failure { exit_code: 1, message: "{options.assets.text()}: {e}" }
-  }
-
-  planned = records.add_requests(edit register, requests, options.budget) catch e {
-    fail Failure { exit_code: 1, message: "{options.requests.text()}: {e}" }
-  }
-
+  input = read_records(options)
   scope = Scope { as_of, records_from: options.records_from, merge_days: options.merge_days }
   standard = Standard { min_failures: options.min_failures, confidence: options.confidence }
-  equipment = fleet.build(register, planned, scope)
-  notes = cautions.notes(register, assets, requests, scope, options.budget)
-  doubts = cautions.find(register, equipment, scope)
+  equipment = fleet.build(input.register, input.planned, scope)
+  notes = cautions.notes(input, scope)
+  doubts = cautions.find(input.register, equipment, scope)
   text = report.write(equipment, doubts, notes, scope, standard, options.budget)
   io.with_stdout(add => add(text)) catch e {
     fail Failure { exit_code: 3, message: "the report is incomplete: {e}" }

@@ -4,18 +4,6 @@ import unicode
 import ./money { Amount }
 import ./sheet { BadRow, Columns, Row }
 
-pub fn asset_columns(with_costs: Bool) -> Columns {
-  var optional: List<Text> = ["retired", "records_from"]
-  if with_costs { optional.push("replacement_cost") }
-  Columns { needed: ["asset", "type", "in_service"], optional }
-}
-
-pub fn request_columns(with_costs: Bool) -> Columns {
-  var needed: List<Text> = ["asset", "date"]
-  if with_costs { needed.push("cost") }
-  Columns { needed, optional: ["fixed", "planned"] }
-}
-
 // One piece of equipment. An asset has had several if it has been replaced.
 pub data Unit {
   line: Int,
@@ -54,7 +42,18 @@ type Listing { units: List<Unit> = [], records_from: Date? = none }
 // Assets by the `unicode.name_key` of their names.
 pub type Register = Map<Text, Asset>
 
-fn Listing.add_unit(edit self, row: Row, with_costs: Bool) {
+// All that the two files say.
+pub data Records {
+  register: Register,
+  planned: List<Request>,  // These stay out of the register, so nothing takes them for breakdowns.
+  ignored_in_assets: List<Text>,  // These are the headings of the columns that weren't read.
+  ignored_in_requests: List<Text>,
+}
+
+pub type File = assets | requests
+pub data Mistake { file: File, problem: Text }
+
+fn Listing.add_unit(edit self, row: Row) {
   line = row.line
   name = row.text("asset")
   kind = row.text("type")
@@ -76,7 +75,7 @@ fn Listing.add_unit(edit self, row: Row, with_costs: Bool) {
     @records_from = date
   }
 
-  replacement_cost = if with_costs { row.optional_amount("replacement_cost") } else { none }
+  replacement_cost = row.optional_amount("replacement_cost")
   @units.push(Unit { line, name, kind, in_service, retired, replacement_cost })
 }
 
@@ -101,20 +100,21 @@ fn Listing.into_asset(take self) -> Asset {
   Asset { units, records_from }
 }
 
-pub fn read_assets(text: Str, with_costs: Bool = false) -> Register {
+// Returns the assets, with no requests yet, and the file's ignored headings.
+fn read_assets(text: Str, columns: Columns) -> (Register, List<Text>) {
   var listings = Map<Text, Listing>()
-  sheet.each_row(text, asset_columns(with_costs), row => {
+  ignored = sheet.read(text, columns, row => {
     key = unicode.name_key(row.text("asset"))
-    listings.get_or_insert(key, Listing {}).add_unit(row, with_costs)
+    listings.get_or_insert(key, Listing {}).add_unit(row)
   })
 
   var register = Register()
   for key, listing in take listings { register[key] = listing.into_asset() }
-  register
+  (register, ignored)
 }
 
 // An unknown asset is refused, since a mistyped name would make the real one look healthier.
-fn add_request(edit register: Register, edit planned: List<Request>, row: Row, with_costs: Bool) {
+fn add_request(edit register: Register, edit planned: List<Request>, row: Row) {
   // A planned visit leaves every asset as it was, and a repair is never set aside as one.
   claim if succeeds {
     if row.text("planned").equals_no_case_ascii("yes") {
@@ -137,18 +137,42 @@ fn add_request(edit register: Register, edit planned: List<Request>, row: Row, w
     fail BadRow { line, problem: "it's fixed before it's reported" }
   }
 
-  cost = if with_costs { row.optional_amount("cost") } else { none }
+  cost = row.optional_amount("cost")
   request = Request { line, reported, fixed, cost }
   if row.is_yes("planned") { planned.push(request) } else { asset.requests.push(request) }
 }
 
-// Gives each asset its repair requests. Returns the planned visits, which stay out of the register
-// so that nothing can take them for breakdowns.
-pub fn add_requests(edit register: Register, text: Str, with_costs: Bool = false) -> List<Request> {
+// Gives each asset its repair requests. Returns the planned visits and the file's ignored headings.
+fn add_requests(
+  edit register: Register,
+  text: Str,
+  columns: Columns,
+) -> (List<Request>, List<Text>) {
   var planned = List<Request>()
-  sheet.each_row(text, request_columns(with_costs), row => {
-    add_request(edit register, edit planned, row, with_costs)
-  })
+  ignored = sheet.read(text, columns, row => add_request(edit register, edit planned, row))
+  (planned, ignored)
+}
 
-  planned
+// Costs are just two more columns. If they aren't read, every amount is blank.
+pub fn read(assets: Str, requests: Str, with_costs: Bool) -> Records {
+  var asset_columns = Columns {
+    needed: ["asset", "type", "in_service"],
+    optional: ["retired", "records_from"],
+  }
+
+  var request_columns = Columns { needed: ["asset", "date"], optional: ["fixed", "planned"] }
+  if with_costs {
+    asset_columns.optional.push("replacement_cost")
+    request_columns.needed.push("cost")
+  }
+
+  var (register, ignored_in_assets) = read_assets(assets, asset_columns) catch e {
+    fail Mistake { file: :assets, problem: "{e}" }
+  }
+
+  (planned, ignored_in_requests) = add_requests(edit register, requests, request_columns) catch e {
+    fail Mistake { file: :requests, problem: "{e}" }
+  }
+
+  Records { register, planned, ignored_in_assets, ignored_in_requests }
 }

@@ -1,17 +1,20 @@
 const heading = "asset,type,in_service,retired,records_from\n"
 
+fn register_of(assets: Str, requests: Str = "asset,date\n", with_costs: Bool = false) -> Register {
+  read(assets, requests, with_costs).register
+}
+
 fn problem(assets: Str, requests: Str = "asset,date\n", with_costs: Bool = false) -> Text {
-  var register = read_assets(assets, with_costs) catch e { return "{e}" }
-  _ = add_requests(edit register, requests, with_costs) catch e { return "{e}" }
+  _ = read(assets, requests, with_costs) catch mistake { return mistake.problem }
   "no problem"
 }
 
 test "a spreadsheet's export is read, and an asset's units are put in order" {
-  var register = read_assets(
+  register = register_of(
     "\u{feff}Type, Asset ,In Service,Notes\r\npump,P1,2024-05-01,\"new, quiet\"\r\n"
-      + "Pump, p1 , 2015-01-01 ,\r\n,,,\r\n"
+      + "Pump, p1 , 2015-01-01 ,\r\n,,,\r\n",
+    "Date,Asset,Fixed\n2020-02-29,P1,\n2021-01-01,p1,2021-01-09\n",
   )
-  _ = add_requests(edit register, "Date,Asset,Fixed\n2020-02-29,P1,\n2021-01-01,p1,2021-01-09\n")
   expect register.keys() == ["p1"]
   asset = register.values()[0]
   expect asset.units.map(unit => "{unit.name} {unit.in_service}")
@@ -21,21 +24,23 @@ test "a spreadsheet's export is read, and an asset's units are put in order" {
 }
 
 test "names and types match whatever their case or the spaces around them, in any alphabet" {
-  var register = read_assets(heading + "\u{a0}Écluse 1,pump\u{a0},2020-01-01,,\n")
-  _ = add_requests(edit register, "asset,date\nÉCLUSE 1\u{a0},2021-01-01\n")
+  register = register_of(
+    heading + "\u{a0}Écluse 1,pump\u{a0},2020-01-01,,\n",
+    "asset,date\nÉCLUSE 1\u{a0},2021-01-01\n",
+  )
   [asset] = register.values() else panic("there's one asset")
   expect asset.units.map(unit => "{unit.name}/{unit.kind}") == ["Écluse 1/pump"]
   expect asset.requests.size == 1
 }
 
 test "a no-break space beside a heading doesn't hide its column" {
-  register = read_assets("asset,type,in_service,Retired\u{a0}\nP1,pump,2020-01-01,2021-01-01\n")
+  register = register_of("asset,type,in_service,Retired\u{a0}\nP1,pump,2020-01-01,2021-01-01\n")
   expect register.values()[0].units[0].retired == Date.of(2021, 1, 1)
 }
 
 test "a start of the records on any of an asset's rows applies to all of them" {
   (first, second) = each(("2015-01-01", ""), ("", "2015-01-01"), ("2015-01-01", "2015-01-01"))
-  register = read_assets(heading + "B1,boiler,2010-01-01,,{first}\nB1,boiler,2020-01-01,,{second}")
+  register = register_of(heading + "B1,boiler,2010-01-01,,{first}\nB1,boiler,2020-01-01,,{second}")
   expect register.values().map(asset => asset.records_from) == [Date.of(2015, 1, 1)]
 }
 
@@ -73,7 +78,7 @@ test "a request has to name a known asset, and be fixed after it's reported" {
 test "any space between a heading's words stands for its underscore" {
   space = each(" ", "  ", "\u{a0}", "\n", " \r\n")
   register =
-    read_assets("asset,type,in_service,\"Records{space}From\"\nB1,boiler,2006-01-01,2024-01-01\n")
+    register_of("asset,type,in_service,\"Records{space}From\"\nB1,boiler,2006-01-01,2024-01-01\n")
   expect register.values()[0].records_from == Date.of(2024, 1, 1)
 }
 
@@ -102,7 +107,7 @@ test "other columns change nothing, wherever they are and whatever they hold" (
 ) {
   var titles: List<Text> = ["asset", "type", "in_service", "retired"]
   var cells: List<Text> = ["B1", "boiler", "2020-01-01", "2021-01-01"]
-  plain = read_assets(quoted(titles) + quoted(cells)).values()[0].units[0]
+  plain = register_of(quoted(titles) + quoted(cells)).values()[0].units[0]
   for (place, title, cell) in others {
     at = Int(place) % (titles.size + 1)
     titles.insert(at, "other {title}")
@@ -111,16 +116,14 @@ test "other columns change nothing, wherever they are and whatever they hold" (
 
   // A heading may have line breaks in it.
   line = 1 + quoted(titles).count("\n")
-  expect read_assets(quoted(titles) + quoted(cells)).values().flat_map(asset => asset.units)
+  expect register_of(quoted(titles) + quoted(cells)).values().flat_map(asset => asset.units)
     == [Unit { ..plain, line }]
 }
 
 test "a blank cost is unknown, and 0 is free" {
   assets = "asset,type,in_service,Replacement cost\nP1,pump,2020-01-01,\nP1,pump,2024-01-01,$900\n"
-  var register = read_assets(assets, with_costs: true)
   requests = "asset,date,Cost\nP1,2021-01-01, \nP1,2022-01-01,0\nP1,2023-01-01,\" 1,200.5 \"\n"
-  _ = add_requests(edit register, requests, with_costs: true)
-  asset = register.values()[0]
+  asset = register_of(assets, requests, with_costs: true).values()[0]
   expect asset.units.map(unit => unit.replacement_cost) == [none, 90_000]
   expect asset.requests.map(request => request.cost) == [none, 0, 120_050]
 }
@@ -144,9 +147,9 @@ test "a column of costs can't be there twice, unless it's ignored" {
 test "yes marks a planned visit, and no or a blank a repair, whatever the case or spaces" {
   yes = each("yes", "YES", " yEs ", "\u{a0}Yes\t")
   no = each("no", "NO", " No\u{a0}", "", " ")
-  var register = read_assets(heading + "P1,pump,2020-01-01,,\n")
   requests = "asset,date,Planned\nP1,2021-01-01,{yes}\nP1,2021-01-01,{no}\n"
-  planned = add_requests(edit register, requests)
+  Records { register, planned, .. } =
+    read(heading + "P1,pump,2020-01-01,,\n", requests, with_costs: false)
   expect planned.map(visit => visit.line) == [2]
   expect register.values()[0].requests.map(request => request.line) == [3]
 }

@@ -10,12 +10,13 @@ BadRow is Shown {
   fn text(self) -> Text { "line {@line}: {@problem}" }
 }
 
-pub type Row { pub readonly line: Int, headings: [Text], cells: [Text] }
-  where headings.size == cells.size
+// `columns` has the name of each cell's column, which is empty if that column is ignored.
+pub type Row { pub readonly line: Int, columns: [Text], cells: [Text] }
+  where columns.size == cells.size
 
-// This is empty if the file has no such column.
+// This is empty if the file has no such column, or if it isn't among those that are read.
 pub fn Row.text(self, column: Str) -> Str {
-  at = @headings.find_where(heading => heading == column) else return ""
+  at = @columns.find_where(name => name == column) else return ""
   unicode.trim(@cells[at])
 }
 
@@ -51,45 +52,43 @@ pub fn Row.is_yes(self, column: Str) -> Bool {
 // The columns that are read from a file.
 pub data Columns { needed: List<Text>, optional: List<Text> }
 
-fn Columns.all(self) -> List<Text> { @needed + @optional }
-
 // Spreadsheets export headings such as "In Service".
 fn column_of(heading: Str) -> Text { unicode.words(heading).join("_").lower_ascii() }
 
-// Rows of bare commas are skipped. Columns that aren't read may share a heading, which
-// `csv.named_reader` would refuse.
-pub fn each_row<E>(text: Str, columns: Columns, handle: fn(Row) fails E) {
+// Passes on each row, apart from those of bare commas, and returns the ignored headings that aren't
+// blank. Ignored columns may share a heading, which `csv.named_reader` would refuse.
+pub fn read<E>(text: Str, wanted: Columns, handle: fn(Row) fails E) -> List<Text> {
   var reader = csv.reader(text, ',')
   _ = reader.next()
-  headings = reader.row.map(heading => column_of(heading))
-  for column in columns.needed {
-    if not headings.any(heading => heading == column) {
-      fail BadRow { line: reader.line, problem: "there's no column named {column}" }
+  known = wanted.needed + wanted.optional
+  var columns = List<Text>(), ignored = List<Text>()
+  for heading in reader.row {
+    column = column_of(heading)
+    if known.has(column) {
+      columns.push(column)
+    } else {
+      columns.push("")
+      trimmed = unicode.trim(heading)
+      if not trimmed.is_empty() { ignored.push(trimmed) }
     }
   }
 
-  for column in columns.all() {
-    if headings.count(heading => heading == column) > 1 {
-      fail csv.ParseError { line: reader.line, kind: :duplicate_column }
-    }
+  if wanted.needed.first_where(column => not columns.has(column)) is some(missing) {
+    fail BadRow { line: reader.line, problem: "there's no column named {missing}" }
+  }
+
+  if known.any(column => columns.count(name => name == column) > 1) {
+    fail csv.ParseError { line: reader.line, kind: :duplicate_column }
   }
 
   while reader.next() {
-    if reader.row.size != headings.size {
+    if reader.row.size != columns.size {
       fail csv.ParseError { line: reader.line, kind: :wrong_cell_count }
     }
 
     if reader.row.all(cell => cell.is_blank()) { continue }
-    handle(Row { line: reader.line, headings, cells: reader.row })
+    handle(Row { line: reader.line, columns, cells: reader.row })
   }
-}
 
-// The headings that aren't blank and aren't read, in a file that `each_row` has accepted.
-pub fn ignored_headings(text: Str, columns: Columns) -> List<Text> {
-  var reader = csv.reader(text, ',')
-  _ = reader.next() catch _ { panic("the heading row has been read before") }
-  known = columns.all()
-  reader.row
-    .map(heading => "{unicode.trim(heading)}")
-    .filter(heading => not heading.is_empty() and not known.has(column_of(heading)))
+  ignored
 }
