@@ -70,6 +70,9 @@ pub data TypeBudget {
   choices: List<Choice>,
 }
 
+// The assets and the choices are those of all the types, in order of type.
+pub data Budget { types: List<TypeBudget>, assets: List<AssetBudget>, choices: List<Choice> }
+
 // Assets with no price are left out.
 pub fn next_year(assets: [AssetBudget]) -> F64 {
   math.sum_of(assets, asset => asset.next_year() else 0.0)
@@ -177,6 +180,13 @@ pub fn of_type(equipment: TypeOutlook, as_of: Date, standard: Standard) -> TypeB
     assets,
     choices,
   }
+}
+
+pub fn of_types(outlooks: [TypeOutlook], as_of: Date, standard: Standard) -> Budget {
+  types = outlooks.map(equipment => of_type(equipment, as_of, standard))
+  assets = types.flat_map(equipment => equipment.assets)
+  choices = types.flat_map(equipment => equipment.choices)
+  Budget { types, assets, choices }
 }
 
 // The assets by the next year that's shown, largest first, and then those with no price.

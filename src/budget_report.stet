@@ -1,30 +1,12 @@
-// Writes the parts of the report that --budget adds.
-import time { Date }
-import ./budget { AssetBudget, Choice, TypeBudget }
+// Writes the budget's line in the summary, and its tables.
+import ./budget { AssetBudget, Budget, Choice, TypeBudget }
 import ./fleet { Fleet }
 import ./money
-import ./outlook { TypeOutlook }
-import ./trend { Standard }
 import ./wording { Column }
 
-// Each of these goes after what the report has there anyway.
-pub data Additions {
-  summary: Text = "",
-  cautions: List<Text> = [],
-  sections: List<Text> = [],  // These follow the deteriorating assets.
-  notes: List<Text> = [],
-}
-
-fn summary(assets: [AssetBudget]) -> Text {
+pub fn summary(assets: [AssetBudget]) -> Text {
   expected = money.estimate(budget.next_year(assets))
   "Budget:      {expected} expected, {money.estimate(budget.bad_year(assets))} in a bad year\n"
-}
-
-fn cautions(assets: [AssetBudget]) -> List<Text> {
-  names = assets.filter(asset => asset.price is none).map(asset => asset.unit.name)
-  if names.is_empty() { return [] }
-
-  ["No failure of their type has a cost, so the budget leaves out: {wording.some_of(names)}."]
 }
 
 fn type_row(equipment: TypeBudget) -> List<Text> {
@@ -96,7 +78,7 @@ fn choices_section(choices: [Choice]) -> Text {
     + "Keep and New are a year's repairs, and Payback is in years.\n"
 }
 
-fn notes(fleet: Fleet) -> List<Text> {
+pub fn notes(fleet: Fleet) -> List<Text> {
   priced = fleet.groups.sum(group => group.members.sum(member => member.account.bills.size))
   failures = fleet.groups.sum(group => group.members.sum(member => member.history.failures.size))
   spent = fleet.spending()
@@ -111,14 +93,10 @@ fn notes(fleet: Fleet) -> List<Text> {
   ]
 }
 
-// The outlooks are those of this fleet's types.
-pub fn write(fleet: Fleet, outlooks: [TypeOutlook], as_of: Date, standard: Standard) -> Additions {
-  types = outlooks.map(equipment => budget.of_type(equipment, as_of, standard))
-  assets = types.flat_map(equipment => equipment.assets)
-  choices = types.flat_map(equipment => equipment.choices)
-  var sections = List<Text>()
-  if not types.is_empty() { sections.push(types_section(types)) }
-  if not assets.is_empty() { sections.push(assets_section(assets)) }
-  if not choices.is_empty() { sections.push(choices_section(choices)) }
-  Additions { summary: summary(assets), cautions: cautions(assets), sections, notes: notes(fleet) }
+pub fn sections(priced: Budget) -> List<Text> {
+  var texts = List<Text>()
+  if not priced.types.is_empty() { texts.push(types_section(priced.types)) }
+  if not priced.assets.is_empty() { texts.push(assets_section(priced.assets)) }
+  if not priced.choices.is_empty() { texts.push(choices_section(priced.choices)) }
+  texts
 }

@@ -1,23 +1,21 @@
-import ./fixtures { read_fleet }
-import ./fleet { Scope }
-import ./outlook
+import time { Date }
+import ./analysis { Analysis }
+import ./cautions
+import ./fixtures { analyze_files, end_of_2026 }
 
-// What --budget adds at the end of 2026. The assets' rows end with a replacement cost.
-fn additions(assets: Str, requests: Str) -> Additions {
-  as_of = Date { year: 2026, month: 12, day: 31 }
-  standard = Standard { min_failures: 3, confidence: 95 }
-  all = read_fleet(
-    "asset,type,in_service,replacement_cost\n{assets}",
-    "asset,date,cost\n{requests}",
-    Scope { as_of, records_from: none, merge_days: 3 },
-    with_costs: true,
-  )
-  write(all, outlook.of_fleet(all, standard).0, as_of, standard)
+// A run with --budget and --min-failures 3. The units' rows end with a replacement cost.
+fn budgeted(units: Str, bills: Str) -> Analysis {
+  assets = "asset,type,in_service,replacement_cost\n{units}"
+  requests = "asset,date,cost\n{bills}"
+  analyze_files(assets, requests, end_of_2026(), with_budget: true, min_failures: 3)
 }
 
+fn budget_of(run: Analysis) -> Budget { run.budget else panic("it was asked for") }
+
 // The lines under a table's titles, with single spaces between their cells.
-fn Additions.rows(self, heading: Str) -> List<Text> {
-  section = @sections.first_where(text => text.starts_with("{heading}\n")) else return []
+fn rows(heading: Str, run: Analysis) -> List<Text> {
+  tables = sections(budget_of(run))
+  section = tables.first_where(text => text.starts_with("{heading}\n")) else return []
   section.lines()[2..].map(line => line.words().list().join(" "))
 }
 
@@ -26,7 +24,7 @@ const two_pumps = "A,pump,2025-01-01,\nB,pump,2025-01-01,\n"
 test "an asset has its own price once enough of its failures have a cost" {
   (cost, row) = each(("", "A pump 200 900 600 type"), ("0", "A pump 200 150 100 own"))
   requests = "A,2025-03-01,100\nA,2026-01-01,{cost}\nA,2026-11-01,200\nB,2025-06-01,1500\n"
-  expect additions(two_pumps, requests).rows("Budget by asset").has(row)
+  expect rows("Budget by asset", budgeted(two_pumps, requests)).has(row)
 }
 
 test "an old unit's bills reach its replacement only through the type's price" {
@@ -36,15 +34,17 @@ test "an old unit's bills reach its replacement only through the type's price" {
     ("fan", "", "0 - -"),
     ("pump", "A,2026-05-01,10\nA,2026-08-01,20\nA,2026-12-01,30\n", "60 20 own"),
   )
-  rows = additions("A,pump,2026-01-01,\nA,{kind},2026-04-01,\n", old_bills + new_bills)
-    .rows("Budget by asset")
-  [_, _, last_year, _, price, source] = rows[0].words().list() else panic("it has six cells")
+  by_asset = rows(
+    "Budget by asset",
+    budgeted("A,pump,2026-01-01,\nA,{kind},2026-04-01,\n", old_bills + new_bills),
+  )
+  [_, _, last_year, _, price, source] = by_asset[0].words().list() else panic("it has six cells")
   expect "{last_year} {price} {source}" == shown
 }
 
 test "last year has the whole cost of the failures that began in its 365 days" {
   requests = "A,2025-12-31,1\nA,2026-01-02,2\nB,2026-01-01,40\nB,2026-01-02,80.50\n"
-  expect additions(two_pumps, requests).rows("Budget by asset")
+  expect rows("Budget by asset", budgeted(two_pumps, requests))
     == ["A pump 0 31 62 type", "B pump 121 31 62 type"]
 }
 
@@ -54,7 +54,7 @@ test "half a unit is rounded up, even where the visits are only nearly exact as 
     began = Date { year: 2027, month: 1, day: 1 }.plus_days(-days) else panic("it's in 2026")
     older = Date { year: 2027, month: 1, day: 1 }.plus_days(days - 1825) else panic("it's recent")
     assets = "A,pump,{older},\nB,pump,{began},\n"
-    expect additions(assets, "A,2024-06-01,502.50\n").rows("Budget by asset")
+    expect rows("Budget by asset", budgeted(assets, "A,2024-06-01,502.50\n"))
       == ["A pump 0 101 503 type", "B pump 0 101 503 type"]
   }
 }
@@ -62,33 +62,37 @@ test "half a unit is rounded up, even where the visits are only nearly exact as 
 test "assets that show the same next year keep their order, and a free one precedes a -" {
   assets = "A,pump,2025-01-01,\nB,valve,2025-01-01,\nC,door,2025-01-01,\nD,fan,2025-01-01,\n"
   requests = "A,2025-06-01,200\nB,2025-06-01,200.98\nD,2025-06-01,0\n"
-  expect additions(assets, requests).rows("Budget by asset")
+  expect rows("Budget by asset", budgeted(assets, requests))
     == ["A pump 0 100 200 type", "B valve 0 100 201 type", "D fan 0 0 0 type", "C door 0 - - -"]
 }
 
 test "the caution names five assets with no price, by type and name, and counts the rest" {
   fans = ["G", "F", "E", "D", "C"].map(name => "{name},fan,2026-01-01,\n").join("")
-  expect additions(two_pumps + fans + "Z,door,2026-01-01,\n", "A,2026-06-01,0\n").cautions
-    == ["No failure of their type has a cost, so the budget leaves out: Z, C, D, E, F and 1 more."]
+  expect cautions.find(budgeted(two_pumps + fans + "Z,door,2026-01-01,\n", "A,2026-06-01,0\n")) == [
+    "The 1.4 years before the first request, on 2026-06-01, count as quiet time. "
+      + "If the log doesn't cover them, give --records-from.",
+    "No failure of their type has a cost, so the budget leaves out: Z, C, D, E, F and 1 more.",
+  ]
 }
 
 test "a former unit's last year ends on the report's date, and not when it left" {
   assets = "A,pump,2024-01-01,\nA,fan,2026-02-01,\n"
   requests = "A,2025-12-31,100\nA,2026-01-15,30\n"
-  expect additions(assets, requests).rows("Budget by type") == ["fan 0 - -", "pump 30 0 0"]
+  expect rows("Budget by type", budgeted(assets, requests)) == ["fan 0 - -", "pump 30 0 0"]
 }
 
 test "a bad year for everything adds up the types' variances, and not their bad years" {
   assets = "A,fan,2026-01-01,\nB,pump,2026-01-01,\n"
-  extra = additions(assets, "A,2026-06-01,300\nB,2026-06-01,400\n")
-  expect extra.rows("Budget by type") == ["fan 300 300 684", "pump 400 400 912"]
-  expect extra.summary == "Budget:      700 expected, 1,340 in a bad year\n"
+  run = budgeted(assets, "A,2026-06-01,300\nB,2026-06-01,400\n")
+  expect rows("Budget by type", run) == ["fan 300 300 684", "pump 400 400 912"]
+  expect summary(budget_of(run).assets) == "Budget:      700 expected, 1,340 in a bad year\n"
 }
 
 test "files with no rows give a budget of nothing, with no tables" {
-  extra = additions("", "")
-  expect extra.summary == "Budget:      0 expected, 0 in a bad year\n"
-  expect extra.sections.is_empty() and extra.cautions.is_empty() and extra.notes.size == 3
+  run = budgeted("", "")
+  expect summary(budget_of(run).assets) == "Budget:      0 expected, 0 in a bad year\n"
+  expect sections(budget_of(run)).is_empty() and cautions.find(run).is_empty()
+  expect notes(run.fleet).size == 3
 }
 
 // These give A a verdict, and 1.5 visits a year at 200 each.
@@ -102,7 +106,7 @@ test "a choice needs a verdict, a price and a replacement cost from the unit in 
     ("A,pump,2025-01-01,900\n", "A,2025-04-01,200\n", false),
     ("A,pump,2020-01-01,900\nA,pump,2025-01-01,\nA,pump,2027-01-01,900\n", "{steady_bills}", false),
   ] {
-    expect additions(assets, requests).rows("Replace or keep").is_empty() == not has_row
+    expect rows("Replace or keep", budgeted(assets, requests)).is_empty() == not has_row
   }
 }
 
@@ -118,11 +122,8 @@ fn paybacks(first_age: Int, days_ago: [Int], other_assets: Str = "") -> (Bool, L
     log.add("A,{as_of.plus_days(-days) else panic("it's recent")},500\n")
   }
 
-  standard = Standard { min_failures: 3, confidence: 95 }
-  all = read_fleet(assets, log, Scope { as_of, records_from, merge_days: 3 }, with_costs: true)
-  pumps = outlook.of_type(all.groups[0], standard)
-  choices = budget.of_type(pumps, as_of, standard).choices
-  (pumps.assets[0].is_deteriorating(), choices.map(choice => choice.payback()))
+  run = analyze_files(assets, log, end_of_2026(records_from), with_budget: true, min_failures: 3)
+  (run.assets[0].is_deteriorating(), budget_of(run).choices.map(choice => choice.payback()))
 }
 
 type FirstAge = Int where 365 <= it <= 20_000

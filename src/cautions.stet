@@ -1,5 +1,7 @@
-// Spots input that's valid, but that would mislead the report if it doesn't mean what it says.
+// The cautions under "Check first". Each is about input that's valid, but that may mislead.
 import time { Date }
+import ./analysis { Analysis }
+import ./budget { Budget }
 import ./fleet { Fleet, Group, Scope }
 import ./outlook { AssetOutlook, TypeOutlook }
 import ./power_law
@@ -16,38 +18,73 @@ const odd_gap_ratio = 20
 // Fewer failures than this fall in one half of the year too often by chance.
 const min_seasonal_failures = 12
 
+// The cautions that apply, in the order that they're shown.
+pub fn find(analysis: Analysis) -> List<Text> {
+  Analysis { input, scope, standard, fleet, types, assets, budget } = analysis
+  days = request_days(input.register, fleet)
+  in_order = [
+    late_log(days, input.register, scope),
+    stale_log(days, scope),
+    empty_log(days, fleet),
+    slow_fixes(input.register),
+    gap_in_log(days),
+    long_runs(fleet),
+    seasons(fleet, types),
+    surges(assets, standard),
+    unpriced_assets(budget),
+  ]
+  in_order.filter_map(caution => caution)
+}
+
+// The distinct days that have a counted request, in order. A request that's left out may have a
+// mistyped year, so it doesn't show what the log covers.
+fn request_days(register: Register, fleet: Fleet) -> List<Date> {
+  left_out = Set.of(fleet.left_out.map(entry => entry.line))
+  var days = Set<Date>()
+  for _, asset in register {
+    for request in asset.requests {
+      if not left_out.has(request.line) { days.add(request.reported) }
+    }
+  }
+
+  days.keys().sorted()
+}
+
 // If a log starts years after the equipment did, those years pass for quiet time, and steady
 // equipment looks as if it's wearing out.
-fn late_log(register: Register, scope: Scope, first_request: Date) -> Text? {
+fn late_log(days: [Date], register: Register, scope: Scope) -> Text? {
+  first_request = try days.first()
   if scope.records_from is not none { return none }
   earliest = try register
     .filter_map((_, asset) => {
       if asset.records_from is none { asset.units[0].in_service } else { none }
     })
     .min()
-  days = time.days_between(earliest, first_request)
-  if days <= power_law.year_days { return none }
+  quiet = time.days_between(earliest, first_request)
+  if quiet <= power_law.year_days { return none }
 
-  "The {wording.years(days)} years before the first request, on {first_request}, count as quiet time. "
+  "The {wording.years(quiet)} years before the first request, on {first_request}, count as quiet time. "
     + "If the log doesn't cover them, give --records-from."
 }
 
 // If a log was exported long ago, the time since then hides the assets that are wearing out.
-fn stale_log(scope: Scope, last_request: Date) -> Text? {
-  days = time.days_between(last_request, scope.as_of)
-  if days <= power_law.year_days { return none }
+fn stale_log(days: [Date], scope: Scope) -> Text? {
+  last_request = try days.last()
+  quiet = time.days_between(last_request, scope.as_of)
+  if quiet <= power_law.year_days { return none }
 
-  "The {wording.years(days)} years since the last request, on {last_request}, count as quiet time. "
+  "The {wording.years(quiet)} years since the last request, on {last_request}, count as quiet time. "
     + "If the log doesn't cover them, give --as-of."
 }
 
 // If an export failed, or is of other years, all the equipment looks as if it never breaks down.
-fn empty_log(fleet: Fleet) -> Text? {
+fn empty_log(days: [Date], fleet: Fleet) -> Text? {
+  if not days.is_empty() { return none }
   histories = fleet.groups.flat_map(group => group.histories())
-  days = try histories.map(history => history.days()).max()
-  if days <= power_law.year_days { return none }
+  quiet = try histories.map(history => history.days()).max()
+  if quiet <= power_law.year_days { return none }
 
-  "The {wording.years(days)} years on record have no request, and count as quiet time. "
+  "The {wording.years(quiet)} years on record have no request, and count as quiet time. "
     + "If the log doesn't cover them, give --records-from and --as-of."
 }
 
@@ -56,14 +93,21 @@ fn is_slow_fix(request: records.Request) -> Bool {
   time.days_between(request.reported, request.fixed) > slow_fix_days
 }
 
-fn slow_fixes(lines: [Int]) -> Text? {
+fn slow_fixes(register: Register) -> Text? {
+  var lines = List<Int>()
+  for _, asset in register {
+    for request in asset.requests {
+      if is_slow_fix(request) { lines.push(request.line) }
+    }
+  }
+
   if lines.is_empty() { return none }
 
   "Requests during a fix of over {slow_fix_days} days count as one failure: {wording.lines(lines.sorted())}."
 }
 
 // A year that's missing from the log passes for quiet time. So do the years between one stray
-// request and the log's real start. The days are distinct, and in order.
+// request and the log's real start.
 fn gap_in_log(days: [Date]) -> Text? {
   if days.size < 2 { return none }
   gaps = List.filled_by(days.size - 1, at => time.days_between(days[at], days[at + 1]))
@@ -92,29 +136,6 @@ fn long_runs(fleet: Fleet) -> Text? {
     + "so these may look better than they are: {wording.some_of(names)}."
 }
 
-pub fn find(register: Register, fleet: Fleet, scope: Scope) -> List<Text> {
-  // A request that's left out may have a mistyped year, so it doesn't show what the log covers.
-  left_out = Set.of(fleet.left_out.map(entry => entry.line))
-  var dates = Set<Date>(), slow_lines = List<Int>()
-  for _, asset in register {
-    for request in asset.requests {
-      if not left_out.has(request.line) { dates.add(request.reported) }
-      if is_slow_fix(request) { slow_lines.push(request.line) }
-    }
-  }
-
-  days = dates.keys().sorted()
-  coverage: List<Text?> = if (days.first(), days.last()) is (some(first), some(last)) {
-    [late_log(register, scope, first), stale_log(scope, last)]
-  } else {
-    [empty_log(fleet)]
-  }
-
-  (coverage + [slow_fixes(slow_lines), gap_in_log(days), long_runs(fleet)]).filter_map(
-    caution => caution
-  )
-}
-
 // Whether at least four fifths of a type's failures began in the same six months of the year.
 fn is_seasonal(group: Group) -> Bool {
   var by_month = List.filled(12, 0)
@@ -131,14 +152,21 @@ fn is_seasonal(group: Group) -> Bool {
   failures >= min_seasonal_failures and half_years.any(count => 5 * count >= 4 * failures)
 }
 
+fn has_trend(asset: AssetOutlook) -> Bool {
+  asset.finding?.verdict is some(:deteriorating | :improving)
+}
+
 // The trend test takes a steady unit to fail as often in one month as in another. So a log that
 // starts in spring and ends in winter makes a steady boiler look as if it's wearing out.
-fn seasons(groups: [Group], types: [TypeOutlook]) -> Text? {
+fn seasons(fleet: Fleet, types: [TypeOutlook]) -> Text? {
+  var with_trend = Set<Text>()
+  for equipment in types {
+    if equipment.assets.any(has_trend) { with_trend.add(equipment.kind) }
+  }
+
   var kinds = List<Text>()
-  for at, equipment in types {
-    has_trend =
-      equipment.assets.any(asset => asset.finding?.verdict is some(:deteriorating | :improving))
-    if has_trend and is_seasonal(groups[at]) { kinds.push(equipment.kind) }
+  for group in fleet.groups {
+    if with_trend.has(group.kind) and is_seasonal(group) { kinds.push(group.kind) }
   }
 
   if kinds.is_empty() { return none }
@@ -162,15 +190,11 @@ fn surges(assets: [AssetOutlook], standard: Standard) -> Text? {
   "These failed over three times as often last year as is forecast for next: {wording.some_of(names)}."
 }
 
-// The doubts about the verdicts and forecasts, which follow those from `find`. The outlooks are
-// this fleet's.
-pub fn about_outlooks(
-  fleet: Fleet,
-  types: [TypeOutlook],
-  assets: [AssetOutlook],
-  standard: Standard,
-) -> List<Text> {
-  [seasons(fleet.groups, types), surges(assets, standard)].filter_map(caution => caution)
+fn unpriced_assets(budget: Budget?) -> Text? {
+  names = (try budget).assets.filter(asset => asset.price is none).map(asset => asset.unit.name)
+  if names.is_empty() { return none }
+
+  "No failure of their type has a cost, so the budget leaves out: {wording.some_of(names)}."
 }
 
 // Two buildings' "Boiler 1" look like one boiler and its replacement, unless a row says `retired`.

@@ -1,11 +1,8 @@
-fn cautions_for(asset: Str, requests: Str, records_from: Date? = none) -> List<Text> {
-  input = records.read(
-    "asset,type,in_service,records_from\n{asset}",
-    "asset,date,fixed\n{requests}",
-    with_costs: false,
-  )
-  scope = Scope { as_of: Date { year: 2026, month: 12, day: 31 }, records_from, merge_days: 3 }
-  find(input.register, fleet.build(input.register, input.planned, scope), scope)
+import ./fixtures { analyze_files, end_of_2026 }
+
+fn cautions_for(units: Str, requests: Str, records_from: Date? = none) -> List<Text> {
+  assets = "asset,type,in_service,records_from\n{units}"
+  find(analyze_files(assets, "asset,date,fixed\n{requests}", end_of_2026(records_from)))
 }
 
 test "a log that starts late is questioned, unless its start is given" {
@@ -70,7 +67,7 @@ test "over a year on record with no request that counts is questioned" {
 
 type Year = Int where 2015 <= it <= 2030
 
-test "the requests that are left out make no difference to a doubt about the log's ends" (
+test "the requests that are left out make no difference to a caution about the log's ends" (
   in_service: Year,
   records_from: Year?,
   years: List<Year>,

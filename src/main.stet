@@ -7,7 +7,7 @@ import io
 import system
 import time { Date }
 import zone
-import ./cautions
+import ./analysis { analyze }
 import ./fleet { Scope }
 import ./records { Records }
 import ./report
@@ -61,13 +61,9 @@ fn run(options: Options) {
     fail Failure { exit_code: 2, message: "--records-from is after the report's date, {as_of}" }
   }
 
-  input = read_records(options)
   scope = Scope { as_of, records_from: options.records_from, merge_days: options.merge_days }
   standard = Standard { min_failures: options.min_failures, confidence: options.confidence }
-  equipment = fleet.build(input.register, input.planned, scope)
-  notes = cautions.notes(input, scope)
-  doubts = cautions.find(input.register, equipment, scope)
-  text = report.write(equipment, doubts, notes, scope, standard, options.budget)
+  text = report.write(analyze(read_records(options), scope, standard, options.budget))
   io.with_stdout(add => add(text)) catch e {
     fail Failure { exit_code: 3, message: "the report is incomplete: {e}" }
   }

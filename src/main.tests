@@ -187,7 +187,7 @@ test "a curve says which ages it has no records of" with scenarios {
   })
 }
 
-test "a doubt about the log comes before the ranking" with scenarios {
+test "a caution about the log comes before the ranking" with scenarios {
   with_files(one_pump, late_requests, () => {
     expect squeezed_report().contains("visits expected\n\nCheck first\n- The 2.4 years before ")
   })

@@ -1,7 +1,8 @@
 // Writes the report, with what a manager has to act on first.
-import ./budget_report { Additions }
+import ./analysis { Analysis }
+import ./budget_report
 import ./cautions
-import ./fleet { Exclusion, Fleet, Scope, is_by_type }
+import ./fleet { Exclusion, Fleet }
 import ./mean_curve
 import ./outlook { AssetOutlook, TypeOutlook }
 import ./power_law { Forecast }
@@ -23,11 +24,12 @@ fn bullets(heading: Str, items: [Text]) -> Text {
   "{heading}\n" + items.map(item => "- {item}\n").join("")
 }
 
-fn summary(fleet: Fleet, types: [TypeOutlook], assets: [AssetOutlook], scope: Scope) -> Text {
+fn summary(analysis: Analysis) -> Text {
+  Analysis { scope, fleet, types, assets, budget, .. } = analysis
   deteriorating = assets.count(asset => asset.is_deteriorating())
   failures = types.sum(equipment => equipment.failures()).with_noun("failure", "failures")
   requests = fleet.used_requests.with_noun("request", "requests")
-  """
+  text = """
     Repair trends as of {scope.as_of}
 
     In service:  {assets.size.with_noun("asset", "assets")}, {deteriorating} deteriorating
@@ -35,6 +37,7 @@ fn summary(fleet: Fleet, types: [TypeOutlook], assets: [AssetOutlook], scope: Sc
     Next year:   {outlook.expected_visits(assets).to_fixed(1)} repair visits expected
 
     """
+  if budget is some(priced) { text + budget_report.summary(priced.assets) } else { text }
 }
 
 fn ranking_section(assets: [AssetOutlook], standard: Standard) -> Text {
@@ -211,31 +214,18 @@ fn notes_section(
   bullets("Notes", notes)
 }
 
-pub fn write(
-  fleet: Fleet,
-  input_doubts: [Text],
-  notes: [Text],
-  scope: Scope,
-  standard: Standard,
-  with_budget: Bool,
-) -> Text {
-  proved require is_by_type(fleet.groups)
-
-  (types, assets) = outlook.of_fleet(fleet, standard)
-  extra = if with_budget {
-    budget_report.write(fleet, types, scope.as_of, standard)
-  } else {
-    Additions {}
-  }
-
-  var sections: List<Text> = [summary(fleet, types, assets, scope) + extra.summary]
-  doubts = input_doubts + cautions.about_outlooks(fleet, types, assets, standard) + extra.cautions
-  if not doubts.is_empty() { sections.push(bullets("Check first", doubts)) }
+pub fn write(analysis: Analysis) -> Text {
+  Analysis { input, scope, standard, fleet, types, assets, budget } = analysis
+  var sections: List<Text> = [summary(analysis)]
+  to_check = cautions.find(analysis)
+  if not to_check.is_empty() { sections.push(bullets("Check first", to_check)) }
   sections.push(ranking_section(assets, standard))
-  sections.extend(extra.sections)
+  if budget is some(priced) { sections.append(budget_report.sections(priced)) }
   if not assets.is_empty() { sections.push(assets_section(assets)) }
   if not types.is_empty() { sections.push(types_section(types)) }
   sections.append(types.map(curve_section))
-  sections.push(notes_section(fleet, types, assets, notes + extra.notes, standard))
+  var last_notes = cautions.notes(input, scope)
+  if budget is not none { last_notes.append(budget_report.notes(fleet)) }
+  sections.push(notes_section(fleet, types, assets, last_notes, standard))
   sections.join("\n")
 }
