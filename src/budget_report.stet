@@ -1,6 +1,5 @@
 // Writes the budget's line in the summary, and its tables.
 import ./budget { AssetBudget, Budget, Choice, TypeBudget }
-import ./fleet { Fleet }
 import ./money
 import ./wording { Column }
 
@@ -76,21 +75,6 @@ fn choices_section(choices: [Choice]) -> Text {
   "Replace or keep\n"
     + wording.table_text(columns, budget.soonest_first(choices).map(choice_row))
     + "Keep and New are a year's repairs, and Payback is in years.\n"
-}
-
-pub fn notes(fleet: Fleet) -> List<Text> {
-  priced = fleet.groups.sum(group => group.members.sum(member => member.account.bills.size))
-  failures = fleet.groups.sum(group => group.members.sum(member => member.history.failures.size))
-  spent = fleet.spending()
-  total = spent.in_service + spent.former + spent.in_no_failure
-  [
-    "Failures with a cost: {priced.with_commas()} of {failures.with_commas()}.",
-    "Costs in the file come to {money.exact(total)}: "
-      + "{money.exact(spent.in_service)} on units in service, "
-      + "{money.exact(spent.former)} on former units, "
-      + "and {money.exact(spent.in_no_failure)} in no failure on record.",
-    "A bad year allows for luck, and not for wrong rates or rising prices.",
-  ]
 }
 
 pub fn sections(priced: Budget) -> List<Text> {

@@ -2,6 +2,7 @@ import time { Date }
 import ./analysis { Analysis }
 import ./cautions
 import ./fixtures { analyze_files, end_of_2026 }
+import ./notes
 
 // A run with --budget and --min-failures 3. The units' rows end with a replacement cost.
 fn budgeted(units: Str, bills: Str) -> Analysis {
@@ -92,7 +93,7 @@ test "files with no rows give a budget of nothing, with no tables" {
   run = budgeted("", "")
   expect summary(budget_of(run).assets) == "Budget:      0 expected, 0 in a bad year\n"
   expect sections(budget_of(run)).is_empty() and cautions.find(run).is_empty()
-  expect notes(run.fleet).size == 3
+  expect notes.find(run).size == notes.find(Analysis { ..run, budget: none }).size + 3
 }
 
 // These give A a verdict, and 1.5 visits a year at 200 each.

@@ -5,7 +5,7 @@ import ./budget { Budget }
 import ./fleet { Fleet, Group, Scope }
 import ./outlook { AssetOutlook, TypeOutlook }
 import ./power_law
-import ./records { Records, Register }
+import ./records { Register }
 import ./trend { Standard }
 import ./wording
 
@@ -195,36 +195,4 @@ fn unpriced_assets(budget: Budget?) -> Text? {
   if names.is_empty() { return none }
 
   "No failure of their type has a cost, so the budget leaves out: {wording.some_of(names)}."
-}
-
-// Two buildings' "Boiler 1" look like one boiler and its replacement, unless a row says `retired`.
-fn assumed_replacements(register: Register, scope: Scope) -> Text? {
-  var found = List<records.Unit>()
-  for _, asset in register {
-    for at in 1..asset.units.size {
-      unit = asset.units[at]
-      if asset.units[at - 1].retired is none and unit.in_service <= scope.as_of { found.push(unit) }
-    }
-  }
-
-  if found.is_empty() { return none }
-  names = found.sorted_by(unit => unit.line).map(unit => "{unit.name} (line {unit.line})")
-  "Read as replacements, since the name is repeated: {wording.some_of(names)}."
-}
-
-// A column such as "Date fixed" may have been meant to be read, so all of them are listed.
-fn ignored_columns(file: Str, headings: [Text]) -> Text? {
-  if headings.is_empty() { return none }
-
-  "Ignored columns in the {file} file: {wording.safe(headings.join(", "))}."
-}
-
-// The lesser doubts, which go at the end of the report's notes.
-pub fn notes(input: Records, scope: Scope) -> List<Text> {
-  doubts = [
-    assumed_replacements(input.register, scope),
-    ignored_columns("assets", input.ignored_in_assets),
-    ignored_columns("requests", input.ignored_in_requests),
-  ]
-  doubts.filter_map(note => note)
 }

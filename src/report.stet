@@ -2,8 +2,8 @@
 import ./analysis { Analysis }
 import ./budget_report
 import ./cautions
-import ./fleet { Exclusion, Fleet }
 import ./mean_curve
+import ./notes
 import ./outlook { AssetOutlook, TypeOutlook }
 import ./power_law { Forecast }
 import ./trend { Standard, Verdict }
@@ -166,56 +166,8 @@ fn curve_section(equipment: TypeOutlook) -> Text {
   text
 }
 
-fn notes_section(
-  fleet: Fleet,
-  types: [TypeOutlook],
-  assets: [AssetOutlook],
-  last_notes: [Text],
-  standard: Standard,
-) -> Text {
-  var notes: List<Text> = [
-    "Ages are in years. A shape above 1 is a failure rate that rises with age.",
-  ]
-  if assets.any(asset => asset.finding is none) {
-    fewest = standard.min_failures
-    notes.push("An asset with fewer than {fewest} failures gets its type's rate and no verdict.")
-  }
-
-  if assets.any(asset => asset.finding?.verdict == :no_trend) {
-    notes.push("An asset with no trend is projected at its own average rate.")
-  }
-
-  if assets.any(asset => asset.forecast.is_restrained) {
-    notes.push(
-      "A * marks a fit that's too steep to follow for a year, so its projection is held back."
-    )
-  }
-
-  thin = types.filter(equipment => equipment.shape is none).map(equipment => equipment.kind)
-  if not thin.is_empty() {
-    notes.push(
-      "Types with too few failures to fit get a rough, steady rate: {wording.some_of(thin)}."
-    )
-  }
-
-  if not fleet.idle_assets.is_empty() {
-    notes.push("Not in service and on record on this date: {wording.some_of(fleet.idle_assets)}.")
-  }
-
-  for exclusion in Exclusion.all {
-    lines =
-      fleet.left_out.filter(request => request.exclusion == exclusion).map(request => request.line)
-    if lines.is_empty() { continue }
-    count = lines.size.with_noun("request", "requests")
-    notes.push("Left out {count} {exclusion.reason}: {wording.lines(lines)}.")
-  }
-
-  notes.extend(last_notes)
-  bullets("Notes", notes)
-}
-
 pub fn write(analysis: Analysis) -> Text {
-  Analysis { input, scope, standard, fleet, types, assets, budget } = analysis
+  Analysis { standard, types, assets, budget, .. } = analysis
   var sections: List<Text> = [summary(analysis)]
   to_check = cautions.find(analysis)
   if not to_check.is_empty() { sections.push(bullets("Check first", to_check)) }
@@ -224,8 +176,6 @@ pub fn write(analysis: Analysis) -> Text {
   if not assets.is_empty() { sections.push(assets_section(assets)) }
   if not types.is_empty() { sections.push(types_section(types)) }
   sections.append(types.map(curve_section))
-  var last_notes = cautions.notes(input, scope)
-  if budget is not none { last_notes.append(budget_report.notes(fleet)) }
-  sections.push(notes_section(fleet, types, assets, last_notes, standard))
+  sections.push(bullets("Notes", notes.find(analysis)))
   sections.join("\n")
 }
