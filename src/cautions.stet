@@ -5,11 +5,10 @@ import ./budget { Budget }
 import ./fleet { Fleet, Group, Scope }
 import ./outlook { AssetOutlook, TypeOutlook }
 import ./power_law
-import ./records { Register }
+import ./survey { Survey, slow_fix_days }
 import ./trend { Standard }
 import ./wording
 
-const slow_fix_days = 90
 const long_run_days = 90
 
 // A gap in the log is only odd if it's over this many times the average one.
@@ -20,14 +19,13 @@ const min_seasonal_failures = 12
 
 // The cautions that apply, in the order that they're shown.
 pub fn find(analysis: Analysis) -> List<Text> {
-  Analysis { input, scope, standard, fleet, types, assets, budget } = analysis
-  days = request_days(input.register, fleet)
+  Analysis { scope, standard, survey, fleet, types, assets, budget } = analysis
   in_order = [
-    late_log(days, input.register, scope),
-    stale_log(days, scope),
-    empty_log(days, fleet),
-    slow_fixes(input.register),
-    gap_in_log(days),
+    late_log(survey, scope),
+    stale_log(survey, scope),
+    empty_log(survey, fleet),
+    slow_fixes(survey.slow_fix_lines),
+    gap_in_log(survey.request_days),
     long_runs(fleet),
     seasons(fleet, types),
     surges(assets, standard),
@@ -36,74 +34,44 @@ pub fn find(analysis: Analysis) -> List<Text> {
   in_order.filter_map(caution => caution)
 }
 
-// The distinct days that have a counted request, in order. A request that's left out may have a
-// mistyped year, so it doesn't show what the log covers.
-fn request_days(register: Register, fleet: Fleet) -> List<Date> {
-  left_out = Set.of(fleet.left_out.map(entry => entry.line))
-  var days = Set<Date>()
-  for _, asset in register {
-    for request in asset.requests {
-      if not left_out.has(request.line) { days.add(request.reported) }
-    }
-  }
-
-  days.keys().sorted()
-}
-
 // If a log starts years after the equipment did, those years pass for quiet time, and steady
 // equipment looks as if it's wearing out.
-fn late_log(days: [Date], register: Register, scope: Scope) -> Text? {
-  first_request = try days.first()
+fn late_log(survey: Survey, scope: Scope) -> Text? {
+  first_request = try survey.request_days.first()
   if scope.records_from is not none { return none }
-  earliest = try register
-    .filter_map((_, asset) => {
-      if asset.records_from is none { asset.units[0].in_service } else { none }
-    })
-    .min()
-  quiet = time.days_between(earliest, first_request)
-  if quiet <= power_law.year_days { return none }
+  days = time.days_between(try survey.assumed_start, first_request)
+  if days <= power_law.year_days { return none }
 
-  "The {wording.years(quiet)} years before the first request, on {first_request}, count as quiet time. "
+  "The {wording.years(days)} years before the first request, on {first_request}, count as quiet time. "
     + "If the log doesn't cover them, give --records-from."
 }
 
 // If a log was exported long ago, the time since then hides the assets that are wearing out.
-fn stale_log(days: [Date], scope: Scope) -> Text? {
-  last_request = try days.last()
-  quiet = time.days_between(last_request, scope.as_of)
-  if quiet <= power_law.year_days { return none }
+fn stale_log(survey: Survey, scope: Scope) -> Text? {
+  last_request = try survey.request_days.last()
+  days = time.days_between(last_request, scope.as_of)
+  if days <= power_law.year_days { return none }
 
-  "The {wording.years(quiet)} years since the last request, on {last_request}, count as quiet time. "
+  "The {wording.years(days)} years since the last request, on {last_request}, count as quiet time. "
     + "If the log doesn't cover them, give --as-of."
 }
 
 // If an export failed, or is of other years, all the equipment looks as if it never breaks down.
-fn empty_log(days: [Date], fleet: Fleet) -> Text? {
-  if not days.is_empty() { return none }
+fn empty_log(survey: Survey, fleet: Fleet) -> Text? {
+  if not survey.request_days.is_empty() { return none }
   histories = fleet.groups.flat_map(group => group.histories())
-  quiet = try histories.map(history => history.days()).max()
-  if quiet <= power_law.year_days { return none }
+  days = try histories.map(history => history.days()).max()
+  if days <= power_law.year_days { return none }
 
-  "The {wording.years(quiet)} years on record have no request, and count as quiet time. "
+  "The {wording.years(days)} years on record have no request, and count as quiet time. "
     + "If the log doesn't cover them, give --records-from and --as-of."
 }
 
 // A mistyped year, or a ticket that nobody closed, swallows the failures that follow it.
-fn is_slow_fix(request: records.Request) -> Bool {
-  time.days_between(request.reported, request.fixed) > slow_fix_days
-}
-
-fn slow_fixes(register: Register) -> Text? {
-  var lines = List<Int>()
-  for _, asset in register {
-    for request in asset.requests {
-      if is_slow_fix(request) { lines.push(request.line) }
-    }
-  }
-
+fn slow_fixes(lines: [Int]) -> Text? {
   if lines.is_empty() { return none }
 
-  "Requests during a fix of over {slow_fix_days} days count as one failure: {wording.lines(lines.sorted())}."
+  "Requests during a fix of over {slow_fix_days} days count as one failure: {wording.lines(lines)}."
 }
 
 // A year that's missing from the log passes for quiet time. So do the years between one stray

@@ -1,15 +1,15 @@
 // The notes at the end of the report, on how to read it and what became of the input.
 import ./analysis { Analysis }
-import ./fleet { Exclusion, Fleet, Scope }
+import ./fleet { Exclusion, Fleet }
 import ./money
 import ./outlook { AssetOutlook, TypeOutlook }
-import ./records { Register }
+import ./records { Unit }
 import ./trend { Standard }
 import ./wording
 
 // The notes that apply, in the order that they're shown.
 pub fn find(analysis: Analysis) -> List<Text> {
-  Analysis { input, scope, standard, fleet, types, assets, budget } = analysis
+  Analysis { standard, survey, fleet, types, assets, budget, .. } = analysis
   on_tables: List<Text?> = [
     "Ages are in years. A shape above 1 is a failure rate that rises with age.",
     too_few_failures(assets, standard),
@@ -20,9 +20,9 @@ pub fn find(analysis: Analysis) -> List<Text> {
   ]
   on_requests = Exclusion.all.map(exclusion => left_out(fleet, exclusion))
   on_files: List<Text?> = [
-    assumed_replacements(input.register, scope),
-    ignored_columns("assets", input.ignored_in_assets),
-    ignored_columns("requests", input.ignored_in_requests),
+    assumed_replacements(survey.assumed_replacements),
+    ignored_columns("assets", survey.ignored_in_assets),
+    ignored_columns("requests", survey.ignored_in_requests),
   ]
   on_money: List<Text?> = if budget is none {
     []
@@ -78,17 +78,10 @@ fn left_out(fleet: Fleet, exclusion: Exclusion) -> Text? {
 }
 
 // Two buildings' "Boiler 1" look like one boiler and its replacement, unless a row says `retired`.
-fn assumed_replacements(register: Register, scope: Scope) -> Text? {
-  var found = List<records.Unit>()
-  for _, asset in register {
-    for at in 1..asset.units.size {
-      unit = asset.units[at]
-      if asset.units[at - 1].retired is none and unit.in_service <= scope.as_of { found.push(unit) }
-    }
-  }
+fn assumed_replacements(units: [Unit]) -> Text? {
+  if units.is_empty() { return none }
 
-  if found.is_empty() { return none }
-  names = found.sorted_by(unit => unit.line).map(unit => "{unit.name} (line {unit.line})")
+  names = units.map(unit => "{unit.name} (line {unit.line})")
   "Read as replacements, since the name is repeated: {wording.some_of(names)}."
 }
 

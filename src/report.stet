@@ -166,16 +166,19 @@ fn curve_section(equipment: TypeOutlook) -> Text {
   text
 }
 
-pub fn write(analysis: Analysis) -> Text {
-  Analysis { standard, types, assets, budget, .. } = analysis
+pub fn write(take analysis: Analysis) -> Text {
   var sections: List<Text> = [summary(analysis)]
   to_check = cautions.find(analysis)
+  to_note = notes.find(analysis)
+
+  // The tables need only these parts. Freeing the rest first saves memory and time on a large file.
+  Analysis { standard, types, assets, budget, .. } = take analysis
   if not to_check.is_empty() { sections.push(bullets("Check first", to_check)) }
   sections.push(ranking_section(assets, standard))
   if budget is some(priced) { sections.append(budget_report.sections(priced)) }
   if not assets.is_empty() { sections.push(assets_section(assets)) }
   if not types.is_empty() { sections.push(types_section(types)) }
   sections.append(types.map(curve_section))
-  sections.push(bullets("Notes", notes.find(analysis)))
+  sections.push(bullets("Notes", to_note))
   sections.join("\n")
 }
