@@ -33,6 +33,42 @@ fn squeezed_report(options: Str = "--as-of 2026-12-31") -> Text {
   outcome.stdout.lines().map(line => line.words().list().join(" ")).join("\n")
 }
 
+// Checks the whole report on these two files.
+fn expect_report(
+  assets: Str,
+  requests: Str,
+  expected: Str,
+  options: Str = "",
+  as_of: Str = "2026-12-31",
+) {
+  with_files(assets, requests, () => {
+    expect run_command("a.csv r.csv --as-of {as_of} {options}")
+      == CommandResult { stdout: expected }
+  })
+}
+
+// A file of requests. Each item is an asset's name and then its dates.
+fn log_of(items: [Str]) -> Text {
+  var log = "asset,date\n"
+  for item in items {
+    words = item.words().list()
+    for date in words[1..] { log.add("{words[0]},{date}\n") }
+  }
+
+  log
+}
+
+// Requests on the 5th and the 20th of each of these months, which are written as "2025-01 2025-02".
+fn twice_a_month(name: Str, months: Str) -> Text {
+  months.words().map(month => "{name},{month}-05\n{name},{month}-20\n").join("")
+}
+
+fn upside_down(file: [u8]) -> Text {
+  text = file.utf8_lossy()
+  lines = text.lines()
+  "{lines[0]}\n{lines[1..].reversed().join("\n")}"
+}
+
 fn refusal(exit_code: u8, message: Str) -> CommandResult {
   CommandResult { exit_code, stderr: "repair-trends: {message}\n" }
 }
@@ -48,12 +84,6 @@ test "the order of the rows only changes the lines that are cited" with scenario
     expect run_command(example_command).stdout
       == example_report.utf8_lossy().replace("Boiler C (line 5)", "Boiler C (line 6)")
   })
-}
-
-fn upside_down(file: [u8]) -> Text {
-  text = file.utf8_lossy()
-  lines = text.lines()
-  "{lines[0]}\n{lines[1..].reversed().join("\n")}"
 }
 
 test "each option changes the verdict as it should" with scenarios {
@@ -253,25 +283,11 @@ test "a changed byte gives a refusal or a report with real numbers" (
   })
 }
 
-// Checks the whole report at the end of 2026. Each item of `requests` is a name and then its dates.
-fn expect_report(units: Str, requests: [Str], records_from: Str, expected: Str) {
-  var log = "asset,date\n"
-  for item in requests {
-    words = item.words().list()
-    for date in words[1..] { log.add("{words[0]},{date}\n") }
-  }
-
-  with_files("asset,type,in_service\n{units}\n", log, () => {
-    expect run_command("a.csv r.csv --as-of 2026-12-31 --records-from {records_from}")
-      == CommandResult { stdout: expected }
-  })
-}
-
 test "a teething fault doesn't hide that a deteriorating asset fails often now" with scenarios {
-  units = "B1,boiler,2016-01-01"
-  requests = [
+  assets = "asset,type,in_service\nB1,boiler,2016-01-01\n"
+  requests = log_of([
     "B1 2016-01-01 2026-01-01 2026-03-01 2026-05-01 2026-07-01 2026-09-01 2026-11-01 2026-12-01",
-  ]
+  ])
   expected = """
     Repair trends as of 2026-12-31
 
@@ -311,15 +327,15 @@ test "a teething fault doesn't hide that a deteriorating asset fails often now" 
     - Ages are in years. A shape above 1 is a failure rate that rises with age.
 
     """
-  expect_report(units, requests, records_from: "2016-01-01", expected: expected)
+  expect_report(assets, requests, expected, "--records-from 2016-01-01")
 }
 
 test "the ranking and the totals use a recent average that's above the fit" with scenarios {
-  units = "B1,boiler,2016-01-01\nB2,boiler,2016-01-01"
-  requests = [
+  assets = "asset,type,in_service\nB1,boiler,2016-01-01\nB2,boiler,2016-01-01\n"
+  requests = log_of([
     "B1 2016-01-01 2026-01-01 2026-03-01 2026-05-01 2026-07-01 2026-09-01 2026-11-01 2026-12-01",
     "B2 2020-06-01 2022-09-01 2024-02-01 2025-03-01 2025-12-01 2026-08-01",
-  ]
+  ])
   expected = """
     Repair trends as of 2026-12-31
 
@@ -361,15 +377,15 @@ test "the ranking and the totals use a recent average that's above the fit" with
     - Ages are in years. A shape above 1 is a failure rate that rises with age.
 
     """
-  expect_report(units, requests, records_from: "2016-01-01", expected: expected)
+  expect_report(assets, requests, expected, "--records-from 2016-01-01")
 }
 
 test "the recent average covers 730 days, counting the report's date" with scenarios {
-  units = "B1,boiler,2016-01-01\nB2,boiler,2016-01-01"
-  requests = [
+  assets = "asset,type,in_service\nB1,boiler,2016-01-01\nB2,boiler,2016-01-01\n"
+  requests = log_of([
     "B1 2016-01-01 2024-06-01 2024-12-31 2025-06-01 2025-11-01 2026-03-01 2026-07-01 2026-11-01",
     "B2 2016-01-01 2024-06-01 2025-01-01 2025-06-01 2025-11-01 2026-03-01 2026-07-01 2026-11-01",
-  ]
+  ])
   expected = """
     Repair trends as of 2026-12-31
 
@@ -411,12 +427,12 @@ test "the recent average covers 730 days, counting the report's date" with scena
     - Ages are in years. A shape above 1 is a failure rate that rises with age.
 
     """
-  expect_report(units, requests, records_from: "2016-01-01", expected: expected)
+  expect_report(assets, requests, expected, "--records-from 2016-01-01")
 }
 
 test "a held-back fit that's shown has a *" with scenarios {
-  units = "P1,pump,2024-01-01"
-  requests = ["P1 2026-06-01 2026-08-01 2026-10-01 2026-11-01 2026-12-01"]
+  assets = "asset,type,in_service\nP1,pump,2024-01-01\n"
+  requests = log_of(["P1 2026-06-01 2026-08-01 2026-10-01 2026-11-01 2026-12-01"])
   expected = """
     Repair trends as of 2026-12-31
 
@@ -449,12 +465,12 @@ test "a held-back fit that's shown has a *" with scenarios {
     - A * marks a fit that's too steep to follow for a year, so its projection is held back.
 
     """
-  expect_report(units, requests, records_from: "2024-01-01", expected: expected)
+  expect_report(assets, requests, expected, "--records-from 2024-01-01")
 }
 
 test "an old asset with no trend is projected at its average, with no *" with scenarios {
-  units = "B1,boiler,2006-01-01"
-  requests = ["B1 2024-05-10 2025-06-20 2025-12-05 2026-03-14 2026-08-02 2026-11-21"]
+  assets = "asset,type,in_service\nB1,boiler,2006-01-01\n"
+  requests = log_of(["B1 2024-05-10 2025-06-20 2025-12-05 2026-03-14 2026-08-02 2026-11-21"])
   expected = """
     Repair trends as of 2026-12-31
 
@@ -485,16 +501,17 @@ test "an old asset with no trend is projected at its average, with no *" with sc
     - An asset with no trend is projected at its own average rate.
 
     """
-  expect_report(units, requests, records_from: "2024-01-01", expected: expected)
+  expect_report(assets, requests, expected, "--records-from 2024-01-01")
 }
 
 test "no trend, too few failures and improving each have their own rule" with scenarios {
-  units = "E1,elevator,2001-01-01\nE2,elevator,2001-01-01\nP1,pump,2025-01-01"
-  requests = [
+  assets =
+    "asset,type,in_service\nE1,elevator,2001-01-01\nE2,elevator,2001-01-01\nP1,pump,2025-01-01\n"
+  requests = log_of([
     "E1 2025-04-01 2026-01-10 2026-06-15 2026-09-20 2026-12-10",
     "E2 2025-02-01 2025-08-01",
     "P1 2025-01-10 2025-02-01 2025-03-01 2025-04-15 2025-08-01",
-  ]
+  ])
   expected = """
     Repair trends as of 2026-12-31
 
@@ -533,14 +550,14 @@ test "no trend, too few failures and improving each have their own rule" with sc
     - An asset with no trend is projected at its own average rate.
 
     """
-  expect_report(units, requests, records_from: "2025-01-01", expected: expected)
+  expect_report(assets, requests, expected, "--records-from 2025-01-01")
 }
 
 test "a replacement's average leaves out the old unit" with scenarios {
-  units = "P1,pump,2022-01-01\nP1,pump,2025-07-01"
-  requests = [
+  assets = "asset,type,in_service\nP1,pump,2022-01-01\nP1,pump,2025-07-01\n"
+  requests = log_of([
     "P1 2023-02-01 2024-11-01 2025-03-01 2025-07-01 2025-12-01 2025-12-03 2026-03-15 2026-06-01 2026-09-10 2026-12-01",
-  ]
+  ])
   expected = """
     Repair trends as of 2026-12-31
 
@@ -572,7 +589,7 @@ test "a replacement's average leaves out the old unit" with scenarios {
     - Read as replacements, since the name is repeated: P1 (line 3).
 
     """
-  expect_report(units, requests, records_from: "2022-01-01", expected: expected)
+  expect_report(assets, requests, expected, "--records-from 2022-01-01")
 }
 
 // Five failures in 2024, and then a complaint every three days for two years.
@@ -582,14 +599,6 @@ fn endless_complaints() -> Text {
   for month in 2..=10 by 2 { log.add("P1,2024-{month.zero_pad(2)}-01\n") }
   for at in 0..days.size by 3 { log.add("P1,{days[at]}\n") }
   log
-}
-
-// Checks the whole report at the end of 2026, from these two files.
-fn expect_whole_report(assets: Str, requests: Str, expected: Str, options: Str = "") {
-  with_files(assets, requests, () => {
-    expect run_command("a.csv r.csv --as-of 2026-12-31 {options}")
-      == CommandResult { stdout: expected }
-  })
 }
 
 test "a pump that's still being complained about has no quiet days, and is questioned"
@@ -626,7 +635,7 @@ test "a pump that's still being complained about has no quiet days, and is quest
     - Ages are in years. A shape above 1 is a failure rate that rises with age.
 
     """
-  expect_whole_report(one_pump, endless_complaints(), expected)
+  expect_report(one_pump, endless_complaints(), expected)
 }
 
 test "quiet days follow the latest date or fix of a request about the unit" with scenarios {
@@ -694,12 +703,12 @@ test "complaints may run on for 90 days, and a day more is questioned" with scen
     - Types with too few failures to fit get a rough, steady rate: pump.
 
     """
-  expect_whole_report(assets, requests, expected)
+  expect_report(assets, requests, expected)
 }
 
 test "a new boiler beside an old one gets a quarter of their average, with no *" with scenarios {
-  units = "B1,boiler,2006-01-01\nB2,boiler,2026-12-01"
-  requests = ["B1 2024-05-10 2025-06-20 2025-12-05 2026-03-14 2026-08-02 2026-11-21"]
+  assets = "asset,type,in_service\nB1,boiler,2006-01-01\nB2,boiler,2026-12-01\n"
+  requests = log_of(["B1 2024-05-10 2025-06-20 2025-12-05 2026-03-14 2026-08-02 2026-11-21"])
   expected = """
     Repair trends as of 2026-12-31
 
@@ -733,7 +742,7 @@ test "a new boiler beside an old one gets a quarter of their average, with no *"
     - An asset with no trend is projected at its own average rate.
 
     """
-  expect_report(units, requests, records_from: "2024-01-01", expected: expected)
+  expect_report(assets, requests, expected, "--records-from 2024-01-01")
 }
 
 test "one request in a type's first three days is spread over half a year" with scenarios {
@@ -775,7 +784,7 @@ test "one request in a type's first three days is spread over half a year" with 
     - Types with too few failures to fit get a rough, steady rate: pump.
 
     """
-  expect_whole_report(assets, requests, expected)
+  expect_report(assets, requests, expected)
 }
 
 test "one early request doesn't hide that the log starts late" with scenarios {
@@ -820,7 +829,7 @@ test "one early request doesn't hide that the log starts late" with scenarios {
     - Ages are in years. A shape above 1 is a failure rate that rises with age.
 
     """
-  expect_whole_report("asset,type,in_service\nE1,elevator,2019-01-01\n", requests, expected)
+  expect_report("asset,type,in_service\nE1,elevator,2019-01-01\n", requests, expected)
 }
 
 test "a replacement is noted unless the old unit was retired, or it's still to come"
@@ -878,7 +887,7 @@ test "a replacement is noted unless the old unit was retired, or it's still to c
     - Read as replacements, since the name is repeated: Boiler 1 (line 2).
 
     """
-  expect_whole_report(assets, requests, expected)
+  expect_report(assets, requests, expected)
 }
 
 test "each file's ignored columns are noted" with scenarios {
@@ -923,7 +932,7 @@ test "each file's ignored columns are noted" with scenarios {
     - Ignored columns in the requests file: Date fixed, Vendor.
 
     """
-  expect_whole_report(assets, requests, expected)
+  expect_report(assets, requests, expected)
 }
 
 test "the notes on the input come last, and ignored columns change nothing else" with scenarios {
@@ -989,7 +998,7 @@ test "without --budget, the columns of money are ignored" with scenarios {
     - Ignored columns in the requests file: cost.
 
     """
-  expect_whole_report(unpriced_pump, mistyped_cost, expected)
+  expect_report(unpriced_pump, mistyped_cost, expected)
 }
 
 test "with --budget, the columns of money aren't listed as ignored" with scenarios {
@@ -1093,7 +1102,7 @@ test "a type's price and last year include its former units" with scenarios {
     - A bad year allows for luck, and not for wrong rates or rising prices.
 
     """
-  expect_whole_report(assets, requests, expected, "--budget")
+  expect_report(assets, requests, expected, "--budget")
 }
 
 test "blank costs and requests in no failure on record stay out of the price" with scenarios {
@@ -1158,7 +1167,7 @@ test "blank costs and requests in no failure on record stay out of the price" wi
     - A bad year allows for luck, and not for wrong rates or rising prices.
 
     """
-  expect_whole_report(assets, requests, expected, "--records-from 2025-01-01 --budget")
+  expect_report(assets, requests, expected, "--records-from 2025-01-01 --budget")
 }
 
 test "a type with no costs is left out of the budget, and is questioned" with scenarios {
@@ -1234,7 +1243,7 @@ test "a type with no costs is left out of the budget, and is questioned" with sc
     - A bad year allows for luck, and not for wrong rates or rising prices.
 
     """
-  expect_whole_report(assets, requests, expected, "--budget")
+  expect_report(assets, requests, expected, "--budget")
 }
 
 test "a changed byte gives a refusal or a budget with real numbers" (
@@ -1355,7 +1364,7 @@ test "each verdict gets a payback, which a steep forecast doesn't shorten" with 
     - A bad year allows for luck, and not for wrong rates or rising prices.
 
     """
-  expect_whole_report(assets, requests, expected, "--min-failures 3 --budget")
+  expect_report(assets, requests, expected, "--min-failures 3 --budget")
 }
 
 const two_pumps = "asset,type,in_service\nPump 1,pump,2025-01-01\nPump 2,pump,2025-01-01\n"
@@ -1416,7 +1425,7 @@ test "two service visits a year don't hide that a boiler is wearing out" with sc
     - Left out 10 requests marked as planned: lines 2, 4, 5, 6, 7 and 5 more.
 
     """
-  expect_whole_report(assets, requests, expected)
+  expect_report(assets, requests, expected)
 }
 
 test "a pump with only planned visits has been quiet all along" with scenarios {
@@ -1460,7 +1469,7 @@ test "a pump with only planned visits has been quiet all along" with scenarios {
     - Left out 4 requests marked as planned: lines 2, 4, 5, 7.
 
     """
-  expect_whole_report(two_pumps, requests, expected)
+  expect_report(two_pumps, requests, expected)
 }
 
 test "a planned visit neither begins an outage nor ends quiet time" with scenarios {
@@ -1504,7 +1513,7 @@ test "a planned visit neither begins an outage nor ends quiet time" with scenari
     - Left out 3 requests marked as planned: lines 2, 5, 7.
 
     """
-  expect_whole_report(assets, requests, expected)
+  expect_report(assets, requests, expected)
 }
 
 test "a planned visit is in its own note alone, whatever its date" with scenarios {
@@ -1552,7 +1561,7 @@ test "a planned visit is in its own note alone, whatever its date" with scenario
     - Left out 3 requests marked as planned: lines 6, 7, 8.
 
     """
-  expect_whole_report(two_pumps, requests, expected, "--records-from 2025-07-01")
+  expect_report(two_pumps, requests, expected, "--records-from 2025-07-01")
 }
 
 test "the budget leaves out planned visits" with scenarios {
@@ -1607,7 +1616,7 @@ test "the budget leaves out planned visits" with scenarios {
     - A bad year allows for luck, and not for wrong rates or rising prices.
 
     """
-  expect_whole_report(two_pumps, requests, expected, "--budget")
+  expect_report(two_pumps, requests, expected, "--budget")
 }
 
 test "a planned visit's cost is in no failure on record, even during an outage" with scenarios {
@@ -1635,11 +1644,6 @@ test "a bad mark, or a planned visit to an unknown asset, is refused with its li
   with_files(two_pumps, "asset,date,planned\n{rows}", () => {
     expect run_command("a.csv r.csv --as-of 2026-12-31") == refusal(1, "r.csv: {message}")
   })
-}
-
-// Requests on the 5th and the 20th of each of these months, which are written as "2025-01 2025-02".
-fn twice_a_month(name: Str, months: Str) -> Text {
-  months.words().map(month => "{name},{month}-05\n{name},{month}-20\n").join("")
 }
 
 test "two identical winters keep their verdict, and are questioned" with scenarios {
@@ -1680,10 +1684,7 @@ test "two identical winters keep their verdict, and are questioned" with scenari
     - A * marks a fit that's too steep to follow for a year, so its projection is held back.
 
     """
-  with_files(assets, requests, () => {
-    expect run_command("a.csv r.csv --records-from 2024-04-01 --as-of 2026-03-31")
-      == CommandResult { stdout: expected }
-  })
+  expect_report(assets, requests, expected, "--records-from 2024-04-01", as_of: "2026-03-31")
 }
 
 test "a season needs a trend, 12 failures, and four fifths of them in six months" with scenarios {
@@ -1759,9 +1760,7 @@ test "a season needs a trend, 12 failures, and four fifths of them in six months
     - A * marks a fit that's too steep to follow for a year, so its projection is held back.
 
     """
-  with_files(assets, requests, () => {
-    expect run_command("a.csv r.csv --as-of 2026-03-31") == CommandResult { stdout: expected }
-  })
+  expect_report(assets, requests, expected, as_of: "2026-03-31")
 }
 
 // A bill each May 1 and November 1, from 2024 to 2026.
@@ -1822,7 +1821,7 @@ test "replacing a steady boiler doesn't pay back, if no young one is on record" 
     - A bad year allows for luck, and not for wrong rates or rising prices.
 
     """
-  expect_whole_report(assets, requests, expected, "--records-from 2024-01-01 --budget")
+  expect_report(assets, requests, expected, "--records-from 2024-01-01 --budget")
 }
 
 test "a young unit on record, or a deteriorating asset, keeps New at the rate at age zero"
@@ -1927,7 +1926,7 @@ test "a young unit on record, or a deteriorating asset, keeps New at the rate at
     - A bad year allows for luck, and not for wrong rates or rising prices.
 
     """
-  expect_whole_report(assets, requests, expected, "--records-from 2024-01-01 --budget")
+  expect_report(assets, requests, expected, "--records-from 2024-01-01 --budget")
 }
 
 test "an old boiler gets the rate from a year after its type's oldest failure" with scenarios {
@@ -2017,7 +2016,7 @@ test "an old boiler gets the rate from a year after its type's oldest failure" w
     - A bad year allows for luck, and not for wrong rates or rising prices.
 
     """
-  expect_whole_report(assets, requests, expected, "--records-from 2022-01-01 --budget")
+  expect_report(assets, requests, expected, "--records-from 2022-01-01 --budget")
 }
 
 test "a request on the day that a retired unit was replaced isn't the new one's failure or bill"
@@ -2082,7 +2081,7 @@ test "a request on the day that a retired unit was replaced isn't the new one's 
     - A bad year allows for luck, and not for wrong rates or rising prices.
 
     """
-  expect_whole_report(assets, requests, expected, "--records-from 2022-01-01 --budget")
+  expect_report(assets, requests, expected, "--records-from 2022-01-01 --budget")
 }
 
 test "a request that's left out on a replacement's day prolongs no outage, and has its own note"
@@ -2137,7 +2136,7 @@ test "a request that's left out on a replacement's day prolongs no outage, and h
     - Left out 1 request marked as planned: line 4.
 
     """
-  expect_whole_report(assets, requests, expected)
+  expect_report(assets, requests, expected)
 }
 
 test "a bad first year doesn't hide eight failures in the last eight months" with scenarios {
@@ -2187,7 +2186,7 @@ test "a bad first year doesn't hide eight failures in the last eight months" wit
     - Ages are in years. A shape above 1 is a failure rate that rises with age.
 
     """
-  expect_whole_report(assets, requests, expected)
+  expect_report(assets, requests, expected)
 }
 
 // Twenty failures in a record of 3,650 days, so that no trend means exactly 2 visits a year. Six of
@@ -2313,7 +2312,7 @@ test "an improving asset's New is at least its type's average, and a deteriorati
     - A bad year allows for luck, and not for wrong rates or rising prices.
 
     """
-  expect_whole_report(assets, requests, expected, "--records-from 2024-01-01 --budget")
+  expect_report(assets, requests, expected, "--records-from 2024-01-01 --budget")
 }
 
 test "the cautions and the notes keep their order when many apply at once" with scenarios {
@@ -2446,7 +2445,7 @@ test "the cautions and the notes keep their order when many apply at once" with 
     - A bad year allows for luck, and not for wrong rates or rising prices.
 
     """
-  expect_whole_report(assets, requests, expected, "--budget")
+  expect_report(assets, requests, expected, "--budget")
 }
 
 test "a log that starts late and ends early is questioned at both ends, in that order"
@@ -2495,7 +2494,7 @@ test "a log that starts late and ends early is questioned at both ends, in that 
     - Types with too few failures to fit get a rough, steady rate: elevator.
 
     """
-  expect_whole_report(assets, requests, expected)
+  expect_report(assets, requests, expected)
 }
 
 test "an empty log is questioned, and assets that are gone or still to come are noted"
@@ -2542,7 +2541,7 @@ test "an empty log is questioned, and assets that are gone or still to come are 
     - Not in service and on record on this date: Coming, Gone.
 
     """
-  expect_whole_report(assets, requests, expected)
+  expect_report(assets, requests, expected)
 }
 
 test "--merge-days 7 joins requests a week apart, and --confidence 90 ranks a weak trend"
@@ -2589,7 +2588,7 @@ test "--merge-days 7 joins requests a week apart, and --confidence 90 ranks a we
     - Ages are in years. A shape above 1 is a failure rate that rises with age.
 
     """
-  expect_whole_report(assets, requests, expected, "--merge-days 7 --confidence 90")
+  expect_report(assets, requests, expected, "--merge-days 7 --confidence 90")
 }
 
 test "a shape beyond the range that's sought is shown as <0.1 or >100" with scenarios {
@@ -2652,7 +2651,7 @@ test "a shape beyond the range that's sought is shown as <0.1 or >100" with scen
     - A * marks a fit that's too steep to follow for a year, so its projection is held back.
 
     """
-  expect_whole_report(assets, requests, expected, "--records-from 2025-01-01")
+  expect_report(assets, requests, expected, "--records-from 2025-01-01")
 }
 
 test "two units of one asset that overlap are refused" with scenarios {
