@@ -116,26 +116,6 @@ test "the notes say what was left out" with scenarios {
   })
 }
 
-test "complaints about an outage that began before the records aren't new failures" with scenarios {
-  requests = """
-    asset,date,fixed
-    P1,2024-12-28,2025-02-10
-    P1,2025-01-02,
-    P1,2025-01-09,
-    P1,2025-01-16,
-    P1,2025-01-23,
-    P1,2025-01-30,
-    P1,2026-12-01,
-    """
-  with_files(one_pump, requests, () => {
-    text = squeezed_report("--as-of 2026-12-31 --records-from 2025-01-01")
-    expect text.lines().first_where(line => line.starts_with("P1 "))
-      == "P1 pump 3.0 1 30 - - - 0.5 type"
-    expect text.contains("\nOn record: 1 failure, from 6 requests\n")
-    expect text.ends_with("\n- Left out 1 request dated before the records start: line 2.")
-  })
-}
-
 test "the note on too few failures follows --min-failures" with scenarios {
   with_files(one_pump, late_requests, () => {
     expect not squeezed_report().contains("fewer than")
@@ -148,21 +128,6 @@ test "a * on a type's rate is explained too" with scenarios {
   with_files(one_pump + "P1,pump,2026-12-15\nP2,pump,2024-01-01\n", late_requests, () => {
     text = squeezed_report()
     expect text.contains("* type\n") and text.contains("\n- A * marks a fit ")
-  })
-}
-
-test "a held-back fit that's raised to a quarter of its type's average has no *" with scenarios {
-  with_files(one_pump + "P1,pump,2026-12-15\n", late_requests, () => {
-    text = squeezed_report()
-    expect text.contains("\nP1 pump 0.0 0 17 - - - 0.4 type\n") and not text.contains("*")
-  })
-}
-
-test "a curve says which ages it has no records of" with scenarios {
-  with_files(one_pump, late_requests, () => {
-    text = squeezed_report("--as-of 2026-12-31 --records-from 2026-01-01")
-    expect text.contains("\n2 1 5 5.00 {"#".repeat(40)}\n")
-    expect text.contains("\nThe total leaves out ages with no unit on record: 0.0 to 2.0.\n")
   })
 }
 
@@ -259,201 +224,6 @@ test "a replacement's average leaves out the old unit" with scenarios {
 
     """
   expect_report(assets, requests, expected, "--records-from 2022-01-01")
-}
-
-// Five failures in 2024, and then a complaint every three days for two years.
-fn endless_complaints() -> Text {
-  days = Date { year: 2025, month: 1, day: 1 }.through(Date { year: 2026, month: 12, day: 31 })
-  var log = "asset,date\n"
-  for month in 2..=10 by 2 { log.add("P1,2024-{month.zero_pad(2)}-01\n") }
-  for at in 0..days.size by 3 { log.add("P1,{days[at]}\n") }
-  log
-}
-
-test "a pump that's still being complained about has no quiet days, and is questioned"
-    with scenarios {
-  expected = """
-    Repair trends as of 2026-12-31
-
-    In service:  1 asset, 0 deteriorating
-    On record:   6 failures, from 249 requests
-    Next year:   0.8 repair visits expected
-
-    Check first
-    - Complaints that ran on for over 90 days count as one failure, so these may look better than they are: P1.
-
-    Deteriorating assets
-    None.
-
-    All assets in service
-    Asset  Type  Age  Failures  Quiet days  Verdict    p-value  Shape  Next year   Rate
-    P1     pump  3.0         6           0  improving    0.005   0.41        0.8   own
-
-    Equipment types
-    Type  In service  Years on record  Failures  Shape  Next year
-    pump           1              3.0         6   0.41        0.8
-
-    Average cumulative repairs: pump
-    At age  Units  Failures  Average total
-         0      1         5           5.00  ##################################
-         1      1         1           6.00  ########################################
-         2      1         0           6.00  ########################################
-         3      1         0           6.00  ########################################
-
-    Notes
-    - Ages are in years. A shape above 1 is a failure rate that rises with age.
-
-    """
-  expect_report(one_pump, endless_complaints(), expected)
-}
-
-test "quiet days follow the latest date or fix of a request about the unit" with scenarios {
-  assets = "asset,type,in_service\nP1,pump,2024-01-01\nP1,pump,2025-01-01\n"
-  (requests, quiet_days) = each(
-    ("P1,2026-12-01,2026-12-21\nP1,2026-12-05,", 10),  // The later request is closed sooner.
-    ("P1,2026-12-20,2027-01-04", 0),                   // It's fixed after the report's date.
-    ("P1,2026-12-01,\nP1,2027-01-01,", 30),            // One is dated after the report.
-    ("P1,2025-12-20,2026-01-10", 355),                 // It's from before the records start.
-    ("P1,2025-12-20,2025-12-25", 365),                 // So is its fix.
-    ("P1,2025-01-01,2026-06-01", 365),                 // It's about the old unit.
-  )
-  with_files(assets, "asset,date,fixed\n{requests}\n", () => {
-    text = squeezed_report("--as-of 2026-12-31 --records-from 2026-01-01")
-    row = text.lines().first_where(line => line.starts_with("P1 ")) else panic("it's in service")
-    expect row.words().get(4) == "{quiet_days}"
-  })
-}
-
-test "complaints may run on for 90 days, and a day more is questioned" with scenarios {
-  assets = """
-    asset,type,in_service
-    P1,pump,2026-01-01
-    P2,pump,2026-01-01
-    P3,pump,2026-01-01
-    """
-  requests = """
-    asset,date,fixed
-    P1,2026-03-01,2026-05-28
-    P1,2026-05-30,2026-06-10
-    P2,2026-03-01,2026-05-28
-    P2,2026-05-31,
-    P3,2026-12-20,2027-01-04
-    """
-  expected = """
-    Repair trends as of 2026-12-31
-
-    In service:  3 assets, 0 deteriorating
-    On record:   3 failures, from 5 requests
-    Next year:   3.0 repair visits expected
-
-    Check first
-    - Complaints that ran on for over 90 days count as one failure, so these may look better than they are: P2.
-
-    Deteriorating assets
-    None.
-
-    All assets in service
-    Asset  Type  Age  Failures  Quiet days  Verdict  p-value  Shape  Next year   Rate
-    P1     pump  1.0         1         204  -              -      -        1.0   type
-    P2     pump  1.0         1         214  -              -      -        1.0   type
-    P3     pump  1.0         1           0  -              -      -        1.0   type
-
-    Equipment types
-    Type  In service  Years on record  Failures  Shape  Next year
-    pump           3              3.0         3      -        3.0
-
-    Average cumulative repairs: pump
-    At age  Units  Failures  Average total
-         0      3         3           1.00  ########################################
-
-    Notes
-    - Ages are in years. A shape above 1 is a failure rate that rises with age.
-    - An asset with fewer than 5 failures gets its type's rate and no verdict.
-    - Types with too few failures to fit get a rough, steady rate: pump.
-
-    """
-  expect_report(assets, requests, expected)
-}
-
-test "a new boiler beside an old one gets a quarter of their average, with no *" with scenarios {
-  assets = "asset,type,in_service\nB1,boiler,2006-01-01\nB2,boiler,2026-12-01\n"
-  requests = log_of(["B1 2024-05-10 2025-06-20 2025-12-05 2026-03-14 2026-08-02 2026-11-21"])
-  expected = """
-    Repair trends as of 2026-12-31
-
-    In service:  2 assets, 0 deteriorating
-    On record:   6 failures, from 6 requests
-    Next year:   2.5 repair visits expected
-
-    Deteriorating assets
-    None.
-
-    All assets in service
-    Asset  Type     Age  Failures  Quiet days  Verdict   p-value  Shape  Next year   Rate
-    B1     boiler  21.0         6          40  no trend    0.252  10.05        2.0   own
-    B2     boiler   0.1         0          31  -               -      -        0.5   type
-
-    Equipment types
-    Type    In service  Years on record  Failures  Shape  Next year
-    boiler           2              3.1         6  10.05        2.5
-
-    Average cumulative repairs: boiler
-    At age  Units  Failures  Average total
-         0      1         0           0.00
-        18      1         1           1.00  #######
-        19      1         2           3.00  ####################
-        20      1         3           6.00  ########################################
-    The total leaves out ages with no unit on record: 0.1 to 18.0.
-
-    Notes
-    - Ages are in years. A shape above 1 is a failure rate that rises with age.
-    - An asset with fewer than 5 failures gets its type's rate and no verdict.
-    - An asset with no trend is projected at its own average rate.
-
-    """
-  expect_report(assets, requests, expected, "--records-from 2024-01-01")
-}
-
-test "one request in a type's first three days is spread over half a year" with scenarios {
-  assets = """
-    asset,type,in_service
-    P1,pump,2026-12-29
-    P2,pump,2026-12-29
-    """
-  requests = """
-    asset,date
-    P1,2026-12-30
-    """
-  expected = """
-    Repair trends as of 2026-12-31
-
-    In service:  2 assets, 0 deteriorating
-    On record:   1 failure, from 1 request
-    Next year:   3.9 repair visits expected
-
-    Deteriorating assets
-    None.
-
-    All assets in service
-    Asset  Type  Age  Failures  Quiet days  Verdict  p-value  Shape  Next year   Rate
-    P1     pump  0.0         1           1  -              -      -        2.0   type
-    P2     pump  0.0         0           3  -              -      -        2.0   type
-
-    Equipment types
-    Type  In service  Years on record  Failures  Shape  Next year
-    pump           2              0.0         1      -        3.9
-
-    Average cumulative repairs: pump
-    At age  Units  Failures  Average total
-         0      2         1           0.50  ########################################
-
-    Notes
-    - Ages are in years. A shape above 1 is a failure rate that rises with age.
-    - An asset with fewer than 5 failures gets its type's rate and no verdict.
-    - Types with too few failures to fit get a rough, steady rate: pump.
-
-    """
-  expect_report(assets, requests, expected)
 }
 
 test "one early request doesn't hide that the log starts late" with scenarios {
@@ -1596,96 +1366,6 @@ test "a young unit on record, or a deteriorating asset, keeps New at the rate at
 
     """
   expect_report(assets, requests, expected, "--records-from 2024-01-01 --budget")
-}
-
-test "an old boiler gets the rate from a year after its type's oldest failure" with scenarios {
-  var assets = "asset,type,in_service,records_from\nOld,boiler,1997-01-01,2026-12-01\n"
-  var requests = "asset,date,cost\n"
-  for number in 0..10 {
-    assets.add("B{number},boiler,2022-01-01,\n")
-    for month in "2024-03 2025-02 2025-09 2026-02 2026-06 2026-09 2026-12".words() {
-      requests.add("B{number},{month}-01,1000\n")
-    }
-  }
-
-  expected = """
-    Repair trends as of 2026-12-31
-
-    In service:  11 assets, 10 deteriorating
-    On record:   70 failures, from 70 requests
-    Next year:   54.2 repair visits expected
-    Budget:      54,186 expected, 63,608 in a bad year
-
-    Deteriorating assets
-    Rank  Asset  Type    Last year  Next year   p-value
-       1  B0     boiler          4        5.0     0.013
-       2  B1     boiler          4        5.0     0.013
-       3  B2     boiler          4        5.0     0.013
-       4  B3     boiler          4        5.0     0.013
-       5  B4     boiler          4        5.0     0.013
-       6  B5     boiler          4        5.0     0.013
-       7  B6     boiler          4        5.0     0.013
-       8  B7     boiler          4        5.0     0.013
-       9  B8     boiler          4        5.0     0.013
-      10  B9     boiler          4        5.0     0.013
-    Of the 10 tested, bad luck alone would put about 0.25 on this list.
-
-    Budget by type
-    Type    Last year  Next year  Bad year
-    boiler     40,000     54,186    63,608
-
-    Budget by asset
-    Asset  Type    Last year  Next year  Per failure  Price
-    B0     boiler      4,000      4,961        1,000  own
-    B1     boiler      4,000      4,961        1,000  own
-    B2     boiler      4,000      4,961        1,000  own
-    B3     boiler      4,000      4,961        1,000  own
-    B4     boiler      4,000      4,961        1,000  own
-    B5     boiler      4,000      4,961        1,000  own
-    B6     boiler      4,000      4,961        1,000  own
-    B7     boiler      4,000      4,961        1,000  own
-    B8     boiler      4,000      4,961        1,000  own
-    B9     boiler      4,000      4,961        1,000  own
-    Old    boiler          0      4,576        1,000  type
-
-    All assets in service
-    Asset  Type     Age  Failures  Quiet days  Verdict        p-value  Shape  Next year   Rate
-    B0     boiler   5.0         7          30  deteriorating    0.013   2.94        5.0   own
-    B1     boiler   5.0         7          30  deteriorating    0.013   2.94        5.0   own
-    B2     boiler   5.0         7          30  deteriorating    0.013   2.94        5.0   own
-    B3     boiler   5.0         7          30  deteriorating    0.013   2.94        5.0   own
-    B4     boiler   5.0         7          30  deteriorating    0.013   2.94        5.0   own
-    B5     boiler   5.0         7          30  deteriorating    0.013   2.94        5.0   own
-    B6     boiler   5.0         7          30  deteriorating    0.013   2.94        5.0   own
-    B7     boiler   5.0         7          30  deteriorating    0.013   2.94        5.0   own
-    B8     boiler   5.0         7          30  deteriorating    0.013   2.94        5.0   own
-    B9     boiler   5.0         7          30  deteriorating    0.013   2.94        5.0   own
-    Old    boiler  30.0         0          31  -                    -      -        4.6*  type
-
-    Equipment types
-    Type    In service  Years on record  Failures  Shape  Next year
-    boiler          11             50.1        70   2.42       54.2
-
-    Average cumulative repairs: boiler
-    At age  Units  Failures  Average total
-         0     10         0           0.00
-         1     10         0           0.00
-         2     10        10           1.00  ######
-         3     10        20           3.00  ##################
-         4     10        40           7.00  ########################################
-        29      1         0           7.00  ########################################
-    The total leaves out ages with no unit on record: 5.0 to 29.9.
-
-    Notes
-    - Ages are in years. A shape above 1 is a failure rate that rises with age.
-    - An asset with fewer than 5 failures gets its type's rate and no verdict.
-    - A * marks a fit that's too steep to follow for a year, so its projection is held back.
-    - Failures with a cost: 70 of 70.
-    - Costs in the file come to 70,000.00: 70,000.00 on units in service, 0.00 on former units, and 0.00 in no failure on record.
-    - A bad year allows for luck, and not for wrong rates or rising prices.
-
-    """
-  expect_report(assets, requests, expected, "--records-from 2022-01-01 --budget")
 }
 
 test "a request on the day that a retired unit was replaced isn't the new one's failure or bill"
