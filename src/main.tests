@@ -59,14 +59,14 @@ pub fn log_of(items: [Str]) -> Text {
   log
 }
 
+pub fn refusal(exit_code: u8, message: Str) -> CommandResult {
+  CommandResult { exit_code, stderr: "repair-trends: {message}\n" }
+}
+
 fn upside_down(file: [u8]) -> Text {
   text = file.utf8_lossy()
   lines = text.lines()
   "{lines[0]}\n{lines[1..].reversed().join("\n")}"
-}
-
-pub fn refusal(exit_code: u8, message: Str) -> CommandResult {
-  CommandResult { exit_code, stderr: "repair-trends: {message}\n" }
 }
 
 test "the example's report" with scenarios {
@@ -79,6 +79,16 @@ test "the order of the rows only changes the lines that are cited" with scenario
   with_files(upside_down(example_assets), upside_down(example_requests), () => {
     expect run_command(example_command).stdout
       == example_report.utf8_lossy().replace("Boiler C (line 5)", "Boiler C (line 6)")
+  })
+}
+
+test "the example's budget, whatever the order of the rows" with scenarios {
+  (assets, requests) = each(
+    (budget_assets.utf8_lossy(), budget_requests.utf8_lossy()),
+    (upside_down(budget_assets), upside_down(budget_requests)),
+  )
+  with_files(assets, requests, () => {
+    expect run_command(budget_command) == CommandResult { stdout: budget_report.utf8_lossy() }
   })
 }
 
@@ -111,6 +121,13 @@ test "each refusal has its exit code" with scenarios {
     for option in ["--confidence 80", "--min-failures 2", "--merge-days -1", "--as-of 1/2/26"] {
       expect run_command("a.csv r.csv {option}").exit_code == 2
     }
+  })
+}
+
+test "records can't start after the report's date" with scenarios {
+  with_files(one_pump, "asset,date\n", () => {
+    expect run_command("a.csv r.csv --as-of 2026-12-31 --records-from 2027-01-01")
+      == refusal(2, "--records-from is after the report's date, 2026-12-31")
   })
 }
 
@@ -151,22 +168,5 @@ test "a changed byte gives a refusal or a budget with real numbers" (
     outcome = run_command(budget_command)
     expect outcome.exit_code <= 2 and outcome.stdout.is_empty() == (outcome.exit_code != 0)
     expect not outcome.stdout.words().any(word => word.to_inf_or_nan() is not none)
-  })
-}
-
-test "the example's budget, whatever the order of the rows" with scenarios {
-  (assets, requests) = each(
-    (budget_assets.utf8_lossy(), budget_requests.utf8_lossy()),
-    (upside_down(budget_assets), upside_down(budget_requests)),
-  )
-  with_files(assets, requests, () => {
-    expect run_command(budget_command) == CommandResult { stdout: budget_report.utf8_lossy() }
-  })
-}
-
-test "records can't start after the report's date" with scenarios {
-  with_files(one_pump, "asset,date\n", () => {
-    expect run_command("a.csv r.csv --as-of 2026-12-31 --records-from 2027-01-01")
-      == refusal(2, "--records-from is after the report's date, 2026-12-31")
   })
 }
