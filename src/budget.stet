@@ -2,9 +2,9 @@
 import math
 import time { Date }
 import ./billing { Bill }
+import ./forecast { year_days }
 import ./money { Amount, Cents }
 import ./outlook { AssetOutlook, TypeOutlook }
-import ./power_law
 import ./records { Unit }
 import ./trend { Standard }
 
@@ -88,7 +88,7 @@ pub fn bad_year(assets: [AssetBudget]) -> F64 {
 fn last_year(bills: [Bill], as_of: Date) -> Cents {
   claim result == cost_in_365_days(bills, as_of)
 
-  year_ago = as_of.day_number() - power_law.year_days
+  year_ago = as_of.day_number() - year_days
   bills.sum(bill => if bill.began > year_ago { bill.cost } else { 0 })
 }
 

@@ -3,8 +3,8 @@ import time { Date }
 import ./analysis { Analysis }
 import ./budget { Budget }
 import ./fleet { Fleet, Group, Scope }
+import ./forecast { year_days }
 import ./outlook { AssetOutlook, TypeOutlook }
-import ./power_law
 import ./survey { Survey, slow_fix_days }
 import ./trend { Standard }
 import ./wording
@@ -40,7 +40,7 @@ fn late_log(survey: Survey, scope: Scope) -> Text? {
   first_request = try survey.request_days.first()
   if scope.records_from is not none { return none }
   days = time.days_between(try survey.assumed_start, first_request)
-  if days <= power_law.year_days { return none }
+  if days <= year_days { return none }
 
   "The {wording.years(days)} years before the first request, on {first_request}, count as quiet time. "
     + "If the log doesn't cover them, give --records-from."
@@ -50,7 +50,7 @@ fn late_log(survey: Survey, scope: Scope) -> Text? {
 fn stale_log(survey: Survey, scope: Scope) -> Text? {
   last_request = try survey.request_days.last()
   days = time.days_between(last_request, scope.as_of)
-  if days <= power_law.year_days { return none }
+  if days <= year_days { return none }
 
   "The {wording.years(days)} years since the last request, on {last_request}, count as quiet time. "
     + "If the log doesn't cover them, give --as-of."
@@ -61,7 +61,7 @@ fn empty_log(survey: Survey, fleet: Fleet) -> Text? {
   if not survey.request_days.is_empty() { return none }
   histories = fleet.groups.flat_map(group => group.histories())
   days = try histories.map(history => history.days()).max()
-  if days <= power_law.year_days { return none }
+  if days <= year_days { return none }
 
   "The {wording.years(days)} years on record have no request, and count as quiet time. "
     + "If the log doesn't cover them, give --records-from and --as-of."
@@ -81,7 +81,7 @@ fn gap_in_log(days: [Date]) -> Text? {
   gaps = List.filled_by(days.size - 1, at => time.days_between(days[at], days[at + 1]))
   at = try gaps.find_max_by(gap => gap)  // A tie goes to the earliest.
   is_odd = gaps[at] * gaps.size > odd_gap_ratio * gaps.sum()
-  if gaps[at] <= power_law.year_days or not is_odd { return none }
+  if gaps[at] <= year_days or not is_odd { return none }
 
   "No request was made between {days[at]} and {days[at + 1]}. "
     + "If the log is missing that time, it passes for quiet time."
@@ -145,7 +145,7 @@ fn seasons(fleet: Fleet, types: [TypeOutlook]) -> Text? {
 
 // Early trouble outweighs new wear in the trend test, and quiet years water it down in an average.
 fn has_surged(asset: AssetOutlook, standard: Standard) -> Bool {
-  last_year = asset.history.failures_in_last(power_law.year_days)
+  last_year = asset.history.failures_in_last(year_days)
   not asset.is_deteriorating()
     and last_year >= standard.min_failures
     and F64(last_year) > 3.0 * asset.forecast.visits

@@ -2,10 +2,12 @@
 import math
 import ./billing { Bill }
 import ./fleet { Fleet, Group, Member, Scope }
+import ./forecast { Forecast, at_rate, lower_rate, per_year, year_days }
 import ./history { Age, History }
-import ./power_law { Forecast, PowerLaw }
+import ./power_law
 import ./records { Register, Request, Unit }
 import ./trend { Standard, Verdict }
+import ./type_rate { TypeRate, rate_of }
 
 // The most days that an asset's recent average covers.
 const recent_days = 730
@@ -66,13 +68,6 @@ spec fn recent_average_of(history: History) -> F64 {
   per_year(history.failures.count(age => history.end - age <= 730), days)
 }
 
-// Whether a forecast is this number, with no *.
-spec fn is_plain(forecast: Forecast, visits: F64) -> Bool {
-  forecast.visits == visits and not forecast.is_restrained
-}
-
-spec fn per_year(failures: Int, days: Int) -> F64 { F64(failures * 365) / F64(days) }
-
 pub data TypeOutlook {
   kind: Text,
   histories: List<History>,    // These include the units that were replaced or retired.
@@ -92,16 +87,11 @@ pub fn expected_visits(assets: [AssetOutlook]) -> F64 {
   math.sum_of(assets, asset => asset.forecast.visits)
 }
 
-// The forecast that these failures in this many days would give, if they went on at that rate.
-fn at_rate(failures: Int, days: Int) -> Forecast {
-  Forecast { visits: F64(failures * power_law.year_days) / F64(days), is_restrained: false }
-}
-
 // The visits to expect of a new unit, in place of one that isn't deteriorating. Unless a unit was
 // on record in its first year, nothing shows that a new one would do better than the type's
 // average.
 pub fn TypeOutlook.cautious_when_new(self) -> Forecast {
-  if @histories.any(history => history.start < power_law.year_days) { return @when_new }
+  if @histories.any(history => history.start < year_days) { return @when_new }
   average = at_rate(@failures(), @histories.sum(history => history.days()))
   if average.visits > @when_new.visits { average } else { @when_new }
 }
@@ -128,31 +118,6 @@ fn own_forecast(history: History, verdict: Verdict, fitted: Forecast) -> Forecas
   }
 }
 
-// The rate for those of a type's units that have too few failures of their own.
-type TypeRate =
-  | fitted(law: PowerLaw, least: Forecast, oldest_failure: Age)
-  | steady(PowerLaw)  // The type has too few failures to fit.
-  | spread(Forecast)  // It also has under a year on record.
-
-fn TypeRate.forecast(self, age: Age) -> Forecast {
-  match self {
-    :fitted(law, least, oldest_failure) if law.shape > 1.0 => {
-      // A rising curve has no bound, so it's only followed to a year past the oldest failure.
-      limit = oldest_failure + power_law.year_days
-      fitted = if age > limit {
-        Forecast { ..law.forecast(limit), is_restrained: true }
-      } else {
-        law.forecast(age)
-      }
-
-      // It also falls to nothing toward age zero, even if only old units were on record.
-      if fitted.visits >= least.visits { fitted } else { least }
-    }
-    :fitted(law, _, _) | :steady(law) => law.forecast(age)
-    :spread(forecast) => forecast
-  }
-}
-
 fn of_asset(member: Member, type_rate: TypeRate, standard: Standard) -> AssetOutlook {
   claim is_outlook_of(result, member, standard)
   claim if member.history.failures.size < standard.min_failures {
@@ -175,71 +140,6 @@ fn of_asset(member: Member, type_rate: TypeRate, standard: Standard) -> AssetOut
   finding = Finding { verdict, p_value: trend.p_value(history), shape: own_rate.shape }
   forecast = own_forecast(history, verdict, own_rate.forecast(history.end))
   AssetOutlook { unit, history, quiet_days, bills: account.bills, finding, forecast }
-}
-
-fn rate_of(group: Group, standard: Standard) -> TypeRate {
-  // The rate is from all of the type's units, including those that are no longer in service.
-  spec all_units = group.members.map(member => member.history)
-  spec all_ages = all_units.flat_map(history => history.failures)
-  spec oldest = all_ages.max() else 0
-  spec all_failures = all_units.sum(history => history.failures.size)
-  spec all_days = all_units.sum(history => history.end - history.start)
-  spec has_enough = all_failures >= standard.min_failures
-  spec quarter_average = per_year(all_failures, 4 * all_days)
-  claim every age: Age {
-    if has_enough {
-      law = power_law.fit(all_units)
-      is_too_old = law.shape > 1.0 and age - oldest > 365
-      visits = law.forecast(if is_too_old { oldest + 365 } else { age }).visits
-      if law.shape > 1.0 and not (visits >= quarter_average) {
-        is_plain(result.forecast(age), quarter_average)
-      } else if is_too_old {
-        result.forecast(age).visits == visits and result.forecast(age).is_restrained
-      } else {
-        identical(result.forecast(age), law.forecast(age))
-      }
-    } else if all_days < 365 {
-      is_plain(result.forecast(age), per_year(2 * all_failures, all_days + 365))
-    } else {
-      identical(result.forecast(age), power_law.steady(all_units).forecast(age))
-    }
-  }
-
-  // However steeply a type's rate rises, no unit of it is too young to break down.
-  claim if has_enough and power_law.fit(all_units).shape > 1.0 {
-    every age: Age { result.forecast(age).visits >= quarter_average }
-  }
-
-  // Nor does age alone go on raising a unit's forecast, from a year past all of the type's
-  // failures.
-  claim if has_enough and power_law.fit(all_units).shape > 1.0 {
-    every age: Age {
-      every older: Age {
-        if age <= older and every failure in all_ages { failure + 365 <= age } {
-          result.forecast(older).visits <= result.forecast(age).visits
-        }
-      }
-    }
-  }
-
-  histories = group.histories()
-  failures = histories.sum(history => history.failures.size)
-  days = histories.sum(history => history.days())
-  prove histories == all_units
-  prove failures == all_failures and days == all_days
-  prove days >= histories.size
-
-  // A type has a shape of its own from as many failures as an asset needs for a verdict.
-  if failures >= standard.min_failures {
-    oldest_failure = histories.flat_map(history => history.failures).max() else panic("it has some")
-    prove oldest_failure == oldest
-    :fitted(power_law.fit(histories), at_rate(failures, 4 * days), oldest_failure)
-  } else if days >= power_law.year_days {
-    :steady(power_law.steady(histories))
-  } else {
-    // These are the failures over the days halfway to a year. Doubling both keeps a half day.
-    :spread(at_rate(2 * failures, days + power_law.year_days))
-  }
 }
 
 // Whether this outlook is about this member, and is judged by its own failures if it has enough.
@@ -436,10 +336,4 @@ pub proof fn planned_visits_change_nothing(
         }
     }
   }
-}
-
-proof fn lower_rate(failures: Age, days: Age, fewer: Age, more_days: Age) {
-  require fewer <= failures, 0 < days <= more_days
-
-  claim at_rate(fewer, more_days).visits <= at_rate(failures, days).visits
 }

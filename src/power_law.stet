@@ -1,9 +1,8 @@
 // Fits a failure rate by age, in which the failures expected by an age are proportional to
 // age ^ shape. A shape of 1 is a steady rate, and a larger one is a rate that rises with age.
 import math
+import ./forecast { Forecast, year_days }
 import ./history { Age, History }
-
-pub const year_days = 365
 
 // The fit looks for a shape in this range. Records that start late in life can favor a shape of
 // zero or less, which no power law has.
@@ -17,11 +16,6 @@ pub type PowerLaw {
   failures_by_oldest: F64,  // What the gentle shape expects from age zero to `oldest`.
   oldest: F64,
   youngest_failure: Age,
-}
-
-pub data Forecast {
-  visits: F64,
-  is_restrained: Bool,  // The fitted curve was too steep to follow.
 }
 
 fn oldest_age(histories: [History]) -> F64 {

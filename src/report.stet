@@ -2,10 +2,10 @@
 import ./analysis { Analysis }
 import ./budget_report
 import ./cautions
+import ./forecast { Forecast, year_days }
 import ./mean_curve
 import ./notes
 import ./outlook { AssetOutlook, TypeOutlook }
-import ./power_law { Forecast }
 import ./trend { Standard, Verdict }
 import ./wording { Column }
 
@@ -56,7 +56,7 @@ fn ranking_section(assets: [AssetOutlook], standard: Standard) -> Text {
   var rows = List<List<Text>>()
   for at, asset in ranked {
     finding = asset.finding else panic("only tested assets are ranked")
-    recent = asset.history.failures_in_last(power_law.year_days)
+    recent = asset.history.failures_in_last(year_days)
     rows.push([
       "{at + 1}",
       asset.unit.name,
