@@ -5,6 +5,7 @@ import ./billing { Bill }
 import ./forecast { year_days }
 import ./money { Amount, Cents }
 import ./outlook { AssetOutlook, TypeOutlook }
+import ./own_rate { recent_average }
 import ./records { Unit }
 import ./trend { Standard }
 
@@ -136,7 +137,7 @@ fn choice_for(asset: AssetOutlook, price: Price?, new: F64?) -> Choice? {
   if asset.finding is none { return none }
 
   // A steep forecast alone shouldn't buy a boiler.
-  visits = min(asset.forecast.visits, outlook.recent_average(asset.history).visits)
+  visits = min(asset.forecast.visits, recent_average(asset.history).visits)
   Choice {
     unit: asset.unit,
     keep: visits * (try price).average(),

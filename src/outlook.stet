@@ -1,16 +1,14 @@
-// Decides which rate each asset gets, and ranks the assets that are deteriorating.
+// Gives each asset in service its verdict, and either its own rate or its type's.
 import math
 import ./billing { Bill }
-import ./fleet { Fleet, Group, Member, Scope }
-import ./forecast { Forecast, at_rate, lower_rate, per_year, year_days }
+import ./fleet { Fleet, Group, Member }
+import ./forecast { Forecast, at_rate, year_days }
 import ./history { Age, History }
+import ./own_rate { agrees_with, is_chosen, own_forecast }
 import ./power_law
-import ./records { Register, Request, Unit }
+import ./records { Unit }
 import ./trend { Standard, Verdict }
 import ./type_rate { TypeRate, rate_of }
-
-// The most days that an asset's recent average covers.
-const recent_days = 730
 
 // What an asset's own failures show, if it has enough of them.
 pub data Finding { verdict: Verdict, p_value: F64, shape: F64 }
@@ -32,41 +30,6 @@ pub type AssetOutlook {
       power_law.fit([@history]).forecast(@history.end),
     )
   }
-
-// Whether next year's visits tell the same story as the verdict.
-spec fn agrees_with(verdict: Verdict, history: History, visits: F64) -> Bool {
-  match verdict {
-    :deteriorating => visits >= average_of(history) and visits >= recent_average_of(history)
-    :no_trend => visits == average_of(history)
-    :improving => visits <= average_of(history)
-  }
-}
-
-// Whether a forecast is the fit's wherever that agrees with the verdict, and is otherwise an
-// average, with no *. With `agrees_with`, that leaves only one forecast.
-spec fn is_chosen(
-  forecast: Forecast,
-  verdict: Verdict,
-  history: History,
-  fitted: Forecast,
-) -> Bool {
-  if verdict != :no_trend and agrees_with(verdict, history, fitted.visits) {
-    identical(forecast, fitted)
-  } else {
-    not forecast.is_restrained
-      and (forecast.visits == average_of(history)
-        or (verdict == :deteriorating and forecast.visits == recent_average_of(history)))
-  }
-}
-
-spec fn average_of(history: History) -> F64 {
-  per_year(history.failures.size, history.end - history.start)
-}
-
-spec fn recent_average_of(history: History) -> F64 {
-  days = min(history.end - history.start, 730)
-  per_year(history.failures.count(age => history.end - age <= 730), days)
-}
 
 pub data TypeOutlook {
   kind: Text,
@@ -96,29 +59,7 @@ pub fn TypeOutlook.cautious_when_new(self) -> Forecast {
   if average.visits > @when_new.visits { average } else { @when_new }
 }
 
-pub fn recent_average(history: History) -> Forecast {
-  at_rate(history.failures_in_last(recent_days), min(history.days(), recent_days))
-}
-
-// The verdict and the fit weigh failures differently, so they can disagree. The fit is only
-// followed where it points the same way as the verdict.
-fn own_forecast(history: History, verdict: Verdict, fitted: Forecast) -> Forecast {
-  claim agrees_with(verdict, history, result.visits)
-  claim is_chosen(result, verdict, history, fitted)
-
-  average = at_rate(history.failures.size, history.days())
-  match verdict {
-    :deteriorating => {
-      recent = recent_average(history)
-      least = if recent.visits > average.visits { recent } else { average }
-      if fitted.visits >= least.visits { fitted } else { least }
-    }
-    :no_trend => average
-    :improving => if fitted.visits <= average.visits { fitted } else { average }
-  }
-}
-
-fn of_asset(member: Member, type_rate: TypeRate, standard: Standard) -> AssetOutlook {
+pub fn of_asset(member: Member, type_rate: TypeRate, standard: Standard) -> AssetOutlook {
   claim is_outlook_of(result, member, standard)
   claim if member.history.failures.size < standard.min_failures {
     identical(result.forecast, type_rate.forecast(member.history.end))
@@ -235,105 +176,4 @@ pub fn of_fleet(all: Fleet, standard: Standard) -> (List<TypeOutlook>, List<Asse
   types = all.groups.map(group => of_type(group, standard))
   assets = types.flat_map(equipment => equipment.assets)
   (types, assets)
-}
-
-spec fn outranks(asset: AssetOutlook, other: AssetOutlook) -> Bool {
-  asset.forecast.visits > other.forecast.visits
-    or (asset.forecast.visits == other.forecast.visits
-      and (asset.finding?.p_value else 1.0) < (other.finding?.p_value else 1.0))
-}
-
-// The deteriorating assets, with the most expected visits first, and then the strongest evidence.
-pub fn ranking(assets: [AssetOutlook]) -> List<AssetOutlook> {
-  // A NaN would go last, whatever its visits. The prover can't see that `erfc` never gives one.
-  require every asset in assets { not (asset.finding?.p_value else 1.0).is_nan() }
-
-  claim is_permutation(result, assets.filter(asset => asset.finding?.verdict == :deteriorating))
-
-  // Nobody is told to replace an asset for which there was too little evidence.
-  claim every asset in result { asset.finding is not none }
-
-  // Nobody is sent to a lesser problem first.
-  claim every later in 0..result.size {
-    every earlier in 0..later { not outranks(result[later], result[earlier]) }
-  }
-
-  // Assets that tie on both stay in the order that they came in.
-  claim keeps_ties(result, assets.filter(asset => asset.is_deteriorating()), outranks)
-
-  assets
-    .filter(asset => asset.is_deteriorating())
-    .sorted_by(
-      asset => (-asset.forecast.visits, asset.finding?.p_value else panic("it was tested"))
-    )
-}
-
-// More quiet time never raises the forecast of an asset that has its own rate, even where it
-// changes the verdict. That it never raises the fit's own forecast is only tested.
-pub proof fn quiet_time_never_raises(
-  members: (Member, Member),
-  before: History,
-  after: History,
-  type_rates: (TypeRate, TypeRate),
-  standard: Standard,
-) {
-  require members.0.history == before, members.1.history == after
-  require after.start == before.start, after.failures == before.failures, after.end >= before.end
-  require standard.min_failures <= before.failures.size
-  require before.failures.size <= before.days()  // A unit has at most one failure a day.
-  require power_law.fit([after]).forecast(after.end).visits
-    <= power_law.fit([before]).forecast(before.end).visits
-
-  claim of_asset(members.1, type_rates.1, standard).forecast.visits
-    <= of_asset(members.0, type_rates.0, standard).forecast.visits
-
-  trend.quiet_time_never_accuses(before, after, standard)
-  trend.quiet_time_keeps_improving(before, after, standard)
-  lower_rate(before.failures.size, before.days(), after.failures.size, after.days())
-  prove after.failures_in_last(recent_days) <= before.failures_in_last(recent_days)
-  lower_rate(
-    before.failures_in_last(recent_days),
-    min(before.days(), recent_days),
-    after.failures_in_last(recent_days),
-    min(after.days(), recent_days),
-  )
-
-  prove average_of(after) <= average_of(before)
-  prove recent_average_of(after) <= recent_average_of(before)
-}
-
-// Two types with the same histories give a unit the same verdict, p-value and forecast, whatever
-// their bills and replacement costs are. The ranking goes by nothing else.
-pub proof fn money_changes_no_forecast(
-  groups: (Group, Group),
-  members: (Member, Member),
-  standard: Standard,
-) {
-  require groups.0.histories() == groups.1.histories(), members.0.history == members.1.history
-
-  claim if of_asset(members.0, rate_of(groups.0, standard), standard) returns one {
-    if of_asset(members.1, rate_of(groups.1, standard), standard) returns other {
-      identical(one.finding, other.finding) and identical(one.forecast, other.forecast)
-    }
-  }
-}
-
-// Adding or removing a planned visit never changes a failure, a verdict, a forecast or a rank.
-// `ranking` is given nothing but these outlooks.
-pub proof fn planned_visits_change_nothing(
-  register: Register,
-  planned: [Request],
-  others: [Request],
-  scope: Scope,
-  standard: Standard,
-) {
-  claim if fleet.build(register, planned, scope) returns before {
-    if fleet.build(register, others, scope) returns after {
-      identical(before.groups, after.groups)
-        and before.used_requests == after.used_requests
-        and if of_fleet(before, standard) returns one {
-          if of_fleet(after, standard) returns other { identical(one, other) }
-        }
-    }
-  }
 }

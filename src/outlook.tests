@@ -32,17 +32,6 @@ test "an asset with enough failures gets its own rate, whatever its neighbors do
   expect pumps([worn, pump("other", [1, 10, 20], 9000)]).assets[0] == alone
 }
 
-test "the ranking goes by expected visits, and leaves out a busier asset that's steady" {
-  outlook = pumps([
-    pump("worn", [2700, 3000, 3300, 3400, 3500], 3650),
-    pump("busy", List.filled_by(100, at => 18 + at * 36), 3650),
-    pump("few", [3600, 3610, 3620, 3630], 3650),
-    pump("worse", [2000, 2500, 2700, 3000, 3200, 3300, 3400, 3500, 3600], 3650),
-    pump("better", [10, 50, 100, 200, 400], 3650),
-  ])
-  expect ranking(outlook.assets).map(asset => asset.unit.name) == ["worse", "worn"]
-}
-
 test "an improving asset whose fit rises is projected at its average" {
   // One bad spell, just before the middle of ten years, and then nothing.
   asset = pumps([pump("mended", List.filled_by(50, at => 1350 + at * 5), 3650)]).assets[0]

@@ -6,6 +6,7 @@ import ./forecast { Forecast, year_days }
 import ./mean_curve
 import ./notes
 import ./outlook { AssetOutlook, TypeOutlook }
+import ./ranking { ranking }
 import ./trend { Standard, Verdict }
 import ./wording { Column }
 
@@ -42,7 +43,7 @@ fn summary(analysis: Analysis) -> Text {
 
 fn ranking_section(assets: [AssetOutlook], standard: Standard) -> Text {
   heading = "Deteriorating assets\n"
-  ranked = outlook.ranking(assets)
+  ranked = ranking(assets)
   if ranked.is_empty() { return heading + "None.\n" }
 
   columns: List<Column> = [
