@@ -2,12 +2,13 @@
 import math
 import time { Date }
 import ./billing { Bill }
-import ./forecast { year_days }
+import ./forecast { per_year, year_days }
 import ./money { Amount, Cents }
 import ./outlook { AssetOutlook, TypeOutlook }
 import ./own_rate { recent_average }
 import ./records { Unit }
 import ./trend { Standard }
+import ./type_rate { TypeRate }
 
 // A normal distribution is above its mean by this many standard deviations one time in ten.
 const bad_year_score = 1.28
@@ -132,8 +133,31 @@ fn of_asset(
   }
 }
 
+// The visits behind "New", which is what a new unit would need in this asset's place. Unless the
+// asset is deteriorating, or a unit of its type was on record in its first year, nothing shows that
+// a new one would do better than the type's average.
+fn visits_when_new(asset: AssetOutlook, rate: TypeRate) -> F64 {
+  spec type_average = per_year(rate.failures, rate.days)
+  spec is_guess = asset.finding?.verdict != :deteriorating and not rate.covers_first_year
+  claim if is_guess and rate.forecast(0).visits < type_average {
+    result == type_average
+  } else {
+    identical(result, rate.forecast(0).visits)
+  }
+
+  at_age_zero = rate.forecast(0).visits
+  if asset.is_deteriorating() or rate.covers_first_year { return at_age_zero }
+  average = rate.average().visits
+  if average > at_age_zero { average } else { at_age_zero }
+}
+
 // Returns none unless the asset has a verdict, a price and a replacement cost.
-fn choice_for(asset: AssetOutlook, price: Price?, new: F64?) -> Choice? {
+fn choice_for(
+  asset: AssetOutlook,
+  price: Price?,
+  type_rate: TypeRate,
+  type_price: Price?,
+) -> Choice? {
   if asset.finding is none { return none }
 
   // A steep forecast alone shouldn't buy a boiler.
@@ -141,7 +165,7 @@ fn choice_for(asset: AssetOutlook, price: Price?, new: F64?) -> Choice? {
   Choice {
     unit: asset.unit,
     keep: visits * (try price).average(),
-    new: try new,
+    new: visits_when_new(asset, type_rate) * (try type_price).average(),
     replacement: try asset.unit.replacement_cost,
   }
 }
@@ -164,13 +188,13 @@ pub fn of_type(equipment: TypeOutlook, as_of: Date, standard: Standard) -> TypeB
   }
 
   price = price_of(equipment.bills)
-  cautious = equipment.cautious_when_new()
   var assets = List<AssetBudget>(), choices = List<Choice>()
   for asset in equipment.assets {
     priced = of_asset(asset, price, as_of, standard)
-    when_new = if asset.is_deteriorating() { equipment.when_new } else { cautious }
-    new = price.map(each => when_new.visits * each.average())
-    if choice_for(asset, priced.price, new) is some(choice) { choices.push(choice) }
+    if choice_for(asset, priced.price, equipment.rate, price) is some(choice) {
+      choices.push(choice)
+    }
+
     assets.push(priced)
   }
 

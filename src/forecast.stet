@@ -14,6 +14,8 @@ pub data Forecast {
 
 // The forecast that these failures in this many days would give, if they went on at that rate.
 pub fn at_rate(failures: Int, days: Int) -> Forecast {
+  claim if days > 0 { is_plain(result, per_year(failures, days)) }
+
   Forecast { visits: F64(failures * year_days) / F64(days), is_restrained: false }
 }
 

@@ -56,7 +56,7 @@ fn held_back(assets: [AssetOutlook]) -> Text? {
 }
 
 fn unfitted_types(types: [TypeOutlook]) -> Text? {
-  kinds = types.filter(equipment => equipment.shape is none).map(equipment => equipment.kind)
+  kinds = types.filter(equipment => equipment.rate.shape() is none).map(equipment => equipment.kind)
   if kinds.is_empty() { return none }
 
   "Types with too few failures to fit get a rough, steady rate: {wording.some_of(kinds)}."

@@ -2,7 +2,7 @@
 import math
 import ./billing { Bill }
 import ./fleet { Fleet, Group, Member }
-import ./forecast { Forecast, at_rate, year_days }
+import ./forecast { Forecast }
 import ./history { Age, History }
 import ./own_rate { agrees_with, is_chosen, own_forecast }
 import ./power_law
@@ -33,10 +33,9 @@ pub type AssetOutlook {
 
 pub data TypeOutlook {
   kind: Text,
-  histories: List<History>,    // These include the units that were replaced or retired.
-  bills: List<Bill>,           // So do these.
-  shape: F64?,                 // This is none if the whole type has too few failures to fit.
-  when_new: Forecast,          // This is its rate at age zero.
+  histories: List<History>,  // These include the units that were replaced or retired.
+  bills: List<Bill>,         // So do these.
+  rate: TypeRate,
   assets: List<AssetOutlook>,  // These are the units in service.
 }
 
@@ -44,19 +43,8 @@ pub fn AssetOutlook.is_deteriorating(self) -> Bool {
   @finding is some(finding) and finding.verdict is :deteriorating
 }
 
-pub fn TypeOutlook.failures(self) -> Int { @histories.sum(history => history.failures.size) }
-
 pub fn expected_visits(assets: [AssetOutlook]) -> F64 {
   math.sum_of(assets, asset => asset.forecast.visits)
-}
-
-// The visits to expect of a new unit, in place of one that isn't deteriorating. Unless a unit was
-// on record in its first year, nothing shows that a new one would do better than the type's
-// average.
-pub fn TypeOutlook.cautious_when_new(self) -> Forecast {
-  if @histories.any(history => history.start < year_days) { return @when_new }
-  average = at_rate(@failures(), @histories.sum(history => history.days()))
-  if average.visits > @when_new.visits { average } else { @when_new }
 }
 
 pub fn of_asset(member: Member, type_rate: TypeRate, standard: Standard) -> AssetOutlook {
@@ -77,9 +65,9 @@ pub fn of_asset(member: Member, type_rate: TypeRate, standard: Standard) -> Asse
     forecast: type_rate.forecast(history.end),
   }
 
-  own_rate = power_law.fit([history])
-  finding = Finding { verdict, p_value: trend.p_value(history), shape: own_rate.shape }
-  forecast = own_forecast(history, verdict, own_rate.forecast(history.end))
+  own_fit = power_law.fit([history])
+  finding = Finding { verdict, p_value: trend.p_value(history), shape: own_fit.shape }
+  forecast = own_forecast(history, verdict, own_fit.forecast(history.end))
   AssetOutlook { unit, history, quiet_days, bills: account.bills, finding, forecast }
 }
 
@@ -102,7 +90,7 @@ spec fn is_of_group(equipment: TypeOutlook, group: Group) -> Bool {
 pub fn of_type(group: Group, standard: Standard) -> TypeOutlook {
   spec working = group.members.filter(member => member.is_in_service)
   claim is_of_group(result, group)
-  claim identical(result.when_new, rate_of(group, standard).forecast(0))
+  claim identical(result.rate, rate_of(group, standard))
   claim result.assets.size == working.size
   claim every at, asset in result.assets { is_outlook_of(asset, working[at], standard) }
   claim every member in group.members {
@@ -135,8 +123,7 @@ pub fn of_type(group: Group, standard: Standard) -> TypeOutlook {
     kind: group.kind,
     histories: group.histories(),
     bills: group.members.flat_map(member => member.account.bills),
-    shape: if rate is :fitted(law, _, _) { law.shape } else { none },
-    when_new: rate.forecast(0),
+    rate,
     assets,
   }
 }

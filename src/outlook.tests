@@ -58,11 +58,8 @@ test "steady assets of mixed ages in a three-year log add up to about the truth"
 }
 
 fn outlook_of(history: History, standard: Standard) -> AssetOutlook {
-  of_asset(
-    Member { ..pump("pump", [], 1), history },
-    :steady(power_law.steady([history])),
-    standard,
-  )
+  type_rate = pumps([pump("other", [100], 365)]).rate
+  of_asset(Member { ..pump("pump", [], 1), history }, type_rate, standard)
 }
 
 test "the forecast falls with each quiet day, through all three verdicts" {

@@ -28,7 +28,7 @@ fn bullets(heading: Str, items: [Text]) -> Text {
 fn summary(analysis: Analysis) -> Text {
   Analysis { scope, fleet, types, assets, budget, .. } = analysis
   deteriorating = assets.count(asset => asset.is_deteriorating())
-  failures = types.sum(equipment => equipment.failures()).with_noun("failure", "failures")
+  failures = types.sum(equipment => equipment.rate.failures).with_noun("failure", "failures")
   requests = fleet.used_requests.with_noun("request", "requests")
   text = """
     Repair trends as of {scope.as_of}
@@ -120,9 +120,9 @@ fn types_section(types: [TypeOutlook]) -> Text {
   rows: List<List<Text>> = types.map(equipment => [
     equipment.kind,
     "{equipment.assets.size}",
-    wording.years(equipment.histories.sum(history => history.days())),
-    "{equipment.failures()}",
-    equipment.shape.map(wording.shape) else "-",
+    wording.years(equipment.rate.days),
+    "{equipment.rate.failures}",
+    equipment.rate.shape().map(wording.shape) else "-",
     outlook.expected_visits(equipment.assets).to_fixed(1),
   ])
   "Equipment types\n" + wording.table_text(columns, rows)

@@ -5,15 +5,30 @@ import ./history { Age }
 import ./power_law { PowerLaw }
 import ./trend { Standard }
 
-// The rate for those of a type's units that have too few failures of their own.
-pub type TypeRate =
-  | fitted(law: PowerLaw, least: Forecast, oldest_failure: Age)
+type Curve =
+  | fitted(law: PowerLaw, floor: Forecast, oldest_failure: Age)
   | steady(PowerLaw)  // The type has too few failures to fit.
   | spread(Forecast)  // It also has under a year on record.
 
+// The rate for those of a type's units that have too few failures of their own, and the record
+// that it rests on.
+pub type TypeRate {
+  pub readonly failures: Int,
+  pub readonly days: Int,
+  pub readonly covers_first_year: Bool,  // Some unit was on record in its first year.
+  curve: Curve,
+}
+
+// This is none if the whole type has too few failures to fit.
+pub fn TypeRate.shape(self) -> F64? {
+  if @curve is :fitted(law, _, _) { law.shape } else { none }
+}
+
+pub fn TypeRate.average(self) -> Forecast { at_rate(@failures, @days) }
+
 pub fn TypeRate.forecast(self, age: Age) -> Forecast {
-  match self {
-    :fitted(law, least, oldest_failure) if law.shape > 1.0 => {
+  match @curve {
+    :fitted(law, floor, oldest_failure) if law.shape > 1.0 => {
       // A rising curve has no bound, so it's only followed to a year past the oldest failure.
       limit = oldest_failure + year_days
       fitted = if age > limit {
@@ -23,12 +38,15 @@ pub fn TypeRate.forecast(self, age: Age) -> Forecast {
       }
 
       // It also falls to nothing toward age zero, even if only old units were on record.
-      if fitted.visits >= least.visits { fitted } else { least }
+      if fitted.visits >= floor.visits { fitted } else { floor }
     }
     :fitted(law, _, _) | :steady(law) => law.forecast(age)
     :spread(forecast) => forecast
   }
 }
+
+// The least that a rising rate may be, which is a quarter of its type's average.
+fn floor_of(failures: Int, days: Int) -> Forecast { at_rate(failures, 4 * days) }
 
 pub fn rate_of(group: Group, standard: Standard) -> TypeRate {
   // The rate is from all of the type's units, including those that are no longer in service.
@@ -39,6 +57,8 @@ pub fn rate_of(group: Group, standard: Standard) -> TypeRate {
   spec all_days = all_units.sum(history => history.end - history.start)
   spec has_enough = all_failures >= standard.min_failures
   spec quarter_average = per_year(all_failures, 4 * all_days)
+  claim result.failures == all_failures and result.days == all_days
+  claim result.covers_first_year == all_units.any(history => history.start < 365)
   claim every age: Age {
     if has_enough {
       law = power_law.fit(all_units)
@@ -83,14 +103,17 @@ pub fn rate_of(group: Group, standard: Standard) -> TypeRate {
   prove days >= histories.size
 
   // A type has a shape of its own from as many failures as an asset needs for a verdict.
-  if failures >= standard.min_failures {
+  curve: Curve = if failures >= standard.min_failures {
     oldest_failure = histories.flat_map(history => history.failures).max() else panic("it has some")
     prove oldest_failure == oldest
-    :fitted(power_law.fit(histories), at_rate(failures, 4 * days), oldest_failure)
+    :fitted(power_law.fit(histories), floor_of(failures, days), oldest_failure)
   } else if days >= year_days {
     :steady(power_law.steady(histories))
   } else {
     // These are the failures over the days halfway to a year. Doubling both keeps a half day.
     :spread(at_rate(2 * failures, days + year_days))
   }
+
+  covers_first_year = histories.any(history => history.start < year_days)
+  TypeRate { failures, days, covers_first_year, curve }
 }

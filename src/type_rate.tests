@@ -11,7 +11,7 @@ test "a new unit gets the type's rate at its own age, which a replaced unit help
   expect new.unit.name == "new" and new.finding is none
 
   // These come from a grid search of the likelihood, with the shape then scaled by 4/5.
-  expect (outlook.shape else 0.0).is_near(2.5002, 0.0001)
+  expect (outlook.rate.shape() else 0.0).is_near(2.5002, 0.0001)
   expect new.forecast.visits.is_near(0.15424, 0.0001)
 }
 
@@ -21,7 +21,7 @@ test "a type has a shape from the same number of failures as an asset has a verd
   members = List.filled_by(count, at => pump("{at}", [300 + at], 365))
   outlook = of_type(Group { kind: "pump", members }, standard)
   is_steady = count < standard.min_failures
-  expect (outlook.shape is none) == is_steady
+  expect (outlook.rate.shape() is none) == is_steady
   expect outlook.assets.all(asset => asset.forecast.visits.is_near(1.0, 1e-12) == is_steady)
 }
 
@@ -41,7 +41,7 @@ test "a rising rate is followed to 365 days past the type's oldest failure, and 
 
 test "a type with too few failures has a steady rate" {
   outlook = pumps([pump("a", [700, 710, 720, 729], 730), pump("b", [], 2190)])
-  expect outlook.shape is none
+  expect outlook.rate.shape() is none
   expect outlook.assets.all(asset => asset.forecast.visits.is_near(0.5, 1e-12))
 }
 
