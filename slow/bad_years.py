@@ -17,6 +17,9 @@ from concurrent.futures import ProcessPoolExecutor
 from datetime import date, timedelta
 from itertools import product
 
+sys.path.append(os.path.join(os.path.dirname(os.path.abspath(__file__)), "..", "test"))
+from true_rate import TrueRate
+
 PORTFOLIOS = 1000
 NEXT_YEARS = 20  # For each portfolio.
 AS_OF = date(2026, 12, 31)
@@ -30,14 +33,6 @@ LOG_YEARS = [2, 5, 10]
 SHAPES = {"Steady": 1.0, "Wearing": 2.0}
 SPREADS = [1, 5]  # One asset in five fails this many times as often as the rest.
 COSTS = {"even": 0.5, "uneven": 1.25}  # The standard deviation of the logarithm of a cost.
-
-
-def draw_ages(rng, lifetime, shape, start, end):
-    """An asset expects `lifetime * (age / OLDEST) ** shape` failures by each age."""
-    expected = lifetime * (start / OLDEST) ** shape + rng.expovariate(1)
-    while expected < lifetime * (end / OLDEST) ** shape:
-        yield int(OLDEST * (expected / lifetime) ** (1 / shape))
-        expected += rng.expovariate(1)
 
 
 def bad_year(assets, requests, log_years):
@@ -62,11 +57,12 @@ def share_exceeded(shape, spread, sigma, log_years):
                 began = AS_OF - timedelta(days - 1)
                 assets.append(f"{kind} {number},{kind},{began}")
                 lifetime = 25 * rate * (spread if rng.random() < 0.2 else 1) / (0.8 + 0.2 * spread)
-                for age in draw_ages(rng, lifetime, shape, max(days - log_years * YEAR, 0), days):
+                truth = TrueRate(shape, failures=lifetime, by_age=OLDEST)
+                for age in truth.draw_ages(rng, max(days - log_years * YEAR, 0), days):
                     cost = rng.lognormvariate(math.log(median), sigma)
                     requests.append(f"{kind} {number},{began + timedelta(age)},{cost:.2f}")
                 for at in range(NEXT_YEARS):
-                    for _ in draw_ages(rng, lifetime, shape, days, days + YEAR):
+                    for _ in truth.draw_ages(rng, days, days + YEAR):
                         years[at] += rng.lognormvariate(math.log(median), sigma)
         limit = bad_year(assets, requests, log_years)
         exceeded += sum(cost > limit for cost in years)

@@ -16,6 +16,9 @@ from concurrent.futures import ProcessPoolExecutor
 from datetime import date, timedelta
 from itertools import product
 
+sys.path.append(os.path.join(os.path.dirname(os.path.abspath(__file__)), "..", "test"))
+from true_rate import TrueRate
+
 ASSETS = 20_000
 AS_OF = date(2026, 12, 31)
 YEAR = 365
@@ -35,19 +38,11 @@ def error(shape, spread, log_years, rate):
         days = rng.randint(1, OLDEST)
         began = AS_OF - timedelta(days - 1)
         assets.append(f"{name},boiler,{began}")
-
-        # This asset expects `lifetime * (age / OLDEST) ** shape` failures by each age.
         lifetime = 25 * rate * (spread if name % 5 == 0 else 1) / (0.8 + 0.2 * spread)
-        start, end, year_later = (
-            lifetime * (age / OLDEST) ** shape
-            for age in (max(days - log_years * YEAR, 0), days, days + YEAR)
-        )
-        truth += year_later - end
-        expected = start + rng.expovariate(1)
-        while expected < end:
-            age = int(OLDEST * (expected / lifetime) ** (1 / shape))
+        true_rate = TrueRate(shape, failures=lifetime, by_age=OLDEST)
+        truth += true_rate.in_year_from(days)
+        for age in true_rate.draw_ages(rng, max(days - log_years * YEAR, 0), days):
             requests.append(f"{name},{began + timedelta(age)}")
-            expected += rng.expovariate(1)
 
     with tempfile.TemporaryDirectory() as folder:
         for file, lines in ("assets.csv", assets), ("requests.csv", requests):

@@ -12,27 +12,17 @@ import model
 import planned_visits
 from model import YEAR, Asset, Options
 from reading import table
+from true_rate import TrueRate
 
 ASSETS = 12_000
 AS_OF = date(2026, 12, 31).toordinal()
 LOG_START = AS_OF - 6 * YEAR
 
-# Each type's true shape, and the failures that it expects in its first ten years.
-TYPES = {"boiler": (2.5, 5), "elevator": (1.0, 15), "pump": (0.7, 10)}
-
-
-def true_failures(kind, age):
-    shape, in_ten_years = TYPES[kind]
-    return in_ten_years * (age / (10 * YEAR)) ** shape
-
-
-def draw_failures(rng, kind, start, end):
-    """Draws ages from the true curve."""
-    shape, in_ten_years = TYPES[kind]
-    expected = true_failures(kind, start) + rng.expovariate(1)
-    while expected < true_failures(kind, end):
-        yield int(10 * YEAR * (expected / in_ten_years) ** (1 / shape))
-        expected += rng.expovariate(1)
+TYPES = {
+    "boiler": TrueRate(shape=2.5, failures=5, by_age=10 * YEAR),
+    "elevator": TrueRate(shape=1.0, failures=15, by_age=10 * YEAR),
+    "pump": TrueRate(shape=0.7, failures=10, by_age=10 * YEAR),
+}
 
 
 def draw_asset(rng, name):
@@ -45,7 +35,7 @@ def draw_asset(rng, name):
         gap = rng.randrange(1, YEAR) if rng.random() < 0.2 else 0
         asset.units.append((kind, began, leaves if gap else None))
         start, end = max(LOG_START - began, 0), max(min(leaves, AS_OF) - began + 1, 0)
-        for age in draw_failures(rng, kind, start, end):
+        for age in TYPES[kind].draw_ages(rng, start, end):
             asset.requests += [(began + age, None)] * rng.randint(1, 2)
         began = leaves + gap
         kind = rng.choice(list(TYPES)) if rng.random() < 0.3 else kind
@@ -66,14 +56,14 @@ for kind, _, years, failures, shape, _ in table(report, "Equipment types"):
     ten_years = next(float(row[3]) for row in curve if row[0] == "9")
     untested = [u for u in in_service if u.kind == kind and u.verdict == "-"]
     visits = sum(u.visits for u in untested)
-    rates = [true_failures(kind, u.end + YEAR) - true_failures(kind, u.end) for u in untested]
+    rates = [TYPES[kind].in_year_from(u.end) for u in untested]
 
     # A rising rate is raised to a quarter of its type's average, even where the truth is lower.
-    least = int(failures) / float(years) / 4 if TYPES[kind][0] > 1 else 0
+    least = int(failures) / float(years) / 4 if TYPES[kind].shape > 1 else 0
     truth = sum(max(rate, least) for rate in rates)
     print(f"{kind}: shape {shape}, {ten_years} in ten years, {visits:.0f} visits for {truth:.0f}")
-    assert abs(float(shape) / TYPES[kind][0] - 1) < 0.03
-    assert abs(ten_years / TYPES[kind][1] - 1) < 0.03
+    assert abs(float(shape) / TYPES[kind].shape - 1) < 0.03
+    assert abs(ten_years / TYPES[kind].failures - 1) < 0.03
     assert abs(visits / truth - 1) < 0.03
 
 # The elevators are steady, so the years before the log mustn't make them look worn. Only bad luck

@@ -10,19 +10,18 @@ import subprocess
 from datetime import date, timedelta
 
 from reading import check_near, table
+from true_rate import TrueRate
 
 ASSETS_PER_TYPE = 10_000
 AS_OF = date(2026, 12, 31)
 YEAR = 365
 MERGE_DAYS = 3
 
-# Each type's true shape, and the failures that it expects in its first ten years.
-TYPES = {"boiler": (2.5, 12), "elevator": (1.0, 20), "pump": (0.8, 8)}
-
-
-def true_failures(kind, age):
-    shape, in_ten_years = TYPES[kind]
-    return in_ten_years * (age / (10 * YEAR)) ** shape
+TYPES = {
+    "boiler": TrueRate(shape=2.5, failures=12, by_age=10 * YEAR),
+    "elevator": TrueRate(shape=1.0, failures=20, by_age=10 * YEAR),
+    "pump": TrueRate(shape=0.8, failures=8, by_age=10 * YEAR),
+}
 
 
 def average_forecast(kind, days):
@@ -32,21 +31,18 @@ def average_forecast(kind, days):
     that adds the chance of being just one failure short of five. And a failure that comes soon
     after another is taken for the same outage.
     """
-    so_far = true_failures(kind, days)
+    so_far = TYPES[kind].expected_by(days)
     one_short = math.exp(-so_far) * so_far**4 / math.factorial(4)
-    next_year = true_failures(kind, days + YEAR) - so_far
+    next_year = TYPES[kind].in_year_from(days)
     shadow_days = MERGE_DAYS + 0.5 + 0.8  # Half of its own day, and the average run of repeats.
     return next_year * math.exp(-next_year / YEAR * shadow_days) * (1 + one_short)
 
 
 def draw_request_ages(rng, kind, days):
     """Draws failures from the true curve, and repeats some of the complaints."""
-    shape, in_ten_years = TYPES[kind]
-    ages, expected = [], rng.expovariate(1)
-    while expected < true_failures(kind, days):
-        age = int(10 * YEAR * (expected / in_ten_years) ** (1 / shape))
+    ages = []
+    for age in TYPES[kind].draw_ages(rng, 0, days):
         ages += [age] + [age + rng.randrange(3) for _ in range(rng.randrange(3))]
-        expected += rng.expovariate(1)
     return [age for age in ages if age < days]
 
 
@@ -114,8 +110,8 @@ assert sum(name.startswith("elevator") for name in ranked) < 0.03 * ASSETS_PER_T
 
 for kind, _, _, _, shape, visits in table(report, "Equipment types"):
     print(f"{kind}: shape {shape}, {visits} visits, against {expected_visits[kind]:.1f}")
-    assert abs(float(shape) / TYPES[kind][0] - 1) < 0.05
+    assert abs(float(shape) / TYPES[kind].shape - 1) < 0.05
     assert abs(float(visits) / expected_visits[kind] - 1) < 0.03
     curve = table(report, f"Average cumulative repairs: {kind}")
     ten_years = next(row for row in curve if row[0] == "9")
-    assert abs(float(ten_years[3]) / TYPES[kind][1] - 1) < 0.05
+    assert abs(float(ten_years[3]) / TYPES[kind].failures - 1) < 0.05
