@@ -10,14 +10,13 @@ import math
 import os
 import random
 import re
-import subprocess
 import sys
-import tempfile
 from concurrent.futures import ProcessPoolExecutor
 from datetime import date, timedelta
 from itertools import product
 
 sys.path.append(os.path.join(os.path.dirname(os.path.abspath(__file__)), "..", "test"))
+import program
 from true_rate import TrueRate
 
 PORTFOLIOS = 1000
@@ -36,31 +35,27 @@ COSTS = {"even": 0.5, "uneven": 1.25}  # The standard deviation of the logarithm
 
 
 def bad_year(assets, requests, log_years):
-    with tempfile.TemporaryDirectory() as folder:
-        for file, lines in ("assets.csv", assets), ("requests.csv", requests):
-            with open(os.path.join(folder, file), "w") as out:
-                out.write("\n".join(lines))
-        command = [os.path.abspath(sys.argv[1]), "assets.csv", "requests.csv", "--budget"]
-        command += ["--as-of", str(AS_OF)]
-        command += ["--records-from", str(AS_OF - timedelta(log_years * YEAR - 1))]
-        report = subprocess.check_output(command, cwd=folder, text=True, timeout=60)
+    flags = ["--budget", "--as-of", AS_OF]
+    flags += ["--records-from", AS_OF - timedelta(log_years * YEAR - 1)]
+    report = program.run(assets, requests, flags, path=sys.argv[1])
     return int(re.search(r"(\S+) in a bad year", report)[1].replace(",", ""))
 
 
 def share_exceeded(shape, spread, sigma, log_years):
     rng, exceeded = random.Random(1), 0
     for _ in range(PORTFOLIOS):
-        assets, requests, years = ["asset,type,in_service"], ["asset,date,cost"], [0] * NEXT_YEARS
+        assets, requests = [("asset", "type", "in_service")], [("asset", "date", "cost")]
+        years = [0] * NEXT_YEARS
         for kind, (count, rate, median) in TYPES.items():
             for number in range(count):
                 days = rng.randint(1, OLDEST)
                 began = AS_OF - timedelta(days - 1)
-                assets.append(f"{kind} {number},{kind},{began}")
+                assets.append((f"{kind} {number}", kind, began))
                 lifetime = 25 * rate * (spread if rng.random() < 0.2 else 1) / (0.8 + 0.2 * spread)
                 truth = TrueRate(shape, failures=lifetime, by_age=OLDEST)
                 for age in truth.draw_ages(rng, max(days - log_years * YEAR, 0), days):
                     cost = rng.lognormvariate(math.log(median), sigma)
-                    requests.append(f"{kind} {number},{began + timedelta(age)},{cost:.2f}")
+                    requests.append((f"{kind} {number}", began + timedelta(age), f"{cost:.2f}"))
                 for at in range(NEXT_YEARS):
                     for _ in truth.draw_ages(rng, days, days + YEAR):
                         years[at] += rng.lognormvariate(math.log(median), sigma)

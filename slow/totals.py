@@ -9,14 +9,13 @@ table is the range of the error over portfolios that fail at different rates.
 import os
 import random
 import re
-import subprocess
 import sys
-import tempfile
 from concurrent.futures import ProcessPoolExecutor
 from datetime import date, timedelta
 from itertools import product
 
 sys.path.append(os.path.join(os.path.dirname(os.path.abspath(__file__)), "..", "test"))
+import program
 from true_rate import TrueRate
 
 ASSETS = 20_000
@@ -33,26 +32,21 @@ SPREADS = [1, 3, 5, 10]  # One asset in five fails this many times as often as t
 def error(shape, spread, log_years, rate):
     """The report's total over the true one, less 1."""
     rng = random.Random(1)
-    assets, requests, truth = ["asset,type,in_service"], ["asset,date"], 0
+    assets, requests, truth = [("asset", "type", "in_service")], [("asset", "date")], 0
     for name in range(ASSETS):
         days = rng.randint(1, OLDEST)
         began = AS_OF - timedelta(days - 1)
-        assets.append(f"{name},boiler,{began}")
+        assets.append((name, "boiler", began))
         lifetime = 25 * rate * (spread if name % 5 == 0 else 1) / (0.8 + 0.2 * spread)
         true_rate = TrueRate(shape, failures=lifetime, by_age=OLDEST)
         truth += true_rate.in_year_from(days)
         for age in true_rate.draw_ages(rng, max(days - log_years * YEAR, 0), days):
-            requests.append(f"{name},{began + timedelta(age)}")
+            requests.append((name, began + timedelta(age)))
 
-    with tempfile.TemporaryDirectory() as folder:
-        for file, lines in ("assets.csv", assets), ("requests.csv", requests):
-            with open(os.path.join(folder, file), "w") as out:
-                out.write("\n".join(lines))
-        # Each request is a failure of its own, so merging would hide some of the error.
-        command = [os.path.abspath(sys.argv[1]), "assets.csv", "requests.csv", "--merge-days", "0"]
-        command += ["--as-of", str(AS_OF)]
-        command += ["--records-from", str(AS_OF - timedelta(log_years * YEAR - 1))]
-        report = subprocess.check_output(command, cwd=folder, text=True, timeout=60)
+    # Each request is a failure of its own, so merging would hide some of the error.
+    flags = ["--merge-days", 0, "--as-of", AS_OF]
+    flags += ["--records-from", AS_OF - timedelta(log_years * YEAR - 1)]
+    report = program.run(assets, requests, flags, path=sys.argv[1])
     return float(re.search(r"Next year: +(\S+)", report)[1]) / truth - 1
 
 

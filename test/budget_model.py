@@ -1,16 +1,16 @@
 """A plain model of what --budget adds to the report, written from the ticket's words.
 
-`check` adds made-up amounts to the files that `model.check` has just written, and runs the built
-program on them. Amounts are exact fractions.
+`check` adds made-up amounts to a run's files, and runs the built program on them.
+Amounts are exact fractions.
 """
-import csv
 import math
 import re
 from collections import Counter, defaultdict
-from datetime import date
 from fractions import Fraction
 
 import model
+import program
+from made_up import Run, day_of
 from model import YEAR
 from reading import table
 
@@ -18,22 +18,11 @@ HEADINGS = ("Budget by type", "Budget by asset", "Replace or keep")
 LINES = ("Budget: ", "- No failure of their", "- Failures with a", "- Costs in the", "- A bad year")
 
 
-def add_amounts(file, heading, draw, rng):
-    """Adds a column to the file, and returns each row's cells with its amount or None."""
-    with open(file) as source:
-        titles, *rows = csv.reader(source)
-    amounts = [draw() for _ in rows]
-    with open(file, "w") as out:
-        writer = csv.writer(out)
-        writer.writerow(titles + [heading])
-        for row, amount in zip(rows, amounts):
-            form = rng.choice(["{:.2f}", "${:,.2f}"])
-            writer.writerow(row + ["" if amount is None else form.format(float(amount))])
-    return list(zip(rows, amounts))
-
-
-def day_of(text):
-    return date.fromisoformat(text).toordinal()
+def with_amounts(rows, heading, amounts, rng):
+    """Adds a column to a file's rows. An amount of None is left blank."""
+    forms = [rng.choice(["{:.2f}", "${:,.2f}"]) for _ in amounts]
+    cells = ["" if a is None else form.format(float(a)) for form, a in zip(forms, amounts)]
+    return [row + [cell] for row, cell in zip(rows, [heading] + cells)]
 
 
 def bill(units, requests):
@@ -164,24 +153,29 @@ def without_budget(report):
     return "\n\n".join("\n".join(lines) for lines in sections if lines != ["Check first"]) + "\n"
 
 
-def check(assets, options, plain_report, rng):
-    """Returns the report with its budget."""
+def check(plain, rng):
+    """Returns the run with a budget."""
+    assets, options = plain.assets, plain.options
     blanks = rng.choice([0, 0.3, 0.9])
 
     def draw(blank, most):
         cents = rng.choice([0, 50, rng.randrange(most), rng.randrange(most), rng.randrange(most)])
         return None if rng.random() < blank else Fraction(cents, 100)
 
-    rows = add_amounts("assets.csv", "replacement_cost", lambda: draw(0.2, 4_000_000), rng)
-    replacements = {(row[0], day_of(row[2])): amount for row, amount in rows}
+    amounts = [draw(0.2, 4_000_000) for _ in plain.asset_rows[1:]]
+    asset_rows = with_amounts(plain.asset_rows, "replacement_cost", amounts, rng)
+    costs = [draw(blanks, 300_000) for _ in plain.request_rows[1:]]
+    request_rows = with_amounts(plain.request_rows, "cost", costs, rng)
+
+    replacements = {(row[0], day_of(row[2])): each for row, each in zip(asset_rows[1:], amounts)}
     requests = defaultdict(list)
-    for row, cost in add_amounts("requests.csv", "cost", lambda: draw(blanks, 300_000), rng):
+    for row, cost in zip(request_rows[1:], costs):
         if cost is not None:
             requests[row[0]].append((day_of(row[1]), cost))
 
     # Money changes no failure, verdict, forecast of visits or rank.
-    report = model.report_of(options, "--budget")
-    assert without_budget(report) == plain_report
+    report = program.run(asset_rows, request_rows, options.flags() + ["--budget"])
+    assert without_budget(report) == plain.report
 
     by_type, outside = defaultdict(list), 0
     for asset in sorted(assets, key=lambda a: a.name):
@@ -204,4 +198,4 @@ def check(assets, options, plain_report, rng):
     check_choices(table(report, "Replace or keep"), in_service)
     model.check_list(report, "the budget leaves out", [u.name for u in in_service if not u.basis])
     check_notes(report, units, sum(cost for each in requests.values() for _, cost in each), outside)
-    return report
+    return Run(assets, options, asset_rows, request_rows, report)

@@ -8,9 +8,11 @@ import random
 from datetime import date
 
 import budget_model
+import made_up
 import model
 import planned_visits
-from model import YEAR, Asset, Options
+from made_up import Asset, Options
+from model import YEAR
 from reading import table
 from true_rate import TrueRate
 
@@ -46,13 +48,13 @@ rng = random.Random(1)
 assets = [draw_asset(rng, f"asset-{number}") for number in range(ASSETS)]
 
 # Repeats come on the same day, so merging more would only hide real failures.
-options = Options(AS_OF, LOG_START, merge_days=0)
-report, in_service = model.check(assets, options, rng)
-budget = budget_model.check(assets, options, report, rng)
-planned_visits.check(assets, options, budget, 10 * ASSETS, rng)
+run = made_up.run(assets, Options(AS_OF, LOG_START, merge_days=0), rng)
+in_service = model.check(run)
+with_budget = budget_model.check(run, rng)
+planned_visits.check(with_budget, 10 * ASSETS, rng)
 
-for kind, _, years, failures, shape, _ in table(report, "Equipment types"):
-    curve = table(report, f"Average cumulative repairs: {kind}")
+for kind, _, years, failures, shape, _ in table(run.report, "Equipment types"):
+    curve = table(run.report, f"Average cumulative repairs: {kind}")
     ten_years = next(float(row[3]) for row in curve if row[0] == "9")
     untested = [u for u in in_service if u.kind == kind and u.verdict == "-"]
     visits = sum(u.visits for u in untested)

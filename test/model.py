@@ -1,39 +1,21 @@
 """A plain model of the report, written from README.md and NOTES.md.
 
-`check` runs the built program on a portfolio, and compares each number with the model's. Days are
+`check` compares each number in the built program's report with the model's. Days are
 Python's ordinals. Nothing here is meant to be fast, or to follow the program's own steps.
 """
 import math
-import os
 import re
-import subprocess
 from collections import Counter, defaultdict
 from dataclasses import dataclass, field
 from datetime import date
 from fractions import Fraction
 from itertools import accumulate
 
+from made_up import text
 from reading import check_near, table
 
 YEAR = 365
 CRITICAL = {90: 1.645, 95: 1.960, 99: 2.576}
-
-
-@dataclass
-class Options:
-    as_of: int
-    records_from: int = None
-    merge_days: int = 3
-    min_failures: int = 5
-    confidence: int = 95
-
-
-@dataclass
-class Asset:
-    name: str
-    units: list  # Each is (type, in_service, retired or None), oldest first.
-    requests: list  # Each is (date, fixed or None).
-    records_from: int = None
 
 
 @dataclass
@@ -254,7 +236,7 @@ def check_gap(report, units):
     if gaps:
         start, end = min(gaps, key=lambda gap: (gap[0] - gap[1], gap[0]))
         if end - start > max(365, 20 * Fraction(days[-1] - days[0], len(gaps))):
-            expected = [(str(date.fromordinal(start)), str(date.fromordinal(end)))]
+            expected = [(text(start), text(end))]
     assert re.findall(r"No request was made between (\S+) and (\S+)\.", report) == expected
 
 
@@ -272,51 +254,19 @@ def has_surged(unit, options):
     return is_many and unit.verdict != "deteriorating"
 
 
-def check_replacements(report, assets, options):
-    with open("assets.csv") as file:
-        rows = [row.split(",") for row in file]
+def check_replacements(report, assets, rows, options):
     lines = {(row[0], row[2]): line for line, row in enumerate(rows, 1)}
     found = sorted(
-        (lines[a.name, str(date.fromordinal(began))], a.name)
+        (lines[a.name, text(began)], a.name)
         for a in assets for (_, _, retired), (_, began, _) in zip(a.units, a.units[1:])
         if not retired and began <= options.as_of
     )
     check_list(report, "the name is repeated", [f"{name} (line {line})" for line, name in found])
 
 
-def text(day):
-    return str(date.fromordinal(day)) if day else ""
-
-
-def run(assets, options, rng):
-    """Writes the two files, with their rows in any order, and returns the program's report."""
-
-    def save(file, heading, rows):
-        rng.shuffle(rows)
-        with open(file, "w") as out:
-            out.write("\n".join([heading] + rows))
-
-    save("assets.csv", "asset,type,in_service,retired,records_from", [
-        f"{a.name},{kind},{text(began)},{text(retired)},{text(a.records_from)}"
-        for a in assets for kind, began, retired in a.units
-    ])
-    save("requests.csv", "asset,date,fixed", [
-        f"{a.name},{text(day)},{text(fixed)}" for a in assets for day, fixed in a.requests
-    ])
-    return report_of(options)
-
-
-def report_of(options, *flags):
-    command = [os.environ["PROGRAM"], "assets.csv", "requests.csv", "--as-of", text(options.as_of)]
-    command += ["--records-from", text(options.records_from)] if options.records_from else []
-    command += ["--merge-days", str(options.merge_days), "--confidence", str(options.confidence)]
-    command += ["--min-failures", str(options.min_failures), *flags]
-    return subprocess.run(command, check=True, capture_output=True, text=True, timeout=60).stdout
-
-
-def check(assets, options, rng):
-    """Returns the report and the model's units in service. Names have to be in lower case."""
-    report = run(assets, options, rng)
+def check(run):
+    """Returns the model's units in service. Names have to be in lower case."""
+    assets, options, report = run.assets, run.options, run.report
     left_out, by_type = Counter(), defaultdict(list)
     for asset in sorted(assets, key=lambda a: a.name):
         for unit in units_of(asset, options, left_out):
@@ -351,7 +301,7 @@ def check(assets, options, rng):
     check_list(report, "look better than they are", [u.name for u in in_service if u.has_long_run])
     check_list(report, "pass for a trend", [k for k in sorted(by_type) if is_seasonal(by_type[k])])
     check_list(report, "forecast for next", [u.name for u in in_service if has_surged(u, options)])
-    check_replacements(report, assets, options)
+    check_replacements(report, assets, run.asset_rows, options)
 
     plain = report.replace(",", "")
     used = sum(len(a.requests) for a in assets) - sum(left_out.values())
@@ -361,4 +311,4 @@ def check(assets, options, rng):
     check_near(re.search(r"Next year: +(\S+)", report)[1], sum(u.visits for u in in_service), 1)
     notes = re.findall(r"Left out (\d+) requests? dated (.*):", plain)
     assert {reason: int(count) for count, reason in notes} == left_out
-    return report, in_service
+    return in_service

@@ -1,13 +1,12 @@
 """Checks that planned visits change nothing in a report but its notes, as README.md says.
 
-`check` mixes made-up visits into the requests that `budget_model.check` has just written, and runs
-the built program again.
+`check` mixes made-up visits into the requests of a run with a budget, and runs the program again.
 """
-import csv
 import re
 from decimal import Decimal
 
-import model
+import program
+from made_up import text
 
 
 def draw_visit(assets, options, rng):
@@ -18,7 +17,7 @@ def draw_visit(assets, options, rng):
     day = rng.choice([day for day in days if day]) + rng.choice([-400, -3, -1, 0, 0, 1, 3, 400])
     fixed = rng.choice([None, day, day + 5, day + 500])
     cost = rng.choice(["", "0", str(Decimal(rng.randrange(300_000)) / 100)])
-    return [asset.name, model.text(day), model.text(fixed), cost, rng.choice(["yes", " Yes "])]
+    return [asset.name, text(day), text(fixed), cost, rng.choice(["yes", " Yes "])]
 
 
 def with_lines_moved(report, moved):
@@ -44,19 +43,17 @@ def with_cost(report, cost):
     return re.sub(amounts, lambda old: f"{Decimal(old[0].replace(',', '')) + cost:,.2f}", report)
 
 
-def check(assets, options, budget_report, count, rng):
-    with open("requests.csv") as source:
-        titles, *repairs = csv.reader(source)
-    visits = [draw_visit(assets, options, rng) for _ in range(count)]
+def check(run, count, rng):
+    titles, *repairs = run.request_rows
+    visits = [draw_visit(run.assets, run.options, rng) for _ in range(count)]
     lines = range(2, 2 + len(repairs) + count)
     rows = dict(zip(rng.sample(lines, count), visits))
     visit_lines = sorted(rows)
     moved = dict(enumerate([line for line in lines if line not in rows], 2))
     for line, repair in zip(moved.values(), repairs):
         rows[line] = repair + [rng.choice(["", "no", " NO "])]
-    with open("requests.csv", "w") as out:
-        csv.writer(out).writerows([titles + ["planned"]] + [rows[line] for line in lines])
+    mixed = [titles + ["planned"]] + [rows[line] for line in lines]
 
-    expected = with_note(with_lines_moved(budget_report, moved), visit_lines)
+    expected = with_note(with_lines_moved(run.report, moved), visit_lines)
     expected = with_cost(expected, sum(Decimal(visit[3] or 0) for visit in visits))
-    assert model.report_of(options, "--budget") == expected
+    assert program.run(run.asset_rows, mixed, run.options.flags() + ["--budget"]) == expected

@@ -4,11 +4,10 @@
 It compares the report with the truth, and with the textbook's formulas for each asset.
 """
 import math
-import os
 import random
-import subprocess
 from datetime import date, timedelta
 
+import program
 from reading import check_near, table
 from true_rate import TrueRate
 
@@ -73,21 +72,18 @@ def textbook_row(request_ages, days):
 
 rng = random.Random(1)
 expected_rows, expected_visits = {}, dict.fromkeys(TYPES, 0)
-with open("assets.csv", "w") as assets, open("requests.csv", "w") as requests:
-    assets.write("asset,type,in_service\n")
-    requests.write("asset,date\n")
-    for kind in TYPES:
-        for number in range(ASSETS_PER_TYPE):
-            name, days = f"{kind}-{number}", rng.randrange(30, 15 * YEAR)
-            began = AS_OF - timedelta(days - 1)
-            ages = draw_request_ages(rng, kind, days)
-            assets.write(f"{name},{kind},{began}\n")
-            requests.writelines(f"{name},{began + timedelta(age)}\n" for age in ages)
-            expected_rows[name] = textbook_row(ages, days)
-            expected_visits[kind] += average_forecast(kind, days) + expected_rows[name][5]
+assets, requests = [("asset", "type", "in_service")], [("asset", "date")]
+for kind in TYPES:
+    for number in range(ASSETS_PER_TYPE):
+        name, days = f"{kind}-{number}", rng.randrange(30, 15 * YEAR)
+        began = AS_OF - timedelta(days - 1)
+        ages = draw_request_ages(rng, kind, days)
+        assets.append((name, kind, began))
+        requests += [(name, began + timedelta(age)) for age in ages]
+        expected_rows[name] = textbook_row(ages, days)
+        expected_visits[kind] += average_forecast(kind, days) + expected_rows[name][5]
 
-command = [os.environ["PROGRAM"], "assets.csv", "requests.csv", "--as-of", str(AS_OF)]
-report = subprocess.run(command, check=True, capture_output=True, text=True, timeout=60).stdout
+report = program.run(assets, requests, ["--as-of", AS_OF])
 
 rows = table(report, "All assets in service")
 assert sorted(row[0] for row in rows) == sorted(expected_rows)

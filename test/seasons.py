@@ -8,8 +8,9 @@ import random
 from datetime import date
 from itertools import product
 
-import model
-from model import YEAR, Asset, Options
+import made_up
+from made_up import Asset, Options
+from model import YEAR
 from reading import table
 
 FAILURES_A_YEAR = 4
@@ -27,7 +28,7 @@ def run(boilers, months, as_of, log_years):
               [(day, None) for day in days if rng.random() < chance])
         for number in range(boilers)
     ]
-    report = model.run(assets, Options(log[-1], log[0], merge_days=0), rng)
+    report = made_up.run(assets, Options(log[-1], log[0], merge_days=0), rng).report
     return [row[5] for row in table(report, "All assets in service")], WARNING in report
 
 

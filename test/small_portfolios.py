@@ -9,9 +9,10 @@ from collections import Counter
 from datetime import date
 
 import budget_model
+import made_up
 import model
 import planned_visits
-from model import Asset, Options
+from made_up import Asset, Options
 from reading import table
 
 PORTFOLIOS = 600
@@ -80,20 +81,21 @@ for seed in range(PORTFOLIOS):
         assets.append(draw_seasonal(rng, "y"))
     if rng.random() < 0.5:
         assets.append(draw_relapse(rng, "x"))
+    run = made_up.run(assets, options, rng)
     try:
-        report, in_service = model.check(assets, options, rng)
-        budget = budget_model.check(assets, options, report, rng)
-        planned_visits.check(assets, options, budget, rng.choice([0, 1, 5, 6, 30, 100]), rng)
+        in_service = model.check(run)
+        with_budget = budget_model.check(run, rng)
+        planned_visits.check(with_budget, rng.choice([0, 1, 5, 6, 30, 100]), rng)
     except AssertionError:
         print(f"Portfolio {seed} differs, with {options}")
         raise
     verdicts.update(unit.verdict for unit in in_service)
     long_runs += sum(unit.has_long_run for unit in in_service)
-    gaps += "No request was made between" in report
-    seasons += "a season may pass for a trend" in report
+    gaps += "No request was made between" in run.report
+    seasons += "a season may pass for a trend" in run.report
     surges.update(unit.verdict for unit in in_service if model.has_surged(unit, options))
-    prices.update(row[5] for row in table(budget, "Budget by asset"))
-    paybacks.update(row[5] == ">30" for row in table(budget, "Replace or keep"))
+    prices.update(row[5] for row in table(with_budget.report, "Budget by asset"))
+    paybacks.update(row[5] == ">30" for row in table(with_budget.report, "Replace or keep"))
 
 # The comparison shows little unless each rule gets used.
 print(dict(verdicts), long_runs, gaps, seasons, dict(surges), dict(prices), dict(paybacks))
