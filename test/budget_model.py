@@ -10,6 +10,7 @@ from fractions import Fraction
 
 import model
 import program
+from compare import check_list
 from made_up import Run, day_of
 from model import YEAR
 from reading import table
@@ -104,8 +105,7 @@ def check_choices(rows, in_service):
 
 def check_type(row, units, options):
     """Also gives the type's units in service their forecasts and prices."""
-    has_shape = sum(len(u.failures) for u in units) >= options.min_failures
-    curve = model.type_rate_of(units, model.fitted_shape(units) if has_shape else None)
+    curve = model.type_of(row[0], units, options).rate
     costs = [cost for u in units for cost in u.costs.values()]
     assert row[1] == last_year(units, options), row
 
@@ -117,7 +117,6 @@ def check_type(row, units, options):
     average = sum(len(u.failures) for u in units) * YEAR / sum(u.end - u.start for u in units)
     has_young = any(u.start < 365 for u in units)
     for unit in working:
-        model.judge(unit, curve, options)
         unit.basis = "own" if len(unit.costs) >= options.min_failures else "type" if costs else None
         if unit.basis:
             is_own = unit.basis == "own"
@@ -196,6 +195,6 @@ def check(plain, rng):
     check_forecasts(summary[1], summary[2], in_service)
     check_assets(table(report, "Budget by asset"), in_service, options)
     check_choices(table(report, "Replace or keep"), in_service)
-    model.check_list(report, "the budget leaves out", [u.name for u in in_service if not u.basis])
+    check_list(report, "the budget leaves out", [u.name for u in in_service if not u.basis])
     check_notes(report, units, sum(cost for each in requests.values() for _, cost in each), outside)
     return Run(assets, options, asset_rows, request_rows, report)

@@ -8,6 +8,7 @@ import random
 from datetime import date
 
 import budget_model
+import compare
 import made_up
 import model
 import planned_visits
@@ -49,14 +50,15 @@ assets = [draw_asset(rng, f"asset-{number}") for number in range(ASSETS)]
 
 # Repeats come on the same day, so merging more would only hide real failures.
 run = made_up.run(assets, Options(AS_OF, LOG_START, merge_days=0), rng)
-in_service = model.check(run)
+fleet = model.fleet_of(assets, run.options)
+compare.check(run, fleet)
 with_budget = budget_model.check(run, rng)
 planned_visits.check(with_budget, 10 * ASSETS, rng)
 
 for kind, _, years, failures, shape, _ in table(run.report, "Equipment types"):
     curve = table(run.report, f"Average cumulative repairs: {kind}")
     ten_years = next(float(row[3]) for row in curve if row[0] == "9")
-    untested = [u for u in in_service if u.kind == kind and u.verdict == "-"]
+    untested = [u for u in fleet.in_service if u.kind == kind and u.verdict == "-"]
     visits = sum(u.visits for u in untested)
     rates = [TYPES[kind].in_year_from(u.end) for u in untested]
 
@@ -70,6 +72,6 @@ for kind, _, years, failures, shape, _ in table(run.report, "Equipment types"):
 
 # The elevators are steady, so the years before the log mustn't make them look worn. Only bad luck
 # ranks one, about one time in forty.
-verdicts = [u.verdict for u in in_service if u.kind == "elevator" and u.verdict != "-"]
+verdicts = [u.verdict for u in fleet.in_service if u.kind == "elevator" and u.verdict != "-"]
 print(f"{verdicts.count('deteriorating')} of {len(verdicts)} tested elevators are ranked")
 assert 0.015 < verdicts.count("deteriorating") / len(verdicts) < 0.035

@@ -1,18 +1,15 @@
 """A plain model of the report, written from README.md and NOTES.md.
 
-`check` compares each number in the built program's report with the model's. Days are
-Python's ordinals. Nothing here is meant to be fast, or to follow the program's own steps.
+compare.py checks the built program against it. Days are Python's ordinals. Nothing here is meant to
+be fast, or to follow the program's own steps.
 """
 import math
-import re
 from collections import Counter, defaultdict
 from dataclasses import dataclass, field
 from datetime import date
 from fractions import Fraction
 from itertools import accumulate
-
-from made_up import text
-from reading import check_near, table
+from typing import Callable
 
 YEAR = 365
 CRITICAL = {90: 1.645, 95: 1.960, 99: 2.576}
@@ -32,6 +29,34 @@ class Unit:
     failures: list = None
     quiet_days: int = None
     has_long_run: bool = False
+
+    # `judge` fills these in for a unit in service. A verdict of "-" has no p-value or shape.
+    verdict: str = None
+    p_value: float = None
+    shape: float = None
+    visits: float = None
+    has_star: bool = False
+
+
+@dataclass
+class Type:
+    kind: str
+    units: list
+    in_service: list
+    failures: int
+    days: int
+    shape: float  # This is None if it has too few failures to fit.
+    rate: Callable  # This is from `type_rate_of`.
+
+
+@dataclass
+class Fleet:
+    """Its lists are in order of type, and then of name."""
+
+    types: list
+    units: list
+    in_service: list
+    left_out: Counter  # This counts the requests for each reason.
 
 
 def units_of(asset, options, left_out):
@@ -121,9 +146,8 @@ def curve_of(units, shape):
     return forecast
 
 
-def type_rate_of(units, shape):
+def type_rate_of(units, failures, days, shape):
     """Like `curve_of`, for a type. The shape is None if it has too few failures to fit."""
-    failures, days = sum(len(u.failures) for u in units), sum(u.end - u.start for u in units)
     curve = curve_of(units, shape or 1)
     if shape and shape > 1:
         limit = max(age for u in units for age in u.failures) + 365
@@ -158,50 +182,34 @@ def judge(unit, type_curve, options):
     unit.visits, unit.has_star = forecast
 
 
-def check_shape(cell, shape):
-    if shape in (0.1, 100):
-        assert cell == ("<0.1" if shape == 0.1 else ">100"), (cell, shape)
-    else:
-        check_near(cell, shape, 2)
+def type_of(kind, units, options):
+    failures, days = sum(len(u.failures) for u in units), sum(u.end - u.start for u in units)
+    shape = fitted_shape(units) if failures >= options.min_failures else None
+    rate = type_rate_of(units, failures, days, shape)
+    in_service = [u for u in units if u.is_in_service]
+    for unit in in_service:
+        judge(unit, rate, options)
+    return Type(kind, units, in_service, failures, days, shape, rate)
 
 
-def check_visits(cell, unit):
-    check_near(cell, unit.visits, 1)
-    assert cell.endswith("*") == unit.has_star, (cell, unit)
+def fleet_of(assets, options):
+    """Names have to be in lower case."""
+    left_out, by_type = Counter(), defaultdict(list)
+    for asset in sorted(assets, key=lambda a: a.name):
+        for unit in units_of(asset, options, left_out):
+            by_type[unit.kind].append(unit)
+    types = [type_of(kind, by_type[kind], options) for kind in sorted(by_type)]
+    units = [u for each in types for u in each.units]
+    return Fleet(types, units, [u for u in units if u.is_in_service], left_out)
 
 
-def check_assets(rows, in_service):
-    assert [row[:2] for row in rows] == [[u.name, u.kind] for u in in_service]
-    for row, unit in zip(rows, in_service):
-        age, failures, quiet, verdict, p_value, shape, visits, rate = row[2:]
-        check_near(age, unit.end / 365.25, 1)
-        assert (int(failures), verdict) == (len(unit.failures), unit.verdict), (row, unit)
-        assert int(quiet) == unit.quiet_days, (row, unit)
-        check_visits(visits, unit)
-        if verdict == "-":
-            assert (p_value, shape, rate) == ("-", "-", "type"), row
-        else:
-            assert rate == "own", row
-            check_near(p_value, unit.p_value, 3)
-            check_shape(shape, unit.shape)
-
-
-def check_ranking(report, in_service, options):
+def ranking(in_service):
     ranked = [u for u in in_service if u.verdict == "deteriorating"]
-    ranked.sort(key=lambda u: (-u.visits, u.p_value, u.kind, u.name))
-    rows = table(report, "Deteriorating assets")
-    assert [row[:3] for row in rows] == [[str(n), u.name, u.kind] for n, u in enumerate(ranked, 1)]
-    for (_, _, _, last_year, visits, p_value), unit in zip(rows, ranked):
-        assert int(last_year) == sum(unit.end - age <= YEAR for age in unit.failures)
-        check_visits(visits, unit)
-        check_near(p_value, unit.p_value, 3)
-    if ranked:
-        tested, by_luck = re.search(r"Of the (\d+) tested, .* about (\S+) on", report).groups()
-        assert int(tested) == sum(u.verdict != "-" for u in in_service)
-        check_near(by_luck, int(tested) * (1 - options.confidence / 100) / 2, 2)
+    return sorted(ranked, key=lambda u: (-u.visits, u.p_value, u.kind, u.name))
 
 
-def check_curve(rows, units):
+def mean_curve(units):
+    """Yields each year of age on record, with its units, its failures and the average total."""
     changes = [0] * (max(u.end for u in units) + 1)
     for unit in units:
         changes[unit.start] += 1
@@ -215,29 +223,20 @@ def check_curve(rows, units):
             ages[year].append(age)
             totals[year] = total
 
-    assert [int(row[0]) for row in rows] == list(ages)
-    for row, (year, days) in zip(rows, ages.items()):
-        assert int(row[1]) == sum(u.start <= days[-1] and days[0] < u.end for u in units), row
-        assert int(row[2]) == sum(failures[age] for age in days), row
-        check_near(row[3], totals[year], 2)
+    for year, days in ages.items():
+        count = sum(u.start <= days[-1] and days[0] < u.end for u in units)
+        yield year, count, sum(failures[age] for age in days), totals[year]
 
 
-def check_list(report, words, items):
-    """The report has one line with these words, which lists these items, or none if there are none."""
-    rest = f" and {len(items) - 5:,} more" if len(items) > 5 else ""
-    expected = [", ".join(items[:5]) + rest] if items else []
-    assert re.findall(rf"{words}: (.*)\.\n", report) == expected, (words, expected)
-
-
-def check_gap(report, units):
+def odd_gap(units):
+    """The days on either side of the gap in the log that's questioned, if one is."""
     days = sorted(set().union(*(u.request_days for u in units)))
     gaps = list(zip(days, days[1:]))
-    expected = []
-    if gaps:
-        start, end = min(gaps, key=lambda gap: (gap[0] - gap[1], gap[0]))
-        if end - start > max(365, 20 * Fraction(days[-1] - days[0], len(gaps))):
-            expected = [(text(start), text(end))]
-    assert re.findall(r"No request was made between (\S+) and (\S+)\.", report) == expected
+    if not gaps:
+        return None
+    start, end = min(gaps, key=lambda gap: (gap[0] - gap[1], gap[0]))
+    is_odd = end - start > max(365, 20 * Fraction(days[-1] - days[0], len(gaps)))
+    return (start, end) if is_odd else None
 
 
 def is_seasonal(units):
@@ -254,61 +253,10 @@ def has_surged(unit, options):
     return is_many and unit.verdict != "deteriorating"
 
 
-def check_replacements(report, assets, rows, options):
-    lines = {(row[0], row[2]): line for line, row in enumerate(rows, 1)}
-    found = sorted(
-        (lines[a.name, text(began)], a.name)
+def assumed_replacements(assets, options):
+    """The name and service date of each unit that's taken for a replacement by its name alone."""
+    return [
+        (a.name, began)
         for a in assets for (_, _, retired), (_, began, _) in zip(a.units, a.units[1:])
         if not retired and began <= options.as_of
-    )
-    check_list(report, "the name is repeated", [f"{name} (line {line})" for line, name in found])
-
-
-def check(run):
-    """Returns the model's units in service. Names have to be in lower case."""
-    assets, options, report = run.assets, run.options, run.report
-    left_out, by_type = Counter(), defaultdict(list)
-    for asset in sorted(assets, key=lambda a: a.name):
-        for unit in units_of(asset, options, left_out):
-            by_type[unit.kind].append(unit)
-
-    in_service, all_failures, type_rows = [], 0, table(report, "Equipment types")
-    assert [row[0] for row in type_rows] == sorted(by_type)
-    for kind, count, years, failures, shape, visits in type_rows:
-        units = by_type[kind]
-        assert int(failures) == sum(len(u.failures) for u in units)
-        all_failures += int(failures)
-        if int(failures) < options.min_failures:
-            assert shape == "-"
-            type_shape = None
-        else:
-            type_shape = fitted_shape(units)
-            check_shape(shape, type_shape)
-
-        type_curve = type_rate_of(units, type_shape)
-        working = [u for u in units if u.is_in_service]
-        for unit in working:
-            judge(unit, type_curve, options)
-        in_service += working
-        assert int(count) == len(working)
-        check_near(years, sum(u.end - u.start for u in units) / 365.25, 1)
-        check_near(visits, sum(u.visits for u in working), 1)
-        check_curve(table(report, f"Average cumulative repairs: {kind}"), units)
-
-    check_assets(table(report, "All assets in service"), in_service)
-    check_ranking(report, in_service, options)
-    check_gap(report, [u for units in by_type.values() for u in units])
-    check_list(report, "look better than they are", [u.name for u in in_service if u.has_long_run])
-    check_list(report, "pass for a trend", [k for k in sorted(by_type) if is_seasonal(by_type[k])])
-    check_list(report, "forecast for next", [u.name for u in in_service if has_surged(u, options)])
-    check_replacements(report, assets, run.asset_rows, options)
-
-    plain = report.replace(",", "")
-    used = sum(len(a.requests) for a in assets) - sum(left_out.values())
-    deteriorating = sum(u.verdict == "deteriorating" for u in in_service)
-    assert re.search(rf"In service:  {len(in_service)} assets? {deteriorating} det", plain)
-    assert re.search(rf"On record:   {all_failures} failures? from {used} requests?\n", plain)
-    check_near(re.search(r"Next year: +(\S+)", report)[1], sum(u.visits for u in in_service), 1)
-    notes = re.findall(r"Left out (\d+) requests? dated (.*):", plain)
-    assert {reason: int(count) for count, reason in notes} == left_out
-    return in_service
+    ]

@@ -9,6 +9,7 @@ from collections import Counter
 from datetime import date
 
 import budget_model
+import compare
 import made_up
 import model
 import planned_visits
@@ -82,18 +83,19 @@ for seed in range(PORTFOLIOS):
     if rng.random() < 0.5:
         assets.append(draw_relapse(rng, "x"))
     run = made_up.run(assets, options, rng)
+    fleet = model.fleet_of(assets, options)
     try:
-        in_service = model.check(run)
+        compare.check(run, fleet)
         with_budget = budget_model.check(run, rng)
         planned_visits.check(with_budget, rng.choice([0, 1, 5, 6, 30, 100]), rng)
     except AssertionError:
         print(f"Portfolio {seed} differs, with {options}")
         raise
-    verdicts.update(unit.verdict for unit in in_service)
-    long_runs += sum(unit.has_long_run for unit in in_service)
+    verdicts.update(unit.verdict for unit in fleet.in_service)
+    long_runs += sum(unit.has_long_run for unit in fleet.in_service)
     gaps += "No request was made between" in run.report
     seasons += "a season may pass for a trend" in run.report
-    surges.update(unit.verdict for unit in in_service if model.has_surged(unit, options))
+    surges.update(unit.verdict for unit in fleet.in_service if model.has_surged(unit, options))
     prices.update(row[5] for row in table(with_budget.report, "Budget by asset"))
     paybacks.update(row[5] == ">30" for row in table(with_budget.report, "Replace or keep"))
 
