@@ -7,8 +7,8 @@ is compared with the plain model, and with the true failure rates.
 import random
 from datetime import date
 
-import budget_model
 import compare
+import compare_budget
 import made_up
 import model
 import planned_visits
@@ -52,7 +52,7 @@ assets = [draw_asset(rng, f"asset-{number}") for number in range(ASSETS)]
 run = made_up.run(assets, Options(AS_OF, LOG_START, merge_days=0), rng)
 fleet = model.fleet_of(assets, run.options)
 compare.check(run, fleet)
-with_budget = budget_model.check(run, rng)
+with_budget = compare_budget.check(run, fleet, rng)
 planned_visits.check(with_budget, 10 * ASSETS, rng)
 
 for kind, _, years, failures, shape, _ in table(run.report, "Equipment types"):

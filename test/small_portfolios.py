@@ -8,8 +8,8 @@ import random
 from collections import Counter
 from datetime import date
 
-import budget_model
 import compare
+import compare_budget
 import made_up
 import model
 import planned_visits
@@ -86,7 +86,7 @@ for seed in range(PORTFOLIOS):
     fleet = model.fleet_of(assets, options)
     try:
         compare.check(run, fleet)
-        with_budget = budget_model.check(run, rng)
+        with_budget = compare_budget.check(run, fleet, rng)
         planned_visits.check(with_budget, rng.choice([0, 1, 5, 6, 30, 100]), rng)
     except AssertionError:
         print(f"Portfolio {seed} differs, with {options}")
