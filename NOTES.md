@@ -27,36 +27,44 @@ These are the rules that neither SPEC.md nor README.md gives.
 - A column that's read can't be there twice. Other columns may share a heading.
 - A request for an asset that isn't listed is refused, since it may be a typo. So are two units of one asset that overlap, and a fix or a retirement that comes before its start.
 - Every row is checked for mistakes, even a former unit's, a planned visit or another request that's left out.
-- An amount has all of its commas or none, and a digit before its point. Spaces around it and leading zeros are allowed.
+- An amount is at most 999,999,999.99, and has all of its commas or none, and a digit before its point. Spaces around it and leading zeros are allowed. `yes` and `no` may be in any case. Any other amount or mark is refused.
 - If both the column and the option say when the records start, the later date applies. The column applies to all of an asset's rows.
 
 ### Failures and time on record
 
 - A request is left out if it's dated after the report, before the records start, while no unit was in service, or on the day that a retired unit was replaced. It gets the first of those reasons that fits, but a planned visit is only ever left out as planned.
-- An outage that began before the records start isn't a failure on record, and nor are the requests that repeat it. Its earlier requests can still shorten the quiet days. No other request that's left out prolongs an outage or ends quiet time.
+- An outage that began before the records start isn't a failure on record, and nor are the requests that repeat it. No other request that's left out prolongs an outage.
+- "Quiet days" are the unit's days on record after the latest `date` or `fixed` of any request about it. That includes requests from before the records start, but no others that are left out. Verdicts and rates go by the days that outages began.
 - An outage doesn't outlast a replacement. A complaint the day after the new unit's service date is its first failure, even if the old unit's request wasn't fixed until later.
-- A replacement may be of another type. Its day is on record for both units.
+- A replacement may be of another type. Its day is on record for both units, and a request that day is the old one's, unless that was retired earlier.
 - A unit that's retired or replaced on the report's date is on record that day, but isn't in service. It gets no forecast, and nor does one whose service or records start after that date.
 
 ### Forecasts and curves
 
 - One failure is one visit, so call-backs during an outage aren't projected.
+- An average is the failures times 365, over the days on record. A recent average is the same over the unit's last 730 days on record, counting the report's date, or over all of them if it has fewer. A type's average is over all its units, including former ones.
+- A shape is fitted by maximum likelihood, and scaled by (n − 1) / n to remove its bias. It's sought from 0.1 to 100, and one beyond that is shown as <0.1 or >100.
 - A steep fit's shape is shown as it is, but it's projected with one at which the rate at most doubles in the year after the oldest age on record.
 - A falling rate isn't followed to ages below the youngest failure. A younger unit gets the rate from that age, marked with a *.
-- A type with fewer failures than `--min-failures` has no shape, and its rate is its failures over its time on record.
+- A type with fewer failures than `--min-failures` has no shape, and its rate is its average, which may be zero. If its units together have under 365 days on record, the failures are spread over the number of days halfway between those and 365.
+- Where a type's shape is above 1, an asset without a verdict that's over 365 days older than the type's oldest failure gets the rate from that failure's age plus 365 days, with a *. Its own age is taken on the day after the report, and the failure may be a former unit's.
+- After that, such a type's rate at any age is at least a quarter of its average. A number that's raised this way has no *.
 - A forecast supposes that the unit stays in service all year. Retirements and replacements after the report's date are ignored.
-- Shapes are sought from 0.1 to 100, and one beyond that is shown as <0.1 or >100.
 - The verdict and the fit weigh failures differently, so one very early failure can give a deteriorating asset a shape below 1.
-- The age that's compared with a rising type's oldest failure is the one that the forecast starts from, on the day after the report.
 - A curve has a row for each year of age with a unit on record, and names the ages that it has to leave out.
 - A total of visits or of money adds up its parts before they're rounded, so it can differ from the sum of the numbers shown.
 
 ### The budget
 
-- A type that has a price but no unit in service is budgeted 0. The summary's budget is 0 where no asset has a price.
-- A bad year for everything is less than the sum of its types' bad years, since they're seldom all unlucky at once.
-- A payback is compared with 30 years before it's rounded, so 30.04 is shown as >30, and exactly 30 as 30.0.
-- A forecast of money or a payback that falls short of a half only by the computer's rounding error is rounded up. That's taken to be up to a trillionth of the number, and never over a thousandth of the last digit shown.
+- The cost of a request that's left out, as a planned visit is, or that repeats an outage from before the records start, is "in no failure on record". It's among the "Costs in the file", and in no other figure.
+- "Last year" is the whole cost of the failures that began in the 365 days ending on the report's date. A type's "Last year" and price include its former units.
+- An asset whose type has no failure with a cost has no price, and is left out of next year's totals, which may then be 0. A type that has a price but no unit in service is budgeted 0.
+- A bad year is next year, plus 1.28 times the square root of this sum over the assets: visits times the mean of the squares of the costs that gave the price. So the one for everything is less than the sum of its types'.
+- "Replace or keep" has each asset with a verdict of any kind, a price, and a replacement cost on the row of its unit in service.
+- "Keep" is the price times the smaller of the asset's forecast and its recent average.
+- "New" is the type's price times its rate at age zero, as a new unit would get that. If the asset isn't deteriorating, and no unit of its type, even a former one, has a day on record at an age under 365 days, it uses the larger of that rate and the type's average.
+- A payback is >30 with no saving, or if it's over 30 years before it's rounded. So 30.04 is shown as >30, and exactly 30 as 30.0.
+- Outside the notes, money is shown in whole units, with halves up. A forecast or a payback that falls short of a half only by the computer's rounding error is rounded up too. That's taken to be up to a trillionth of the number, and never over a thousandth of the last digit shown.
 
 ### "Check first" and the notes
 
@@ -68,8 +76,8 @@ These are the rules that neither SPEC.md nor README.md gives.
   4. Each fix that took over 90 days.
   5. The longest gap between consecutive days with a request, over all assets, if it's over 365 days and over 20 times the average of those gaps. A tie goes to the earliest.
   6. Each asset in service whose unit has a counted request over 90 days after the first request of its outage.
-  7. Each type whose trend may be a season's.
-  8. Each asset that failed over three times as often last year as is forecast.
+  7. Each type with an asset that's deteriorating or improving, and at least 12 failures, of which at least four fifths began in the same six consecutive calendar months. Former units' failures count too.
+  8. Each asset in service that isn't deteriorating, whose unit's failures in the 365 days ending on the report's date are at least `--min-failures`, and over three times its unrounded forecast.
   9. With `--budget`, each asset that has no price.
 - The notes give these, in this order.
   1. How to read the tables.
