@@ -118,7 +118,7 @@ These rules are conventions, which can be wrong either way. NOTES.md gives them 
 
 The errors in the forecasts don't cancel, since the unlucky assets keep their own rate and the lucky ones get their type's. **Totals run up to about 20% high where the assets of a type are alike, and 30% to over 50% high where some fail several times as often as others.** It's worst where the average asset has three to five failures on record. A total can also run about 10% low, where wear is too slow for the log to show.
 
-Each cell is the range of the error over made-up portfolios of 20,000 assets up to 25 years old, which fail from 0.25 to 6 times a year on average. Wearing equipment has a shape of 2. `slow/totals.py tmp/repair-trends` measures it again.
+Each cell is the range of the error over made-up portfolios of 20,000 assets up to 25 years old, which fail from 0.25 to 6 times a year on average. Wearing equipment has a shape of 2. A small portfolio has its own luck on top. `slow/totals.py tmp/repair-trends` measures it again.
 
 | Equipment | 2-year log | 3-year log | 4-year log | 5-year log |
 |-|-|-|-|-|
@@ -160,7 +160,7 @@ These rules are proved for every run that doesn't stop at a run-time check. They
 - A unit has one failure on each day that one of its requests doesn't repeat an earlier one about it, and no others, whatever the order of the rows.
 - Every request is counted for one unit, or is listed as left out with its line and a true reason.
 - No request dated on or before a replacement's first day gives the new unit a failure or a bill, or shortens its quiet time.
-- Just the rows that are read as planned are set aside as such. They change no failure or its cost, and no quiet days, verdict, forecast of visits or rank.
+- Just the rows that are read as planned are set aside as such. They change no failure or its cost, and no quiet days, verdict, forecast of visits or rank. It's only tested that it doesn't matter when they push the repairs onto other lines.
 
 **Forecasts**
 
@@ -190,8 +190,8 @@ The run-time checks cover arithmetic and indexes that aren't proved safe, and th
 
 - **Reading** the files and options is only tested, including which names count as the same.
 - **The statistics** are only tested. They are the verdicts and p-values, the rate of false alarms, the fits and their forecasts, the totals, and the curves' failures and averages.
-- **The budget's** forecasts, paybacks and rounding are only tested, and so is that "Replace or keep" misses no asset.
-- **The printed report** is only tested, including "Check first", the notes and that tied ranks go by type and name. So is that neither `--budget` nor planned visits disturb the rest of it.
+- **The budget's** forecasts, paybacks and rounding are only tested. Nor is it proved that "Replace or keep" lists every asset that belongs there.
+- **The printed report** is only tested, including "Check first", the notes and the order of tied ranks, which is by type and then name. Only tests show that a curve skips no year, and that `--budget` and planned visits leave the rest of the report alone.
 
 `stet prove` checks the proofs, and `stet test --scripts` runs the tests in src/ and the scripts in test/. Four of those run the built program on made-up equipment.
 

@@ -20,7 +20,7 @@ def check_visits(cell, unit):
 
 
 def check_list(report, words, items):
-    """The report has one line with these words, which lists these items, or none if there are none."""
+    """One line with these words lists these items, and there's no such line if there are none."""
     rest = f" and {len(items) - 5:,} more" if len(items) > 5 else ""
     expected = [", ".join(items[:5]) + rest] if items else []
     assert re.findall(rf"{words}: (.*)\.\n", report) == expected, (words, expected)
